@@ -1,0 +1,142 @@
+// The whole campus at one moment. The real campus and every forecast of it move by the same step.
+import ./building { Building, Site, Usage, site_count }
+import ./pipe { Slug, circulate, cooled, slug_at, slug_count }
+import ./plant { Bill, Load, Order, Tank, dispatch, standing_loss }
+import ./units { Heat, Temperature, degree, steps_an_hour }
+
+// What the world is like in one hour. `price` is in dollars a megawatt-hour, and `usage` has an
+// entry for each Site.
+pub data Conditions { outside: Temperature, price: Int, usage: [Usage; site_count] }
+
+// Where heat has come from and been lost, since the campus was made. `opening` is what the tank and
+// the main held then.
+pub data Ledger {
+  opening: Heat,
+  produced: Heat = 0,
+  dumped: Heat = 0,
+  main_loss: Heat = 0,
+  tank_loss: Heat = 0,
+}
+
+pub fn Ledger.lost(self) -> Heat { @dumped + @main_loss + @tank_loss }
+
+// `time` counts steps from the first midnight. `water[0]` has just left the plant, and `load` is
+// what the generator did in the last step.
+pub type Campus {
+  pub readonly time: Int,
+  pub readonly water: List<Slug>,
+  pub readonly buildings: List<Building>,
+  pub readonly tank: Tank,
+  pub readonly load: Load,
+  pub readonly ledger: Ledger,
+  pub readonly bill: Bill,
+}
+  claim @time >= 0 and @water.size == slug_count and @buildings.size == site_count
+  // Heat produced equals heat delivered, stored or lost, to the watt-hour.
+  claim @ledger.produced
+    == @buildings.sum(building => building.received)
+      + (@tank + @water.sum() - @ledger.opening)
+      + (@ledger.dumped + @ledger.main_loss + @ledger.tank_loss)
+  // No kind of loss can go negative to make up a shortfall.
+  claim @ledger.dumped >= 0 and @ledger.main_loss >= 0 and @ledger.tank_loss >= 0
+
+// A campus whose main is all at one temperature, and whose rooms are all at another.
+pub fn Campus.new(time: Size, water: Slug, rooms: Temperature, tank: Tank) -> Campus {
+  main = List.filled(slug_count, water)
+  Campus {
+    time,
+    ledger: Ledger { opening: tank + main.sum() },
+    water: main,
+    buildings: Site.all.map(site => Building(site, rooms)),
+    tank,
+    load: :half,
+    bill: Bill {},
+  }
+}
+
+pub fn Campus.hour(self) -> Int { @time / steps_an_hour }
+
+pub fn Campus.building(self, site: Site) -> Building { @buildings[Int(site)] }
+
+pub fn Campus.temperature(self, site: Site) -> Temperature { @building(site).temperature(site) }
+
+pub fn Campus.is_too_cold(self, site: Site, conditions: Conditions) -> Bool {
+  @building(site).is_too_cold(site, conditions.usage[Int(site)])
+}
+
+pub fn Campus.has_cold_building(self, conditions: Conditions) -> Bool {
+  Site.all.any(site => @is_too_cold(site, conditions))
+}
+
+pub fn Campus.delivered(self) -> Heat { @buildings.sum(building => building.received) }
+
+// How much more the tank and the main hold than they did at first. It may be negative.
+pub fn Campus.stored(self) -> Heat { @tank + @water.sum() - @ledger.opening }
+
+// The steps that occupied buildings have spent too cold, added over the buildings.
+pub fn Campus.cold_steps(self) -> Int { @buildings.sum(building => building.cold_steps) }
+
+// Moves on by five minutes.
+pub fn Campus.advance(edit self, order: Order, conditions: Conditions) {
+  claim @time == old @time + 1 and @load == order.load
+  claim @ledger.produced == old @ledger.produced + order.load.heat
+
+  // Each building feels only the weather and the slug that was just upstream of it.
+  claim every site: Site {
+    @buildings[Int(site)]
+      == served((old @buildings)[Int(site)], site, cooled((old @water)[site.delay - 1]), conditions)
+  }
+
+  // Each slug is the one from the place before, less what the ground and a building have taken.
+  claim every place in 1..slug_count {
+    @water[place] == cooled((old @water)[place - 1]) - drawn_at(place, @buildings)
+  }
+
+  returning = @water[slug_count - 1]
+  shares = dispatch(order, returning, @tank)
+  tank_loss = standing_loss(@tank + shares.to_tank)
+  @tank += shares.to_tank - tank_loss
+  @ledger.produced += order.load.heat
+  @ledger.dumped += shares.dumped
+  @ledger.tank_loss += tank_loss
+  @ledger.main_loss += circulate(edit @water, returning + shares.to_water)
+  serve_buildings(edit @buildings, edit @water, conditions)
+  @bill.charge(@load, order.load, conditions.price)
+  @load = order.load
+  @time += 1
+}
+
+fn served(building: Building, site: Site, slug: Slug, conditions: Conditions) -> Building {
+  building.after(site, slug, conditions.usage[Int(site)], conditions.outside)
+}
+
+spec fn drawn_at(place: Int, buildings: [Building]) -> Int {
+  require buildings.size == site_count
+
+  match Site.all.first_where(site => site.delay == place) {
+    some(site) => buildings[Int(site)].drawn
+    none => 0
+  }
+}
+
+fn serve_buildings(edit buildings: List<Building>, edit water: List<Slug>, conditions: Conditions) {
+  require buildings.size == site_count and water.size == slug_count
+  claim buildings.size == site_count and water.size == slug_count
+  claim every site: Site {
+    buildings[Int(site)]
+      == served((old buildings)[Int(site)], site, (old water)[site.delay], conditions)
+  }
+
+  claim every place in 0..slug_count {
+    water[place] == (old water)[place] - drawn_at(place, buildings)
+  }
+
+  claim water.sum() + buildings.sum(building => building.received)
+    == (old water).sum() + (old buildings).sum(building => building.received)
+
+  for site in Site.all {
+    building = served(buildings[Int(site)], site, water[site.delay], conditions)
+    water[site.delay] -= building.drawn
+    buildings[Int(site)] = building
+  }
+}

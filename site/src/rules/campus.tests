@@ -1,0 +1,40 @@
+const freezing = Conditions { outside: -5 * degree, price: 50, usage: [Usage.occupied; site_count] }
+
+fn warm_campus() -> Campus { Campus(0, slug_at(60 * degree), 21 * degree, 10_000_000) }
+
+test "one step, worked by hand" {
+  var campus = warm_campus()
+  campus.advance(Order { load: :full, supply: 80 }, freezing)
+
+  // Of 750 kWh, 400 heat the slug by 20 degrees and 350 go to the tank.
+  expect campus.water[0] == slug_at(80 * degree)
+  expect campus.ledger.tank_loss == 2587 and campus.tank == 10_350_000 - 2587
+
+  // Each of the 51 slugs that stay in the ground is 52 degrees warmer than it.
+  expect campus.ledger.main_loss == 51 * 1040
+
+  // The labs' valve is half open to water at 59.948 °C.
+  expect campus.building(:labs).drawn == 52 * 38_948 / 12 / 2
+  expect campus.water[4] == 1_200_000 - 1040 - campus.building(:labs).drawn
+  expect campus.bill.net() == 1600 * 42 - 600 * 50
+}
+
+test "the figures that the page shows balance, whatever the orders" (orders: List<Order>) {
+  var campus = warm_campus()
+  for order in orders {
+    for _ in 0..steps_an_hour { campus.advance(order, freezing) }
+    expect campus.ledger.produced == campus.delivered() + campus.stored() + campus.ledger.lost()
+  }
+}
+
+test "two days without heat freeze the rooms, and every cold step is counted" {
+  var campus = warm_campus(), cold = 0
+  for _ in 0..48 * steps_an_hour {
+    cold += Site.all.count(site => campus.temperature(site) < 19_000)
+    campus.advance(Order { load: :off, supply: 95 }, Conditions { ..freezing, outside: -30_000 })
+  }
+
+  expect campus.temperature(:north) < 0 and campus.tank == 0
+  expect campus.cold_steps() == cold and campus.has_cold_building(freezing)
+  expect not warm_campus().has_cold_building(freezing)
+}

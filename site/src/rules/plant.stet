@@ -1,0 +1,76 @@
+// The plant has a gas generator and a hot water tank. The generator makes heat whenever it makes
+// electricity, and that heat has to go somewhere: into the main, into the tank, or up the fans.
+import ./pipe { Slug, slug_at }
+import ./units { Heat, Money, degree, dollar, megawatt_hour }
+
+// What the generator makes and burns in one step. `power` and `gas` are in kilowatt-hours.
+pub table Load | label: Str | heat: Heat | power: Int | gas: Int {
+  off          | "Off"      | 0          | 0          | 0
+  half         | "Half"     | 400_000    | 275        | 850
+  full         | "Full"     | 750_000    | 600        | 1600
+}
+
+// An open tank takes spare heat, and makes up what the generator can't supply.
+pub table TankValve | label: Str  | can_fill: Bool | can_draw: Bool {
+  open              | "Open"      | true           | true
+  fill_only         | "Fill only" | true           | false
+  shut              | "Shut"      | false          | false
+}
+
+pub const lowest_supply = 50
+pub const highest_supply = 95
+
+// The temperature at which water should leave the plant, in whole degrees.
+pub type Supply = Int where lowest_supply <= it <= highest_supply
+
+// What the plant is told to do.
+pub data Order { load: Load, supply: Supply, tank: TankValve = :open }
+
+pub const tank_capacity: Heat = 30 * megawatt_hour
+pub type Tank = Int where 0 <= it <= tank_capacity
+
+// Gas is priced in dollars a megawatt-hour, as electricity is.
+pub const gas_price = 42
+pub const start_cost: Money = 120 * dollar
+
+// Where one step's heat goes. `to_tank` is negative while the tank is being drawn on.
+pub data Dispatch { to_water: Heat, to_tank: Heat, dumped: Heat }
+
+// Shares out the generator's heat. The main comes first, up to the temperature that was ordered.
+pub fn dispatch(order: Order, returning: Slug, tank: Tank) -> Dispatch {
+  claim result.to_water + result.to_tank + result.dumped == order.load.heat
+  claim result.to_water >= 0 and result.dumped >= 0
+  claim 0 <= tank + result.to_tank <= tank_capacity
+  claim returning + result.to_water <= max(returning, slug_at(order.supply * degree))
+
+  // Heat is never dumped while the main or the tank could take it.
+  claim if result.dumped > 0 {
+    returning + result.to_water >= slug_at(order.supply * degree)
+      and (order.tank == :shut or tank + result.to_tank == tank_capacity)
+  }
+
+  wanted = max(slug_at(order.supply * degree) - returning, 0)
+  spare = order.load.heat - wanted
+  room = if order.tank.can_fill { tank_capacity - tank } else { 0 }
+  reserve = if order.tank.can_draw { tank } else { 0 }
+  to_tank = spare.clamp(-reserve, room)
+  to_water = min(wanted, order.load.heat - to_tank)
+  Dispatch { to_water, to_tank, dumped: order.load.heat - to_tank - to_water }
+}
+
+// The tank loses about 7% of its heat in a day.
+pub fn standing_loss(tank: Tank) -> Heat { tank / 4000 }
+
+pub data Bill { gas: Money = 0, starts: Money = 0, power_sold: Money = 0 }
+
+pub fn Bill.net(self) -> Money { @gas + @starts - @power_sold }
+
+// Adds one step at `load`, after one at `previous`. The price of power can be negative.
+pub fn Bill.charge(edit self, previous: Load, load: Load, price: Int) {
+  @gas += load.gas * gas_price
+  @power_sold += load.power * price
+  if previous == :off and load != :off { @starts += start_cost }
+}
+
+// The price of power at which running flat out pays for its gas, even if the heat is thrown away.
+pub const break_even_price = Load.full.gas * gas_price / Load.full.power
