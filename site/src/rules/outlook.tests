@@ -1,0 +1,46 @@
+fn usage_of(outlook: Outlook, site: Site, hour: Size) -> Usage {
+  outlook.expected(hour).usage[Int(site)]
+}
+
+fn told_of(surprise: Surprise, hour: Size) -> Outlook {
+  var outlook = Outlook(:winter)
+  outlook.announce(surprise, hour)
+  outlook
+}
+
+test "a building warms up for two hours before its first class" {
+  usage = List.filled_by(5, later => usage_of(Outlook(:winter), :lectures, 6 + later))
+  expect usage == [:empty, :expecting, :expecting, :occupied, :occupied]
+  expect usage_of(Outlook(:winter), :lectures, 24 + 8) == :occupied
+}
+
+test "the weather misses its forecast, but prices and classes don't" {
+  expected = Outlook(:winter).expected(11)
+  expect expected.outside == -2000 - 330 + 2200 and expected.price == 48
+  expect Outlook(:winter).actual(11) == Conditions { ..expected, outside: expected.outside - 1500 }
+}
+
+test "a cold front comes in over three hours, and has gone after 27" {
+  chill = [10, 11, 12, 13, 28, 29, 37].map(hour => told_of(:cold_front, 10).chill(hour))
+  expect chill == [0, 3000, 6000, 9000, 9000, 8000, 0]
+}
+
+test "a price spike lasts two hours, and announcing it again doesn't move it" {
+  var outlook = told_of(:price_spike, 10)
+  outlook.announce(:price_spike, 12)
+  expect [12, 13, 14, 15].map(hour => outlook.expected(hour).price) == [41, 450, 450, 68]
+}
+
+test "exams take the next night for which there's notice" {
+  expect usage_of(told_of(:night_exams, 19), :labs, 22) == :occupied
+  expect usage_of(told_of(:night_exams, 19), :labs, 29) == :occupied
+  expect usage_of(told_of(:night_exams, 19), :labs, 30) == :expecting
+  expect usage_of(told_of(:night_exams, 20), :labs, 22) == :empty
+  expect usage_of(told_of(:night_exams, 20), :labs, 46) == :occupied
+}
+
+test "news never rewrites this hour or the past" (surprise: Surprise, now: u8) {
+  for hour in 0..=Int(now) {
+    expect told_of(surprise, now).actual(hour) == Outlook(:winter).actual(hour)
+  }
+}
