@@ -106,6 +106,13 @@ pub fn Campus.advance(edit self, order: Order, conditions: Conditions) {
   @time += 1
 }
 
+// The campus five minutes later.
+pub fn Campus.after(self, order: Order, conditions: Conditions) -> Campus {
+  var later = copy self
+  later.advance(order, conditions)
+  later
+}
+
 fn served(building: Building, site: Site, slug: Slug, conditions: Conditions) -> Building {
   building.after(site, slug, conditions.usage[Int(site)], conditions.outside)
 }

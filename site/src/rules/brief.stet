@@ -1,0 +1,64 @@
+// What the planner is given: the campus as it is now, and what's known of each coming hour.
+import ./campus { Campus, Conditions }
+import ./plant { Load, Order, Supply, TankValve }
+import ./units { steps_an_hour }
+
+// A plan looks this many hours ahead, counting the present one.
+pub const horizon = 30
+
+// The parts of an hour's order that aren't the planner's to choose.
+pub data Hold { load: Load? = none, supply: Supply? = none, tank: TankValve? = none }
+
+pub fn Hold.apply(self, order: Order) -> Order {
+  Order {
+    load: @load else order.load,
+    supply: @supply else order.supply,
+    tank: @tank else order.tank,
+  }
+}
+
+pub fn Hold.allows(self, order: Order) -> Bool {
+  (@load is none or @load == order.load)
+    and (@supply is none or @supply == order.supply)
+    and (@tank is none or @tank == order.tank)
+}
+
+// The lists have an entry for each hour, starting with the one that `start` is in.
+pub data Brief { start: Campus, conditions: List<Conditions>, holds: List<Hold> }
+  where conditions.size == horizon and holds.size == horizon
+
+// The number of steps of the present hour that have already gone.
+pub fn Brief.head_start(self) -> Int { @start.time % steps_an_hour }
+
+// The number of moments in a forecast, from now until the last step of the horizon.
+pub fn Brief.moment_count(self) -> Int { horizon * steps_an_hour - @head_start() }
+
+// Which of the coming hours a moment of the forecast is in.
+pub fn Brief.hour_of(self, moment: Int) -> Int { (@head_start() + moment) / steps_an_hour }
+
+// Whether stopping the generator in this hour would be the planner's own idea.
+pub fn Brief.is_free(self, hour: Int) -> Bool { @holds[hour].load is none }
+
+// The campus at each moment, if the plant follows `orders` and the weather does as it's told.
+pub fn Brief.forecast(self, orders: [Order]) -> List<Campus> {
+  require orders.size == horizon
+  claim @is_forecast(result, orders)
+
+  var forecast: List<Campus> = [@start]
+  for moment in 0..@moment_count() - 1 {
+    hour = @hour_of(moment)
+    forecast.push(forecast[moment].after(orders[hour], @conditions[hour]))
+  }
+
+  forecast
+}
+
+pub spec fn Brief.is_forecast(self, forecast: [Campus], orders: [Order]) -> Bool {
+  orders.size == horizon
+    and forecast.size == @moment_count()
+    and forecast[0] == @start
+    and every moment in 0..forecast.size - 1 {
+      forecast[moment + 1]
+        == forecast[moment].after(orders[@hour_of(moment)], @conditions[@hour_of(moment)])
+    }
+}

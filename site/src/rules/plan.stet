@@ -1,0 +1,103 @@
+// A plan is an order for each coming hour, with its forecast. The search only proposes orders, and
+// nothing becomes a Plan without passing through here.
+import ./brief { Brief, horizon }
+import ./building { Site }
+import ./campus { Campus }
+import ./plant { Order }
+
+// A shutdown is only recommended within this many hours. That leaves six more for its water to get
+// round the main, so the forecast can't end before the cold that it causes has begun.
+pub const shutdown_horizon = 24
+
+pub type Plan {
+  pub readonly brief: Brief,
+  pub readonly orders: List<Order>,
+  pub readonly forecast: List<Campus>,
+}
+  // The forecast is what these very orders lead to.
+  claim @brief.is_forecast(@forecast, @orders)
+  // The operator always has the last word.
+  claim every hour in 0..horizon { @brief.holds[hour].allows(@orders[hour]) }
+  // From the start of any shutdown that the plan recommends until the forecast ends, no building
+  // with people in it is below 19 °C.
+  claim every hour in 0..horizon {
+    if @orders[hour].load == :off and @brief.holds[hour].load is none {
+      hour < 24 and every moment, campus in @forecast {
+        if @brief.hour_of(moment) >= hour { is_warm_enough(campus, @brief, @brief.hour_of(moment)) }
+      }
+    }
+  }
+
+spec fn is_warm_enough(campus: Campus, brief: Brief, hour: Int) -> Bool {
+  require 0 <= hour < horizon
+
+  every site: Site {
+    if brief.conditions[hour].usage[Int(site)] == :occupied { campus.temperature(site) >= 19_000 }
+  }
+}
+
+// Makes a plan of the proposed orders, by applying the operator's holds and then withdrawing
+// shutdowns, the latest first, until none is followed by a cold building.
+pub fn Plan.new(take brief: Brief, proposed: [Order]) -> Plan {
+  require proposed.size == horizon
+  claim result.brief == brief
+
+  // Nothing else is changed.
+  claim every hour in 0..horizon {
+    wanted = brief.holds[hour].apply(proposed[hour])
+    result.orders[hour] == wanted
+      or (wanted.load == :off and result.orders[hour] == Order { ..wanted, load: :full })
+  }
+
+  var orders = List.filled_by(horizon, hour => brief.holds[hour].apply(proposed[hour]))
+  loop {
+    forecast = brief.forecast(orders)
+    hour = unsafe_shutdown(brief, orders, forecast) else return Plan { brief, orders, forecast }
+    orders[hour].load = :full
+  }
+}
+
+fn unsafe_shutdown(brief: Brief, orders: [Order], forecast: [Campus]) -> Int? {
+  last_cold = last_cold_hour(brief, forecast)
+  for hour in reverse 0..horizon {
+    is_recommended = orders[hour].load == :off and brief.is_free(hour)
+    if is_recommended and not may_shut_down(hour, last_cold) { return hour }
+  }
+
+  none
+}
+
+// `last_cold` is the last hour in which the forecast has a cold building, if there is one.
+pub fn may_shut_down(hour: Int, last_cold: Int?) -> Bool {
+  hour < shutdown_horizon and hour > (last_cold else -1)
+}
+
+fn last_cold_hour(brief: Brief, forecast: [Campus]) -> Int? {
+  require forecast.size == brief.moment_count()
+  claim every moment, campus in forecast {
+    if brief.hour_of(moment) > (result else -1) {
+      is_warm_enough(campus, brief, brief.hour_of(moment))
+    }
+  }
+
+  for moment, campus in reverse forecast {
+    hour = brief.hour_of(moment)
+    if campus.has_cold_building(brief.conditions[hour]) { return hour }
+  }
+
+  none
+}
+
+// The first moment at which the forecast has an occupied building too cold, and which it is.
+pub data Chill { site: Site, time: Int }
+
+pub fn first_chill(brief: Brief, forecast: [Campus]) -> Chill? {
+  for moment, campus in forecast {
+    conditions = brief.conditions[brief.hour_of(moment)]
+    if Site.all.first_where(site => campus.is_too_cold(site, conditions)) is some(site) {
+      return Chill { site, time: campus.time }
+    }
+  }
+
+  none
+}
