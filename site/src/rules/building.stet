@@ -7,12 +7,12 @@ import ./units { Heat, Temperature, degree, steps_an_hour }
 // warm the building by a degree. `walls`, `fans` and `radiators` are the kilowatts that each passes
 // for a degree of difference.
 pub table Site | title: Str     | delay: Int | mass: Int | walls: Int | fans: Int | radiators: Int {
-  labs         | "Science Labs" | 4          | 800       | 32         | 16        | 52
-  lectures     | "Lecture Hall" | 8          | 650       | 28         | 14        | 52
-  library      | "Library"      | 12         | 900       | 28         | 6         | 46
-  sports       | "Sports Hall"  | 16         | 450       | 22         | 8         | 44
-  elm          | "Elm House"    | 20         | 800       | 34         | 6         | 54
-  north        | "North Dorm"   | 24         | 950       | 44         | 6         | 62
+  labs         | "Science Labs" | 4          | 700       | 32         | 16        | 40
+  lectures     | "Lecture Hall" | 8          | 520       | 28         | 14        | 38
+  library      | "Library"      | 12         | 760       | 28         | 6         | 34
+  sports       | "Sports Hall"  | 16         | 380       | 22         | 8         | 34
+  elm          | "Elm House"    | 20         | 620       | 34         | 6         | 42
+  north        | "North Dorm"   | 24         | 750       | 44         | 6         | 46
 }
 
 pub const site_count = 6

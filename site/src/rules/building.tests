@@ -8,14 +8,14 @@ test "a cool building opens its valve wide, and loses heat through its walls and
   dorm = dorm_after(20_000, 80_000, :occupied)
   expect dorm.valve == 100 and dorm.inlet == 80_000
 
-  // That's 62 kW for each of 60 degrees, for five minutes. It loses 50 kW for each of 24.
-  expect dorm.drawn == 310_000
-  expect dorm.heat == 20_000 * 950 + 310_000 - 100_000
+  // That's 46 kW for each of 60 degrees, for five minutes. It loses 50 kW for each of 24.
+  expect dorm.drawn == 230_000
+  expect dorm.heat == 20_000 * 750 + 230_000 - 100_000
 }
 
 test "the valve follows the thermostat" {
   expect dorm_after(21_000, 81_000, :occupied).valve == 50
-  expect dorm_after(21_000, 81_000, :occupied).drawn == 155_000
+  expect dorm_after(21_000, 81_000, :occupied).drawn == 115_000
   expect dorm_after(21_500, 81_000, :occupied).valve == 0
   expect dorm_after(19_000, 81_000, :empty).valve == 0
   expect dorm_after(19_000, 81_000, :expecting).valve == 100

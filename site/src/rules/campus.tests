@@ -14,9 +14,9 @@ test "one step, worked by hand" {
   expect campus.ledger.main_loss == 51 * 1040
 
   // The labs' valve is half open to water at 59.948 °C.
-  expect campus.building(:labs).drawn == 52 * 38_948 / 12 / 2
+  expect campus.building(:labs).drawn == 40 * 38_948 / 12 / 2
   expect campus.water[4] == 1_200_000 - 1040 - campus.building(:labs).drawn
-  expect campus.bill.net() == 1600 * 42 - 600 * 50
+  expect campus.bill.net() == 1600 * 51 - 600 * 50
 }
 
 test "the figures that the page shows balance, whatever the orders" (orders: List<Order>) {

@@ -13,11 +13,11 @@ test "a shutdown that would chill a building is cut short, however much it would
   proposed = off_in([0, 1, 2, 3, 4, 5, 6, 7])
   expect first_chill(brief, brief.forecast(proposed)) is not none
 
-  // The heat in the main and the walls lasts four hours, and a fifth would be too many.
+  // The heat in the main and the walls lasts three hours, and a fourth would be too many.
   plan = Plan(brief, proposed)
-  expect shutdowns(plan.orders) == [0, 1, 2, 3]
+  expect shutdowns(plan.orders) == [0, 1, 2]
   expect first_chill(plan.brief, plan.forecast) is none
-  expect first_chill(brief, brief.forecast(off_in([0, 1, 2, 3, 4]))) is not none
+  expect first_chill(brief, brief.forecast(off_in([0, 1, 2, 3]))) is not none
 }
 
 test "no shutdown is recommended so late that the forecast wouldn't see its effects" {

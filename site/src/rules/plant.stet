@@ -30,7 +30,7 @@ pub const tank_capacity: Heat = 30 * megawatt_hour
 pub type Tank = Int where 0 <= it <= tank_capacity
 
 // Gas is priced in dollars a megawatt-hour, as electricity is.
-pub const gas_price = 42
+pub const gas_price = 51
 pub const start_cost: Money = 120 * dollar
 
 // Where one step's heat goes. `to_tank` is negative while the tank is being drawn on.

@@ -27,14 +27,14 @@ test "an hour flat out burns 19.2 MWh of gas and sells 7.2 MWh of power, after o
   var bill = Bill {}
   bill.charge(:off, :full, 100)
   for _ in 1..12 { bill.charge(:full, :full, 100) }
-  expect bill == Bill { gas: 806_400, starts: 120_000, power_sold: 720_000 }
-  expect bill.net() == 206_400
+  expect bill == Bill { gas: 979_200, starts: 120_000, power_sold: 720_000 }
+  expect bill.net() == 379_200
 }
 
 test "selling at a negative price costs money, and changing load isn't a start" {
   var bill = Bill {}
   bill.charge(:full, :half, -20)
-  expect bill == Bill { gas: 35_700, starts: 0, power_sold: -5500 }
+  expect bill == Bill { gas: 43_350, starts: 0, power_sold: -5500 }
 }
 
-expect break_even_price == 112
+expect break_even_price == 136
