@@ -23,7 +23,7 @@ pub fn Ledger.lost(self) -> Heat { @dumped + @main_loss + @tank_loss }
 // `time` counts steps from the first midnight. `water[0]` has just left the plant, and `load` is
 // what the generator did in the last step.
 pub type Campus {
-  pub readonly time: Int,
+  pub readonly time: Size,
   pub readonly water: List<Slug>,
   pub readonly buildings: List<Building>,
   pub readonly tank: Tank,
@@ -31,7 +31,7 @@ pub type Campus {
   pub readonly ledger: Ledger,
   pub readonly bill: Bill,
 }
-  claim @time >= 0 and @water.size == slug_count and @buildings.size == site_count
+  claim @water.size == slug_count and @buildings.size == site_count
   // Heat produced equals heat delivered, stored or lost, to the watt-hour.
   claim @ledger.produced
     == @buildings.sum(building => building.received)
@@ -54,7 +54,18 @@ pub fn Campus.new(time: Size, water: Slug, rooms: Temperature, tank: Tank) -> Ca
   }
 }
 
-pub fn Campus.hour(self) -> Int { @time / steps_an_hour }
+// The same campus, with its ledger, its bill and its count of cold steps starting again from
+// nothing.
+pub fn Campus.with_fresh_books(take self) -> Campus {
+  Campus {
+    ..self,
+    buildings: @buildings.map(building => Building { ..building, received: 0, cold_steps: 0 }),
+    ledger: Ledger { opening: @tank + @water.sum() },
+    bill: Bill {},
+  }
+}
+
+pub fn Campus.hour(self) -> Size { @time / steps_an_hour }
 
 pub fn Campus.building(self, site: Site) -> Building { @buildings[Int(site)] }
 

@@ -24,8 +24,12 @@ const moves: List<Move> = [
 // A plan doesn't change its mind for less than this.
 const least_gain = 2 * dollar
 
+pub const usual_supply = 75
+
 // Where a search starts when there's no earlier plan to start from.
-pub fn first_guess() -> List<Order> { List.filled(horizon, Order { load: :full, supply: 75 }) }
+pub fn first_guess() -> List<Order> {
+  List.filled(horizon, Order { load: :full, supply: usual_supply })
+}
 
 // Tries every move at every hour, up to `passes` times.
 pub fn improve(brief: Brief, guess: [Order], passes: Int) -> List<Order> {

@@ -1,0 +1,52 @@
+// What the operator has taken out of the planner's hands.
+import ./brief { Hold }
+import ./plant { Load, Supply, TankValve }
+
+// One control, set by hand. A none gives that control back to the planner.
+pub type Setting = load(Load?) | supply(Supply?) | tank(TankValve?) | release_all
+
+// The hours from `from` up to but not including `until`, counted from Monday's midnight.
+pub data Span { from: Size, until: Size }
+
+pub fn Span.has(self, hour: Int) -> Bool { @from <= hour < @until }
+
+pub type Desk { overrides: Map<Int, Hold> = Map(), pub is_tripped: Bool = false }
+
+pub fn Desk.new() -> Desk { Desk {} }
+
+pub fn Desk.override_at(self, hour: Int) -> Hold { @overrides.get(hour) else Hold {} }
+
+// A trip outranks the operator's own overrides, and lasts until it's reset.
+pub fn Desk.hold_at(self, hour: Int) -> Hold {
+  if @is_tripped { Hold { ..@override_at(hour), load: :off } } else { @override_at(hour) }
+}
+
+pub fn Desk.set(edit self, span: Span, setting: Setting) {
+  for hour in span.from..span.until {
+    edit hold = @overrides.get_or_insert(hour, Hold {})
+    match setting {
+      :load(load) => hold.load = load
+      :supply(supply) => hold.supply = supply
+      :tank(tank) => hold.tank = tank
+      :release_all => hold = Hold {}
+    }
+  }
+}
+
+// A run of hours that all have the same override.
+pub data Override { span: Span, hold: Hold }
+
+pub fn Desk.overrides_in(self, span: Span) -> List<Override> {
+  var found = List<Override>()
+  for hour in span.from..span.until {
+    hold = @override_at(hour)
+    if hold == Hold {} { continue }
+    if edit found.last() is some(last) and last.hold == hold and last.span.until == hour {
+      last.span.until += 1
+    } else {
+      found.push(Override { span: Span { from: hour, until: hour + 1 }, hold })
+    }
+  }
+
+  found
+}

@@ -1,0 +1,130 @@
+// Two days at the plant. The campus follows the plan's first order in the real weather, and the
+// plan is made again on every hour, and whenever the operator does anything.
+import ./brief { Brief, Hold, horizon }
+import ./campus { Campus, Conditions }
+import ./desk { Desk, Setting, Span }
+import ./outlook { Outlook, Surprise }
+import ./pipe { slug_at }
+import ./plan { Plan }
+import ./plant { Order }
+import ./routine { follow_routine }
+import ./scenario { Scenario }
+import ./search
+import ./units { degree, megawatt_hour, steps_an_hour }
+
+pub const first_hour = 6
+pub const end_hour = first_hour + 48
+
+// An hour changes little, so its search can be short enough not to stall the animation.
+const passes_on_the_hour = 2
+const passes_after_news = 6
+
+// `past` has the campus at every earlier step, from Monday's midnight on.
+pub type Shift {
+  pub readonly outlook: Outlook,
+  pub readonly desk: Desk,
+  pub readonly campus: Campus,
+  pub readonly plan: Plan,
+  past: List<Campus>,
+}
+  // The plan is never stale. It was made in this hour, from the latest news and overrides.
+  claim is_current(@plan.brief, @campus, @outlook, @desk)
+
+spec fn is_current(brief: Brief, campus: Campus, outlook: Outlook, desk: Desk) -> Bool {
+  brief.start.hour() == campus.hour() and every later in 0..horizon {
+    brief.holds[later] == desk.hold_at(campus.hour() + later)
+      and brief.conditions[later] == outlook.expected(campus.hour() + later)
+  }
+}
+
+pub type Command = set(Span, Setting) | trip | reset | announce(Surprise)
+
+pub fn Shift.new(scenario: Scenario) -> Shift {
+  (outlook, desk) = (Outlook(scenario), Desk())
+  var campus = Campus(0, slug_at(68 * degree), 20 * degree, 12 * megawatt_hour)
+  var past = List<Campus>()
+  while campus.hour() < first_hour {
+    past.push(campus)
+    follow_routine(edit campus, outlook)
+  }
+
+  campus = campus.with_fresh_books()
+  plan = make_plan(campus, outlook, desk, search.first_guess(), passes_after_news)
+  Shift { outlook, desk, campus, plan, past }
+}
+
+pub fn Shift.is_over(self) -> Bool { @campus.hour() >= end_hour }
+
+// What the plant is doing now.
+pub fn Shift.order(self) -> Order { @plan.orders[0] }
+
+// What has happened up to now, and what's forecast after that.
+pub fn Shift.campus_at(self, time: Int) -> read Campus {
+  if time < @campus.time { return @past[time] }
+  if time == @campus.time { return @campus }
+  @plan.forecast[time - @plan.brief.start.time]
+}
+
+pub fn Shift.conditions_at(self, hour: Size) -> Conditions {
+  if hour <= @campus.hour() { @outlook.actual(hour) } else { @outlook.expected(hour) }
+}
+
+// Moves on by five minutes.
+pub fn Shift.advance(edit self) {
+  // The plant carries out the plan's order, which obeys the operator.
+  claim @campus == (old @campus).after(old @order(), old @outlook.actual(@campus.hour()))
+  claim if (old @desk.hold_at(@campus.hour())).load is some(load) { @campus.load == load }
+  claim if old @desk.is_tripped { @campus.ledger.produced == old @campus.ledger.produced }
+
+  campus = @campus.after(@order(), @outlook.actual(@campus.hour()))
+  if campus.hour() != @campus.hour() {
+    @plan = make_plan(campus, @outlook, @desk, an_hour_later(@plan), passes_on_the_hour)
+  }
+
+  @past.push(replace(edit @campus, campus))
+}
+
+// A command takes effect at once, even in the middle of an hour. It changes nothing on the campus
+// until time moves on.
+pub fn Shift.obey(edit self, command: Command) {
+  claim @campus == old @campus
+  claim if command is :trip { @desk.is_tripped }
+
+  now = @campus.hour()
+  match command {
+    :set(span, setting) => @desk.set(Span { from: max(span.from, now), until: span.until }, setting)
+    :trip => @desk.is_tripped = true
+    :reset => @desk.is_tripped = false
+    :announce(surprise) => @outlook.announce(surprise, now)
+  }
+
+  @plan = make_plan(@campus, @outlook, @desk, without_holds(@plan), passes_after_news)
+}
+
+fn an_hour_later(plan: Plan) -> List<Order> {
+  plan.orders[1..] + [Order { load: :full, supply: plan.orders[horizon - 1].supply }]
+}
+
+// What was held wasn't the planner's choice, and mustn't linger once it has been given back.
+fn without_holds(plan: Plan) -> List<Order> {
+  var guess = copy plan.orders
+  for hour, hold in plan.brief.holds {
+    guess[hour].tank = :open
+    if hold.load is not none { guess[hour].load = :full }
+    if hold != Hold {} { guess[hour].supply = search.usual_supply }
+  }
+
+  guess
+}
+
+fn make_plan(campus: Campus, outlook: Outlook, desk: Desk, guess: [Order], passes: Int) -> Plan {
+  claim is_current(result.brief, campus, outlook, desk)
+
+  brief = Brief {
+    start: campus,
+    conditions: List.filled_by(horizon, later => outlook.expected(campus.hour() + later)),
+    holds: List.filled_by(horizon, later => desk.hold_at(campus.hour() + later)),
+  }
+
+  Plan(brief, search.improve(brief, guess, passes))
+}

@@ -1,0 +1,66 @@
+import ./plan { first_chill }
+
+fn run_hours(edit shift: Shift, hours: Int) {
+  for _ in 0..hours * steps_an_hour { shift.advance() }
+}
+
+test "left alone, the plan keeps everyone warm for less than the old routine costs" {
+  set_time_limit(120s)
+  var shift = Shift(Scenario.all[each(0..Scenario.all.size)])
+  var routine = copy shift.campus, steps_stopped = 0
+  while not shift.is_over() {
+    shift.advance()
+    follow_routine(edit routine, shift.outlook)
+    if shift.campus.load == :off { steps_stopped += 1 }
+  }
+
+  expect shift.campus.cold_steps() == 0 and steps_stopped > 0
+  expect shift.campus.bill.net() < routine.bill.net() / 2
+}
+
+test "a shift opens at 06:00 with nothing on its books, and remembers the night" {
+  shift = Shift(:winter)
+  expect shift.campus.time == 72 and shift.campus.bill.net() == 0
+  expect shift.campus.delivered() == 0 and shift.campus.stored() == 0
+  expect [0, 71, 72, 73, 400].all(time => shift.campus_at(time).time == time)
+}
+
+test "after a trip the rooms go cold at about the time that's forecast, and recover after a reset" {
+  set_time_limit(120s)
+  var shift = Shift(:cold_snap)
+  shift.obey(:trip)
+  chill = first_chill(shift.plan.brief, shift.plan.forecast) else panic("no cold is forecast")
+  while shift.campus.cold_steps() == 0 { shift.advance() }
+  expect (shift.campus.time - chill.time).abs() <= steps_an_hour
+  expect shift.campus.ledger.produced == 0
+
+  shift.obey(:reset)
+  expect shift.order().load == :full
+  run_hours(edit shift, 8)
+  expect not shift.campus.has_cold_building(shift.conditions_at(shift.campus.hour()))
+}
+
+test "an override starts in the middle of an hour, ends on time, and can't reach into the past" {
+  var shift = Shift(:winter)
+  for _ in 0..15 { shift.advance() }
+  shift.obey(:set(Span { from: 6, until: 8 }, :tank(:shut)))
+  expect shift.order().tank == :shut and shift.desk.override_at(6) == Hold {}
+  for _ in 0..9 { shift.advance() }
+  expect shift.order().tank == :open
+}
+
+test "an override that's given back leaves nothing behind in the plan" {
+  var shift = Shift(:winter)
+  evening = Span { from: 17, until: 20 }
+  shift.obey(:set(evening, :load(:off)))
+  shift.obey(:set(evening, :tank(:shut)))
+  shift.obey(:set(evening, :release_all))
+  expect shift.plan.orders[11..14].all(order => order.load == :full and order.tank == :open)
+}
+
+test "news of a cold front makes the plan give up shutdowns" {
+  var shift = Shift(:winter)
+  before = shift.plan.orders.count(order => order.load == :off)
+  shift.obey(:announce(:cold_front))
+  expect shift.plan.orders.count(order => order.load == :off) < before
+}
