@@ -1,7 +1,4 @@
 import ./brief { Hold }
-import ./building { Usage, site_count }
-import ./campus { Campus }
-import ./pipe { slug_at, temperature_of }
 import ./plan { Plan, first_chill }
 import ./plant { tank_capacity }
 import ./samples { off_in, shutdowns, steady_brief }

@@ -1,0 +1,51 @@
+// How the page writes its times and quantities.
+import ../rules/units { Heat, Money, Temperature, dollar, minutes_a_step, steps_an_hour }
+
+const days = ["Mon", "Tue", "Wed", "Thu", "Fri", "Sat", "Sun"]
+
+pub fn clock(time: Int) -> Text {
+  minutes = (time % steps_an_hour) * minutes_a_step
+  "{((time / steps_an_hour) % 24).zero_pad(2)}:{minutes.zero_pad(2)}"
+}
+
+pub fn day(hour: Int) -> Text { days[(hour / 24) % 7] }
+
+pub fn day_and_clock(time: Int) -> Text { "{day(time / steps_an_hour)} {clock(time)}" }
+
+pub fn on_the_hour(hour: Int) -> Text { clock(hour * steps_an_hour) }
+
+pub fn duration(steps: Int) -> Text {
+  (hours, minutes) = (steps / steps_an_hour, (steps % steps_an_hour) * minutes_a_step)
+  if hours == 0 {
+    "{minutes} min"
+  } else if minutes == 0 {
+    "{hours} h"
+  } else {
+    "{hours} h {minutes} min"
+  }
+}
+
+fn rounded(amount: Int, unit: Int) -> Int { (amount + unit / 2).floor_div(unit) }
+
+fn sign(number: Int) -> Str {
+  if number < 0 { "−" } else { "" }
+}
+
+pub fn whole(number: Int) -> Text { "{sign(number)}{number.abs().with_commas()}" }
+
+fn tenths(count: Int) -> Text { "{sign(count)}{count.abs() / 10}.{count.abs() % 10}" }
+
+pub fn degrees(temperature: Temperature) -> Text { whole(rounded(temperature, 1000)) }
+
+// A room's temperature is rounded down, so that one that's too cold never reads 19.0.
+pub fn room_degrees(temperature: Temperature) -> Text { tenths(temperature.floor_div(100)) }
+
+pub fn megawatt_hours(heat: Heat) -> Text { tenths(rounded(heat, 100_000)) }
+
+// The rate of so much heat in each step.
+pub fn megawatts(heat: Heat) -> Text { megawatt_hours(heat * steps_an_hour) }
+
+pub fn dollars(money: Money) -> Text {
+  count = rounded(money, dollar)
+  "{sign(count)}${count.abs().with_commas()}"
+}
