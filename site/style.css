@@ -4,6 +4,7 @@
 
 /* A control room is kept dim, so the page is always dark. */
 :root {
+  color-scheme: dark;
   --font-size: 14px;
   --ink: #e8edf6;
   --dim: #9aa7bd;
@@ -17,13 +18,14 @@
   --alarm: #ff7a70;
 }
 
-body {
+html, body {
   background: #0a0f18;
   color: var(--ink);
   font-variant-numeric: tabular-nums;
 }
 
 .console {
+  background: none;
   display: grid;
   gap: 12px;
   max-width: 1640px;

@@ -8,11 +8,11 @@ data Stop { at: F64, hex: Int }
 // These are a thermal camera's colors, by degrees Celsius. They get lighter as they get hotter.
 const water_stops = [
   Stop { at: 20.0, hex: 0x1d3b7a },
-  Stop { at: 38.0, hex: 0x45429e },
-  Stop { at: 50.0, hex: 0x8c3fa0 },
-  Stop { at: 62.0, hex: 0xcf4470 },
-  Stop { at: 73.0, hex: 0xf5793b },
-  Stop { at: 84.0, hex: 0xffb840 },
+  Stop { at: 33.0, hex: 0x45429e },
+  Stop { at: 43.0, hex: 0x8c3fa0 },
+  Stop { at: 53.0, hex: 0xcf4470 },
+  Stop { at: 64.0, hex: 0xf5793b },
+  Stop { at: 77.0, hex: 0xffb840 },
   Stop { at: 95.0, hex: 0xfff0a0 },
 ]
 
@@ -38,7 +38,7 @@ const horizon_stops = [
 pub fn of_water(temperature: Temperature) -> Color { blend(water_stops, F64(temperature) / 1000.0) }
 
 // Whether text on water of this temperature has to be dark to be read.
-pub fn is_bright(temperature: Temperature) -> Bool { temperature >= 66_000 }
+pub fn is_bright(temperature: Temperature) -> Bool { temperature >= 57_000 }
 
 pub fn of_zenith(hour_of_day: F64) -> Color { blend(zenith_stops, hour_of_day) }
 
@@ -60,4 +60,4 @@ fn mix(low: Int, high: Int, share: F64) -> Int {
 }
 
 expect of_water(8000) == Color { red: 0x1d, green: 0x3b, blue: 0x7a }
-expect of_water(89_500) == Color { red: 255, green: 212, blue: 112 }
+expect of_water(86_000) == Color { red: 255, green: 212, blue: 112 }

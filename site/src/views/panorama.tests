@@ -1,0 +1,31 @@
+import test_tabs { css, open_tab }
+import ../reading { skip_hours, text_of }
+import ../rules/shift { Shift }
+import ./words
+
+with test_tabs
+
+test "the signs and the lit windows follow the class schedule" {
+  tab = open_tab("/")
+  expect tab.texts(css(".building .status"))
+    == ["Warming up", "Empty", "Empty", "Empty", "In use", "In use"]
+  skip_hours(tab, 3)
+  expect tab.texts(css(".building.occupied .name"))
+    == ["Science Labs", "Lecture Hall", "Library", "North Dorm"]
+}
+
+test "each building shows its own temperature and valve, and the plant its tank and load" {
+  tab = open_tab("/")
+  skip_hours(tab, 1)
+  var shift = Shift(:winter)
+  for _ in 0..12 { shift.advance() }
+  campus = shift.campus
+
+  expect tab.texts(css(".building .room"))
+    == Site.all.map(site => "{words.room_degrees(campus.temperature(site))}°")
+  expect text_of(tab, "[data-site=labs] .opening") == "100% open"
+  expect text_of(tab, "[data-site=north] .opening") == "{campus.building(:north).valve}% open"
+  expect text_of(tab, ".works .stock") == "{words.megawatt_hours(campus.tank)} MWh"
+  expect tab.attribute(css(".works .hot"), "height") == "{112.0 * F64(campus.tank) / 30_000_000.0}"
+  expect text_of(tab, ".works .load") == shift.order().load.label
+}
