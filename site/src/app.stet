@@ -1,10 +1,12 @@
 // A console for a campus heating plant. The rules are in rules/, and the state is in console.stet.
 import ./views/panorama { Panorama }
+import ./views/timeline { Timeline }
 import ./views/top_bar { TopBar }
 
 view Page() {
   <main class="console dark">
     <TopBar/>
     <Panorama/>
+    <Timeline/>
   </main>
 }

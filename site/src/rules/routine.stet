@@ -2,10 +2,12 @@
 // the yardstick for what the plan saves.
 import ./campus { Campus }
 import ./outlook { Outlook }
-import ./plant { Order, tank_capacity }
+import ./plant { Load, Order, tank_capacity }
+import ./units { steps_an_hour }
 
-// It never stops, always sends 85 °C, and keeps the tank half full.
+// It never stops, and always sends 85 °C. On each hour, it picks a load to keep the tank half full.
 pub fn follow_routine(edit campus: Campus, outlook: Outlook) {
-  order = Order { load: if campus.tank < tank_capacity / 2 { :full } else { :half }, supply: 85 }
-  campus.advance(order, outlook.actual(campus.hour()))
+  wanted: Load = if campus.tank < tank_capacity / 2 { :full } else { :half }
+  load = if campus.time % steps_an_hour == 0 { wanted } else { campus.load }
+  campus.advance(Order { load, supply: 85 }, outlook.actual(campus.hour()))
 }

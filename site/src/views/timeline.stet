@@ -1,0 +1,153 @@
+// The plan, hour by hour: what it was given, what it orders, and where that heat goes.
+import ../console
+import ../rules/building { Site }
+import ../rules/campus { Campus, Conditions }
+import ../rules/pipe { temperature_of }
+import ../rules/plant { Load, break_even_price, tank_capacity }
+import ../rules/units { steps_an_hour }
+import ./color
+import ./plots { hour_count, map_depth, step_count }
+import ./words
+
+// One column. `load` and `sent` are those of the hour's last step.
+data Column { key hour: Int, conditions: Conditions, load: Load, sent: Int }
+
+live columns = List.filled_by(hour_count, at => column_for(plots.first_hour(console.shift) + at))
+
+fn column_for(hour: Int) -> Column {
+  campus = console.shift.campus_at((hour + 1) * steps_an_hour)
+  Column {
+    hour,
+    conditions: console.shift.conditions_at(hour),
+    load: campus.load,
+    sent: temperature_of(campus.water[0]),
+  }
+}
+
+pub view Timeline() {
+  live elapsed = F64(console.now - plots.first_step(console.shift)) + console.glide
+
+  <section class="panel timeline" aria-label="The plan">
+    <header>
+      <h2>"The plan"</h2>
+      <ul class="legend">
+        <li><i class="key pays"></i>"Power pays for its gas"</li>
+        <li><i class="key in-use"></i>"Building in use"</li>
+        <li><i class="key too-cold"></i>"Below 19 °C"</li>
+      </ul>
+    </header>
+    <div class="scroller">
+      <div class="chart">
+        <Hours/>
+        <Weather/>
+        <Prices/>
+        <Generator/>
+        <TankLevel/>
+        <Supply/>
+        <HeatMap/>
+        <div class="overlay">
+          <div class="past" style.width="{100.0 * @elapsed / F64(step_count)}%"></div>
+        </div>
+      </div>
+    </div>
+  </section>
+}
+
+view Lane(title: Str, unit: Str = "", children: view(), ...div) {
+  <div class="title">"{title} "<small>{unit}</small></div>
+  <div class="lane" ...>children()</div>
+}
+
+view Hours() {
+  <Lane title="" class="hours">
+    for column in @columns {
+      <span class.midnight={column.hour % 24 == 0}>
+        if column.hour % 24 == 0 {
+          {words.day(column.hour)}
+        } else {
+          {(column.hour % 24).zero_pad(2)}
+        }
+      </span>
+    }
+  </Lane>
+}
+
+view Weather() {
+  <Lane title="Outside" unit="°C" class="weather">
+    for column in @columns { <span>{words.degrees(column.conditions.outside)}</span> }
+  </Lane>
+}
+
+view Prices() {
+  live dearest = max(@columns.map(column => column.conditions.price).max() else 0, 200)
+
+  <Lane title="Power" unit="$/MWh" class="prices">
+    for column in @columns {
+      price = column.conditions.price
+      <span class.pays={price >= break_even_price} class.negative={price < 0}>
+        {words.whole(price)}
+        <i style.height="{30 * max(price, 0) / @dearest}px"></i>
+      </span>
+    }
+  </Lane>
+}
+
+view Generator() {
+  <Lane title="Generator" class="loads">
+    <Area path={plots.area(console.shift, campus => 100 * campus.load.heat / Load.full.heat)}/>
+    for column in @columns {
+      <span class.off={column.load == :off}>{column.load.label}</span>
+    }
+  </Lane>
+}
+
+view TankLevel() {
+  <Lane title="Tank" unit="0–30 MWh" class="tank">
+    <Area path={plots.area(console.shift, campus => 100 * campus.tank / tank_capacity)}/>
+  </Lane>
+}
+
+view Area(path: Str) {
+  <svg viewBox="0 0 {step_count} 100" preserveAspectRatio="none" aria-hidden="true">
+    <path class="area" d={path}/>
+  </svg>
+}
+
+view Supply() {
+  <Lane title="Water sent" unit="°C" class="supply">
+    for column in @columns {
+      paint = color.of_water(column.sent)
+      <span
+        class.bright={color.is_bright(column.sent)}
+        style.background-color="rgb({paint.red} {paint.green} {paint.blue})"
+      >
+        {words.degrees(column.sent)}
+      </span>
+    }
+  </Lane>
+}
+
+view HeatMap() {
+  <div class="sites">
+    for site in Site.all {
+      <span style.top="{100 * site.delay / map_depth}%">{site.title}</span>
+    }
+  </div>
+  <div class="lane heat-map">
+    <svg
+      viewBox="0 0 {step_count} {map_depth}"
+      preserveAspectRatio="none"
+      role="img"
+      aria-label="The water's temperature along the main. Each change slants to the right, reaching North Dorm two hours after it's sent."
+    >
+      for band in plots.heat_map(console.shift) {
+        paint = color.of_water(band.temperature)
+        <path class="band" d={band.path} fill="rgb({paint.red} {paint.green} {paint.blue})"/>
+      }
+      for site in Site.all {
+        <path class="in-use" data-site={site.name} d={plots.occupied_strokes(console.shift, site)}/>
+        <path class="too-cold" data-site={site.name} d={plots.cold_strokes(console.shift, site)}/>
+      }
+    </svg>
+  </div>
+}

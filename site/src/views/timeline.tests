@@ -1,0 +1,29 @@
+import test_tabs { css, open_tab }
+import ../reading { skip_hours }
+import ../rules/shift { Shift }
+
+with test_tabs
+
+test "the timeline lines up each hour with its weather, its price and its classes" {
+  tab = open_tab("/")
+  expect tab.texts(css(".hours span"))[..6] == ["02", "03", "04", "05", "06", "07"]
+  expect tab.texts(css(".prices span"))[..6] == ["24", "22", "25", "38", "72", "128"]
+  expect tab.texts(css(".prices span.pays")) == ["142", "186", "214", "172"]
+
+  // At 14:00 the mean is −2.42 °C, and the afternoon adds four degrees.
+  expect tab.texts(css(".weather span"))[12] == "2"
+
+  // Lectures are from 09:00 to 13:00 and from 15:00 to 18:00, and the timeline starts at 02:00.
+  expect tab.attribute(css("path.in-use[data-site=lectures]"), "d") == "M 84 8 H 132 M 156 8 H 192"
+  skip_hours(tab, 1)
+  expect tab.texts(css(".prices span"))[..2] == ["22", "25"]
+  expect tab.attribute(css("path.in-use[data-site=lectures]"), "d") == "M 72 8 H 120 M 144 8 H 180"
+}
+
+test "the coming hours show the plan's own orders" {
+  tab = open_tab("/")
+  plan = Shift(:winter).plan
+  expect tab.texts(css(".loads span"))[4..]
+    == plan.orders[..24].map(order => Text(order.load.label))
+  expect tab.texts(css(".supply span"))[3..5] == ["85", "{plan.orders[0].supply}"]
+}
