@@ -36,6 +36,15 @@ html, body {
 
 .console > * { min-width: 0 }
 
+.desk { display: grid; grid-template-columns: minmax(0, 1fr) 324px; gap: 12px }
+.screens, .sidebar { display: flex; flex-direction: column; gap: 12px; min-width: 0 }
+.screens > :last-child, .sidebar > :last-child { flex-grow: 1 }
+
+@media (max-width: 1240px) {
+  .desk { grid-template-columns: minmax(0, 1fr) }
+  .sidebar { display: grid; grid-template-columns: repeat(auto-fit, minmax(min(300px, 100%), 1fr)) }
+}
+
 .panel {
   min-width: 0;
   padding: 14px;

@@ -1,4 +1,5 @@
 // A console for a campus heating plant. The rules are in rules/, and the state is in console.stet.
+import ./views/controls { Controls }
 import ./views/panorama { Panorama }
 import ./views/timeline { Timeline }
 import ./views/top_bar { TopBar }
@@ -6,7 +7,14 @@ import ./views/top_bar { TopBar }
 view Page() {
   <main class="console dark">
     <TopBar/>
-    <Panorama/>
-    <Timeline/>
+    <div class="desk">
+      <div class="screens">
+        <Panorama/>
+        <Timeline/>
+      </div>
+      <div class="sidebar">
+        <Controls/>
+      </div>
+    </div>
   </main>
 }

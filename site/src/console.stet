@@ -1,6 +1,7 @@
 // The page's state: the shift that's being played, and the clock that drives it.
+import ./rules/desk { Span }
 import ./rules/scenario { Scenario }
-import ./rules/shift { Shift }
+import ./rules/shift { Command, Shift }
 import ./rules/units { steps_an_hour }
 
 pub table Speed | label: Str | steps_a_second: F64 {
@@ -16,12 +17,30 @@ pub var speed = Speed.slow
 // How far the water has slid toward its next place, from 0 to 1. Only the picture uses it.
 pub var glide = 0.0
 
+// The hour that was chosen on the timeline, or none for the present one, and how many hours from
+// then the controls apply to.
+var picked_hour: Size? = none
+pub var span_length: Size = 3
+
 pub live now = @shift.campus.time
 pub live hour = @shift.campus.hour()
 pub live conditions = @shift.conditions_at(@hour)
 
+// Once the clock reaches the hour that was picked, the controls move along with it.
+live span_start = max(@picked_hour else 0, @hour)
+pub live span = Span { from: @span_start, until: @span_start + @span_length }
+
+pub fn pick_hour(chosen: Size) { @picked_hour = chosen }
+
+pub fn set_span_length(hours: Size) { @span_length = hours }
+
+pub fn obey(command: Command) {
+  if not @shift.is_over() { @shift.obey(command) }
+}
+
 pub fn start_over(scenario: Scenario) {
   @shift = Shift(scenario)
+  @picked_hour = none
   @is_running = false
   @glide = 0.0
 }

@@ -58,3 +58,10 @@ path.too-cold { stroke: var(--frost); stroke-width: 9 }
 
 .overlay { position: absolute; inset: 0 0 0 var(--titles); display: flex }
 .past { position: absolute; inset: 0 auto 0 0; border-right: 2px solid #fff; background: #141b2980; pointer-events: none }
+
+.key.by-hand { border: 2px solid var(--hand) }
+.held { box-shadow: inset 0 0 0 2px var(--hand) }
+.hour { flex: 1 1 0; min-width: 0; height: auto; padding: 0; border-radius: 0; background: none; opacity: 1 }
+.hour:enabled { cursor: pointer }
+.hour:enabled:hover { background: #ffffff22 }
+.hour.chosen { border-block: 2px solid var(--hand); background: #d3b3ff1c }

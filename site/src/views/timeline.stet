@@ -1,5 +1,6 @@
 // The plan, hour by hour: what it was given, what it orders, and where that heat goes.
 import ../console
+import ../rules/brief { Hold }
 import ../rules/building { Site }
 import ../rules/campus { Campus, Conditions }
 import ../rules/pipe { temperature_of }
@@ -10,15 +11,16 @@ import ./plots { hour_count, map_depth, step_count }
 import ./words
 
 // One column. `load` and `sent` are those of the hour's last step.
-data Column { key hour: Int, conditions: Conditions, load: Load, sent: Int }
+data Column { key hour: Size, conditions: Conditions, hold: Hold, load: Load, sent: Int }
 
 live columns = List.filled_by(hour_count, at => column_for(plots.first_hour(console.shift) + at))
 
-fn column_for(hour: Int) -> Column {
+fn column_for(hour: Size) -> Column {
   campus = console.shift.campus_at((hour + 1) * steps_an_hour)
   Column {
     hour,
     conditions: console.shift.conditions_at(hour),
+    hold: console.shift.desk.override_at(hour),
     load: campus.load,
     sent: temperature_of(campus.water[0]),
   }
@@ -32,6 +34,7 @@ pub view Timeline() {
       <h2>"The plan"</h2>
       <ul class="legend">
         <li><i class="key pays"></i>"Power pays for its gas"</li>
+        <li><i class="key by-hand"></i>"Your override"</li>
         <li><i class="key in-use"></i>"Building in use"</li>
         <li><i class="key too-cold"></i>"Below 19 °C"</li>
       </ul>
@@ -46,11 +49,27 @@ pub view Timeline() {
         <Supply/>
         <HeatMap/>
         <div class="overlay">
+          <HourButtons/>
           <div class="past" style.width="{100.0 * @elapsed / F64(step_count)}%"></div>
         </div>
       </div>
     </div>
   </section>
+}
+
+// These cover the chart, to choose where an override starts. The From list does that for a
+// keyboard.
+view HourButtons() {
+  for column in @columns {
+    <button
+      class="plain hour"
+      class.chosen={console.span.has(column.hour)}
+      tabindex="-1"
+      aria-label="Choose {words.day(column.hour)} {words.on_the_hour(column.hour)}"
+      disabled={column.hour < console.hour}
+      on.click={console.pick_hour(column.hour)}
+    ></button>
+  }
 }
 
 view Lane(title: Str, unit: Str = "", children: view(), ...div) {
@@ -96,7 +115,9 @@ view Generator() {
   <Lane title="Generator" class="loads">
     <Area path={plots.area(console.shift, campus => 100 * campus.load.heat / Load.full.heat)}/>
     for column in @columns {
-      <span class.off={column.load == :off}>{column.load.label}</span>
+      <span class.off={column.load == :off} class.held={column.hold.load is not none}>
+        {column.load.label}
+      </span>
     }
   </Lane>
 }
@@ -104,6 +125,7 @@ view Generator() {
 view TankLevel() {
   <Lane title="Tank" unit="0–30 MWh" class="tank">
     <Area path={plots.area(console.shift, campus => 100 * campus.tank / tank_capacity)}/>
+    for column in @columns { <span class.held={column.hold.tank is not none}></span> }
   </Lane>
 }
 
@@ -119,6 +141,7 @@ view Supply() {
       paint = color.of_water(column.sent)
       <span
         class.bright={color.is_bright(column.sent)}
+        class.held={column.hold.supply is not none}
         style.background-color="rgb({paint.red} {paint.green} {paint.blue})"
       >
         {words.degrees(column.sent)}

@@ -1,4 +1,6 @@
 // How the page writes its times and quantities.
+import ../rules/brief { Hold }
+import ../rules/desk { Span }
 import ../rules/units { Heat, Money, Temperature, dollar, minutes_a_step, steps_an_hour }
 
 const days = ["Mon", "Tue", "Wed", "Thu", "Fri", "Sat", "Sun"]
@@ -13,6 +15,18 @@ pub fn day(hour: Int) -> Text { days[(hour / 24) % 7] }
 pub fn day_and_clock(time: Int) -> Text { "{day(time / steps_an_hour)} {clock(time)}" }
 
 pub fn on_the_hour(hour: Int) -> Text { clock(hour * steps_an_hour) }
+
+pub fn span(hours: Span) -> Text {
+  "{day(hours.from)} {on_the_hour(hours.from)}–{on_the_hour(hours.until)}"
+}
+
+pub fn hold(held: Hold) -> Text {
+  var parts = List<Text>()
+  if held.load is some(load) { parts.push("generator {load.label.lower_ascii()}") }
+  if held.supply is some(supply) { parts.push("water {supply} °C") }
+  if held.tank is some(tank) { parts.push("tank {tank.label.lower_ascii()}") }
+  parts.join(", ")
+}
 
 pub fn duration(steps: Int) -> Text {
   (hours, minutes) = (steps / steps_an_hour, (steps % steps_an_hour) * minutes_a_step)

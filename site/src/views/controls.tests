@@ -1,0 +1,74 @@
+import test_tabs { BrowserTab, css, open_tab, wait }
+import ../reading { clock, skip_hours, text_of }
+
+with test_tabs
+
+fn overrides(tab: BrowserTab) -> List<Text> { tab.texts(css(".overrides li span")) }
+
+test "hotter water leaves at once, and reaches North Dorm two hours later" {
+  tab = open_tab("/")
+  tab.click("Generator: Full")
+  tab.click("Water: 70")
+  skip_hours(tab, 1)
+  tab.click("Water: 95")
+  skip_hours(tab, 1)
+  expect text_of(tab, ".slug[data-place='0']") == "95"
+
+  // After two hours, the first hot slug is one place short of the dorm.
+  skip_hours(tab, 1)
+  slugs = tab.texts(css(".slug")).map(text => text.to_int() else 0)
+  expect slugs[23] >= slugs[24] + 10
+}
+
+test "an override covers the chosen hours, is marked on the timeline, and can be given back" {
+  tab = open_tab("/")
+  tab.click("Choose Mon 17:00")
+  tab.type("For", "2 hours")
+  tab.click("Generator: Off")
+  tab.click("Tank: Shut")
+  expect overrides(tab) == ["Mon 17:00–19:00 generator off, tank shut"]
+  expect tab.texts(css(".loads span"))[15..17] == ["Off", "Off"]
+  expect tab.count(css(".loads .held")) == 2 and tab.count(css(".tank .held")) == 2
+  expect tab.attribute("Generator: Off", "aria-pressed") == "true"
+
+  tab.click("Tank: Plan")
+  expect overrides(tab) == ["Mon 17:00–19:00 generator off"]
+  tab.click("Give Mon 17:00–19:00 back to the plan")
+  expect overrides(tab).is_empty() and tab.count(css(".held")) == 0
+  expect tab.texts(css(".loads span"))[15..17] == ["Full", "Full"]
+}
+
+test "the controls follow the clock once it reaches the chosen hour, and an override runs out" {
+  tab = open_tab("/")
+  tab.type("From", "Mon 07:00")
+  tab.click("Generator: Half")
+  expect tab.is_disabled("Choose Mon 05:00")
+  skip_hours(tab, 2)
+  expect tab.value("From") == "8" and text_of(tab, ".works .load") == "Half"
+  expect overrides(tab) == ["Mon 08:00–10:00 generator half"]
+  skip_hours(tab, 2)
+  expect overrides(tab).is_empty() and tab.attribute("Generator: Plan", "aria-pressed") == "true"
+}
+
+test "a trip outranks an override, chills the buildings, and lasts until it's reset" {
+  tab = open_tab("/")
+  tab.click("Generator: Full")
+  tab.click("Trip the generator")
+  expect text_of(tab, ".works .load") == "Tripped"
+  expect tab.texts(css(".loads span"))[4..].all(load => load == "Off")
+  expect tab.count(css(".building.cold")) == 0
+  skip_hours(tab, 16)
+  expect text_of(tab, "[data-site=north] .status") == "Too cold"
+  tab.click("Reset the generator")
+  expect text_of(tab, ".works .load") == "Full"
+}
+
+test "starting over clears a trip, the overrides and the chosen hour" {
+  tab = open_tab("/")
+  tab.click("Choose Mon 17:00")
+  tab.click("Water: 90")
+  tab.click("Trip the generator")
+  tab.click("Start over")
+  expect overrides(tab).is_empty() and tab.value("From") == "6"
+  expect tab.is_visible("Trip the generator")
+}
