@@ -1,4 +1,5 @@
 // A console for a campus heating plant. The rules are in rules/, and the state is in console.stet.
+import ./views/advice { Advice }
 import ./views/controls { Controls }
 import ./views/panorama { Panorama }
 import ./views/timeline { Timeline }
@@ -13,6 +14,7 @@ view Page() {
         <Timeline/>
       </div>
       <div class="sidebar">
+        <Advice/>
         <Controls/>
       </div>
     </div>

@@ -1,5 +1,6 @@
 // The page's state: the shift that's being played, and the clock that drives it.
 import ./rules/desk { Span }
+import ./rules/reasons
 import ./rules/scenario { Scenario }
 import ./rules/shift { Command, Shift }
 import ./rules/units { steps_an_hour }
@@ -25,6 +26,8 @@ pub var span_length: Size = 3
 pub live now = @shift.campus.time
 pub live hour = @shift.campus.hour()
 pub live conditions = @shift.conditions_at(@hour)
+
+pub live refusals = reasons.refusals(@shift.plan)
 
 // Once the clock reaches the hour that was picked, the controls move along with it.
 live span_start = max(@picked_hour else 0, @hour)

@@ -88,11 +88,12 @@ fn last_cold_hour(brief: Brief, forecast: [Campus]) -> Int? {
   none
 }
 
-// The first moment at which the forecast has an occupied building too cold, and which it is.
+// A moment at which a forecast has an occupied building too cold.
 pub data Chill { site: Site, time: Int }
 
-pub fn first_chill(brief: Brief, forecast: [Campus]) -> Chill? {
+pub fn first_chill(brief: Brief, forecast: [Campus], from: Int = 0) -> Chill? {
   for moment, campus in forecast {
+    if campus.time < from { continue }
     conditions = brief.conditions[brief.hour_of(moment)]
     if Site.all.first_where(site => campus.is_too_cold(site, conditions)) is some(site) {
       return Chill { site, time: campus.time }

@@ -1,7 +1,7 @@
 // The plant has a gas generator and a hot water tank. The generator makes heat whenever it makes
 // electricity, and that heat has to go somewhere: into the main, into the tank, or up the fans.
 import ./pipe { Slug, slug_at }
-import ./units { Heat, Money, degree, dollar, megawatt_hour }
+import ./units { Heat, Money, degree, dollar, megawatt_hour, steps_an_hour }
 
 // What the generator makes and burns in one step. `power` and `gas` are in kilowatt-hours.
 pub table Load | label: Str | heat: Heat | power: Int | gas: Int {
@@ -70,6 +70,11 @@ pub fn Bill.charge(edit self, previous: Load, load: Load, price: Int) {
   @gas += load.gas * gas_price
   @power_sold += load.power * price
   if previous == :off and load != :off { @starts += start_cost }
+}
+
+// What an hour's power earns, less its gas.
+pub fn hourly_margin(load: Load, price: Int) -> Money {
+  (load.power * price - load.gas * gas_price) * steps_an_hour
 }
 
 // The price of power at which running flat out pays for its gas, even if the heat is thrown away.

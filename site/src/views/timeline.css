@@ -65,3 +65,7 @@ path.too-cold { stroke: var(--frost); stroke-width: 9 }
 .hour:enabled { cursor: pointer }
 .hour:enabled:hover { background: #ffffff22 }
 .hour.chosen { border-block: 2px solid var(--hand); background: #d3b3ff1c }
+
+.key.refused { width: auto; height: auto; font-style: normal }
+.refused::before { content: "❄︎"; color: var(--frost); font-size: 12px }
+.loads .refused::before { position: absolute; inset: 0 0 auto; line-height: 15px }

@@ -34,6 +34,7 @@ pub view Timeline() {
       <h2>"The plan"</h2>
       <ul class="legend">
         <li><i class="key pays"></i>"Power pays for its gas"</li>
+        <li><i class="key refused"></i>"Too cold to stop"</li>
         <li><i class="key by-hand"></i>"Your override"</li>
         <li><i class="key in-use"></i>"Building in use"</li>
         <li><i class="key too-cold"></i>"Below 19 °C"</li>
@@ -115,7 +116,11 @@ view Generator() {
   <Lane title="Generator" class="loads">
     <Area path={plots.area(console.shift, campus => 100 * campus.load.heat / Load.full.heat)}/>
     for column in @columns {
-      <span class.off={column.load == :off} class.held={column.hold.load is not none}>
+      <span
+        class.off={column.load == :off}
+        class.refused={console.refusals.any(refusal => refusal.span.has(column.hour))}
+        class.held={column.hold.load is not none}
+      >
         {column.load.label}
       </span>
     }

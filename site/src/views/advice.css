@@ -1,0 +1,17 @@
+/* The height is held steady, so that the controls below don't move as the sentences change. */
+.advice { display: flex; flex-direction: column; gap: 6px; min-height: 20.5em }
+.headline { font-size: 1.35rem; font-weight: 700; line-height: 1.2 }
+.why { color: var(--dim) }
+.why.refused { color: var(--frost) }
+.detail { display: flex; gap: 8px }
+.detail :global(svg) { flex: none; margin-top: 2px; color: var(--heat) }
+
+.advice .forecast {
+  margin-top: auto;
+  padding: 6px 10px;
+  border-radius: 8px;
+  background: #12301f;
+  color: #a9efc0;
+}
+
+.advice .forecast.cold { background: var(--frost); color: #04222e; font-weight: 600 }

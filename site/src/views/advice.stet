@@ -1,0 +1,96 @@
+// What the plan orders for the chosen hour, why, and whether anyone is going to be cold.
+import icons { Icon }
+import ../console
+import ../rules/building { Site }
+import ../rules/pipe { temperature_of }
+import ../rules/plan { Chill, first_chill }
+import ../rules/plant { Load, Order, break_even_price, hourly_margin }
+import ../rules/reasons { Reason, reason_for }
+import ../rules/units { Heat, Temperature, degree, steps_an_hour }
+import ./words
+
+pub view Advice() {
+  live hour = console.span.from
+  live order = console.shift.plan.orders[@hour - console.hour]
+  live start = console.shift.campus_at(max(@hour * steps_an_hour, console.now))
+  live end = console.shift.campus_at((@hour + 1) * steps_an_hour)
+  live reason = reason_for(console.shift, @hour, console.refusals)
+
+  <section class="panel advice" aria-label="Orders">
+    <h2>"Orders for {words.day_and_clock(@start.time)}–{words.clock(@end.time)}"</h2>
+    <p class="headline">{headline(@order.load, @reason)}</p>
+    <p class="why" class.refused={@reason is :refused(_)}>
+      {explanation(@reason, @order.load, console.shift.conditions_at(@hour).price)}
+    </p>
+    <p class="detail water">
+      <Icon name={icons.thermometer}/>
+      <span>{water_order(@order, temperature_of(@end.water[0]), @start.time + 1)}</span>
+    </p>
+    <p class="detail charge">
+      <Icon name={icons.cylinder}/>
+      <span>{tank_order(@start.tank, @end.tank)}</span>
+    </p>
+    <Warning/>
+  </section>
+}
+
+table headline(load: Load, reason: Reason) -> Str {
+  _     | :tripped => "Generator tripped"
+  :off  | _        => "Stop the generator"
+  :half | _        => "Run at half load"
+  :full | _        => "Run flat out"
+}
+
+fn explanation(reason: Reason, load: Load, price: Int) -> Text {
+  margin = hourly_margin(load, price)
+  match reason {
+    :tripped => "The campus lives on stored heat until you reset it."
+    :overridden => "That's your override, and the plan works round it."
+    :stored_heat_lasts => "Power fetches {words.dollars(price * 1000)}, and needs ${break_even_price} to pay for its gas. Stored heat covers the stop."
+    :power_pays =>
+      "Power fetches ${price}, which earns {words.dollars(margin)} an hour. The heat comes free."
+    :cold_anyway(chill) => "{chill.site.title} is forecast to be too cold at {words.day_and_clock(chill.time)}, so the plan won't stop before then."
+    :refused(refusal) => "On this plan, stopping {words.span(refusal.span)} would save {words.dollars(refusal.saving)}, but leave {refusal.chill.site.title} too cold at {words.day_and_clock(refusal.chill.time)}."
+    :heat_is_wanted => "That loses {words.dollars(-margin)} an hour at this price, but makes heat for now and for later."
+  }
+}
+
+// `sent` is how hot the hour's last slug is forecast to be, and `leaves` is when its next one goes.
+fn water_order(order: Order, sent: Temperature, leaves: Int) -> Text {
+  arrives = words.clock(leaves + Site.north.delay)
+  miss = sent - order.supply * degree
+  if miss <= -degree {
+    "Aim for {order.supply} °C, though the heat only runs to {words.degrees(sent)}. It reaches North Dorm at {arrives}."
+  } else if miss >= degree {
+    "Aim for {order.supply} °C, though it comes back at {words.degrees(sent)}. It reaches North Dorm at {arrives}."
+  } else {
+    "Send water at {order.supply} °C. It reaches North Dorm at {arrives}."
+  }
+}
+
+fn tank_order(before: Heat, after: Heat) -> Text {
+  level = "{words.megawatt_hours(after)} MWh"
+
+  // A change that's smaller than this is mostly the tank's own leak.
+  if (after - before).abs() < 100_000 { return "The tank stays at {level}." }
+  if after > before { "Charge the tank to {level}." } else { "Draw the tank down to {level}." }
+}
+
+view Warning() {
+  live shift = console.shift
+  live cold_now = Site.all.filter(site => @shift.campus.is_too_cold(site, console.conditions))
+  live coming = first_chill(@shift.plan.brief, @shift.plan.forecast, from: console.now + 1)
+
+  <p class="forecast" class.cold={not @cold_now.is_empty() or @coming is not none} role="status">
+    {warning(@cold_now, @coming)}
+  </p>
+}
+
+fn warning(cold_now: [Site], coming: Chill?) -> Text {
+  if not cold_now.is_empty() {
+    return "Too cold now: {cold_now.map(site => site.title).join(", ")}."
+  }
+
+  chill = coming else return "No cold rooms in the forecast."
+  "{chill.site.title} will be too cold at {words.day_and_clock(chill.time)}."
+}

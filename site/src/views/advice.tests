@@ -1,0 +1,53 @@
+import test_tabs { css, open_tab }
+import ../reading { skip_hours, text_of }
+import ../rules/desk { Span }
+import ../rules/reasons { Refusal, refusals }
+import ../rules/shift { Shift }
+
+test "the orders for a peak hour say what it earns, and when its water arrives" with test_tabs {
+  tab = open_tab("/")
+  tab.click("Choose Mon 18:00")
+  tab.click("Water: 70")
+  expect text_of(tab, ".advice h2") == "Orders for Mon 18:00–19:00"
+  expect text_of(tab, ".headline") == "Run flat out"
+
+  // 7.2 MWh at $214 is $1,540.80, and the gas is $979.20.
+  expect text_of(tab, ".why")
+    == "Power fetches $214, which earns $562 an hour. The heat comes free."
+  expect text_of(tab, ".advice .water") == "Send water at 70 °C. It reaches North Dorm at 20:05."
+}
+
+test "a shutdown that the plan refuses is marked on the timeline, and explained" with test_tabs {
+  tab = open_tab("/")
+  refused = refusals(Shift(:winter).plan)
+  expect tab.count(css(".loads .refused")) == refused.sum(it => it.span.until - it.span.from)
+
+  refusal = refused.first_where(it => it.span.has(20)) else panic("the evening has no refusal")
+  tab.click("Choose Mon 20:00")
+  expect text_of(tab, ".why") == explanation(:refused(refusal), :full, 116)
+}
+
+test "a trip brings a warning of cold, which then comes true" with test_tabs {
+  tab = open_tab("/")
+  expect text_of(tab, ".forecast") == "No cold rooms in the forecast."
+  tab.click("Trip the generator")
+  expect text_of(tab, ".headline") == "Generator tripped"
+  expect text_of(tab, ".forecast").contains("will be too cold at Mon")
+  skip_hours(tab, 17)
+  expect text_of(tab, ".forecast") == "Too cold now: Elm House, North Dorm."
+}
+
+test "a refusal gives its hours, its saving and its victim" {
+  chill = Chill { site: :elm, time: 24 * 12 + 29 }
+  reason = Reason.refused(Refusal { span: Span { from: 21, until: 24 }, saving: 1_250_000, chill })
+  expect explanation(reason, :full, 50)
+    == "On this plan, stopping Mon 21:00–00:00 would save $1,250, but leave Elm House too cold at Tue 02:25."
+}
+
+expect explanation(:heat_is_wanted, :half, 100).starts_with("That loses $190 an hour")
+expect explanation(:stored_heat_lasts, :off, -18).starts_with("Power fetches −$18, and needs $136")
+expect water_order(Order { load: :off, supply: 80 }, 62_000, 1).contains("only runs to 62.")
+expect water_order(Order { load: :off, supply: 50 }, 61_000, 1).contains("comes back at 61.")
+expect tank_order(5_000_000, 9_200_000) == "Charge the tank to 9.2 MWh."
+expect tank_order(5_000_000, 1_000_000) == "Draw the tank down to 1.0 MWh."
+expect tank_order(5_000_000, 4_985_000) == "The tank stays at 5.0 MWh."
