@@ -40,7 +40,10 @@ html, body {
 .screens, .sidebar { display: flex; flex-direction: column; gap: 12px; min-width: 0 }
 .screens > :last-child, .sidebar > :last-child { flex-grow: 1 }
 
+.details { display: grid; grid-template-columns: minmax(0, 2fr) minmax(0, 1fr) 324px; gap: 12px }
+
 @media (max-width: 1240px) {
+  .details { grid-template-columns: repeat(auto-fit, minmax(min(300px, 100%), 1fr)) }
   .desk { grid-template-columns: minmax(0, 1fr) }
   .sidebar { display: grid; grid-template-columns: repeat(auto-fit, minmax(min(300px, 100%), 1fr)) }
 }

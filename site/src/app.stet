@@ -1,6 +1,8 @@
 // A console for a campus heating plant. The rules are in rules/, and the state is in console.stet.
 import ./views/advice { Advice }
+import ./views/balance { Balance }
 import ./views/controls { Controls }
+import ./views/figures { Figures }
 import ./views/panorama { Panorama }
 import ./views/timeline { Timeline }
 import ./views/top_bar { TopBar }
@@ -10,6 +12,7 @@ view Page() {
     <TopBar/>
     <div class="desk">
       <div class="screens">
+        <Figures/>
         <Panorama/>
         <Timeline/>
       </div>
@@ -17,6 +20,9 @@ view Page() {
         <Advice/>
         <Controls/>
       </div>
+    </div>
+    <div class="details">
+      <Balance/>
     </div>
   </main>
 }

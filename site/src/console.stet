@@ -1,8 +1,9 @@
 // The page's state: the shift that's being played, and the clock that drives it.
+import ./rules/contest { Contest }
 import ./rules/desk { Span }
 import ./rules/reasons
 import ./rules/scenario { Scenario }
-import ./rules/shift { Command, Shift }
+import ./rules/shift { Command }
 import ./rules/units { steps_an_hour }
 
 pub table Speed | label: Str | steps_a_second: F64 {
@@ -11,7 +12,7 @@ pub table Speed | label: Str | steps_a_second: F64 {
   fast          | "2 h/s"    | 24.0
 }
 
-pub var shift = Shift(:winter)
+pub var contest = Contest(:winter)
 pub var is_running = false
 pub var speed = Speed.slow
 
@@ -23,6 +24,7 @@ pub var glide = 0.0
 var picked_hour: Size? = none
 pub var span_length: Size = 3
 
+pub live shift = @contest.shift
 pub live now = @shift.campus.time
 pub live hour = @shift.campus.hour()
 pub live conditions = @shift.conditions_at(@hour)
@@ -37,12 +39,10 @@ pub fn pick_hour(chosen: Size) { @picked_hour = chosen }
 
 pub fn set_span_length(hours: Size) { @span_length = hours }
 
-pub fn obey(command: Command) {
-  if not @shift.is_over() { @shift.obey(command) }
-}
+pub fn obey(command: Command) { @contest.obey(command) }
 
 pub fn start_over(scenario: Scenario) {
-  @shift = Shift(scenario)
+  @contest = Contest(scenario)
   @picked_hour = none
   @is_running = false
   @glide = 0.0
@@ -57,9 +57,8 @@ pub fn skip_an_hour() {
 }
 
 fn step() {
-  if @shift.is_over() { return }
-  @shift.advance()
-  if @shift.is_over() {
+  @contest.advance()
+  if @contest.shift.is_over() {
     @is_running = false
     @glide = 0.0
   }

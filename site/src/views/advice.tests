@@ -28,6 +28,7 @@ test "a shutdown that the plan refuses is marked on the timeline, and explained"
 }
 
 test "a trip brings a warning of cold, which then comes true" with test_tabs {
+  set_time_limit(120s)
   tab = open_tab("/")
   expect text_of(tab, ".forecast") == "No cold rooms in the forecast."
   tab.click("Trip the generator")

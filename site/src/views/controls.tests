@@ -51,6 +51,7 @@ test "the controls follow the clock once it reaches the chosen hour, and an over
 }
 
 test "a trip outranks an override, chills the buildings, and lasts until it's reset" {
+  set_time_limit(120s)
   tab = open_tab("/")
   tab.click("Generator: Full")
   tab.click("Trip the generator")

@@ -1,0 +1,30 @@
+fn run_steps(edit contest: Contest, steps: Int) {
+  for _ in 0..steps { contest.advance() }
+}
+
+test "the plan alone does just what it would have done with no operator, news and all" {
+  var touched = Contest(:winter), untouched = Contest(:winter)
+  run_steps(edit touched, 7)
+  run_steps(edit untouched, 7)
+  touched.obey(:trip)
+  touched.obey(:announce(:cold_front))
+  untouched.obey(:announce(:cold_front))
+  run_steps(edit touched, 30)
+  run_steps(edit untouched, 30)
+
+  // A second command mustn't start the comparison again.
+  touched.obey(:reset)
+  expect touched.has_intervened() and not untouched.has_intervened()
+  expect touched.plan_alone() == untouched.shift.campus
+  expect touched.plan_alone() != touched.shift.campus
+  expect touched.routine == untouched.routine and touched.routine.time == 72 + 37
+}
+
+test "nothing changes once the shift is over" {
+  set_time_limit(120s)
+  var contest = Contest(:thaw)
+  run_steps(edit contest, 48 * 12 + 5)
+  contest.obey(:trip)
+  expect contest.shift.campus.time == 54 * 12 and contest.routine.time == 54 * 12
+  expect not contest.shift.desk.is_tripped
+}
