@@ -10,7 +10,7 @@
   --dim: #9aa7bd;
   --panel: #141b29;
   --well: #0d131e;
-  --edge: #263044;
+  --hairline: #263044;
   --heat: #ffb347;
   --power: #7fdc9b;
   --frost: #7ee3ff;
@@ -51,7 +51,7 @@ html, body {
 .panel {
   min-width: 0;
   padding: 14px;
-  border: 1px solid var(--edge);
+  border: 1px solid var(--hairline);
   border-radius: 12px;
   background: var(--panel);
 }

@@ -1,9 +1,12 @@
 // A console for a campus heating plant. The rules are in rules/, and the state is in console.stet.
+import widgets/toasts
 import ./views/advice { Advice }
 import ./views/balance { Balance }
+import ./views/building_table { BuildingTable }
 import ./views/controls { Controls }
 import ./views/figures { Figures }
 import ./views/panorama { Panorama }
+import ./views/surprises { Surprises }
 import ./views/timeline { Timeline }
 import ./views/top_bar { TopBar }
 
@@ -22,7 +25,10 @@ view Page() {
       </div>
     </div>
     <div class="details">
+      <BuildingTable/>
       <Balance/>
+      <Surprises/>
     </div>
+    <toasts.ToastList/>
   </main>
 }

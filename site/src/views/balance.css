@@ -3,7 +3,7 @@ dl { display: grid; grid-template-columns: minmax(0, 1fr); gap: 8px; margin: 0 }
 dl > div { position: relative; display: flex; justify-content: space-between; gap: 8px; padding-bottom: 8px; --bar: var(--alarm) }
 dt { color: var(--ink); font-weight: 400 }
 dt span { display: inline-block; width: 1.1em; color: var(--dim) }
-dd { margin: 0; font-weight: 700 }
+dd { margin: 0; font-weight: 700; white-space: nowrap }
 
 dl > div::before, i { position: absolute; bottom: 0; left: 0; height: 5px; border-radius: 3px }
 dl > div::before { content: ""; width: 100%; background: var(--well) }

@@ -11,7 +11,7 @@ pub view Balance() {
   live scale = max(max(@ledger.produced, @campus.delivered() + @ledger.lost()), 1)
 
   <section class="panel balance" aria-label="Heat balance">
-    <h2>"Heat balance, in MWh"</h2>
+    <h2>"Heat balance"</h2>
     <dl>
       <Line sign="" title="Produced" heat={@ledger.produced} scale={@scale} class="produced"/>
       <Line
@@ -23,7 +23,7 @@ pub view Balance() {
       />
       <Line
         sign="+"
-        title="Stored in the tank and main"
+        title="Stored in tank and main"
         heat={@campus.stored()}
         scale={@scale}
         class="stored"
@@ -46,7 +46,7 @@ view Line(sign: Str, title: Str, heat: Heat, scale: Heat, ...div) {
   <div ...>
     <dt><span>{sign}</span>{title}</dt>
     <dd>
-      {words.megawatt_hours(heat)}
+      "{words.megawatt_hours(heat)} MWh"
       <i class.negative={heat < 0} style.width="{100 * heat.abs() / scale}%"></i>
     </dd>
   </div>

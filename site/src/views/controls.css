@@ -23,11 +23,11 @@ fieldset {
 .by-hand button[aria-pressed="true"] { background: var(--hand); color: #1e0f3a }
 
 .hint { color: var(--dim); font-size: 12.5px }
-.overrides { max-height: 7.5rem; margin: 0; padding: 0; overflow-y: auto; list-style: none; font-size: 12.5px }
+.overrides { max-height: 11rem; margin: 0; padding: 0; overflow-y: auto; list-style: none; font-size: 12.5px }
 .overrides:empty { display: none }
 .overrides li { display: flex; align-items: center; justify-content: space-between; gap: 6px; margin: 0 }
 .overrides b { color: var(--hand) }
 
-.trip { width: 100%; margin-top: auto; border: 1px solid #a3352f; background: #4a1715; color: #ffd9d5 }
+.trip { width: 100%; margin-block: 8px 4px; border: 1px solid #a3352f; background: #4a1715; color: #ffd9d5 }
 .trip:hover { background: #6b1f1b }
 .trip.tripped { border-color: var(--power); background: #14432c; color: #d4ffe2 }

@@ -15,8 +15,8 @@ pub view Controls() {
     <fieldset disabled={console.shift.is_over()}>
       <Hours/>
       <Settings/>
-      <Overrides/>
       <Trip/>
+      <Overrides/>
     </fieldset>
   </section>
 }

@@ -8,7 +8,7 @@ div {
   justify-content: space-between;
   column-gap: 8px;
   padding: 7px 12px;
-  border: 1px solid var(--edge);
+  border: 1px solid var(--hairline);
   border-radius: 12px;
   background: var(--panel);
 }

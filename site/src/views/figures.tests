@@ -6,8 +6,10 @@ with test_tabs
 
 // The balance's lines, in tenths of a megawatt-hour.
 fn balance(tab: BrowserTab) -> List<Int> {
-  tab.texts(css(".balance dd"))
-    .map(text => text.replace("−", "-").replace(".", "").to_int() else panic("not a number"))
+  tab.texts(css(".balance dd")).map(
+    text => text.replace("−", "-").replace(".", "").replace(" MWh", "").to_int()
+      else panic("not a number")
+  )
 }
 
 test "a shift opens with nothing spent, wasted or cold" {

@@ -2,7 +2,7 @@
 import math { pi }
 import ../rules/pipe { slug_count }
 
-pub const width = 1200.0
+pub const width = 1212.0
 pub const height = 396.0
 pub const ground = 240.0
 

@@ -2,7 +2,7 @@
   position: relative;
   min-width: 0;
   overflow: hidden;
-  border: 1px solid var(--edge);
+  border: 1px solid var(--hairline);
   border-radius: 12px;
   background: var(--panel);
 }

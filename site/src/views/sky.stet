@@ -41,8 +41,8 @@ pub view Sky() {
     cy={215.0 - 195.0 * (@crossed * pi).sin()}
     r="13"
   />
-  <path class="hills" d="M 0 240 V 190 Q 150 150 330 186 T 700 180 T 1000 184 T 1200 168 V 240 Z"/>
-  <path class="hills" d="M 0 240 V 214 Q 220 186 470 212 T 880 208 T 1200 204 V 240 Z"/>
+  <path class="hills" d="M 0 240 V 190 Q 150 150 330 186 T 700 180 T 1000 184 T 1212 168 V 240 Z"/>
+  <path class="hills" d="M 0 240 V 214 Q 220 186 470 212 T 880 208 T 1212 204 V 240 Z"/>
   if console.conditions.outside < 0 {
     <g class="snow"><path d={flakes}/><path d={flakes} transform="translate(0 -240)"/></g>
   }

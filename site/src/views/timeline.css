@@ -28,7 +28,7 @@ header { display: flex; flex-wrap: wrap; justify-content: space-between; gap: 4p
 .lane > span { position: relative; flex: 1 1 0; min-width: 0; text-align: center }
 .lane svg { position: absolute; inset: 0; width: 100%; height: 100% }
 
-.hours span { padding-left: 3px; border-left: 1px solid var(--edge); color: var(--dim); text-align: left }
+.hours span { padding-left: 3px; border-left: 1px solid var(--hairline); color: var(--dim); text-align: left }
 .hours .midnight { color: var(--ink); font-weight: 700 }
 .weather { color: #b9d2f2 }
 
