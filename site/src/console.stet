@@ -24,6 +24,9 @@ pub var glide = 0.0
 var picked_hour: Size? = none
 pub var span_length: Size = 3
 
+// The slug that's being followed, by the time at which it left the plant.
+pub var followed: Size? = none
+
 pub live shift = @contest.shift
 pub live now = @shift.campus.time
 pub live hour = @shift.campus.hour()
@@ -39,11 +42,14 @@ pub fn pick_hour(chosen: Size) { @picked_hour = chosen }
 
 pub fn set_span_length(hours: Size) { @span_length = hours }
 
+pub fn follow(left_at: Size?) { @followed = left_at }
+
 pub fn obey(command: Command) { @contest.obey(command) }
 
 pub fn start_over(scenario: Scenario) {
   @contest = Contest(scenario)
   @picked_hour = none
+  @followed = none
   @is_running = false
   @glide = 0.0
 }

@@ -1,6 +1,7 @@
 // The campus in cutaway: the sky, the plant, the buildings, and the main beneath them.
 import ../rules/building { Site }
 import ./buildings { Building }
+import ./caption { Caption }
 import ./layout { ground, height, width }
 import ./sky { Sky }
 import ./water
@@ -22,5 +23,6 @@ pub view Panorama() {
         <water.Main/>
       </svg>
     </div>
+    <Caption/>
   </section>
 }

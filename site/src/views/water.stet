@@ -29,12 +29,16 @@ pub view Main() {
 
 view Slug(place: Int, temperature: Temperature) {
   live spot = layout.spot_at(F64(place) + console.glide)
+  live left_at = console.now - place
+  live is_followed = console.followed == @left_at
   live paint = color.of_water(temperature)
 
   <g
     class="slug"
     class.bright={color.is_bright(temperature)}
+    class.followed={@is_followed}
     data-place={place}
+    on.pointerdown={console.follow(@left_at)}
     transform="translate({@spot.x} {@spot.y})"
   >
     <rect
@@ -46,6 +50,7 @@ view Slug(place: Int, temperature: Temperature) {
       transform="rotate({@spot.heading})"
       fill="rgb({@paint.red} {@paint.green} {@paint.blue})"
     />
+    if @is_followed { <path class="marker" d="M 0 -14 l -8 -12 h 16 Z"/> }
     <text y="4.5">{words.degrees(temperature)}</text>
   </g>
 }

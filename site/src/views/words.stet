@@ -54,6 +54,8 @@ pub fn degrees(temperature: Temperature) -> Text { whole(rounded(temperature, 10
 // A room's temperature is rounded down, so that one that's too cold never reads 19.0.
 pub fn room_degrees(temperature: Temperature) -> Text { tenths(temperature.floor_div(100)) }
 
+pub fn kilowatt_hours(heat: Heat) -> Text { whole(rounded(heat, 1000)) }
+
 pub fn megawatt_hours(heat: Heat) -> Text { tenths(rounded(heat, 100_000)) }
 
 // The rate of so much heat in each step.
