@@ -1,11 +1,13 @@
 // A console for a campus heating plant. The rules are in rules/, and the state is in console.stet.
 import widgets/toasts
+import ./console
 import ./views/advice { Advice }
 import ./views/balance { Balance }
 import ./views/building_table { BuildingTable }
 import ./views/controls { Controls }
 import ./views/figures { Figures }
 import ./views/panorama { Panorama }
+import ./views/report { Report }
 import ./views/surprises { Surprises }
 import ./views/timeline { Timeline }
 import ./views/top_bar { TopBar }
@@ -29,6 +31,7 @@ view Page() {
       <Balance/>
       <Surprises/>
     </div>
+    if console.is_report_open { <Report/> }
     <toasts.ToastList/>
   </main>
 }

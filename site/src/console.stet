@@ -14,6 +14,7 @@ pub table Speed | label: Str | steps_a_second: F64 {
 
 pub var contest = Contest(:winter)
 pub var is_running = false
+pub var is_report_open = false
 pub var speed = Speed.slow
 
 // How far the water has slid toward its next place, from 0 to 1. Only the picture uses it.
@@ -50,11 +51,14 @@ pub fn start_over(scenario: Scenario) {
   @contest = Contest(scenario)
   @picked_hour = none
   @followed = none
+  @is_report_open = false
   @is_running = false
   @glide = 0.0
 }
 
 pub fn toggle_running() { @is_running = not @is_running and not @shift.is_over() }
+
+pub fn show_report(is_open: Bool) { @is_report_open = is_open }
 
 pub fn set_speed(chosen: Speed) { @speed = chosen }
 
@@ -66,6 +70,7 @@ fn step() {
   @contest.advance()
   if @contest.shift.is_over() {
     @is_running = false
+    @is_report_open = true
     @glide = 0.0
   }
 }

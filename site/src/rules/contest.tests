@@ -1,3 +1,5 @@
+import ./desk { Span }
+
 fn run_steps(edit contest: Contest, steps: Int) {
   for _ in 0..steps { contest.advance() }
 }
@@ -27,4 +29,21 @@ test "nothing changes once the shift is over" {
   contest.obey(:trip)
   expect contest.shift.campus.time == 54 * 12 and contest.routine.time == 54 * 12
   expect not contest.shift.desk.is_tripped
+}
+
+test "the verdict puts warmth before money" {
+  expect judge(3, -900_000) == :colder(3)
+  expect judge(-3, 900_000) == :warmer(3)
+  expect judge(0, -900_000) == :cheaper(900_000)
+  expect judge(0, 900_000) == :dearer(900_000)
+  expect judge(0, 999) == :level
+}
+
+test "dumping heat at a loss is dearer than the plan, which is cheaper than the old routine" {
+  var wasteful = Contest(:thaw), unaided = Contest(:thaw)
+  wasteful.obey(:set(Span { from: 6, until: 14 }, :load(:full)))
+  run_steps(edit wasteful, 8 * 12)
+  run_steps(edit unaided, 8 * 12)
+  expect wasteful.verdict() is :dearer(_)
+  expect unaided.verdict() is :unaided(saving) and saving > 0
 }

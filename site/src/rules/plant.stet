@@ -33,6 +33,11 @@ pub type Tank = Int where 0 <= it <= tank_capacity
 pub const gas_price = 51
 pub const start_cost: Money = 120 * dollar
 
+// Heat in store is worth about what it would cost to make.
+pub const stored_heat_price = 30
+
+pub fn value_of(heat: Heat) -> Money { heat / 1000 * stored_heat_price }
+
 // Where one step's heat goes. `to_tank` is negative while the tank is being drawn on.
 pub data Dispatch { to_water: Heat, to_tank: Heat, dumped: Heat }
 

@@ -4,14 +4,11 @@ import ./building { Site, cold_limit }
 import ./campus { Campus, Conditions }
 import ./pipe { temperature_of }
 import ./plan { may_shut_down }
-import ./plant { Order }
+import ./plant { Order, value_of }
 import ./units { Money, Temperature, degree, dollar, steps_an_hour }
 
 // The planner aims a degree above the limit, since the weather never quite matches its forecast.
 const comfortable: Temperature = 20_000
-
-// Heat that's left at the end is worth about what it would cost to make.
-const leftover_dollars_a_megawatt_hour = 30
 
 // The campus at the start of an hour, with how badly the hours before it went.
 data Stage { campus: Campus, penalty: Money = 0, last_cold: Int? = none }
@@ -78,7 +75,7 @@ fn discomfort_of(campus: Campus, conditions: Conditions) -> Money {
 
 fn Stage.score(self, brief: Brief, orders: [Order]) -> Money {
   leftover = @campus.stored() + @campus.buildings.sum(building => building.heat)
-  var score = @campus.bill.net() + @penalty - leftover / 1000 * leftover_dollars_a_megawatt_hour
+  var score = @campus.bill.net() + @penalty - value_of(leftover)
   for hour, order in orders {
     // Plan would withdraw such a shutdown, so there's no use in proposing it.
     if order.load == :off and brief.is_free(hour) and not may_shut_down(hour, @last_cold) {

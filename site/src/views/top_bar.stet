@@ -12,13 +12,13 @@ pub view TopBar() {
     <h1><Icon name={icons.flame}/>"Heat Sent Hours Ahead"</h1>
     <div class="transport">
       <p class="clock" role="timer">{words.day_and_clock(console.now)}</p>
-      <button class="primary run" disabled={@is_over} on.click={console.toggle_running()}>
-        if console.is_running {
-          <Icon name={icons.pause}/>"Pause"
-        } else {
-          <Icon name={icons.play}/>"Run"
-        }
-      </button>
+      if @is_over {
+        <button class="primary run" on.click={console.show_report(true)}>"Report"</button>
+      } else {
+        <button class="primary run" on.click={console.toggle_running()}>
+          if console.is_running { <Icon name={icons.pause}/>"Pause" } else { <Icon name={icons.play}/>"Run" }
+        </button>
+      }
       <button disabled={@is_over} on.click={console.skip_an_hour()}>"+1 hour"</button>
       <div class="segmented" role="group" aria-label="Speed">
         for speed in Speed.all {
