@@ -15,6 +15,7 @@ pub table Speed | label: Str | steps_a_second: F64 {
 pub var contest = Contest(:winter)
 pub var is_running = false
 pub var is_report_open = false
+pub var is_help_open = false
 pub var speed = Speed.slow
 
 // How far the water has slid toward its next place, from 0 to 1. Only the picture uses it.
@@ -47,6 +48,8 @@ pub fn follow(left_at: Size?) { @followed = left_at }
 
 pub fn obey(command: Command) { @contest.obey(command) }
 
+pub fn toggle_trip() { obey(if @shift.desk.is_tripped { :reset } else { :trip }) }
+
 pub fn start_over(scenario: Scenario) {
   @contest = Contest(scenario)
   @picked_hour = none
@@ -59,6 +62,8 @@ pub fn start_over(scenario: Scenario) {
 pub fn toggle_running() { @is_running = not @is_running and not @shift.is_over() }
 
 pub fn show_report(is_open: Bool) { @is_report_open = is_open }
+
+pub fn show_help(is_open: Bool) { @is_help_open = is_open }
 
 pub fn set_speed(chosen: Speed) { @speed = chosen }
 
@@ -76,7 +81,7 @@ fn step() {
 }
 
 task run_clock {
-  run while @is_running
+  run while @is_running and not @is_help_open
 
   var last_frame = await Window.next_frame()
   loop {

@@ -122,7 +122,7 @@ view Trip() {
   <button
     class="trip"
     class.tripped={@is_tripped}
-    on.click={console.obey(if @is_tripped { :reset } else { :trip })}
+    on.click={console.toggle_trip()}
   >
     <Icon name={icons.power}/>
     if @is_tripped { "Reset the generator" } else { "Trip the generator" }

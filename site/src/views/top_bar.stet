@@ -32,9 +32,10 @@ pub view TopBar() {
       <select aria-label="Scenario" value={@scenario} on.change={console.start_over(value)}>
         for choice in Scenario.all { <option value={choice.name}>{choice.title}</option> }
       </select>
-      <button class="ghost icon" aria-label="Start over" on.click={console.start_over(@scenario)}>
+      <button class="ghost icon" aria-label="Start over" data-tip="Start over" on.click={console.start_over(@scenario)}>
         <Icon name={icons.rotate_ccw}/>
       </button>
+      <button class="ghost" on.click={console.show_help(true)}><Icon name={icons.circle_question_mark}/>"How it works"</button>
     </div>
   </header>
 }
