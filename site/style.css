@@ -30,7 +30,7 @@ html, body {
   gap: 12px;
   max-width: 1640px;
   margin-inline: auto;
-  padding: 12px 16px 32px;
+  padding: 0 16px 32px;
   outline: none;
 }
 
@@ -44,9 +44,22 @@ html, body {
 
 @media (max-width: 1240px) {
   .details { grid-template-columns: repeat(auto-fit, minmax(min(300px, 100%), 1fr)) }
+  .details > :first-child { grid-column: 1 / -1 }
   .desk { grid-template-columns: minmax(0, 1fr) }
   .sidebar { display: grid; grid-template-columns: repeat(auto-fit, minmax(min(300px, 100%), 1fr)) }
 }
+
+/* On a phone, the controls come straight after the picture that shows what they do. */
+@media (max-width: 760px) {
+  .console { padding-inline: 10px }
+  .screens, .sidebar { display: contents }
+  .sidebar > .advice { order: 1 }
+  .screens > .timeline { order: 2 }
+}
+
+dialog { background: var(--panel) }
+dialog :is(table, tr, th, td) { background: var(--panel) }
+dialog h2 { outline: none }
 
 .panel {
   min-width: 0;

@@ -40,3 +40,14 @@ test "the slugs show the night's 85 °C water cooling as it goes" {
   slugs = tab.texts(css(".slug")).map(text => text.to_int() else 0)
   expect slugs[3] == 85 and slugs[12] < 82 and slugs[24] < slugs[12] - 10
 }
+
+test "the page fits a phone and a small laptop" {
+  set_time_limit(120s)
+  tab = open_tab("/")
+  tab.resize(360, 740)
+  expect not tab.overflows_horizontally(css("html"))
+  tab.resize(1280, 720)
+  expect not tab.overflows_horizontally(css("html"))
+  expect not tab.overflows_horizontally(css(".panorama .scroller"))
+  expect not tab.overflows_horizontally(css(".timeline .scroller"))
+}

@@ -14,7 +14,8 @@ pub view Caption() {
     } else {
       <p>
         <b>{console.shift.outlook.scenario.summary}</b>
-        " Each capsule is five minutes of water, in °C. Click one to follow it."
+        " Each slug is five minutes of water, in °C. Click one to follow it."
+        <span class="narrow-only">" Scroll sideways for the dorms."</span>
       </p>
     }
     <button class="small" on.click={console.follow(if @is_following { none } else { console.now })}>

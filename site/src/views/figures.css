@@ -7,7 +7,7 @@ div {
   align-items: baseline;
   justify-content: space-between;
   column-gap: 8px;
-  padding: 7px 12px;
+  padding: 4px 12px;
   border: 1px solid var(--hairline);
   border-radius: 12px;
   background: var(--panel);
@@ -21,4 +21,5 @@ dd { flex-basis: 100%; margin: 0; color: var(--dim); font-size: 12px }
 
 @media (max-width: 760px) {
   dl { grid-template-columns: repeat(2, minmax(0, 1fr)); gap: 8px }
+  div { padding-block: 8px }
 }

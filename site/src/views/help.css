@@ -1,4 +1,3 @@
 .help { width: min(640px, 100vw - 24px); max-width: none }
-h2 { outline: none }
 h3 { font-size: 1rem }
 b { color: var(--heat) }

@@ -53,7 +53,7 @@ fn sentence(verdict: Verdict) -> Text {
       "People were cold for {words.duration(steps)} longer than under the plan alone."
     :warmer(steps) => "You spared people {words.duration(steps)} of the cold that the plan alone would have left them in."
     :cheaper(saving) =>
-      "You beat the plan by {words.dollars(saving)}, and nobody was any colder for it."
+      "You beat the plan by {words.dollars(saving)}, with no more time in cold rooms."
     :dearer(extra) => "The plan alone would have done it for {words.dollars(extra)} less."
     :level => "You and the plan finished level."
   }
@@ -69,7 +69,7 @@ pub view Report() {
   live table = data_table.table(rows(), row => row.name, @columns)
 
   <dialog.Dialog class="report" aria-label="Shift report" on.close={console.show_report(false)}>
-    <h2>"{@scenario.title}: the shift is over"</h2>
+    <h2 tabindex="-1" autofocus>"{@scenario.title}: the shift is over"</h2>
     <p class="verdict">{sentence(console.contest.verdict())}</p>
     <data_table.Table table={@table} label="Results">
       view cell(row, field) { {cell_text(row, field)} }
@@ -80,7 +80,7 @@ pub view Report() {
     <footer>
       <button on.click={console.show_report(false)}>"Look around"</button>
       <button on.click={console.start_over(@scenario)}>"Play again"</button>
-      <button class="primary" autofocus on.click={console.start_over(@next)}>
+      <button class="primary" on.click={console.start_over(@next)}>
         "Next: {@next.title}"
       </button>
     </footer>

@@ -1,3 +1,4 @@
+.timeline { padding-block: 10px }
 header { display: flex; flex-wrap: wrap; justify-content: space-between; gap: 4px 16px; margin-bottom: 6px }
 .legend { display: flex; flex-wrap: wrap; gap: 2px 14px; margin: 0; padding: 0; list-style: none }
 .legend li { display: flex; align-items: center; gap: 5px; margin: 0; color: var(--dim); font-size: 12px }
@@ -44,13 +45,13 @@ header { display: flex; flex-wrap: wrap; justify-content: space-between; gap: 4p
 .loads span { padding-top: 10px }
 .loads .area { fill: #2c7a55 }
 .loads .off { color: var(--dim) }
-.tank { height: 40px }
+.tank { height: 34px }
 .tank .area { fill: #ffb34744; stroke: var(--heat); vector-effect: non-scaling-stroke }
 
 .supply span { color: #fff; font-weight: 600 }
 .supply .bright { color: #2b1000 }
 
-.heat-map { height: 140px }
+.heat-map { height: 124px }
 .band { shape-rendering: crispEdges }
 path.in-use, path.too-cold { fill: none; vector-effect: non-scaling-stroke }
 path.in-use { stroke: #fff; stroke-width: 2.5 }
