@@ -51,3 +51,11 @@ test "the page fits a phone and a small laptop" {
   expect not tab.overflows_horizontally(css(".panorama .scroller"))
   expect not tab.overflows_horizontally(css(".timeline .scroller"))
 }
+
+test "clicking and typing at random breaks nothing" {
+  set_time_limit(300s)
+  tab = open_tab("/")
+  tab.set_frame_rate(4)
+  tab.run_random_steps(60)
+  expect tab.count(css(".slug")) == 52
+}

@@ -34,7 +34,11 @@ pub fn Brief.head_start(self) -> Int { @start.time % steps_an_hour }
 pub fn Brief.moment_count(self) -> Int { horizon * steps_an_hour - @head_start() }
 
 // Which of the coming hours a moment of the forecast is in.
-pub fn Brief.hour_of(self, moment: Int) -> Int { (@head_start() + moment) / steps_an_hour }
+pub fn Brief.hour_of(self, moment: Int) -> Int {
+  claim if moment >= 0 { @start.time / 12 + result == (@start.time + moment) / 12 }
+
+  (@head_start() + moment) / steps_an_hour
+}
 
 // Whether stopping the generator in this hour would be the planner's own idea.
 pub fn Brief.is_free(self, hour: Int) -> Bool { @holds[hour].load is none }

@@ -72,9 +72,12 @@ pub fn Shift.conditions_at(self, hour: Size) -> Conditions {
 // Moves on by five minutes.
 pub fn Shift.advance(edit self) {
   // The plant carries out the plan's order, which obeys the operator.
-  claim @campus == (old @campus).after(old @order(), old @outlook.actual(@campus.hour()))
+  claim @campus == (old @campus).after(old @plan.orders[0], old @outlook.actual(@campus.hour()))
   claim if (old @desk.hold_at(@campus.hour())).load is some(load) { @campus.load == load }
   claim if old @desk.is_tripped { @campus.ledger.produced == old @campus.ledger.produced }
+
+  // Each hour's plan starts from the campus as it really is.
+  claim if @campus.hour() != old @campus.hour() { @plan.brief.start == @campus }
 
   campus = @campus.after(@order(), @outlook.actual(@campus.hour()))
   if campus.hour() != @campus.hour() {
@@ -87,7 +90,7 @@ pub fn Shift.advance(edit self) {
 // A command takes effect at once, even in the middle of an hour. It changes nothing on the campus
 // until time moves on.
 pub fn Shift.obey(edit self, command: Command) {
-  claim @campus == old @campus
+  claim @campus == old @campus and @plan.brief.start == @campus
   claim if command is :trip { @desk.is_tripped }
 
   now = @campus.hour()
@@ -118,7 +121,7 @@ fn without_holds(plan: Plan) -> List<Order> {
 }
 
 fn make_plan(campus: Campus, outlook: Outlook, desk: Desk, guess: [Order], passes: Int) -> Plan {
-  claim is_current(result.brief, campus, outlook, desk)
+  claim result.brief.start == campus and is_current(result.brief, campus, outlook, desk)
 
   brief = Brief {
     start: campus,

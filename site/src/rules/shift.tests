@@ -64,3 +64,27 @@ test "news of a cold front makes the plan give up shutdowns" {
   shift.obey(:announce(:cold_front))
   expect shift.plan.orders.count(order => order.load == :off) < before
 }
+
+test "the plan keeps everyone warm through all three surprises at once" {
+  set_time_limit(120s)
+  var shift = Shift(each(Scenario.winter, Scenario.thaw))
+  run_hours(edit shift, 7)
+  for surprise in Surprise.all { shift.obey(:announce(surprise)) }
+  run_hours(edit shift, 28)
+  expect shift.campus.cold_steps() == 0
+}
+
+test "when the weather is more than the plant can meet, the plan sees that and never stops" {
+  set_time_limit(120s)
+  var shift = Shift(:cold_snap)
+  run_hours(edit shift, 30)
+  shift.obey(:announce(:cold_front))
+  shift.obey(:announce(:night_exams))
+  expect first_chill(shift.plan.brief, shift.plan.forecast) is not none
+  while shift.campus.cold_steps() == 0 and not shift.is_over() {
+    expect shift.order().load != :off
+    shift.advance()
+  }
+
+  expect shift.campus.cold_steps() > 0
+}
