@@ -27,6 +27,15 @@ test "a shutdown that the plan refuses is marked on the timeline, and explained"
   expect text_of(tab, ".why") == explanation(:refused(refusal), :full, 116)
 }
 
+test "the orders say where the tank will be at the end of the hour" with test_tabs {
+  tab = open_tab("/")
+  tab.click("Generator: Full")
+  tab.click("Water: 50")
+
+  // The water comes back hotter than that, so all 9 MWh go to a tank that holds 18.2.
+  expect text_of(tab, ".advice .charge") == "Charge the tank to 27.1 MWh."
+}
+
 test "a trip brings a warning of cold, which then comes true" with test_tabs {
   set_time_limit(120s)
   tab = open_tab("/")

@@ -61,3 +61,26 @@ test "a trip burns no gas, counts its cold hours, and is compared with the plan 
 }
 
 expect [-1_500_000, 499, 80_000].map(difference) == ["$1,500 less", "Level", "$80 more"]
+
+test "starting the generator again is on the bill" {
+  tab = open_tab("/")
+  tab.type("For", "1 hour")
+  tab.click("Generator: Off")
+  skip_hours(tab, 1)
+  tab.click("Generator: Full")
+  skip_hours(tab, 1)
+
+  // That's $979.20 of gas and $120 to start, and 7.2 MWh at $128.
+  expect text_of(tab, ".cost dd") == "$178 | $1,099 to run, $922 of power sold"
+}
+
+test "until the operator steps in, the plan is compared with never stopping" {
+  tab = open_tab("/")
+  skip_hours(tab, 5)
+  var contest = Contest(:winter)
+  for _ in 0..5 * 12 { contest.advance() }
+  routine = contest.routine.bill.net()
+  saving = words.dollars(routine - contest.shift.campus.bill.net())
+  expect text_of(tab, ".comparison dd")
+    == "{saving} less | That costs {words.dollars(routine)}, with 0 min cold"
+}

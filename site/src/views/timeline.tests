@@ -1,4 +1,4 @@
-import test_tabs { css, open_tab }
+import test_tabs { BrowserTab, css, open_tab, wait }
 import ../reading { skip_hours }
 import ../rules/shift { Shift }
 
@@ -26,4 +26,32 @@ test "the coming hours show the plan's own orders" {
   expect tab.texts(css(".loads span"))[4..]
     == plan.orders[..24].map(order => Text(order.load.label))
   expect tab.texts(css(".supply span"))[3..5] == ["85", "{plan.orders[0].supply}"]
+}
+
+fn path_of(tab: BrowserTab, selector: Str) -> Text {
+  tab.attribute(css(selector), "d") else panic("there's no such path")
+}
+
+test "after a trip, the drawings show the generator stop, the tank drain and the cold come" {
+  tab = open_tab("/")
+  expect path_of(tab, "path.too-cold[data-site=north]") == ""
+  tab.click("Trip the generator")
+  var shift = Shift(:winter)
+  shift.obey(:trip)
+
+  // The night ran at half load, which is 53% of the heat, apart from one hour flat out.
+  expect path_of(tab, ".loads .area")
+    == "M 0 100 H 0 V 47 H 24 V 0 H 36 V 47 H 48 V 100 H 336 V 100 Z"
+  expect path_of(tab, ".tank .area") == plots.area(shift, campus => campus.tank / 300_000)
+  cold_from = shift.plan.forecast.find_where(campus => campus.temperature(:north) < 19_000) else 0
+  expect path_of(tab, "path.too-cold[data-site=north]") == "M {48 + cold_from} 24 H 336"
+}
+
+test "the line for now is four hours in, and moves with the clock" {
+  tab = open_tab("/")
+  expect tab.attribute(css(".past"), "style")?.starts_with("width: 14.28") == true
+  tab.set_frame_rate(10)
+  tab.click("Run")
+  wait(3350ms)
+  expect tab.attribute(css(".past"), "style")?.starts_with("width: 16.2") == true
 }
