@@ -36,9 +36,10 @@ passed, and that each slug moves one place every five minutes. That the building
 change is tested. See `delay.stet` and `campus.stet`.
 
 **Heat produced equals heat delivered, stored or lost.** That's proved to the watt-hour, for the
-real campus and for every forecast. So is this: no loss is negative, the tank stays between empty
-and full, and heat isn't dumped while the water is short of its ordered temperature or an open tank
-has room. See `campus.stet` and `plant.stet`.
+real campus and for every forecast. So is this: no loss is negative, and the tank stays between
+empty and full. The rule that shares out the generator's heat is proved never to dump any while the
+water is short of its ordered temperature or an open tank has room. That it's given the right water
+and tank is only tested. See `campus.stet` and `plant.stet`.
 
 **The plan never recommends a shutdown that its own forecast says would leave an occupied building
 too cold.** It's proved that from the start of any stop that the plan chooses until its forecast

@@ -48,7 +48,9 @@ pub fn follow(left_at: Size?) { @followed = left_at }
 
 pub fn obey(command: Command) { @contest.obey(command) }
 
-pub fn toggle_trip() { obey(if @shift.desk.is_tripped { :reset } else { :trip }) }
+pub fn toggle_trip() {
+  obey(if @shift.desk.is_tripped { :reset } else { :trip })
+}
 
 pub fn start_over(scenario: Scenario) {
   @contest = Contest(scenario)

@@ -119,11 +119,7 @@ view Overrides() {
 view Trip() {
   live is_tripped = console.shift.desk.is_tripped
 
-  <button
-    class="trip"
-    class.tripped={@is_tripped}
-    on.click={console.toggle_trip()}
-  >
+  <button class="trip" class.tripped={@is_tripped} on.click={console.toggle_trip()}>
     <Icon name={icons.power}/>
     if @is_tripped { "Reset the generator" } else { "Trip the generator" }
   </button>

@@ -1,15 +1,23 @@
 // How the plant works, and how to read the console.
-import ../console
-import ../keys
 import widgets/dialog
 import widgets/shortcuts
+import ../console
+import ../keys
 
 pub view Help() {
   <dialog.Dialog class="help" aria-label="How it works" on.close={console.show_help(false)}>
     <h2 tabindex="-1" autofocus>"How it works"</h2>
-    <p>"You run a university's power plant for two days. Its generator makes electricity and heat together. The electricity is worth most at breakfast and dinner, but the heat is wanted at other times, and it takes two hours to reach North Dorm."</p>
-    <p><b>"The plan"</b>" looks 30 hours ahead, and is redrawn every hour. It runs the generator when power is dear, stores the heat in the tank and in the water itself, and coasts when power is cheap. It never recommends a stop if its forecast has an occupied building below 19 °C afterward."</p>
-    <p><b>"The heat map"</b>" at the foot of the plan shows the water's temperature along the main. Each change slants to the right, because it reaches each building later than the last."</p>
+    <p>
+      "You run a university's power plant for two days. Its generator makes electricity and heat together. The electricity is worth most at breakfast and dinner, but the heat is wanted at other times, and it takes two hours to reach North Dorm."
+    </p>
+    <p>
+      <b>"The plan"</b>
+      " looks 30 hours ahead, and is redrawn every hour. It runs the generator when power is dear, stores the heat in the tank and in the water itself, and coasts when power is cheap. It never recommends a stop if its forecast has an occupied building below 19 °C afterward."
+    </p>
+    <p>
+      <b>"The heat map"</b>
+      " at the foot of the plan shows the water's temperature along the main. Each change slants to the right, because it reaches each building later than the last."
+    </p>
     <h3>"Things to try"</h3>
     <ul>
       <li>"Set the water to 95 °C, and watch North Dorm wait for it."</li>

@@ -47,8 +47,7 @@ fn cell_text(row: Row, field: Str) -> Text {
 
 fn sentence(verdict: Verdict) -> Text {
   match verdict {
-    :unaided(saving) =>
-      "The plan saved {words.dollars(saving)} against never stopping. Could you do better with the overrides?"
+    :unaided(saving) => "The plan saved {words.dollars(saving)} against never stopping. Could you do better with the overrides?"
     :colder(steps) =>
       "People were cold for {words.duration(steps)} longer than under the plan alone."
     :warmer(steps) => "You spared people {words.duration(steps)} of the cold that the plan alone would have left them in."
@@ -80,9 +79,7 @@ pub view Report() {
     <footer>
       <button on.click={console.show_report(false)}>"Look around"</button>
       <button on.click={console.start_over(@scenario)}>"Play again"</button>
-      <button class="primary" on.click={console.start_over(@next)}>
-        "Next: {@next.title}"
-      </button>
+      <button class="primary" on.click={console.start_over(@next)}>"Next: {@next.title}"</button>
     </footer>
   </dialog.Dialog>
 }

@@ -16,7 +16,11 @@ pub view TopBar() {
         <button class="primary run" on.click={console.show_report(true)}>"Report"</button>
       } else {
         <button class="primary run" on.click={console.toggle_running()}>
-          if console.is_running { <Icon name={icons.pause}/>"Pause" } else { <Icon name={icons.play}/>"Run" }
+          if console.is_running {
+            <Icon name={icons.pause}/>"Pause"
+          } else {
+            <Icon name={icons.play}/>"Run"
+          }
         </button>
       }
       <button disabled={@is_over} on.click={console.skip_an_hour()}>"+1 hour"</button>
@@ -32,10 +36,17 @@ pub view TopBar() {
       <select aria-label="Scenario" value={@scenario} on.change={console.start_over(value)}>
         for choice in Scenario.all { <option value={choice.name}>{choice.title}</option> }
       </select>
-      <button class="ghost icon" aria-label="Start over" data-tip="Start over" on.click={console.start_over(@scenario)}>
+      <button
+        class="ghost icon"
+        aria-label="Start over"
+        data-tip="Start over"
+        on.click={console.start_over(@scenario)}
+      >
         <Icon name={icons.rotate_ccw}/>
       </button>
-      <button class="ghost" on.click={console.show_help(true)}><Icon name={icons.circle_question_mark}/>"How it works"</button>
+      <button class="ghost" on.click={console.show_help(true)}>
+        <Icon name={icons.circle_question_mark}/>"How it works"
+      </button>
     </div>
   </header>
 }
