@@ -1,5 +1,6 @@
 // The whole campus at one moment. The real campus and every forecast of it move by the same step.
 import ./building { Building, Site, Usage, site_count }
+import ./laws
 import ./pipe { Slug, circulate, cooled, slug_at, slug_count }
 import ./plant { Bill, Load, Order, Tank, dispatch, standing_loss }
 import ./units { Heat, Temperature, degree, steps_an_hour }
@@ -89,8 +90,7 @@ pub fn Campus.cold_steps(self) -> Int { @buildings.sum(building => building.cold
 
 // Moves on by five minutes.
 pub fn Campus.advance(edit self, order: Order, conditions: Conditions) {
-  claim @time == old @time + 1 and @load == order.load
-  claim @ledger.produced == old @ledger.produced + order.load.heat
+  claim laws.carries_out(order, old self, self)
 
   // Each building feels only the weather and the slug that was just upstream of it.
   claim every site: Site {
@@ -119,6 +119,8 @@ pub fn Campus.advance(edit self, order: Order, conditions: Conditions) {
 
 // The campus five minutes later.
 pub fn Campus.after(self, order: Order, conditions: Conditions) -> Campus {
+  claim laws.carries_out(order, self, result)
+
   var later = copy self
   later.advance(order, conditions)
   later

@@ -1,3 +1,6 @@
+import ./pipe { temperature_of }
+import ./plant { TankValve }
+
 const freezing = Conditions { outside: -5 * degree, price: 50, usage: [Usage.occupied; site_count] }
 
 fn warm_campus() -> Campus { Campus(0, slug_at(60 * degree), 21 * degree, 10_000_000) }
@@ -37,4 +40,23 @@ test "two days without heat freeze the rooms, and every cold step is counted" {
   expect campus.temperature(:north) < 0 and campus.tank == 0
   expect campus.cold_steps() == cold and campus.has_cold_building(freezing)
   expect not warm_campus().has_cold_building(freezing)
+}
+
+// The water that leaves, the tank and what's dumped, a step after an order for 80 °C. The water
+// comes back at 60 °C, so that takes 400 kWh.
+fn outcome(load: Load, valve: TankValve, tank: Tank) -> (Temperature, Heat, Heat) {
+  start = Campus(0, slug_at(60 * degree), 21 * degree, tank)
+  campus = start.after(Order { load, supply: 80, tank: valve }, freezing)
+  (temperature_of(campus.water[0]), campus.tank, campus.ledger.dumped)
+}
+
+test outcome {
+  :off, :open, 4_400_000        => (80_000, 3_999_000, 0)
+  :off, :open, 100_000          => (65_000, 0, 0)
+  :off, :fill_only, 4_000_000   => (60_000, 3_999_000, 0)
+  :off, :shut, 4_000_000        => (60_000, 3_999_000, 0)
+  :full, :open, 3_650_000       => (80_000, 3_999_000, 0)
+  :full, :fill_only, 3_650_000  => (80_000, 3_999_000, 0)
+  :full, :fill_only, 29_900_000 => (80_000, 29_992_500, 250_000)
+  :full, :shut, 4_000_000       => (80_000, 3_999_000, 350_000)
 }

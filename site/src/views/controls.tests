@@ -38,6 +38,18 @@ test "an override covers the chosen hours, is marked on the timeline, and can be
   expect tab.texts(css(".loads span"))[15..17] == ["Full", "Full"]
 }
 
+test "with the generator off, the tank is drawn on unless it's set to fill only or shut" {
+  // Twelve slugs come back at about 63.4 °C, and take 7.6 MWh to reach 95. The tank leaks 0.05.
+  (valve, stock) = each(("Plan", "10.5 MWh"), ("Fill only", "18.1 MWh"), ("Shut", "18.1 MWh"))
+  tab = open_tab("/")
+  expect text_of(tab, ".works .stock") == "18.2 MWh"
+  for choice in ["Generator: Off", "Water: 95"] { tab.click(choice) }
+  tab.click("Tank: {valve}")
+  skip_hours(tab, 1)
+  expect text_of(tab, ".works .stock") == stock
+  expect (text_of(tab, ".slug[data-place='0']") == "95") == (valve == "Plan")
+}
+
 test "the controls follow the clock once it reaches the chosen hour, and an override runs out" {
   tab = open_tab("/")
   tab.type("From", "Mon 07:00")

@@ -1,0 +1,49 @@
+// What five minutes must do to the campus, as someone who read its gauges before and after would
+// check it. None of this calls the code that takes the step, so a slip there can't change both.
+import ./campus { Campus }
+import ./pipe { slug_capacity, slug_count }
+import ./plant { Order, TankValve, tank_capacity }
+import ./units { degree }
+
+pub spec fn carries_out(order: Order, before: Campus, after: Campus) -> Bool {
+  after.time == before.time + 1
+    and after.load == order.load
+    and after.ledger.produced == before.ledger.produced + order.load.heat
+    and obeys_valve(order.tank, before, after)
+    and sends_as_ordered(order, before, after)
+    and dumps_only_spare_heat(order, before, after)
+}
+
+// A tank leaks no more than a 4,000th of its heat. Apart from that, one that's set to "Fill only"
+// never falls, and a shut one never moves.
+pub spec fn obeys_valve(valve: TankValve, before: Campus, after: Campus) -> Bool {
+  level = level_but_for_leak(before, after)
+  0 <= (level - after.tank) * 4000 <= level and match valve {
+    :open => true
+    :fill_only => level >= before.tank
+    :shut => level == before.tank
+  }
+}
+
+// The water leaves at the ordered temperature if the generator and an open tank have the heat for
+// that, and otherwise it gets all that they have. Water that came back hotter is sent on as it is.
+spec fn sends_as_ordered(order: Order, before: Campus, after: Campus) -> Bool {
+  returning = before.water[slug_count - 1]
+  ordered = order.supply * degree * slug_capacity
+  available = order.load.heat + if order.tank == :open { before.tank } else { 0 }
+  after.water[0] == max(returning, min(ordered, returning + available))
+}
+
+// What the water and the tank don't take is dumped, which happens only if the tank is shut or full.
+spec fn dumps_only_spare_heat(order: Order, before: Campus, after: Campus) -> Bool {
+  level = level_but_for_leak(before, after)
+  to_water = after.water[0] - before.water[slug_count - 1]
+  dumped = after.ledger.dumped - before.ledger.dumped
+  dumped == order.load.heat - to_water - (level - before.tank)
+    and dumped >= 0
+    and (dumped == 0 or order.tank == :shut or level == tank_capacity)
+}
+
+spec fn level_but_for_leak(before: Campus, after: Campus) -> Int {
+  after.tank + (after.ledger.tank_loss - before.ledger.tank_loss)
+}
