@@ -76,6 +76,16 @@ pub fn Building.after(
   // Heat only flows downhill, so a building never leaves the water colder than its own rooms were.
   claim result.drawn == 0 or slug - result.drawn >= @temperature(site) * slug_capacity
 
+  // Rooms get no heat from nowhere: the weather only moves them toward its own temperature, which
+  // they can pass by the thousandth of a degree that's lost in rounding.
+  spec unheated = result.heat - result.drawn
+  claim min(@heat, (outside - 1) * site.mass) <= unheated <= max(@heat, (outside + 1) * site.mass)
+
+  // People in rooms that are too cold are never denied water that could warm them.
+  claim if usage == :occupied and @heat < 19_000 * site.mass and slug >= 20_000 * slug_capacity {
+    result.valve == 100 and result.drawn > 0
+  }
+
   room = @temperature(site)
   inlet = temperature_of(slug)
   valve = valve_opening(room, usage)

@@ -58,6 +58,11 @@ pub fn Campus.new(time: Size, water: Slug, rooms: Temperature, tank: Tank) -> Ca
 // The same campus, with its ledger, its bill and its count of cold steps starting again from
 // nothing.
 pub fn Campus.with_fresh_books(take self) -> Campus {
+  claim result.time == @time and result.water == @water and result.tank == @tank
+  claim every site: Site {
+    result.buildings[Int(site)].heat == @buildings[Int(site)].heat
+  }
+
   Campus {
     ..self,
     buildings: @buildings.map(building => Building { ..building, received: 0, cold_steps: 0 }),
@@ -73,6 +78,8 @@ pub fn Campus.building(self, site: Site) -> Building { @buildings[Int(site)] }
 pub fn Campus.temperature(self, site: Site) -> Temperature { @building(site).temperature(site) }
 
 pub fn Campus.is_too_cold(self, site: Site, conditions: Conditions) -> Bool {
+  claim result == laws.is_cold(@buildings[Int(site)], site, conditions)
+
   @building(site).is_too_cold(site, conditions.usage[Int(site)])
 }
 
@@ -91,6 +98,7 @@ pub fn Campus.cold_steps(self) -> Int { @buildings.sum(building => building.cold
 // Moves on by five minutes.
 pub fn Campus.advance(edit self, order: Order, conditions: Conditions) {
   claim laws.carries_out(order, old self, self)
+  claim laws.warms_rooms(conditions, old self, self)
 
   // Each building feels only the weather and the slug that was just upstream of it.
   claim every site: Site {
@@ -120,6 +128,7 @@ pub fn Campus.advance(edit self, order: Order, conditions: Conditions) {
 // The campus five minutes later.
 pub fn Campus.after(self, order: Order, conditions: Conditions) -> Campus {
   claim laws.carries_out(order, self, result)
+  claim laws.warms_rooms(conditions, self, result)
 
   var later = copy self
   later.advance(order, conditions)
@@ -127,6 +136,8 @@ pub fn Campus.after(self, order: Order, conditions: Conditions) -> Campus {
 }
 
 fn served(building: Building, site: Site, slug: Slug, conditions: Conditions) -> Building {
+  claim laws.feels(site, slug, conditions, building, result)
+
   building.after(site, slug, conditions.usage[Int(site)], conditions.outside)
 }
 

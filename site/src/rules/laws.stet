@@ -1,9 +1,11 @@
 // What five minutes must do to the campus, as someone who read its gauges before and after would
-// check it. None of this calls the code that takes the step, so a slip there can't change both.
-import ./campus { Campus }
-import ./pipe { slug_capacity, slug_count }
+// check it. Apart from the rate at which the main cools, none of this calls the code that takes the
+// step, so a slip there can't change both.
+import ./building { Building, Site }
+import ./campus { Campus, Conditions }
+import ./pipe { cooled, slug_capacity, slug_count }
 import ./plant { Order, TankValve, tank_capacity }
-import ./units { degree }
+import ./units { degree, steps_an_hour }
 
 pub spec fn carries_out(order: Order, before: Campus, after: Campus) -> Bool {
   after.time == before.time + 1
@@ -46,4 +48,37 @@ spec fn dumps_only_spare_heat(order: Order, before: Campus, after: Campus) -> Bo
 
 spec fn level_but_for_leak(before: Campus, after: Campus) -> Int {
   after.tank + (after.ledger.tank_loss - before.ledger.tank_loss)
+}
+
+// Each building is handed the slug that was just upstream, and the water loses what it draws.
+pub spec fn warms_rooms(conditions: Conditions, before: Campus, after: Campus) -> Bool {
+  every site: Site {
+    arriving = cooled(before.water[site.delay - 1])
+    (was, now) = (before.buildings[Int(site)], after.buildings[Int(site)])
+    after.water[site.delay] == arriving - now.drawn and feels(site, arriving, conditions, was, now)
+  }
+}
+
+// A building's rooms gain just what it draws, less what they lose to the weather. The step counts
+// as a cold one if they were too cold when it began.
+pub spec fn feels(
+  site: Site,
+  arriving: Int,
+  conditions: Conditions,
+  was: Building,
+  now: Building,
+) -> Bool {
+  fans = if conditions.usage[Int(site)] == :occupied { site.fans } else { 0 }
+  to_weather = (site.walls + fans) * (was.heat / site.mass - conditions.outside) / steps_an_hour
+
+  now.inlet == arriving / slug_capacity
+    and now.drawn >= 0
+    and now.heat == was.heat + now.drawn - to_weather
+    and now.received == was.received + now.drawn
+    and now.cold_steps == was.cold_steps + if is_cold(was, site, conditions) { 1 } else { 0 }
+}
+
+// Too cold is below 19 °C with people in the building.
+pub spec fn is_cold(building: Building, site: Site, conditions: Conditions) -> Bool {
+  conditions.usage[Int(site)] == :occupied and building.heat < 19_000 * site.mass
 }
