@@ -31,7 +31,11 @@ pub data Brief { start: Campus, conditions: List<Conditions>, holds: List<Hold> 
 pub fn Brief.head_start(self) -> Int { @start.time % steps_an_hour }
 
 // The number of moments in a forecast, from now until the last step of the horizon.
-pub fn Brief.moment_count(self) -> Int { horizon * steps_an_hour - @head_start() }
+pub fn Brief.moment_count(self) -> Int {
+  claim @start.time + result == (@start.time / 12 + horizon) * 12
+
+  horizon * steps_an_hour - @head_start()
+}
 
 // Which of the coming hours a moment of the forecast is in.
 pub fn Brief.hour_of(self, moment: Int) -> Int {
@@ -61,6 +65,7 @@ pub spec fn Brief.is_forecast(self, forecast: [Campus], orders: [Order]) -> Bool
   orders.size == horizon
     and forecast.size == @moment_count()
     and forecast[0] == @start
+    and (every moment, campus in forecast { campus.time == @start.time + moment })
     and every moment in 0..forecast.size - 1 {
       forecast[moment + 1]
         == forecast[moment].after(orders[@hour_of(moment)], @conditions[@hour_of(moment)])

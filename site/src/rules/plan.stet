@@ -3,6 +3,7 @@
 import ./brief { Brief, horizon }
 import ./building { Site }
 import ./campus { Campus }
+import ./laws
 import ./plant { Order }
 
 // A shutdown is only recommended within this many hours. That leaves six more for its water to get
@@ -32,7 +33,7 @@ spec fn is_warm_enough(campus: Campus, brief: Brief, hour: Int) -> Bool {
   require 0 <= hour < horizon
 
   every site: Site {
-    if brief.conditions[hour].usage[Int(site)] == :occupied { campus.temperature(site) >= 19_000 }
+    not laws.is_cold(campus.buildings[Int(site)], site, brief.conditions[hour])
   }
 }
 
@@ -91,7 +92,34 @@ fn last_cold_hour(brief: Brief, forecast: [Campus]) -> Int? {
 // A moment at which a forecast has an occupied building too cold.
 pub data Chill { site: Site, time: Int }
 
+// No building is too cold at any moment of the forecast whose time is `from` or later.
+pub spec fn stays_warm(brief: Brief, forecast: [Campus], from: Int) -> Bool {
+  forecast.size <= brief.moment_count() and every moment, campus in forecast {
+    if campus.time >= from { is_warm_enough(campus, brief, brief.hour_of(moment)) }
+  }
+}
+
+// The forecast does have that building too cold at that time, and none between `from` and then.
+pub spec fn is_first_chill(chill: Chill, brief: Brief, forecast: [Campus], from: Int) -> Bool {
+  moment = chill.time - brief.start.time
+  0 <= moment < forecast.size <= brief.moment_count()
+    and chill.time >= from
+    and laws.is_cold(
+      forecast[moment].buildings[Int(chill.site)],
+      chill.site,
+      brief.conditions[brief.hour_of(moment)],
+    )
+    and stays_warm(brief, forecast[..moment], from)
+}
+
 pub fn first_chill(brief: Brief, forecast: [Campus], from: Int = 0) -> Chill? {
+  proved require forecast.size == brief.moment_count()
+  proved require every moment, campus in forecast { campus.time == brief.start.time + moment }
+  claim match result {
+    none => stays_warm(brief, forecast, from)
+    some(chill) => is_first_chill(chill, brief, forecast, from)
+  }
+
   for moment, campus in forecast {
     if campus.time < from { continue }
     conditions = brief.conditions[brief.hour_of(moment)]

@@ -1,9 +1,9 @@
 // What the plan orders for the chosen hour, why, and whether anyone is going to be cold.
 import icons { Icon }
 import ../console
+import ../rules/alert { Alert, alert_for }
 import ../rules/building { Site }
 import ../rules/pipe { temperature_of }
-import ../rules/plan { Chill, first_chill }
 import ../rules/plant { Load, Order, break_even_price, hourly_margin }
 import ../rules/reasons { Reason, reason_for }
 import ../rules/units { Heat, Temperature, degree, steps_an_hour }
@@ -77,20 +77,16 @@ fn tank_order(before: Heat, after: Heat) -> Text {
 }
 
 view Warning() {
-  live shift = console.shift
-  live cold_now = Site.all.filter(site => @shift.campus.is_too_cold(site, console.conditions))
-  live coming = first_chill(@shift.plan.brief, @shift.plan.forecast, from: console.now + 1)
+  live alert = alert_for(console.shift)
 
-  <p class="forecast" class.cold={not @cold_now.is_empty() or @coming is not none} role="status">
-    {warning(@cold_now, @coming)}
-  </p>
+  <p class="forecast" class.cold={@alert != :all_warm} role="status">{warning(@alert)}</p>
 }
 
-fn warning(cold_now: [Site], coming: Chill?) -> Text {
-  if not cold_now.is_empty() {
-    return "Too cold now: {cold_now.map(site => site.title).join(", ")}."
+fn warning(alert: Alert) -> Text {
+  match alert {
+    :cold_now(sites) => "Too cold now: {sites.map(site => site.title).join(", ")}."
+    :cold_coming(chill) =>
+      "{chill.site.title} will be too cold at {words.day_and_clock(chill.time)}."
+    :all_warm => "No cold rooms in the forecast."
   }
-
-  chill = coming else return "No cold rooms in the forecast."
-  "{chill.site.title} will be too cold at {words.day_and_clock(chill.time)}."
 }

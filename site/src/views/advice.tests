@@ -1,6 +1,7 @@
 import test_tabs { css, open_tab }
 import ../reading { skip_hours, text_of }
 import ../rules/desk { Span }
+import ../rules/plan { Chill }
 import ../rules/reasons { Refusal, refusals }
 import ../rules/shift { Shift }
 
@@ -40,7 +41,9 @@ test "a trip brings a warning of cold, which then comes true" with test_tabs {
   set_time_limit(120s)
   tab = open_tab("/")
   expect text_of(tab, ".forecast") == "No cold rooms in the forecast."
+  expect tab.count(css(".forecast.cold")) == 0
   tab.click("Trip the generator")
+  expect tab.count(css(".forecast.cold")) == 1
   expect text_of(tab, ".headline") == "Generator tripped"
   expect text_of(tab, ".forecast").contains("will be too cold at Mon")
   skip_hours(tab, 17)
@@ -53,6 +56,9 @@ test "a refusal gives its hours, its saving and its victim" {
   expect explanation(reason, :full, 50)
     == "On this plan, stopping Mon 21:00–00:00 would save $1,250, but leave Elm House too cold at Tue 02:25."
 }
+
+expect warning(:cold_coming(Chill { site: :sports, time: 24 * 12 + 77 }))
+  == "Sports Hall will be too cold at Tue 06:25."
 
 expect explanation(:heat_is_wanted, :half, 100).starts_with("That loses $190 an hour")
 expect explanation(:stored_heat_lasts, :off, -18).starts_with("Power fetches −$18, and needs $136")

@@ -1,0 +1,21 @@
+import ./desk { Span }
+
+test "cold that's more than a day away is announced" {
+  var shift = Shift(:cold_snap)
+  expect alert_for(shift) == :all_warm
+  shift.obey(:set(Span { from: 24, until: 36 }, :load(:off)))
+  expect alert_for(shift) is :cold_coming(chill) and chill.time > shift.campus.time + 288
+}
+
+test "after a trip, cold is announced at every step until it comes, and then it's named" {
+  var shift = Shift(:cold_snap)
+  shift.obey(:trip)
+  while alert_for(shift) is :cold_coming(chill) {
+    expect chill.time > shift.campus.time and shift.campus.cold_steps() == 0
+    shift.advance()
+  }
+
+  alert = alert_for(shift)
+  shift.advance()
+  expect alert == :cold_now(Site.all.filter(site => shift.campus.building(site).cold_steps == 1))
+}
