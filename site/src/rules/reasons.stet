@@ -1,8 +1,9 @@
 // Explains a plan, by forecasting what would happen if it did otherwise.
+import ./brief { horizon }
 import ./campus { Campus }
 import ./desk { Span }
-import ./plan { Chill, Plan, first_chill, shutdown_horizon }
-import ./plant { hourly_margin }
+import ./plan { Chill, Plan, first_chill, is_first_chill, shutdown_horizon, stays_warm }
+import ./plant { Order, gas_price, hourly_margin }
 import ./shift { Shift }
 import ./units { Money, steps_an_hour }
 
@@ -11,8 +12,17 @@ pub data Refusal { span: Span, saving: Money, chill: Chill }
 
 // Tries stopping for each whole stretch in which the plan chooses to run at a loss.
 pub fn refusals(plan: Plan) -> List<Refusal> {
+  // Each refusal is the outcome of trying such a stretch, and no stretch is left untried.
+  claim every refusal in result { is_tried(plan, refusal) }
+  claim has_all_ending_before(plan, result, shutdown_horizon + 1)
+
   var found = List<Refusal>(), start = 0
   for hour in 0..=shutdown_horizon {
+    invariant 0 <= start <= hour and (start == 0 or not is_losing(plan, start - 1))
+    invariant every earlier in start..hour { is_losing(plan, earlier) }
+    invariant every refusal in found { is_tried(plan, refusal) }
+    invariant has_all_ending_before(plan, found, hour)
+
     if hour < shutdown_horizon and runs_at_a_loss(plan, hour) { continue }
     if start < hour and refusal_of(plan, start, hour) is some(refusal) { found.push(refusal) }
     start = hour + 1
@@ -21,24 +31,94 @@ pub fn refusals(plan: Plan) -> List<Refusal> {
   found
 }
 
+spec fn is_tried(plan: Plan, refusal: Refusal) -> Bool {
+  start = refusal.span.from - plan.brief.start.hour()
+  end = refusal.span.until - plan.brief.start.hour()
+  is_losing_stretch(plan, start, end) and refusal_of(plan, start, end) == refusal
+}
+
+spec fn has_all_ending_before(plan: Plan, found: [Refusal], limit: Int) -> Bool {
+  every end in 0..limit {
+    every start in 0..end {
+      if is_losing_stretch(plan, start, end) and refusal_of(plan, start, end) is some(refusal) {
+        found.has(refusal)
+      }
+    }
+  }
+}
+
+spec fn is_losing_stretch(plan: Plan, start: Int, end: Int) -> Bool {
+  0 <= start < end <= shutdown_horizon
+    and (every hour in start..end { is_losing(plan, hour) })
+    and (start == 0 or not is_losing(plan, start - 1))
+    and (end == shutdown_horizon or not is_losing(plan, end))
+}
+
+// The generator runs by the plan's own choice, and its power doesn't pay for its gas.
+spec fn is_losing(plan: Plan, hour: Int) -> Bool {
+  require 0 <= hour < horizon
+
+  load = plan.orders[hour].load
+  plan.brief.holds[hour].load is none
+    and load.power * plan.brief.conditions[hour].price < load.gas * gas_price
+}
+
 fn runs_at_a_loss(plan: Plan, hour: Int) -> Bool {
+  claim 0 <= hour < horizon and result == is_losing(plan, hour)
+
   plan.brief.is_free(hour)
     and hourly_margin(plan.orders[hour].load, plan.brief.conditions[hour].price) < 0
 }
 
 fn refusal_of(plan: Plan, start: Int, end: Int) -> Refusal? {
+  claim if result is some(refusal) {
+    refusal.span.from == plan.brief.start.hour() + start
+      and refusal.span.until == plan.brief.start.hour() + end
+  }
+
+  // A stop is refused just when it would save money, and bring cold that isn't coming anyway.
+  spec from = (plan.brief.start.hour() + start) * 12
+  claim if stays_warm(plan.brief, plan.forecast, from) {
+    stopped = forecast_with_stop(plan, start, end)
+    saving = last_bill(plan.forecast) - last_bill(stopped)
+    match result {
+      none => saving <= 0 or stays_warm(plan.brief, stopped, from)
+      some(refusal) =>
+        refusal.saving == saving > 0 and is_first_chill(refusal.chill, plan.brief, stopped, from)
+    }
+  } else {
+    result is none
+  }
+
   first_hour = plan.brief.start.hour()
   span = Span { from: first_hour + start, until: first_hour + end }
 
   // Cold that's coming anyway can't be blamed on the shutdown.
   if chill_from(plan, span.from) is not none { return none }
 
-  var orders = copy plan.orders
-  for hour in start..end { orders[hour].load = :off }
-  forecast = plan.brief.forecast(orders)
+  forecast = forecast_with_stop(plan, start, end)
   saving = final_cost(plan.forecast) - final_cost(forecast)
   chill = try first_chill(plan.brief, forecast, from: span.from * steps_an_hour)
   if saving > 0 { Refusal { span, saving, chill } } else { none }
+}
+
+fn forecast_with_stop(plan: Plan, start: Int, end: Int) -> List<Campus> {
+  claim any orders: List<Order> {
+    plan.brief.is_forecast(result, orders) and every hour, order in plan.orders {
+      orders[hour] == if start <= hour < end { Order { ..order, load: :off } } else { order }
+    }
+  }
+
+  var orders = copy plan.orders
+  for hour in start..end { orders[hour].load = :off }
+  plan.brief.forecast(orders)
+}
+
+spec fn last_bill(forecast: [Campus]) -> Int {
+  require forecast.size > 0
+
+  bill = forecast[forecast.size - 1].bill
+  bill.gas + bill.starts - bill.power_sold
 }
 
 fn chill_from(plan: Plan, hour: Int) -> Chill? {

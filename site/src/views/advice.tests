@@ -23,6 +23,12 @@ test "a shutdown that the plan refuses is marked on the timeline, and explained"
   refused = refusals(Shift(:winter).plan)
   expect tab.count(css(".loads .refused")) == refused.sum(it => it.span.until - it.span.from)
 
+  // The timeline's first column is 02:00.
+  for hour in 2..30 {
+    is_marked = tab.count(css(".loads span:nth-of-type({hour - 1}).refused")) == 1
+    expect is_marked == refused.any(it => it.span.from <= hour < it.span.until)
+  }
+
   refusal = refused.first_where(it => it.span.has(20)) else panic("the evening has no refusal")
   tab.click("Choose Mon 20:00")
   expect text_of(tab, ".why") == explanation(:refused(refusal), :full, 116)
