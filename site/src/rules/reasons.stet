@@ -94,11 +94,12 @@ fn refusal_of(plan: Plan, start: Int, end: Int) -> Refusal? {
   span = Span { from: first_hour + start, until: first_hour + end }
 
   // Cold that's coming anyway can't be blamed on the shutdown.
-  if chill_from(plan, span.from) is not none { return none }
+  begins = span.from * steps_an_hour
+  if first_chill(plan.brief, plan.forecast, from: begins) is not none { return none }
 
   forecast = forecast_with_stop(plan, start, end)
   saving = final_cost(plan.forecast) - final_cost(forecast)
-  chill = try first_chill(plan.brief, forecast, from: span.from * steps_an_hour)
+  chill = try first_chill(plan.brief, forecast, from: begins)
   if saving > 0 { Refusal { span, saving, chill } } else { none }
 }
 
@@ -121,10 +122,6 @@ spec fn last_bill(forecast: [Campus]) -> Int {
   bill.gas + bill.starts - bill.power_sold
 }
 
-fn chill_from(plan: Plan, hour: Int) -> Chill? {
-  first_chill(plan.brief, plan.forecast, from: hour * steps_an_hour)
-}
-
 fn final_cost(forecast: [Campus]) -> Money { forecast[forecast.size - 1].bill.net() }
 
 // Why the generator does what it does in some hour.
@@ -139,13 +136,50 @@ pub type Reason =
 
 // `hour` counts from Monday's midnight, and `refused` is the plan's refusals.
 pub fn reason_for(shift: Shift, hour: Int, refused: [Refusal]) -> Reason {
+  require shift.campus.hour() <= hour < shift.campus.hour() + horizon
+  claim is_true_of(result, shift, hour)
+  claim if result is :refused(refusal) { refused.has(refusal) and refusal.span.has(hour) }
+
+  // What's called a forecast is never about the past.
+  claim if result is :cold_anyway(chill) { chill.time >= shift.campus.time }
+
   later = hour - shift.campus.hour()
   plan = shift.plan
   if shift.desk.is_tripped { return :tripped }
   if not plan.brief.is_free(later) { return :overridden }
   if plan.orders[later].load == :off { return :stored_heat_lasts }
   if not runs_at_a_loss(plan, later) { return :power_pays }
-  if chill_from(plan, hour) is some(chill) { return :cold_anyway(chill) }
+
+  from = max(hour * steps_an_hour, shift.campus.time)
+  if first_chill(plan.brief, plan.forecast, from: from) is some(chill) {
+    return :cold_anyway(chill)
+  }
+
   if refused.first_where(it => it.span.has(hour)) is some(refusal) { return :refused(refusal) }
   :heat_is_wanted
+}
+
+// What the page's sentence for each reason tells the operator.
+spec fn is_true_of(reason: Reason, shift: Shift, hour: Int) -> Bool {
+  require shift.campus.hour() <= hour < shift.campus.hour() + horizon
+
+  (plan, later) = (shift.plan, hour - shift.campus.hour())
+  (load, held) = (plan.orders[later].load, plan.brief.holds[later].load)
+  from = max(hour * 12, shift.campus.time)
+  match reason {
+    :tripped => shift.desk.is_tripped and load == :off
+    :overridden => not shift.desk.is_tripped and held == load
+    :stored_heat_lasts =>
+      held is none and load == :off and stays_warm(plan.brief, plan.forecast, from)
+    :power_pays => held is none and load != :off and not is_losing(plan, later)
+    :cold_anyway(chill) => is_losing(plan, later)
+      and is_first_chill(chill, plan.brief, plan.forecast, from)
+      and every sooner in 0..horizon {
+        if shift.campus.hour() + sooner <= chill.time / 12 and plan.orders[sooner].load == :off {
+          plan.brief.holds[sooner].load == :off
+        }
+      }
+    :refused(_) | :heat_is_wanted =>
+      is_losing(plan, later) and stays_warm(plan.brief, plan.forecast, from)
+  }
 }

@@ -44,3 +44,12 @@ test "each hour gets the reason that applies to it" {
   shift.obey(:trip)
   expect reason_for(shift, 12, []) == :tripped
 }
+
+test "late in an hour, the cold that's given as a reason isn't already in the past" {
+  var shift = Shift(:winter)
+  shift.obey(:trip)
+  while shift.campus.hour() < 23 { shift.advance() }
+  shift.obey(:reset)
+  for _ in 0..7 { shift.advance() }
+  expect reason_for(shift, 23, []) == :cold_anyway(Chill { site: :elm, time: 23 * 12 + 7 })
+}
