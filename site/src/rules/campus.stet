@@ -71,7 +71,11 @@ pub fn Campus.with_fresh_books(take self) -> Campus {
   }
 }
 
-pub fn Campus.hour(self) -> Size { @time / steps_an_hour }
+pub fn Campus.hour(self) -> Size {
+  claim result * 12 <= @time < (result + 1) * 12
+
+  @time / steps_an_hour
+}
 
 pub fn Campus.building(self, site: Site) -> Building { @buildings[Int(site)] }
 

@@ -12,17 +12,42 @@ pub fn Span.has(self, hour: Int) -> Bool { @from <= hour < @until }
 
 pub type Desk { overrides: Map<Int, Hold> = Map(), pub is_tripped: Bool = false }
 
-pub fn Desk.new() -> Desk { Desk {} }
+pub fn Desk.new() -> Desk {
+  claim not result.is_tripped and every hour: Int { result.override_at(hour) == Hold {} }
+
+  Desk {}
+}
 
 pub fn Desk.override_at(self, hour: Int) -> Hold { @overrides.get(hour) else Hold {} }
 
 // A trip outranks the operator's own overrides, and lasts until it's reset.
 pub fn Desk.hold_at(self, hour: Int) -> Hold {
+  claim result.supply == @override_at(hour).supply and result.tank == @override_at(hour).tank
+  claim if @is_tripped { result.load == :off } else { result.load == @override_at(hour).load }
+
   if @is_tripped { Hold { ..@override_at(hour), load: :off } } else { @override_at(hour) }
 }
 
+// The one control is set in just the hours from `from` up to `until`, and nothing else differs.
+pub spec fn is_set(setting: Setting, from: Int, until: Int, before: Desk, after: Desk) -> Bool {
+  after.is_tripped == before.is_tripped and every hour: Int {
+    was = before.override_at(hour)
+    after.override_at(hour) == match setting {
+      _ if hour < from or hour >= until => was
+      :load(load) => Hold { ..was, load }
+      :supply(supply) => Hold { ..was, supply }
+      :tank(tank) => Hold { ..was, tank }
+      :release_all => Hold {}
+    }
+  }
+}
+
 pub fn Desk.set(edit self, span: Span, setting: Setting) {
+  claim is_set(setting, span.from, span.until, old self, self)
+
   for hour in span.from..span.until {
+    invariant is_set(setting, span.from, hour, old self, self)
+
     edit hold = @overrides.get_or_insert(hour, Hold {})
     match setting {
       :load(load) => hold.load = load

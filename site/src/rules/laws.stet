@@ -29,7 +29,7 @@ pub spec fn obeys_valve(valve: TankValve, before: Campus, after: Campus) -> Bool
 
 // The water leaves at the ordered temperature if the generator and an open tank have the heat for
 // that, and otherwise it gets all that they have. Water that came back hotter is sent on as it is.
-spec fn sends_as_ordered(order: Order, before: Campus, after: Campus) -> Bool {
+pub spec fn sends_as_ordered(order: Order, before: Campus, after: Campus) -> Bool {
   returning = before.water[slug_count - 1]
   ordered = order.supply * degree * slug_capacity
   available = order.load.heat + if order.tank == :open { before.tank } else { 0 }

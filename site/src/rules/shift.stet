@@ -2,7 +2,8 @@
 // plan is made again on every hour, and whenever the operator does anything.
 import ./brief { Brief, Hold, horizon }
 import ./campus { Campus, Conditions }
-import ./desk { Desk, Setting, Span }
+import ./desk { Desk, Setting, Span, is_set }
+import ./laws
 import ./outlook { Outlook, Surprise }
 import ./pipe { slug_at }
 import ./plan { Plan }
@@ -76,6 +77,16 @@ pub fn Shift.advance(edit self) {
   claim if (old @desk.hold_at(@campus.hour())).load is some(load) { @campus.load == load }
   claim if old @desk.is_tripped { @campus.ledger.produced == old @campus.ledger.produced }
 
+  // An override of the tank or the water acts on the real campus, and lasts until it's changed.
+  spec held = old @desk.override_at(@campus.hour())
+  claim laws.carries_out(old @plan.orders[0], old @campus, @campus)
+  claim if held.tank is some(valve) { laws.obeys_valve(valve, old @campus, @campus) }
+  claim if held.supply is some(supply) {
+    laws.sends_as_ordered(Order { ..old @plan.orders[0], supply }, old @campus, @campus)
+  }
+
+  claim identical(@desk, old @desk) and identical(@outlook, old @outlook)
+
   // Each hour's plan starts from the campus as it really is.
   claim if @campus.hour() != old @campus.hour() { @plan.brief.start == @campus }
 
@@ -91,7 +102,20 @@ pub fn Shift.advance(edit self) {
 // until time moves on.
 pub fn Shift.obey(edit self, command: Command) {
   claim @campus == old @campus and @plan.brief.start == @campus
-  claim if command is :trip { @desk.is_tripped }
+  claim match command {
+    :set(span, setting) =>
+      is_set(setting, max(span.from, @campus.time / 12), span.until, old @desk, @desk)
+    :trip => @desk.is_tripped
+    :reset => not @desk.is_tripped
+    :announce(_) => identical(@desk, old @desk)
+  }
+
+  // A trip and its reset leave the overrides alone, and only news changes the outlook.
+  claim if command is :trip | :reset {
+    every hour: Int { @desk.override_at(hour) == (old @desk).override_at(hour) }
+  }
+
+  claim command is :announce(_) or identical(@outlook, old @outlook)
 
   now = @campus.hour()
   match command {

@@ -49,6 +49,22 @@ test "an override starts in the middle of an hour, ends on time, and can't reach
   expect shift.order().tank == :open
 }
 
+test "a tank that's set to fill only keeps its heat through a trip, and the forecast knows it" {
+  var shift = Shift(:winter)
+  shift.obey(:set(Span { from: 6, until: 8 }, :tank(:fill_only)))
+  shift.obey(:set(Span { from: 6, until: 10 }, :supply(80)))
+  shift.obey(:trip)
+  opening = shift.campus.tank
+  forecast = shift.campus_at(8 * 12).tank
+  run_hours(edit shift, 2)
+  expect shift.campus.tank == opening - shift.campus.ledger.tank_loss
+  expect shift.campus.tank == forecast
+
+  // Once the override has run out, the tank is all that there is to heat the water.
+  run_hours(edit shift, 2)
+  expect shift.campus.tank < opening - shift.campus.ledger.tank_loss - megawatt_hour
+}
+
 test "an override that's given back leaves nothing behind in the plan" {
   var shift = Shift(:winter)
   evening = Span { from: 17, until: 20 }
