@@ -10,6 +10,11 @@ pub const horizon = 30
 pub data Hold { load: Load? = none, supply: Supply? = none, tank: TankValve? = none }
 
 pub fn Hold.apply(self, order: Order) -> Order {
+  claim @allows(result)
+  claim @load is not none or result.load == order.load
+  claim @supply is not none or result.supply == order.supply
+  claim @tank is not none or result.tank == order.tank
+
   Order {
     load: @load else order.load,
     supply: @supply else order.supply,

@@ -28,6 +28,12 @@ pub type Plan {
       }
     }
   }
+  // The forecast goes on for six whole hours after the hour of any such shutdown.
+  claim every hour in 0..horizon {
+    if @orders[hour].load == :off and @brief.holds[hour].load is none {
+      @brief.start.time % 12 + @forecast.size >= (hour + 1 + 6) * 12
+    }
+  }
 
 spec fn is_warm_enough(campus: Campus, brief: Brief, hour: Int) -> Bool {
   require 0 <= hour < horizon
@@ -42,6 +48,7 @@ spec fn is_warm_enough(campus: Campus, brief: Brief, hour: Int) -> Bool {
 pub fn Plan.new(take brief: Brief, proposed: [Order]) -> Plan {
   require proposed.size == horizon
   claim result.brief == brief
+  claim terminates
 
   // Nothing else is changed.
   claim every hour in 0..horizon {
@@ -50,12 +57,29 @@ pub fn Plan.new(take brief: Brief, proposed: [Order]) -> Plan {
       or (wanted.load == :off and result.orders[hour] == Order { ..wanted, load: :full })
   }
 
-  var orders = List.filled_by(horizon, hour => brief.holds[hour].apply(proposed[hour]))
+  // If the proposal keeps everyone warm, and has no shutdown that's too late, it stands.
+  spec proposal = with_holds(old brief, proposed)
+  claim if is_safe(brief, proposal) { result.orders == proposal }
+
+  var orders = with_holds(brief, proposed)
   loop {
+    invariant if is_safe(brief, proposal) { orders == proposal }
+    decreases orders.count(order => order.load == :off)
+
     forecast = brief.forecast(orders)
     hour = unsafe_shutdown(brief, orders, forecast) else return Plan { brief, orders, forecast }
     orders[hour].load = :full
   }
+}
+
+spec fn is_safe(brief: Brief, orders: [Order]) -> Bool {
+  orders.size == horizon
+    and (every hour in 24..horizon { orders[hour].load != :off or brief.holds[hour].load == :off })
+    and stays_warm(brief, brief.forecast(orders), 0)
+}
+
+pub fn with_holds(brief: Brief, orders: [Order]) -> List<Order> {
+  List.filled_by(horizon, hour => brief.holds[hour].apply(orders[hour]))
 }
 
 fn unsafe_shutdown(brief: Brief, orders: [Order], forecast: [Campus]) -> Int? {
@@ -80,6 +104,8 @@ fn last_cold_hour(brief: Brief, forecast: [Campus]) -> Int? {
       is_warm_enough(campus, brief, brief.hour_of(moment))
     }
   }
+
+  claim if stays_warm(brief, forecast, 0) { result is none }
 
   for moment, campus in reverse forecast {
     hour = brief.hour_of(moment)

@@ -1,6 +1,7 @@
 // Looks for cheap, warm orders, by trying small changes and keeping those that score better. It
 // knows nothing of travel times. Heat gets sent ahead because orders that send it late score badly.
 import ./brief { Brief, horizon }
+import ./plan { with_holds }
 import ./plant { Load, Order, highest_supply, lowest_supply }
 import ./rehearsal { Rehearsal }
 import ./units { dollar }
@@ -49,10 +50,6 @@ pub fn improve(brief: Brief, guess: [Order], passes: Int) -> List<Order> {
   }
 
   best.orders
-}
-
-fn with_holds(brief: Brief, orders: [Order]) -> List<Order> {
-  List.filled_by(horizon, hour => brief.holds[hour].apply(orders[hour]))
 }
 
 fn moved(take orders: List<Order>, hour: Int, move: Move, brief: Brief) -> List<Order> {
