@@ -28,6 +28,12 @@ pub fn Outlook.announce(edit self, surprise: Surprise, hour: Size) {
 
 // What the planner is told to expect.
 pub fn Outlook.expected(self, hour: Size) -> Conditions {
+  // A building that has a class, or any building during exams, is never taken to be empty.
+  claim every site: Site {
+    (result.usage[Int(site)] == :occupied)
+      == (is_booked(site, hour / 24, hour % 24) or @has_exams(hour))
+  }
+
   var usage = [Usage.empty; site_count]
   for site in Site.all { usage[Int(site)] = @usage(site, hour) }
 
@@ -36,6 +42,10 @@ pub fn Outlook.expected(self, hour: Size) -> Conditions {
 
 // What really happens.
 pub fn Outlook.actual(self, hour: Size) -> Conditions {
+  // Only the weather misses its forecast, and by no more than 1.5 degrees.
+  claim result.usage == @expected(hour).usage and result.price == @expected(hour).price
+  claim (result.outside - @expected(hour).outside).abs() <= 1500
+
   expected = @expected(hour)
   Conditions { ..expected, outside: expected.outside + forecast_error(hour) }
 }

@@ -44,3 +44,12 @@ test "news never rewrites this hour or the past" (surprise: Surprise, now: u8) {
     expect told_of(surprise, now).actual(hour) == Outlook(:winter).actual(hour)
   }
 }
+
+test "exams fill every building from 22:00 to 06:00, and change no other hour's classes" {
+  site = Site.all[each(0..site_count)]
+  for hour in 0..84 {
+    is_usually_in_use = usage_of(Outlook(:winter), site, hour) == :occupied
+    expect (usage_of(told_of(:night_exams, 10), site, hour) == :occupied)
+      == (is_usually_in_use or 22 <= hour < 30)
+  }
+}
