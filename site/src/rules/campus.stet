@@ -103,16 +103,12 @@ pub fn Campus.cold_steps(self) -> Int { @buildings.sum(building => building.cold
 pub fn Campus.advance(edit self, order: Order, conditions: Conditions) {
   claim laws.carries_out(order, old self, self)
   claim laws.warms_rooms(conditions, old self, self)
+  claim has_moved_one_place(old self, self)
 
   // Each building feels only the weather and the slug that was just upstream of it.
   claim every site: Site {
     @buildings[Int(site)]
       == served((old @buildings)[Int(site)], site, cooled((old @water)[site.delay - 1]), conditions)
-  }
-
-  // Each slug is the one from the place before, less what the ground and a building have taken.
-  claim every place in 1..slug_count {
-    @water[place] == cooled((old @water)[place - 1]) - drawn_at(place, @buildings)
   }
 
   returning = @water[slug_count - 1]
@@ -133,6 +129,7 @@ pub fn Campus.advance(edit self, order: Order, conditions: Conditions) {
 pub fn Campus.after(self, order: Order, conditions: Conditions) -> Campus {
   claim laws.carries_out(order, self, result)
   claim laws.warms_rooms(conditions, self, result)
+  claim has_moved_one_place(self, result)
 
   var later = copy self
   later.advance(order, conditions)
@@ -143,6 +140,13 @@ fn served(building: Building, site: Site, slug: Slug, conditions: Conditions) ->
   claim laws.feels(site, slug, conditions, building, result)
 
   building.after(site, slug, conditions.usage[Int(site)], conditions.outside)
+}
+
+// Each slug is the one from the place before, less what the ground and a building have taken.
+spec fn has_moved_one_place(before: Campus, after: Campus) -> Bool {
+  every place in 1..slug_count {
+    after.water[place] == cooled(before.water[place - 1]) - drawn_at(place, after.buildings)
+  }
 }
 
 spec fn drawn_at(place: Int, buildings: [Building]) -> Int {

@@ -30,6 +30,8 @@ pub type Shift {
 }
   // The plan is never stale. It was made in this hour, from the latest news and overrides.
   claim is_current(@plan.brief, @campus, @outlook, @desk)
+  // No step of the past is missing or out of place.
+  claim @past.size == @campus.time and every time, campus in @past { campus.time == time }
 
 spec fn is_current(brief: Brief, campus: Campus, outlook: Outlook, desk: Desk) -> Bool {
   brief.start.hour() == campus.hour() and every later in 0..horizon {
@@ -41,6 +43,8 @@ spec fn is_current(brief: Brief, campus: Campus, outlook: Outlook, desk: Desk) -
 pub type Command = set(Span, Setting) | trip | reset | announce(Surprise)
 
 pub fn Shift.new(scenario: Scenario) -> Shift {
+  claim result.plan.brief.start == result.campus
+
   (outlook, desk) = (Outlook(scenario), Desk())
   var campus = Campus(0, slug_at(68 * degree), 20 * degree, 12 * megawatt_hour)
   var past = List<Campus>()
@@ -61,6 +65,10 @@ pub fn Shift.order(self) -> Order { @plan.orders[0] }
 
 // What has happened up to now, and what's forecast after that.
 pub fn Shift.campus_at(self, time: Int) -> read Campus {
+  claim result.time == time
+  claim if time == @campus.time { result == @campus }
+  claim if time > @campus.time { result == @plan.forecast[time - @plan.brief.start.time] }
+
   if time < @campus.time { return @past[time] }
   if time == @campus.time { return @campus }
   @plan.forecast[time - @plan.brief.start.time]
@@ -86,6 +94,7 @@ pub fn Shift.advance(edit self) {
   }
 
   claim identical(@desk, old @desk) and identical(@outlook, old @outlook)
+  claim @past == old @past + [old @campus]
 
   // Each hour's plan starts from the campus as it really is.
   claim if @campus.hour() != old @campus.hour() { @plan.brief.start == @campus }
