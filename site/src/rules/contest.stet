@@ -1,5 +1,7 @@
 // The operator's shift, and two others that live through the same days for comparison.
+import ./brief { Hold }
 import ./campus { Campus }
+import ./laws
 import ./plant { value_of }
 import ./routine { follow_routine }
 import ./scenario { Scenario }
@@ -9,6 +11,17 @@ import ./units { Money, dollar }
 // `unaided` is the plan with nobody at the controls. Until the operator first touches one, it would
 // be the same as `shift`, so it isn't run.
 pub type Contest { pub readonly shift: Shift, pub readonly routine: Campus, unaided: Shift? = none }
+  // The three are compared at the same moment, and the plan alone feels none of the controls.
+  claim @routine.time == @shift.campus.time
+  claim if @unaided is some(unaided) {
+    unaided.campus.time == @shift.campus.time and is_untouched(unaided)
+  } else {
+    is_untouched(@shift)
+  }
+
+spec fn is_untouched(shift: Shift) -> Bool {
+  not shift.desk.is_tripped and every hour: Int { shift.desk.override_at(hour) == Hold {} }
+}
 
 pub fn Contest.new(scenario: Scenario) -> Contest {
   shift = Shift(scenario)
@@ -22,6 +35,11 @@ pub fn Contest.plan_alone(self) -> read Campus {
 }
 
 pub fn Contest.advance(edit self) {
+  // The plant that never stops gets the operator's own weather and classes, surprises and all.
+  claim if not old @shift.is_over() {
+    laws.warms_rooms(old @shift.outlook.actual(@routine.hour()), old @routine, @routine)
+  }
+
   if @shift.is_over() { return }
   follow_routine(edit @routine, @shift.outlook)
   @shift.advance()
@@ -52,6 +70,21 @@ pub type Verdict =
   | level
 
 pub fn Contest.verdict(self) -> Verdict {
+  // Nobody is told that they beat the plan after leaving people colder, or by draining the tank.
+  spec own = @shift.campus
+  spec alone = if @unaided is some(unaided) { unaided.campus } else { own }
+  spec extra_cold = own.cold_steps() - alone.cold_steps()
+  spec extra_cost = final_cost(own) - final_cost(alone)
+  claim (result is :unaided(_)) == (@unaided is none)
+  claim match result {
+    :unaided(saving) => saving == final_cost(@routine) - final_cost(own)
+    :colder(steps) => steps == extra_cold > 0
+    :warmer(steps) => steps == -extra_cold > 0
+    :cheaper(saving) => extra_cold == 0 and saving == -extra_cost >= 1000
+    :dearer(extra) => extra_cold == 0 and extra == extra_cost >= 1000
+    :level => extra_cold == 0 and -1000 < extra_cost < 1000
+  }
+
   if not @has_intervened() {
     return :unaided(final_cost(@routine) - final_cost(@shift.campus))
   }

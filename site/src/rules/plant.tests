@@ -37,4 +37,11 @@ test "selling at a negative price costs money, and changing load isn't a start" 
   expect bill == Bill { gas: 43_350, starts: 0, power_sold: -5500 }
 }
 
+test "a start is charged at either load, and a stop costs nothing" {
+  (previous, load) = (Load.all[each(0..3)], Load.all[each(0..3)])
+  var bill = Bill {}
+  bill.charge(previous, load, 0)
+  expect bill.starts == if (previous, load) is (:off, :half) | (:off, :full) { 120_000 } else { 0 }
+}
+
 expect break_even_price == 136

@@ -44,11 +44,15 @@ pub type Command = set(Span, Setting) | trip | reset | announce(Surprise)
 
 pub fn Shift.new(scenario: Scenario) -> Shift {
   claim result.plan.brief.start == result.campus
+  claim not result.desk.is_tripped and every hour: Int { result.desk.override_at(hour) == Hold {} }
 
   (outlook, desk) = (Outlook(scenario), Desk())
   var campus = Campus(0, slug_at(68 * degree), 20 * degree, 12 * megawatt_hour)
   var past = List<Campus>()
   while campus.hour() < first_hour {
+    // Stating this spares the prover a long search.
+    invariant past.size == campus.time and every time, earlier in past { earlier.time == time }
+
     past.push(campus)
     follow_routine(edit campus, outlook)
   }
