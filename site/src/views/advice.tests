@@ -66,6 +66,9 @@ test "a refusal gives its hours, its saving and its victim" {
 expect warning(:cold_coming(Chill { site: :sports, time: 24 * 12 + 77 }))
   == "Sports Hall will be too cold at Tue 06:25."
 
+expect explanation(:cold_anyway(Chill { site: :labs, time: 101 }), :full, 50)
+  == "Science Labs is forecast to be too cold at Mon 08:25, so the plan won't stop before then."
+
 expect explanation(:heat_is_wanted, :half, 100).starts_with("That loses $190 an hour")
 expect explanation(:stored_heat_lasts, :off, -18).starts_with("Power fetches −$18, and needs $136")
 expect water_order(Order { load: :off, supply: 80 }, 62_000, 1).contains("only runs to 62.")

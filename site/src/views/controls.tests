@@ -50,6 +50,16 @@ test "with the generator off, the tank is drawn on unless it's set to fill only 
   expect (text_of(tab, ".slug[data-place='0']") == "95") == (valve == "Plan")
 }
 
+test "a tank that's set to fill only still takes spare heat, and a shut one doesn't" {
+  // The water comes back hotter than 50 °C, so all of the hour's 9 MWh are spare.
+  (valve, stock) = each(("Fill only", "27.1 MWh"), ("Shut", "18.1 MWh"))
+  tab = open_tab("/")
+  for choice in ["Generator: Full", "Water: 50"] { tab.click(choice) }
+  tab.click("Tank: {valve}")
+  skip_hours(tab, 1)
+  expect text_of(tab, ".works .stock") == stock
+}
+
 test "the controls follow the clock once it reaches the chosen hour, and an override runs out" {
   tab = open_tab("/")
   tab.type("From", "Mon 07:00")

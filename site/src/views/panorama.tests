@@ -29,3 +29,12 @@ test "each building shows its own temperature and valve, and the plant its tank 
   expect tab.attribute(css(".works .hot"), "height") == "{112.0 * F64(campus.tank) / 30_000_000.0}"
   expect text_of(tab, ".works .load") == shift.order().load.label
 }
+
+test "each building stands over the slug that it draws from" {
+  tab = open_tab("/")
+  for site in Site.all {
+    slug = tab.attribute(css(".slug[data-place='{site.delay}']"), "transform") else ""
+    building = tab.attribute(css(".building[data-site={site.name}]"), "transform")
+    expect building == slug.replace(" 306)", " 240)")
+  }
+}

@@ -2,6 +2,17 @@ import test_tabs { css, open_tab, wait }
 import ../reading { clock, text_of }
 import ../rules/contest { Contest }
 
+fn warm_row(name: Str, campus: Campus) -> List<Text> {
+  [
+    name,
+    words.dollars(campus.bill.net()),
+    "{words.megawatt_hours(campus.stored())} MWh",
+    words.dollars(campus.bill.net() - campus.stored() / 1000 * 30),
+    "0 min",
+    "{words.megawatt_hours(campus.ledger.lost())} MWh",
+  ]
+}
+
 test "a shift runs to its end, stops, and reports on all three ways of running it" with test_tabs {
   set_time_limit(300s)
   tab = open_tab("/")
@@ -27,8 +38,8 @@ test "a shift runs to its end, stops, and reports on all three ways of running i
     words.duration(campus.cold_steps()),
     "{words.megawatt_hours(campus.ledger.lost())} MWh",
   ]
-  expect cells[6..8] == ["The plan alone", words.dollars(contest.plan_alone().bill.net())]
-  expect cells[12..14] == ["Never stopping", words.dollars(contest.routine.bill.net())]
+  expect cells[6..12] == warm_row("The plan alone", contest.plan_alone())
+  expect cells[12..] == warm_row("Never stopping", contest.routine)
 
   tab.click("Look around")
   expect ["+1 hour", "Reset the generator", "Water: 70", "Cold front"].all(
@@ -42,3 +53,7 @@ test "a shift runs to its end, stops, and reports on all three ways of running i
 
 expect sentence(:cheaper(250_000)).starts_with("You beat the plan by $250,")
 expect sentence(:colder(15)).starts_with("People were cold for 1 h 15 min longer")
+expect sentence(:warmer(15)).starts_with("You spared people 1 h 15 min of the cold")
+expect sentence(:dearer(250_000)) == "The plan alone would have done it for $250 less."
+expect sentence(:unaided(250_000)).starts_with("The plan saved $250 against never stopping.")
+expect sentence(:level) == "You and the plan finished level."

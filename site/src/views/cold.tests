@@ -1,0 +1,66 @@
+// Cold rooms are shown in five places, and each of them has to show every building.
+import test_tabs { BrowserTab, css, open_tab }
+import ../reading { skip_hours, text_of }
+import ../rules/alert { alert_for }
+import ../rules/building { Site }
+import ../rules/desk { Span }
+import ../rules/scenario { Scenario }
+import ../rules/shift { Shift }
+import ./words
+
+with test_tabs
+
+fn open_cold_snap() -> BrowserTab {
+  tab = open_tab("/")
+  tab.type("Scenario", "Cold snap")
+  tab.type("For", "12 hours")
+  tab
+}
+
+fn table_column(tab: BrowserTab, number: Int) -> List<Text> {
+  tab.texts(css(".building-table tbody td:nth-child({number})"))
+}
+
+test "every cold building is shown as cold, for just as long as people are in it" {
+  set_time_limit(120s)
+  tab = open_cold_snap()
+  tab.click("Tank: Shut")
+  tab.click("Trip the generator")
+
+  // All six are in use at 17:00, after eleven hours with no heat.
+  skip_hours(tab, 11)
+  titles = Site.all.map(site => Text(site.title))
+  expect text_of(tab, ".forecast") == "Too cold now: {titles.join(", ")}."
+  expect text_of(tab, ".cold-rooms .figure") == "6 buildings"
+  expect tab.texts(css(".building.cold .name")) == titles
+
+  // The timeline runs from 13:00, at 12 units an hour, and marks each building's own hours.
+  strokes =
+    Site.all.map(site => tab.attribute(css(".too-cold[data-site={site.name}]"), "d") else "")
+  expect strokes == [
+    "M 0 4 H 72 M 228 4 H 336", "M 24 8 H 60 M 228 8 H 300", "M 0 12 H 120 M 240 12 H 336",
+    "M 36 16 H 108 M 204 16 H 240", "M 48 20 H 240", "M 0 24 H 336",
+  ]
+
+  // The last lecture ends at 18:00.
+  skip_hours(tab, 1)
+  statuses: List<Text> = ["Too cold", "Empty", "Too cold", "Too cold", "Too cold", "Too cold"]
+  expect text_of(tab, ".cold-rooms .figure") == "5 buildings"
+  expect tab.texts(css(".building .status")) == statuses
+  expect table_column(tab, 2) == statuses
+
+  // The Sports Hall has been in use since 16:00, and Elm House since 17:00.
+  expect table_column(tab, 7)[3..5] == ["2 h", "1 h"]
+}
+
+test "cold that's more than a day away is on the page, with its building and its time" {
+  tab = open_cold_snap()
+  tab.type("From", "Tue 00:00")
+  tab.click("Generator: Off")
+  var shift = Shift(Scenario.cold_snap)
+  shift.obey(:set(Span { from: 24, until: 36 }, :load(:off)))
+  :cold_coming(chill) = alert_for(shift) else panic("no cold is forecast")
+  expect chill.time > 30 * 12
+  expect text_of(tab, ".forecast")
+    == "{chill.site.title} will be too cold at {words.day_and_clock(chill.time)}."
+}
