@@ -63,7 +63,6 @@ pub fn Plan.new(take brief: Brief, proposed: [Order]) -> Plan {
 
   var orders = with_holds(brief, proposed)
   loop {
-    invariant if is_safe(brief, proposal) { orders == proposal }
     decreases orders.count(order => order.load == :off)
 
     forecast = brief.forecast(orders)

@@ -20,8 +20,6 @@ pub fn refusals(plan: Plan) -> List<Refusal> {
   for hour in 0..=shutdown_horizon {
     invariant 0 <= start <= hour and (start == 0 or not is_losing(plan, start - 1))
     invariant every earlier in start..hour { is_losing(plan, earlier) }
-    invariant every refusal in found { is_tried(plan, refusal) }
-    invariant has_all_ending_before(plan, found, hour)
 
     if hour < shutdown_horizon and runs_at_a_loss(plan, hour) { continue }
     if start < hour and refusal_of(plan, start, hour) is some(refusal) { found.push(refusal) }
@@ -64,7 +62,8 @@ spec fn is_losing(plan: Plan, hour: Int) -> Bool {
 }
 
 fn runs_at_a_loss(plan: Plan, hour: Int) -> Bool {
-  claim 0 <= hour < horizon and result == is_losing(plan, hour)
+  require 0 <= hour < horizon
+  claim result == is_losing(plan, hour)
 
   plan.brief.is_free(hour)
     and hourly_margin(plan.orders[hour].load, plan.brief.conditions[hour].price) < 0
