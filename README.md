@@ -28,34 +28,75 @@ only been tried in Chromium. The campus and its numbers are made up.
 
 ## The rules, and what's proved
 
-The proofs cover every input, for calls that return. They don't rule out a panic.
+The proofs cover every input, for calls that return. They don't rule out a panic: indexes, ranges
+and overflow are checked at run time wherever the compiler hasn't proved them safe. No proof reaches
+what the page draws.
 
 **A temperature change reaches a building only when the water carrying it does.** It's proved that
 however the plant's orders differ, a building stays exactly the same until its travel time has
-passed, and that each slug moves one place every five minutes. That the building then does feel the
-change is tested. See `delay.stet` and `campus.stet`.
+passed, that each slug moves one place every five minutes, and that a building's valve gets the slug
+that has just arrived. The travel times themselves are only tested, and so is that the experiment in
+`delay.stet` does tell two campuses apart once the water is there. See `delay.stet` and
+`campus.stet`.
 
 **Heat produced equals heat delivered, stored or lost.** That's proved to the watt-hour, for the
-real campus and for every forecast. So is this: no loss is negative, and the tank stays between
-empty and full. The rule that shares out the generator's heat is proved never to dump any while the
-water is short of its ordered temperature or an open tank has room. That it's given the right water
-and tank is only tested. See `campus.stet` and `plant.stet`.
+real campus and for every forecast. No loss is negative, and the tank stays between empty and full.
+These are proved of every step too, in `laws.stet`:
+
+- A building's rooms gain just what the water loses under it, less what its walls and fans pass to
+  the weather. That's also what it's shown as having taken.
+- The water leaves at the ordered temperature if the generator and an open tank have the heat for
+  that, and otherwise gets all that they have. Water that comes back hotter is sent on as it is.
+- A "Fill only" tank is never drawn on, and a shut one only leaks. No tank leaks more than a 4,000th
+  of its heat in a step.
+- Heat is dumped only when the water needs no more, and the tank is full or shut.
+
+How much a valve draws is only tested, beyond this: it's wide open for people who are too cold
+whenever the water is at least 20 °C, and never leaves the water colder than the rooms.
 
 **The plan never recommends a shutdown that its own forecast says would leave an occupied building
 too cold.** It's proved that from the start of any stop that the plan chooses until its forecast
-ends, which is at least six hours past that hour, no occupied building is below 19 °C. It's also
-proved that the forecast is the simulation of those very orders, that the plan is made again from
-the real campus on every hour and after every command, that the plant carries out the plan's order
-for the hour, and that a tripped generator makes no heat. See `plan.stet` and `shift.stet`.
+ends, no occupied building is below 19 °C, and that the forecast covers six more hours after each
+such hour. A proposal that keeps everyone warm, and chooses no stop after its 24th hour, is kept as
+it is. It's also proved that the forecast is the simulation of those very orders, that the plan is
+made again from the real campus on every hour and after every command, and that the plant carries
+out the plan's order for the hour. A building counts as occupied just when the timetable or the
+exams say so, and what those say is only tested. See `plan.stet`, `shift.stet` and `outlook.stet`.
 
-These are only tested:
+**The operator has the last word.** It's proved that an override sets one control, in just the hours
+given that haven't gone, and that both the plan and the real plant obey it. A tripped generator
+makes no heat until it's reset, whatever the overrides. That the page's buttons send the right
+commands to the shift is only tested. See `desk.stet` and `shift.stet`.
+
+**The console's advice is true of the forecast.** These are proved of the values behind its
+sentences, in `alert.stet` and `reasons.stet`:
+
+- The warning names just the buildings that are too cold now. If there are none, it names the
+  forecast's first cold moment, and a building that's cold then. It says "No cold rooms in the
+  forecast" only if no building is cold at any moment from now until the forecast ends.
+- Of the whole stretches in the next 24 hours in which the plan chooses to run at a loss, snowflakes
+  mark just those where stopping would lower the bill and bring cold to a forecast that has none
+  from then on. The saving, the building and the time are those of the forecast with that stop.
+  Stopping for part of a stretch isn't tried.
+- An hour's reason is true of it: its stop leaves everyone warm, its power pays for its gas, or the
+  cold that it names is in the forecast and isn't past. That a snowflake's hour gets the snowflake's
+  reason is only tested.
+
+**The report compares like with like.** It's proved that all three runs are at the same moment, that
+the plan alone has no override or trip, that the plant that never stops gets your weather and
+classes, and that the verdict follows from the cold time and the final costs, with warmth first.
+That the plan alone hears the surprises is only tested. See `contest.stet`.
+
+These are only tested too:
 
 - That the plan is any good. It comes from a local search, so it isn't the cheapest possible, and
   an override can beat it by luck. Left alone, it stops at times, keeps everyone warm and costs less
-  than half as much as never stopping, in all three scenarios.
-- The rates at which heat flows, the bill, the timetable, the surprises, which hours an override
-  covers, the explanations and the verdict.
+  than half as much as never stopping, in all three scenarios. It leaves the tank open.
+- The buildings' and the generator's numbers, the rate at which the main cools, the bill and the
+  final cost, the surprises, a slug's story, and the totals that the page shows.
 - Everything that the page draws. Page tests read back its figures, sentences and chart paths.
+- That play doesn't panic. `play.tests` gives generated commands to the rules, and `app.tests`
+  clicks at random.
 
 ## Choices that the brief left open
 
@@ -64,6 +105,8 @@ These are only tested:
   more than the plant can meet.
 - The third rule is kept strictly: if the forecast has any cold building, the plan won't stop at any
   time before that, even when the stop wouldn't be the cause. The operator may always stop.
+- When cold can't be avoided, as after a trip, the plan rations the tank's heat. So a building may
+  be cold for a while, hours before the tank is empty.
 - The main is one loop with a pump of one speed, so travel times are fixed, and a near building
   leaves cooler water for a far one. There's no backup boiler.
 - Wasted heat is what leaks from the main and the tank, and what the fans dump. Net cost is gas and
@@ -73,6 +116,7 @@ These are only tested:
 
 - `site/src/rules/` is the simulation and the planner, in whole numbers, with no page in it.
   `search.stet` proposes orders, and `plan.stet` decides which of its shutdowns may stand.
+  `laws.stet` is only for the proofs, and is kept apart from the code that it checks.
 - `site/src/console.stet` is the page's state and its clock.
 - `site/src/views/` has a file for each part of the screen, with its styles and tests beside it.
 
