@@ -40,6 +40,14 @@ test "after a trip the rooms go cold at about the time that's forecast, and reco
   expect not shift.campus.has_cold_building(shift.conditions_at(shift.campus.hour()))
 }
 
+test "a full night's store keeps everyone warm through a trip that's reset after eight hours" {
+  set_time_limit(120s)
+  var shift = Shift(:winter)
+  shift.obey(:trip)
+  run_hours(edit shift, 8)
+  expect shift.campus.cold_steps() == 0
+}
+
 test "an override starts in the middle of an hour, ends on time, and can't reach into the past" {
   var shift = Shift(:winter)
   for _ in 0..15 { shift.advance() }
