@@ -105,8 +105,8 @@ These are only tested too:
   more than the plant can meet.
 - The third rule is kept strictly: if the forecast has any cold building, the plan won't stop at any
   time before that, even when the stop wouldn't be the cause. The operator may always stop.
-- When cold can't be avoided, as after a trip, the plan rations the tank's heat. So a building may
-  be cold for a while, hours before the tank is empty.
+- When the plan finds no way to avoid cold, as after a trip, it puts the cold off as long as it can,
+  even if that empties the tank and makes the cure slower.
 - The main is one loop with a pump of one speed, so travel times are fixed, and a near building
   leaves cooler water for a far one. There's no backup boiler.
 - Wasted heat is what leaks from the main and the tank, and what the fans dump. Net cost is gas and
@@ -115,8 +115,8 @@ These are only tested too:
 ## The code
 
 - `site/src/rules/` is the simulation and the planner, in whole numbers, with no page in it.
-  `search.stet` proposes orders, and `plan.stet` decides which of its shutdowns may stand.
-  `laws.stet` is only for the proofs, and is kept apart from the code that it checks.
+  `search.stet` proposes orders, `postpone.stet` puts off any cold that they lead to, and
+  `plan.stet` decides which of their shutdowns may stand. `laws.stet` is only for the proofs, and is kept apart from the code that it checks.
 - `site/src/console.stet` is the page's state and its clock.
 - `site/src/views/` has a file for each part of the screen, with its styles and tests beside it.
 

@@ -3,7 +3,7 @@
 import ./campus { Campus }
 import ./desk { Span }
 import ./outlook { Outlook }
-import ./plant { Order, Supply, highest_supply, lowest_supply }
+import ./plant { Supply }
 import ./scenario { Scenario }
 import ./shift { Shift }
 
@@ -38,8 +38,7 @@ test "nobody is cold while the tank holds heat that would have kept everyone war
   })
 
   while not is_anyone_cold(shift.campus, shift.outlook) { shift.advance() }
-  if shift.campus.tank == 0 { return }
   for supply in lowest_supply..=highest_supply {
-    expect lasts_until(start, shift.outlook, supply) <= shift.campus.time
+    expect shift.campus.tank == 0 or lasts_until(start, shift.outlook, supply) <= shift.campus.time
   }
 }

@@ -54,7 +54,7 @@ fn Stage.play(edit self, brief: Brief, hour: Int, order: Order) {
   discomfort += discomfort_of(@campus, conditions) + cold_steps * 100 * dollar
   if cold_steps > 0 { @last_cold = hour }
 
-  // When cold can't be avoided, later is better, since the operator may yet do something about it.
+  // Discomfort counts for less the later it is, since there's more time to do something about it.
   @penalty += discomfort * (2 * horizon - hour) / horizon
 
   // An order for hotter water than the plant has heat for would mislead whoever reads it.

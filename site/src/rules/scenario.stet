@@ -54,4 +54,10 @@ pub fn Scenario.price(self, hour: Size) -> Int {
 // The forecast is always a little wrong. These are its errors, in tenths of a degree.
 const misses = [0, 4, 8, 10, 9, 5, 0, -3, -7, -11, -14, -15, -12, -8, -5, -2, -1]
 
-pub fn forecast_error(hour: Size) -> Temperature { misses[hour % misses.size] * 100 }
+pub const worst_miss: Temperature = 1500
+
+pub fn forecast_error(hour: Size) -> Temperature {
+  claim result.abs() <= worst_miss
+
+  misses[hour % misses.size] * 100
+}

@@ -8,6 +8,7 @@ import ./outlook { Outlook, Surprise }
 import ./pipe { slug_at }
 import ./plan { Plan }
 import ./plant { Order }
+import ./postpone { put_off_cold }
 import ./routine { follow_routine }
 import ./scenario { Scenario }
 import ./search
@@ -166,5 +167,5 @@ fn make_plan(campus: Campus, outlook: Outlook, desk: Desk, guess: [Order], passe
     holds: List.filled_by(horizon, later => desk.hold_at(campus.hour() + later)),
   }
 
-  Plan(brief, search.improve(brief, guess, passes))
+  Plan(brief, put_off_cold(brief, search.improve(brief, guess, passes)))
 }

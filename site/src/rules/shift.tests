@@ -36,8 +36,16 @@ test "after a trip the rooms go cold at about the time that's forecast, and reco
 
   shift.obey(:reset)
   expect shift.order().load == :full
-  run_hours(edit shift, 8)
+
+  // The tank is empty by now, and flat out at 95 °C is the quickest cure that's left.
+  var flat_out = copy shift.campus
+  for _ in 0..10 * steps_an_hour {
+    shift.advance()
+    flat_out.advance(Order { load: :full, supply: 95 }, shift.outlook.actual(flat_out.hour()))
+  }
+
   expect not shift.campus.has_cold_building(shift.conditions_at(shift.campus.hour()))
+  expect shift.campus.cold_steps() <= flat_out.cold_steps()
 }
 
 test "a full night's store keeps everyone warm through a trip that's reset after eight hours" {

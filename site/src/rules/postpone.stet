@@ -1,0 +1,34 @@
+// When cold can't be avoided, later is better, since the operator may yet do something about it.
+// The search doesn't see that. It would leave someone cold now, to save heat for a worse night.
+import ./brief { Brief, horizon }
+import ./plan { first_chill, stays_warm, with_holds }
+import ./plant { Order, highest_supply, lowest_supply }
+import ./scenario { worst_miss }
+
+// If `proposed` leads to cold, tries it with the water at each steady temperature too, and returns
+// whichever keeps people warm longest.
+pub fn put_off_cold(brief: Brief, proposed: [Order]) -> List<Order> {
+  require proposed.size == horizon
+  claim if stays_warm(brief, brief.forecast(proposed), 0) { result == proposed }
+
+  if first_chill(brief, brief.forecast(proposed)) is none { return proposed }
+
+  // Orders that only just keep a room warm would last longest on paper, and fail in real weather.
+  var worst = copy brief
+  for edit conditions in worst.conditions { conditions.outside -= worst_miss }
+
+  var best: List<Order> = copy proposed, least_cold = cold_so_far(worst, proposed)
+  for supply in lowest_supply..=highest_supply by 5 {
+    orders = with_holds(brief, proposed.map(order => Order { ..order, supply }))
+    cold = cold_so_far(worst, orders)
+    if cold < least_cold { (best, least_cold) = (orders, cold) }
+  }
+
+  best
+}
+
+// The running total at each moment. Lists compare by their first difference, so the lesser of two
+// is the one whose cold comes later.
+fn cold_so_far(brief: Brief, orders: [Order]) -> List<Int> {
+  brief.forecast(orders).map(campus => campus.cold_steps())
+}
