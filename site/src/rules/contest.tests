@@ -47,3 +47,14 @@ test "dumping heat at a loss is dearer than the plan, which is cheaper than the 
   expect wasteful.verdict() is :dearer(_)
   expect unaided.verdict() is :unaided(saving) and saving > 0
 }
+
+test "a plan that left people colder than never stopping isn't just praised for its saving" {
+  set_time_limit(120s)
+  var contest = Contest(:winter)
+  run_steps(edit contest, 33 * 12)
+  contest.obey(:announce(:cold_front))
+  contest.obey(:announce(:night_exams))
+  run_steps(edit contest, 15 * 12)
+  expect contest.shift.campus.cold_steps() > contest.routine.cold_steps()
+  expect contest.verdict() is not :unaided(_)
+}
