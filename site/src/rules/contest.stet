@@ -85,6 +85,13 @@ pub fn Contest.verdict(self) -> Verdict {
     :level => extra_cold == 0 and -1000 < extra_cost < 1000
   }
 
+  // Whoever ran the plant, no verdict is about money if people were colder than under its
+  // yardstick.
+  spec yardstick = if @unaided is some(unaided) { unaided.campus } else { @routine }
+  claim if result is :unaided(_) | :cheaper(_) | :dearer(_) | :level {
+    own.cold_steps() <= yardstick.cold_steps()
+  }
+
   if not @has_intervened() {
     return :unaided(final_cost(@routine) - final_cost(@shift.campus))
   }
