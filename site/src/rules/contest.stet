@@ -63,6 +63,7 @@ pub fn final_cost(campus: Campus) -> Money { campus.bill.net() - value_of(campus
 
 pub type Verdict =
   | unaided(saving: Money)
+  | unaided_colder(steps: Int)
   | colder(steps: Int)
   | warmer(steps: Int)
   | cheaper(saving: Money)
@@ -75,9 +76,10 @@ pub fn Contest.verdict(self) -> Verdict {
   spec alone = if @unaided is some(unaided) { unaided.campus } else { own }
   spec extra_cold = own.cold_steps() - alone.cold_steps()
   spec extra_cost = final_cost(own) - final_cost(alone)
-  claim (result is :unaided(_)) == (@unaided is none)
+  claim (result is :unaided(_) | :unaided_colder(_)) == (@unaided is none)
   claim match result {
     :unaided(saving) => saving == final_cost(@routine) - final_cost(own)
+    :unaided_colder(steps) => steps == own.cold_steps() - @routine.cold_steps() > 0
     :colder(steps) => steps == extra_cold > 0
     :warmer(steps) => steps == -extra_cold > 0
     :cheaper(saving) => extra_cold == 0 and saving == -extra_cost >= 1000
@@ -93,6 +95,8 @@ pub fn Contest.verdict(self) -> Verdict {
   }
 
   if not @has_intervened() {
+    longer = @shift.campus.cold_steps() - @routine.cold_steps()
+    if longer > 0 { return :unaided_colder(longer) }
     return :unaided(final_cost(@routine) - final_cost(@shift.campus))
   }
 

@@ -55,6 +55,6 @@ test "a plan that left people colder than never stopping isn't just praised for 
   contest.obey(:announce(:cold_front))
   contest.obey(:announce(:night_exams))
   run_steps(edit contest, 15 * 12)
-  expect contest.shift.campus.cold_steps() > contest.routine.cold_steps()
-  expect contest.verdict() is not :unaided(_)
+  expect contest.routine.cold_steps() == 0
+  expect contest.verdict() == :unaided_colder(contest.shift.campus.cold_steps())
 }

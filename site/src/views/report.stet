@@ -48,6 +48,7 @@ fn cell_text(row: Row, field: Str) -> Text {
 fn sentence(verdict: Verdict) -> Text {
   match verdict {
     :unaided(saving) => "The plan saved {words.dollars(saving)} against never stopping. Could you do better with the overrides?"
+    :unaided_colder(steps) => "The plan left people cold for {words.duration(steps)} longer than never stopping would have. Could you do better with the overrides?"
     :colder(steps) =>
       "People were cold for {words.duration(steps)} longer than under the plan alone."
     :warmer(steps) => "You spared people {words.duration(steps)} of the cold that the plan alone would have left them in."

@@ -57,3 +57,6 @@ expect sentence(:warmer(15)).starts_with("You spared people 1 h 15 min of the co
 expect sentence(:dearer(250_000)) == "The plan alone would have done it for $250 less."
 expect sentence(:unaided(250_000)).starts_with("The plan saved $250 against never stopping.")
 expect sentence(:level) == "You and the plan finished level."
+
+expect sentence(:unaided_colder(29))
+  .starts_with("The plan left people cold for 2 h 25 min longer than never stopping")
