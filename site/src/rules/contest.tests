@@ -58,3 +58,12 @@ test "a plan that left people colder than never stopping isn't just praised for 
   expect contest.routine.cold_steps() == 0
   expect contest.verdict() == :unaided_colder(contest.shift.campus.cold_steps())
 }
+
+test "pressing a button that's already down doesn't beat the plan" {
+  set_time_limit(120s)
+  var contest = Contest(:winter)
+  run_steps(edit contest, 30 * 12)
+  contest.obey(:set(Span { from: 36, until: 39 }, :load(none)))
+  run_steps(edit contest, 18 * 12)
+  expect contest.verdict() is :unaided(_)
+}
