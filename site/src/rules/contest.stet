@@ -1,7 +1,9 @@
 // The operator's shift, and two others that live through the same days for comparison.
 import ./brief { Hold }
 import ./campus { Campus }
+import ./desk { is_set }
 import ./laws
+import ./outlook { Surprise }
 import ./plant { value_of }
 import ./routine { follow_routine }
 import ./scenario { Scenario }
@@ -47,6 +49,23 @@ pub fn Contest.advance(edit self) {
 }
 
 pub fn Contest.obey(edit self, command: Command) {
+  // Until the shift is over, every command takes effect.
+  claim old @shift.is_over() or match command {
+    :set(span, setting) => is_set(
+      setting,
+      max(span.from, @shift.campus.hour()),
+      span.until,
+      old @shift.desk,
+      @shift.desk,
+    )
+    :trip => @shift.desk.is_tripped
+    :reset => not @shift.desk.is_tripped
+    :announce(surprise) => @shift.outlook.has(surprise)
+  }
+
+  // One that leaves the controls and the news as they were can't change the plan or the verdict.
+  claim if has_same_inputs(old @shift, @shift) { identical(self, old self) }
+
   if @shift.is_over() { return }
   if command is :announce(_) {
     // News is the world's doing, so everyone hears it.
@@ -56,6 +75,14 @@ pub fn Contest.obey(edit self, command: Command) {
   }
 
   @shift.obey(command)
+}
+
+spec fn has_same_inputs(before: Shift, after: Shift) -> Bool {
+  before.desk.is_tripped == after.desk.is_tripped
+    and (every hour: Int {
+      before.desk.override_at(hour) == after.desk.override_at(hour)
+    })
+    and every surprise: Surprise { before.outlook.has(surprise) == after.outlook.has(surprise) }
 }
 
 // The bill, less what the change in stored heat is worth, so that draining the tank wins nothing.
