@@ -59,7 +59,7 @@ too cold.** It's proved that from the start of any stop that the plan chooses un
 ends, no occupied building is below 19 °C, and that the forecast covers six more hours after each
 such hour. A proposal that keeps everyone warm, and chooses no stop after its 24th hour, is kept as
 it is. It's also proved that the forecast is the simulation of those very orders, that the plan is
-made again from the real campus on every hour and after every command, and that the plant carries
+made again from the real campus on every hour and after every change, and that the plant carries
 out the plan's order for the hour. A building counts as occupied just when the timetable or the
 exams say so, and what those say is only tested. See `plan.stet`, `shift.stet` and `outlook.stet`.
 

@@ -10,7 +10,7 @@ import ./scenario { Scenario }
 import ./shift { Command, Shift }
 import ./units { Money, dollar }
 
-// `unaided` is the plan with nobody at the controls. Until the operator first touches one, it would
+// `unaided` is the plan with nobody at the controls. Until the operator first changes one, it would
 // be the same as `shift`, so it isn't run.
 pub type Contest { pub readonly shift: Shift, pub readonly routine: Campus, unaided: Shift? = none }
   // The three are compared at the same moment, and the plan alone feels none of the controls.
@@ -66,7 +66,7 @@ pub fn Contest.obey(edit self, command: Command) {
   // One that leaves the controls and the news as they were can't change the plan or the verdict.
   claim if has_same_inputs(old @shift, @shift) { identical(self, old self) }
 
-  if @shift.is_over() { return }
+  if @shift.is_over() or @shift.has_obeyed(command) { return }
   if command is :announce(_) {
     // News is the world's doing, so everyone hears it.
     if edit @unaided is some(unaided) { unaided.obey(command) }

@@ -5,6 +5,15 @@ import ./plant { Load, Supply, TankValve }
 // One control, set by hand. A none gives that control back to the planner.
 pub type Setting = load(Load?) | supply(Supply?) | tank(TankValve?) | release_all
 
+fn Setting.applied_to(self, hold: Hold) -> Hold {
+  match self {
+    :load(load) => Hold { ..hold, load }
+    :supply(supply) => Hold { ..hold, supply }
+    :tank(tank) => Hold { ..hold, tank }
+    :release_all => Hold {}
+  }
+}
+
 // The hours from `from` up to but not including `until`, counted from Monday's midnight.
 pub data Span { from: Size, until: Size }
 
@@ -48,14 +57,20 @@ pub fn Desk.set(edit self, span: Span, setting: Setting) {
   for hour in span.from..span.until {
     invariant is_set(setting, span.from, hour, old self, self)
 
-    edit hold = @overrides.get_or_insert(hour, Hold {})
-    match setting {
-      :load(load) => hold.load = load
-      :supply(supply) => hold.supply = supply
-      :tank(tank) => hold.tank = tank
-      :release_all => hold = Hold {}
-    }
+    @overrides[hour] = setting.applied_to(@override_at(hour))
   }
+}
+
+pub fn Desk.is_already_set(self, span: Span, setting: Setting) -> Bool {
+  claim result == is_set(setting, span.from, span.until, self, self)
+
+  for hour in span.from..span.until {
+    invariant is_set(setting, span.from, hour, self, self)
+
+    if setting.applied_to(@override_at(hour)) != @override_at(hour) { return false }
+  }
+
+  true
 }
 
 // A run of hours that all have the same override.

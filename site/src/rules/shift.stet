@@ -131,15 +131,28 @@ pub fn Shift.obey(edit self, command: Command) {
 
   claim command is :announce(_) or identical(@outlook, old @outlook)
 
-  now = @campus.hour()
   match command {
-    :set(span, setting) => @desk.set(Span { from: max(span.from, now), until: span.until }, setting)
+    :set(span, setting) => @desk.set(@rest_of(span), setting)
     :trip => @desk.is_tripped = true
     :reset => @desk.is_tripped = false
-    :announce(surprise) => @outlook.announce(surprise, now)
+    :announce(surprise) => @outlook.announce(surprise, @campus.hour())
   }
 
   @plan = make_plan(@campus, @outlook, @desk, without_holds(@plan), passes_after_news)
+}
+
+// Whether things are already as the command asks.
+pub fn Shift.has_obeyed(self, command: Command) -> Bool {
+  match command {
+    :set(span, setting) => @desk.is_already_set(@rest_of(span), setting)
+    :trip => @desk.is_tripped
+    :reset => not @desk.is_tripped
+    :announce(surprise) => @outlook.has(surprise)
+  }
+}
+
+fn Shift.rest_of(self, span: Span) -> Span {
+  Span { from: max(span.from, @campus.hour()), until: span.until }
 }
 
 fn an_hour_later(plan: Plan) -> List<Order> {
