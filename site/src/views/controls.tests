@@ -95,3 +95,14 @@ test "starting over clears a trip, the overrides and the chosen hour" {
   expect overrides(tab).is_empty() and tab.value("From") == "6"
   expect tab.is_visible("Trip the generator")
 }
+
+test "an override that lasts more than a day says on which day it ends" {
+  tab = open_tab("/")
+  tab.type("For", "12 hours")
+  for from in ["Now", "Mon 18:00", "Tue 05:00"] {
+    tab.type("From", from)
+    tab.click("Water: 95")
+  }
+
+  expect overrides(tab) == ["Mon 06:00–Tue 17:00 water 95 °C"]
+}
