@@ -17,7 +17,7 @@ pub view Advice() {
   live reason = reason_for(console.shift, @hour, console.refusals)
 
   <section class="panel advice" aria-label="Orders">
-    <h2>"Orders for {words.day_and_clock(@start.time)}–{words.clock(@end.time)}"</h2>
+    <h2>"Orders for {words.period(@start.time, @end.time)}"</h2>
     <p class="headline">{headline(@order.load, @reason)}</p>
     <p class="why" class.refused={@reason is :refused(_)}>
       {explanation(@reason, @order.load, console.shift.conditions_at(@hour).price)}

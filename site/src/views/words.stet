@@ -17,7 +17,13 @@ pub fn day_and_clock(time: Int) -> Text { "{day(time / steps_an_hour)} {clock(ti
 pub fn on_the_hour(hour: Int) -> Text { clock(hour * steps_an_hour) }
 
 pub fn span(hours: Span) -> Text {
-  "{day(hours.from)} {on_the_hour(hours.from)}–{on_the_hour(hours.until)}"
+  period(hours.from * steps_an_hour, hours.until * steps_an_hour)
+}
+
+// The end's day is left out only if it's less than a day after the start.
+pub fn period(from: Int, until: Int) -> Text {
+  end = if until - from < 24 * steps_an_hour { clock(until) } else { day_and_clock(until) }
+  "{day_and_clock(from)}–{end}"
 }
 
 pub fn hold(held: Hold) -> Text {
