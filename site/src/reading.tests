@@ -1,5 +1,5 @@
 // Helpers that read the page back.
-import test_tabs { BrowserTab, css }
+import test_tabs { BrowserTab, css, wait }
 
 pub fn text_of(tab: BrowserTab, selector: Str) -> Text { tab.texts(css(selector)).join(" | ") }
 
@@ -7,4 +7,12 @@ pub fn clock(tab: BrowserTab) -> Text { text_of(tab, ".clock") }
 
 pub fn skip_hours(tab: BrowserTab, hours: Int) {
   for _ in 0..hours { tab.click("+1 hour") }
+}
+
+// Runs the clock until it shows `time`, and pauses it there.
+pub fn run_until(tab: BrowserTab, time: Str) {
+  tab.set_frame_rate(4)
+  tab.click("Run")
+  while clock(tab) != time { wait(250ms) }
+  tab.click("Pause")
 }

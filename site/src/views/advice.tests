@@ -1,5 +1,5 @@
 import test_tabs { css, open_tab }
-import ../reading { skip_hours, text_of }
+import ../reading { run_until, skip_hours, text_of }
 import ../rules/desk { Span }
 import ../rules/plan { Chill }
 import ../rules/reasons { Refusal, refusals }
@@ -32,6 +32,13 @@ test "a shutdown that the plan refuses is marked on the timeline, and explained"
   refusal = refused.first_where(it => it.span.has(20)) else panic("the evening has no refusal")
   tab.click("Choose Mon 20:00")
   expect text_of(tab, ".why") == explanation(:refused(refusal), :full, 116)
+}
+
+test "late in an hour, a stop that can't be made any more isn't offered" with test_tabs {
+  tab = open_tab("/")
+  expect text_of(tab, ".why").contains("stopping Mon 06:00–08:00 would save $220, but leave")
+  run_until(tab, "Mon 06:55")
+  expect text_of(tab, ".why").contains("stopping Mon 06:00–08:00 would have saved $220, but left")
 }
 
 test "the orders say where the tank will be at the end of the hour" with test_tabs {
