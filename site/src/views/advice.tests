@@ -41,6 +41,25 @@ test "late in an hour, a stop that can't be made any more isn't offered" with te
   expect text_of(tab, ".why").contains("stopping Mon 06:00–08:00 would have saved $220, but left")
 }
 
+test "a refused stop starts when its saving does, and is offered only until then" with test_tabs {
+  set_time_limit(120s)
+  (planned_at, read_at) = each(("06:00", "06:05"), ("06:20", "06:20"), ("06:20", "06:45"))
+  tab = open_tab("/")
+
+  // A change of any kind makes a new plan, which can only stop from then on.
+  run_until(tab, "Mon {planned_at}")
+  tab.click("Choose Mon 17:00")
+  tab.click("Generator: Full")
+  run_until(tab, "Mon {read_at}")
+
+  for (hour, start) in [("06:00", planned_at), ("07:00", planned_at), ("21:00", "20:00")] {
+    tab.click("Choose Mon {hour}")
+    why = text_of(tab, ".why")
+    expect why.starts_with("On this plan, stopping Mon {start}–")
+    expect why.contains(if start < read_at { "would have saved" } else { "would save" })
+  }
+}
+
 test "the orders say where the tank will be at the end of the hour" with test_tabs {
   tab = open_tab("/")
   tab.click("Generator: Full")
