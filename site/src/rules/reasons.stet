@@ -8,7 +8,8 @@ import ./shift { Shift }
 import ./units { Money, steps_an_hour }
 
 // A shutdown that would save money, and that the plan passes up because of the cold it would cause.
-pub data Refusal { span: Span, saving: Money, chill: Chill }
+// `begins` is its first step, which is partway through an hour if the plan was made then.
+pub data Refusal { span: Span, begins: Int, saving: Money, chill: Chill }
 
 // Tries stopping for each whole stretch in which the plan chooses to run at a loss.
 pub fn refusals(plan: Plan) -> List<Refusal> {
@@ -73,6 +74,7 @@ fn refusal_of(plan: Plan, start: Int, end: Int) -> Refusal? {
   claim if result is some(refusal) {
     refusal.span.from == plan.brief.start.hour() + start
       and refusal.span.until == plan.brief.start.hour() + end
+      and refusal.begins == max(refusal.span.from * 12, plan.forecast[0].time)
   }
 
   // A stop is refused just when it would save money, and bring cold that isn't coming anyway.
@@ -91,15 +93,15 @@ fn refusal_of(plan: Plan, start: Int, end: Int) -> Refusal? {
 
   first_hour = plan.brief.start.hour()
   span = Span { from: first_hour + start, until: first_hour + end }
+  begins = max(span.from * steps_an_hour, plan.brief.start.time)
 
   // Cold that's coming anyway can't be blamed on the shutdown.
-  begins = span.from * steps_an_hour
   if first_chill(plan.brief, plan.forecast, from: begins) is not none { return none }
 
   forecast = forecast_with_stop(plan, start, end)
   saving = final_cost(plan.forecast) - final_cost(forecast)
   chill = try first_chill(plan.brief, forecast, from: begins)
-  if saving > 0 { Refusal { span, saving, chill } } else { none }
+  if saving > 0 { Refusal { span, begins, saving, chill } } else { none }
 }
 
 fn forecast_with_stop(plan: Plan, start: Int, end: Int) -> List<Campus> {

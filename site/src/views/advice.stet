@@ -5,7 +5,7 @@ import ../rules/alert { Alert, alert_for }
 import ../rules/building { Site }
 import ../rules/pipe { temperature_of }
 import ../rules/plant { Load, Order, break_even_price, hourly_margin }
-import ../rules/reasons { Reason, reason_for }
+import ../rules/reasons { Reason, Refusal, reason_for }
 import ../rules/units { Heat, Temperature, degree, steps_an_hour }
 import ./words
 
@@ -20,7 +20,7 @@ pub view Advice() {
     <h2>"Orders for {words.period(@start.time, @end.time)}"</h2>
     <p class="headline">{headline(@order.load, @reason)}</p>
     <p class="why" class.refused={@reason is :refused(_)}>
-      {explanation(@reason, @order.load, console.shift.conditions_at(@hour).price)}
+      {explanation(@reason, @order.load, console.shift.conditions_at(@hour).price, console.now)}
     </p>
     <p class="detail water">
       <Icon name={icons.thermometer}/>
@@ -41,7 +41,7 @@ table headline(load: Load, reason: Reason) -> Str {
   :full | _        => "Run flat out"
 }
 
-fn explanation(reason: Reason, load: Load, price: Int) -> Text {
+fn explanation(reason: Reason, load: Load, price: Int, now: Int) -> Text {
   margin = hourly_margin(load, price)
   match reason {
     :tripped => "The campus lives on stored heat until you reset it."
@@ -50,8 +50,20 @@ fn explanation(reason: Reason, load: Load, price: Int) -> Text {
     :power_pays =>
       "Power fetches ${price}, which earns {words.dollars(margin)} an hour. The heat comes free."
     :cold_anyway(chill) => "{chill.site.title} is forecast to be too cold at {words.day_and_clock(chill.time)}, so the plan won't stop before then."
-    :refused(refusal) => "On this plan, stopping {words.span(refusal.span)} would save {words.dollars(refusal.saving)}, but leave {refusal.chill.site.title} too cold at {words.day_and_clock(refusal.chill.time)}."
+    :refused(refusal) => refused_stop(refusal, now)
     :heat_is_wanted => "That loses {words.dollars(-margin)} an hour at this price, but makes heat for now and for later."
+  }
+}
+
+// The figures are as old as the plan, so the stop may be one that it's too late for.
+fn refused_stop(refusal: Refusal, now: Int) -> Text {
+  stop = words.period(refusal.begins, refusal.span.until * steps_an_hour)
+  saving = words.dollars(refusal.saving)
+  cold = "{refusal.chill.site.title} too cold at {words.day_and_clock(refusal.chill.time)}"
+  if refusal.begins < now {
+    "On this plan, stopping {stop} would have saved {saving}, but left {cold}."
+  } else {
+    "On this plan, stopping {stop} would save {saving}, but leave {cold}."
   }
 }
 

@@ -31,7 +31,7 @@ test "a shutdown that the plan refuses is marked on the timeline, and explained"
 
   refusal = refused.first_where(it => it.span.has(20)) else panic("the evening has no refusal")
   tab.click("Choose Mon 20:00")
-  expect text_of(tab, ".why") == explanation(:refused(refusal), :full, 116)
+  expect text_of(tab, ".why") == explanation(:refused(refusal), :full, 116, 72)
 }
 
 test "late in an hour, a stop that can't be made any more isn't offered" with test_tabs {
@@ -84,19 +84,22 @@ test "a trip brings a warning of cold, which then comes true" with test_tabs {
 
 test "a refusal gives its hours, its saving and its victim" {
   chill = Chill { site: :elm, time: 24 * 12 + 29 }
-  reason = Reason.refused(Refusal { span: Span { from: 21, until: 24 }, saving: 1_250_000, chill })
-  expect explanation(reason, :full, 50)
+  refusal = Refusal { span: Span { from: 21, until: 24 }, begins: 252, saving: 1_250_000, chill }
+  expect explanation(:refused(refusal), :full, 50, 252)
     == "On this plan, stopping Mon 21:00–00:00 would save $1,250, but leave Elm House too cold at Tue 02:25."
 }
 
 expect warning(:cold_coming(Chill { site: :sports, time: 24 * 12 + 77 }))
   == "Sports Hall will be too cold at Tue 06:25."
 
-expect explanation(:cold_anyway(Chill { site: :labs, time: 101 }), :full, 50)
+expect explanation(:cold_anyway(Chill { site: :labs, time: 101 }), :full, 50, 72)
   == "Science Labs is forecast to be too cold at Mon 08:25, so the plan won't stop before then."
 
-expect explanation(:heat_is_wanted, :half, 100).starts_with("That loses $190 an hour")
-expect explanation(:stored_heat_lasts, :off, -18).starts_with("Power fetches −$18, and needs $136")
+expect explanation(:heat_is_wanted, :half, 100, 72).starts_with("That loses $190 an hour")
+
+expect explanation(:stored_heat_lasts, :off, -18, 72)
+  .starts_with("Power fetches −$18, and needs $136")
+
 expect water_order(Order { load: :off, supply: 80 }, 62_000, 1).contains("only runs to 62.")
 expect water_order(Order { load: :off, supply: 50 }, 61_000, 1).contains("comes back at 61.")
 expect tank_order(5_000_000, 9_200_000) == "Charge the tank to 9.2 MWh."
