@@ -60,6 +60,17 @@ test "a refused stop starts when its saving does, and is offered only until then
   }
 }
 
+test "a stop isn't blamed on a price that would pay for the gas" with test_tabs {
+  tab = open_tab("/")
+  tab.click("Choose Mon 10:00")
+  tab.type("For", "6 hours")
+  tab.click("Generator: Full")
+  tab.click("Choose Mon 08:00")
+  expect text_of(tab, ".headline") == "Stop the generator"
+  expect text_of(tab, ".why")
+    == "Power fetches $142, which pays for its gas, but the plan found no gain in running. Stored heat covers the stop."
+}
+
 test "the orders say where the tank will be at the end of the hour" with test_tabs {
   tab = open_tab("/")
   tab.click("Generator: Full")
