@@ -3,7 +3,7 @@ import ./brief { horizon }
 import ./campus { Campus }
 import ./desk { Span }
 import ./plan { Chill, Plan, first_chill, is_first_chill, shutdown_horizon, stays_warm }
-import ./plant { Order, gas_price, hourly_margin }
+import ./plant { Load, Order, gas_price, hourly_margin }
 import ./shift { Shift }
 import ./units { Money, steps_an_hour }
 
@@ -167,11 +167,12 @@ spec fn is_true_of(reason: Reason, shift: Shift, hour: Int) -> Bool {
   (plan, later) = (shift.plan, hour - shift.campus.hour())
   (load, held) = (plan.orders[later].load, plan.brief.holds[later].load)
   from = max(hour * 12, shift.campus.time)
+  is_warm_stop = held is none and load == :off and stays_warm(plan.brief, plan.forecast, from)
+  could_pay = Load.full.power * plan.brief.conditions[later].price >= Load.full.gas * gas_price
   match reason {
     :tripped => shift.desk.is_tripped and load == :off
     :overridden => not shift.desk.is_tripped and held == load
-    :stored_heat_lasts =>
-      held is none and load == :off and stays_warm(plan.brief, plan.forecast, from)
+    :stored_heat_lasts => is_warm_stop and not could_pay
     :power_pays => held is none and load != :off and not is_losing(plan, later)
     :cold_anyway(chill) => is_losing(plan, later)
       and is_first_chill(chill, plan.brief, plan.forecast, from)
