@@ -3,7 +3,7 @@ import ./brief { horizon }
 import ./campus { Campus }
 import ./desk { Span }
 import ./plan { Chill, Plan, first_chill, is_first_chill, shutdown_horizon, stays_warm }
-import ./plant { Load, Order, gas_price, hourly_margin }
+import ./plant { Load, Order, break_even_price, gas_price, hourly_margin }
 import ./shift { Shift }
 import ./units { Money, steps_an_hour }
 
@@ -130,6 +130,7 @@ pub type Reason =
   | tripped
   | overridden
   | stored_heat_lasts
+  | not_worth_running
   | power_pays
   | cold_anyway(Chill)
   | refused(Refusal)
@@ -148,7 +149,11 @@ pub fn reason_for(shift: Shift, hour: Int, refused: [Refusal]) -> Reason {
   plan = shift.plan
   if shift.desk.is_tripped { return :tripped }
   if not plan.brief.is_free(later) { return :overridden }
-  if plan.orders[later].load == :off { return :stored_heat_lasts }
+  if plan.orders[later].load == :off {
+    is_cheap = plan.brief.conditions[later].price < break_even_price
+    return if is_cheap { :stored_heat_lasts } else { :not_worth_running }
+  }
+
   if not runs_at_a_loss(plan, later) { return :power_pays }
 
   from = max(hour * steps_an_hour, shift.campus.time)
@@ -173,6 +178,7 @@ spec fn is_true_of(reason: Reason, shift: Shift, hour: Int) -> Bool {
     :tripped => shift.desk.is_tripped and load == :off
     :overridden => not shift.desk.is_tripped and held == load
     :stored_heat_lasts => is_warm_stop and not could_pay
+    :not_worth_running => is_warm_stop and could_pay
     :power_pays => held is none and load != :off and not is_losing(plan, later)
     :cold_anyway(chill) => is_losing(plan, later)
       and is_first_chill(chill, plan.brief, plan.forecast, from)

@@ -47,6 +47,7 @@ fn explanation(reason: Reason, load: Load, price: Int, now: Int) -> Text {
     :tripped => "The campus lives on stored heat until you reset it."
     :overridden => "That's your override, and the plan works round it."
     :stored_heat_lasts => "Power fetches {words.dollars(price * 1000)}, and needs ${break_even_price} to pay for its gas. Stored heat covers the stop."
+    :not_worth_running => "Power fetches ${price}, which pays for its gas, but the plan found no gain in running. Stored heat covers the stop."
     :power_pays =>
       "Power fetches ${price}, which earns {words.dollars(margin)} an hour. The heat comes free."
     :cold_anyway(chill) => "{chill.site.title} is forecast to be too cold at {words.day_and_clock(chill.time)}, so the plan won't stop before then."
