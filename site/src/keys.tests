@@ -28,3 +28,9 @@ test "the help stops the clock, and keys do nothing behind it" {
   expect tab.count(css("dialog")) == 0 and clock(tab) == "Mon 06:00"
   expect tab.is_visible("Trip the generator")
 }
+
+test "a slug that's already on its way can be followed without a mouse" {
+  tab = open_tab("/")
+  for key in ["f", "]", "]"] { tab.press(key) }
+  expect text_of(tab, ".story").starts_with("This slug left at 05:50")
+}
