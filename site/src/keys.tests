@@ -34,3 +34,24 @@ test "a slug that's already on its way can be followed without a mouse" {
   for key in ["f", "]", "]"] { tab.press(key) }
   expect text_of(tab, ".story").starts_with("This slug left at 05:50")
 }
+
+test "the keys reach every slug that a click can, in both directions round the main" {
+  set_time_limit(120s)
+  tab = open_tab("/")
+  tab.press("h")
+  stories = List.filled_by(52, place => {
+    tab.click(css(".slug[data-place='{place}']"))
+    text_of(tab, ".story")
+  })
+
+  tab.click("Stop following")
+  for place in 0..=52 {
+    tab.press("]")
+    expect text_of(tab, ".story") == stories[place % 52]
+  }
+
+  for place in reverse 0..52 {
+    tab.press("[")
+    expect text_of(tab, ".story") == stories[place]
+  }
+}
