@@ -16,7 +16,7 @@ only been tried in Chromium. The campus and its numbers are made up.
 ## Using it
 
 - **Run** starts the clock. Slugs of water travel under the buildings, and cool as each valve takes
-  its share. Click one to follow it.
+  its share. Click one to follow it, or step through them with `[` and `]`.
 - **The plan** shows the next 24 hours. On its heat map, each change of temperature slants toward
   the dorms. Click an hour to see its orders and the reason for them. A snowflake marks a stop that
   would save money, but that would leave someone cold if the rest of the plan stayed the same.

@@ -1,6 +1,7 @@
 // The page's state: the shift that's being played, and the clock that drives it.
 import ./rules/contest { Contest }
 import ./rules/desk { Span }
+import ./rules/pipe { slug_count }
 import ./rules/reasons
 import ./rules/scenario { Scenario }
 import ./rules/shift { Command }
@@ -45,6 +46,12 @@ pub fn pick_hour(chosen: Size) { @picked_hour = chosen }
 pub fn set_span_length(hours: Size) { @span_length = hours }
 
 pub fn follow(left_at: Size?) { @followed = left_at }
+
+// Moves on to the slug that's so many places farther round the main, or else starts at the newest.
+pub fn follow_along(places: Int) {
+  left_at = @followed else return follow(@now)
+  follow(@now - (@now - left_at + places).floor_mod(slug_count))
+}
 
 pub fn obey(command: Command) { @contest.obey(command) }
 
