@@ -32,6 +32,14 @@ test "choosing a scenario, or starting over, goes back to the start and stops" {
   expect clock(tab) == "Mon 06:00" and tab.value("Scenario") == "cold_snap"
 }
 
+test "a slip in the Scenario list doesn't throw away the operator's shift" {
+  tab = open_tab("/")
+  tab.click("Water: 95")
+  skip_hours(tab, 1)
+  tab.press_in("Scenario", "down")
+  expect clock(tab) == "Mon 07:00"
+}
+
 test "the slugs show the night's 85 °C water cooling as it goes" {
   tab = open_tab("/")
   expect tab.count(css(".slug")) == 52
