@@ -40,6 +40,24 @@ test "a slip in the Scenario list doesn't throw away the operator's shift" {
   expect clock(tab) == "Mon 07:00"
 }
 
+test "whatever the operator has done, no way out of a shift loses it without asking" {
+  set_time_limit(120s)
+  tab = open_tab("/")
+  tab.click(each("Water: 95", "Trip the generator", "Cold front"))
+  skip_hours(tab, 1)
+  orders = text_of(tab, ".advice")
+  match each("button", "list", "reload") {
+    "button" => tab.click("Start over")
+    "list" => tab.type("Scenario", "Cold snap")
+    else => tab.reload()
+  }
+
+  // The browser asks about a reload itself, and a test's tab says no.
+  if tab.is_visible("Keep playing") { tab.click("Keep playing") }
+  expect clock(tab) == "Mon 07:00" and tab.value("Scenario") == "winter"
+  expect text_of(tab, ".advice") == orders
+}
+
 test "the slugs show the night's 85 °C water cooling as it goes" {
   tab = open_tab("/")
   expect tab.count(css(".slug")) == 52
