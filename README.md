@@ -24,7 +24,8 @@ only been tried in Chromium. The campus and its numbers are made up.
   works round you. Or **trip** the generator, which then stays off until you reset it.
 - **Surprise the planner** with a cold front, a price spike or all-night exams.
 - After 48 hours, a report compares your cost, cold rooms and wasted heat with those of the plan
-  alone, and of a plant that never stops. Nothing is saved, so a reload starts again.
+  alone, and of a plant that never stops. Nothing is saved, so once you've done something in a
+  shift, the page asks before you start over or reload.
 
 ## The rules, and what's proved
 

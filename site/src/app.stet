@@ -1,4 +1,5 @@
 // A console for a campus heating plant. The rules are in rules/, and the state is in console.stet.
+import widgets/dialog
 import widgets/toasts
 import widgets/tooltips
 import ./console
@@ -36,6 +37,7 @@ view Page() {
     </div>
     if console.is_report_open { <Report/> }
     if console.is_help_open { <Help/> }
+    <dialog.ConfirmDialog/>
     <toasts.ToastList/>
     <tooltips.Tooltips/>
   </main>

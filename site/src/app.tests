@@ -30,14 +30,24 @@ test "choosing a scenario, or starting over, goes back to the start and stops" {
   skip_hours(tab, 1)
   tab.click("Start over")
   expect clock(tab) == "Mon 06:00" and tab.value("Scenario") == "cold_snap"
+
+  // There's nothing to lose in a shift that has only been watched.
+  tab.reload()
+  expect tab.browser_messages().is_empty()
 }
 
 test "a slip in the Scenario list doesn't throw away the operator's shift" {
   tab = open_tab("/")
   tab.click("Water: 95")
   skip_hours(tab, 1)
+  tab.click("Run")
   tab.press_in("Scenario", "down")
+
+  // The clock waits for the answer.
+  wait(2s)
   expect clock(tab) == "Mon 07:00"
+  tab.click("Give it up")
+  expect clock(tab) == "Mon 06:00" and tab.value("Scenario") == "cold_snap"
 }
 
 test "whatever the operator has done, no way out of a shift loses it without asking" {
@@ -49,11 +59,15 @@ test "whatever the operator has done, no way out of a shift loses it without ask
   match each("button", "list", "reload") {
     "button" => tab.click("Start over")
     "list" => tab.type("Scenario", "Cold snap")
-    else => tab.reload()
+    else => {
+      // The browser asks about a reload itself, and a test's tab always agrees.
+      tab.reload()
+      expect tab.browser_messages() == ["Leave site?"]
+      return
+    }
   }
 
-  // The browser asks about a reload itself, and a test's tab says no.
-  if tab.is_visible("Keep playing") { tab.click("Keep playing") }
+  tab.click("Keep playing")
   expect clock(tab) == "Mon 07:00" and tab.value("Scenario") == "winter"
   expect text_of(tab, ".advice") == orders
 }

@@ -1,6 +1,9 @@
 // The page's state: the shift that's being played, and the clock that drives it.
+import router
+import widgets/dialog
 import ./rules/contest { Contest }
 import ./rules/desk { Span }
+import ./rules/outlook { Surprise }
 import ./rules/pipe { slug_count }
 import ./rules/reasons
 import ./rules/scenario { Scenario }
@@ -59,7 +62,30 @@ pub fn toggle_trip() {
   obey(if @shift.desk.is_tripped { :reset } else { :trip })
 }
 
-pub fn start_over(scenario: Scenario) {
+// Nothing is saved, so a shift in which the operator has done something isn't ended without asking.
+live has_work_to_lose = not @shift.is_over()
+  and (@contest.has_intervened() or Surprise.all.any(surprise => @shift.outlook.has(surprise)))
+
+task guard_reload {
+  run while @has_work_to_lose
+
+  await router.ask_before_leaving("Leave, and lose this shift?")
+}
+
+pub action start_over(scenario: Scenario) {
+  skip if running
+
+  if @has_work_to_lose {
+    is_sure = await dialog.confirm(
+      "Give up this shift?",
+      detail: "{scenario.title} will start from Monday morning, and what you've done here will be lost.",
+      accept: "Give it up",
+      decline: "Keep playing",
+      is_destructive: true,
+    )
+    if not is_sure { return }
+  }
+
   @contest = Contest(scenario)
   @picked_hour = none
   @followed = none
@@ -90,7 +116,7 @@ fn step() {
 }
 
 task run_clock {
-  run while @is_running and not @is_help_open
+  run while @is_running and not @is_help_open and not start_over.running
 
   var last_frame = await Window.next_frame()
   loop {

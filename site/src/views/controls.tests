@@ -92,6 +92,7 @@ test "starting over clears a trip, the overrides and the chosen hour" {
   tab.click("Water: 90")
   tab.click("Trip the generator")
   tab.click("Start over")
+  tab.click("Give it up")
   expect overrides(tab).is_empty() and tab.value("From") == "6"
   expect tab.is_visible("Trip the generator")
 }

@@ -13,6 +13,7 @@ test "a price spike shows on the timeline, and the plan runs flat out for it" {
   expect tab.is_disabled("Price spike")
   expect text_of(tab, ".comparison dt") == "Against never stopping"
   tab.click("Start over")
+  tab.click("Give it up")
   expect not tab.is_disabled("Price spike")
 }
 
