@@ -39,6 +39,10 @@ test "nobody is cold while the tank holds heat that would have kept everyone war
 
   while not is_anyone_cold(shift.campus, shift.outlook) { shift.advance() }
   for supply in lowest_supply..=highest_supply {
-    expect shift.campus.tank == 0 or lasts_until(start, shift.outlook, supply) <= shift.campus.time
+    missed = lasts_until(start, shift.outlook, supply) - shift.campus.time
+    expect shift.campus.tank == 0 or missed <= 0
+
+    // Squandering the tank is no way out. Hindsight about the weather is worth less than an hour.
+    expect missed < 12
   }
 }
