@@ -94,7 +94,12 @@ pub fn Campus.has_cold_building(self, conditions: Conditions) -> Bool {
 pub fn Campus.delivered(self) -> Heat { @buildings.sum(building => building.received) }
 
 // How much more the tank and the main hold than they did at first. It may be negative.
-pub fn Campus.stored(self) -> Heat { @tank + @water.sum() - @ledger.opening }
+pub fn Campus.stored(self) -> Heat {
+  // These are the totals that the page is given, so they have to balance too.
+  claim @ledger.produced == @delivered() + result + @ledger.lost()
+
+  @tank + @water.sum() - @ledger.opening
+}
 
 // The steps that occupied buildings have spent too cold, added over the buildings.
 pub fn Campus.cold_steps(self) -> Int { @buildings.sum(building => building.cold_steps) }

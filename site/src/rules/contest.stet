@@ -20,6 +20,8 @@ pub type Contest { pub readonly shift: Shift, pub readonly routine: Campus, unai
   } else {
     is_untouched(@shift)
   }
+  // The plan alone gets the same weather, prices and classes as the operator.
+  claim if @unaided is some(unaided) { identical(unaided.outlook, @shift.outlook) }
 
 spec fn is_untouched(shift: Shift) -> Bool {
   not shift.desk.is_tripped and every hour: Int { shift.desk.override_at(hour) == Hold {} }

@@ -121,7 +121,7 @@ pub fn Shift.obey(edit self, command: Command) {
       is_set(setting, max(span.from, @campus.time / 12), span.until, old @desk, @desk)
     :trip => @desk.is_tripped
     :reset => not @desk.is_tripped
-    :announce(_) => identical(@desk, old @desk)
+    :announce(surprise) => @outlook.has(surprise) and identical(@desk, old @desk)
   }
 
   // A trip and its reset leave the overrides alone, and only news changes the outlook.
