@@ -8,8 +8,8 @@ import ./units { Temperature, degree }
 // News that the operator can spring on the planner.
 pub table Surprise | title: Str        | summary: Str {
   cold_front       | "Cold front"      | "It turns 9 degrees colder over the next three hours, and stays so for most of a day."
-  price_spike      | "Price spike"     | "Three hours from now, power sells for $450 a megawatt-hour, for two hours."
-  night_exams      | "All-night exams" | "Every building is in use from 22:00 to 06:00, on the next night with three hours' notice."
+  price_spike      | "Price spike"     | "Two to three hours from now, power sells for $450 a megawatt-hour, for two hours."
+  night_exams      | "All-night exams" | "Every building is in use from 22:00 to 06:00, on the next night with over two hours' notice."
 }
 
 const spike_price = 450

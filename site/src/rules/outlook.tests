@@ -53,3 +53,15 @@ test "exams fill every building from 22:00 to 06:00, and change no other hour's 
       == (is_usually_in_use or 22 <= hour < 30)
   }
 }
+
+test "a surprise gives the notice that its button says, at any minute" (time: u8) {
+  (spike, exams) = (told_of(:price_spike, time / 12), told_of(:night_exams, time / 12))
+  for hour in 0..72 {
+    minutes_ahead = (hour * 12 - Int(time)) * 5
+    is_spike_start = spike.price(hour) == 450 and spike.price(hour + 1) == 450
+    expect is_spike_start == (120 < minutes_ahead <= 180)
+    if hour % 24 == 22 {
+      expect exams.has_exams(hour) == (120 < minutes_ahead <= 26 * 60)
+    }
+  }
+}
