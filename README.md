@@ -13,6 +13,23 @@ only been tried in Chromium. The campus and its numbers are made up.
     stet prove          # proves the claims
     stet release        # writes the site to site/dist
 
+## Open questions for the owner
+
+1. **Should running the store down at the end beat the plan?** It does now. The plan keeps heat for
+   Wednesday morning, but the report stops at 06:00, values stored heat at $30 a megawatt-hour when
+   it costs about $85 to make at night, and doesn't count the heat in the rooms. So stopping for the
+   last four hours of the cold snap "beats the plan" by about $1,280, and hands over an empty tank.
+   Any fixed price can be played one way or the other. The alternative is to let the planner run
+   both campuses for another day before they're judged.
+2. **Should the plan keep a reserve?** It runs the tank to empty whenever its forecast allows. So a
+   cold front with exams at Tue 15:00 in Midwinter leaves people cold for 2 h 25 min, where never
+   stopping leaves nobody cold. A reserve would cost money on every ordinary day.
+3. **Should a snowflake be about its own hour?** It's about the whole stretch, with the rest of the
+   plan unchanged. For about one snowflake in 17, stopping for just that hour would leave everyone
+   warm. The alternative is to try each hour by itself.
+4. **Should a shift be saved?** The page asks before a reload, but a phone may not, and a closed
+   tab's shift is gone. It could be replayed from its commands.
+
 ## Using it
 
 - **Run** starts the clock. Slugs of water travel under the buildings, and cool as each valve takes
@@ -41,8 +58,8 @@ that has just arrived. The travel times themselves are only tested, and so is th
 `campus.stet`.
 
 **Heat produced equals heat delivered, stored or lost.** That's proved to the watt-hour, for the
-real campus and for every forecast. No loss is negative, and the tank stays between empty and full.
-These are proved of every step too, in `laws.stet`:
+real campus, for every forecast and for the totals that the page is given. No loss is negative, and
+the tank stays between empty and full. These are proved of every step too, in `laws.stet`:
 
 - A building's rooms gain just what the water loses under it, less what its walls and fans pass to
   the weather. That's also what it's shown as having taken.
@@ -66,8 +83,9 @@ exams say so, and what those say is only tested. See `plan.stet`, `shift.stet` a
 
 **The operator has the last word.** It's proved that an override sets one control, in just the hours
 given that haven't gone, and that both the plan and the real plant obey it. A tripped generator
-makes no heat until it's reset, whatever the overrides. That the page's buttons send the right
-commands to the shift is only tested. See `desk.stet` and `shift.stet`.
+makes no heat until it's reset, whatever the overrides. Every command takes effect until the shift
+is over, and one that asks for what's already so changes nothing. That the page's buttons send the
+right commands is only tested. See `desk.stet`, `shift.stet` and `contest.stet`.
 
 **The console's advice is true of the forecast.** These are proved of the values behind its
 sentences, in `alert.stet` and `reasons.stet`:
@@ -78,23 +96,29 @@ sentences, in `alert.stet` and `reasons.stet`:
 - Of the whole stretches in the next 24 hours in which the plan chooses to run at a loss, snowflakes
   mark just those where stopping would lower the bill and bring cold to a forecast that has none
   from then on. The saving, the building and the time are those of the forecast with that stop.
-  Stopping for part of a stretch isn't tried.
-- An hour's reason is true of it: its stop leaves everyone warm, its power pays for its gas, or the
-  cold that it names is in the forecast and isn't past. That a snowflake's hour gets the snowflake's
-  reason is only tested.
+  That forecast starts when the plan was made, which can be 55 minutes ago. That the page then says
+  "would have saved" is only tested.
+- An hour's reason is true of it: its stop leaves everyone warm, its power pays for its gas or
+  doesn't, or the cold that it names is in the forecast and isn't past. That a snowflake's hour gets
+  the snowflake's reason is only tested.
 
-**The report compares like with like.** It's proved that all three runs are at the same moment, that
-the plan alone has no override or trip, that the plant that never stops gets your weather and
-classes, and that the verdict follows from the cold time and the final costs, with warmth first.
-That the plan alone hears the surprises is only tested. See `contest.stet`.
+**The report compares the same two days.** It's proved that all three runs are at the same moment,
+that the plan alone has no override or trip, that both yardsticks get your weather and classes, and
+that the verdict follows from the cold time and the final costs. It's never about money if people
+were colder than under the plan alone, or, when you changed nothing, than under never stopping. No
+proof says that the final cost is fair (see the first question above). See `contest.stet`.
 
 These are only tested too:
 
-- That the plan is any good. It comes from a local search, so it isn't the cheapest possible, and
-  an override can beat it by luck. Left alone, it stops at times, keeps everyone warm and costs less
-  than half as much as never stopping, in all three scenarios. It leaves the tank open.
+- That the plan is any good. It comes from a local search, so it isn't the cheapest possible, an
+  override can beat it by luck, and on rare occasions it forecasts cold that running flat out would
+  avoid. Left alone, it stops at times, keeps everyone warm and costs less than half as much as
+  never stopping, in all three scenarios. It leaves the tank open.
+- That the plan puts off cold that it can't avoid. After a trip or a day-long stop on the first day,
+  with no surprises, no steady water temperature would keep everyone warm for an hour longer, or at
+  all longer if the tank still has heat when the cold comes.
 - The buildings' and the generator's numbers, the rate at which the main cools, the bill and the
-  final cost, the surprises, a slug's story, and the totals that the page shows.
+  final cost, the surprises, a slug's story, and the total of cold time.
 - Everything that the page draws. Page tests read back its figures, sentences and chart paths.
 - That play doesn't panic. `play.tests` gives generated commands to the rules, and `app.tests`
   clicks at random.
@@ -102,8 +126,8 @@ These are only tested too:
 ## Choices that the brief left open
 
 - Too cold means below 19 °C with people in the building. The plan aims for 20 °C or more, because
-  the real weather is up to 1.5 degrees off its forecast. A cold front in the cold snap can still be
-  more than the plant can meet.
+  the real weather is up to 1.5 degrees off its forecast. A cold front can still be more than the
+  plant can meet in the cold snap, and with exams in any scenario.
 - The third rule is kept strictly: if the forecast has any cold building, the plan won't stop at any
   time before that, even when the stop wouldn't be the cause. The operator may always stop.
 - When the plan finds no way to avoid cold, as after a trip, it puts the cold off as long as it can,
@@ -117,7 +141,8 @@ These are only tested too:
 
 - `site/src/rules/` is the simulation and the planner, in whole numbers, with no page in it.
   `search.stet` proposes orders, `postpone.stet` puts off any cold that they lead to, and
-  `plan.stet` decides which of their shutdowns may stand. `laws.stet` is only for the proofs, and is kept apart from the code that it checks.
+  `plan.stet` decides which of their shutdowns may stand. `laws.stet` is only for the proofs, and is
+  kept apart from the code that it checks.
 - `site/src/console.stet` is the page's state and its clock.
 - `site/src/views/` has a file for each part of the screen, with its styles and tests beside it.
 

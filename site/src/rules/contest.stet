@@ -87,7 +87,8 @@ spec fn has_same_inputs(before: Shift, after: Shift) -> Bool {
     and every surprise: Surprise { before.outlook.has(surprise) == after.outlook.has(surprise) }
 }
 
-// The bill, less what the change in stored heat is worth, so that draining the tank wins nothing.
+// The bill, less what the change in stored heat is worth. Heat costs more than that to make at
+// night, so running the store down at the end still pays. README.md asks the owner about it.
 pub fn final_cost(campus: Campus) -> Money { campus.bill.net() - value_of(campus.stored()) }
 
 pub type Verdict =
@@ -100,7 +101,7 @@ pub type Verdict =
   | level
 
 pub fn Contest.verdict(self) -> Verdict {
-  // Nobody is told that they beat the plan after leaving people colder, or by draining the tank.
+  // Each verdict's figure is the real difference, in cold time first and then in final cost.
   spec own = @shift.campus
   spec alone = if @unaided is some(unaided) { unaided.campus } else { own }
   spec extra_cold = own.cold_steps() - alone.cold_steps()
@@ -116,8 +117,7 @@ pub fn Contest.verdict(self) -> Verdict {
     :level => extra_cold == 0 and -1000 < extra_cost < 1000
   }
 
-  // Whoever ran the plant, no verdict is about money if people were colder than under its
-  // yardstick.
+  // Whoever ran the plant, no verdict is about money if people were left colder.
   spec yardstick = if @unaided is some(unaided) { unaided.campus } else { @routine }
   claim if result is :unaided(_) | :cheaper(_) | :dearer(_) | :level {
     own.cold_steps() <= yardstick.cold_steps()

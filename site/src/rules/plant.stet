@@ -33,7 +33,7 @@ pub type Tank = Int where 0 <= it <= tank_capacity
 pub const gas_price = 51
 pub const start_cost: Money = 120 * dollar
 
-// Heat in store is worth about what it would cost to make.
+// What heat in store is taken to be worth. It's free to make at a peak, and about $85 at night.
 pub const stored_heat_price = 30
 
 pub fn value_of(heat: Heat) -> Money { heat / 1000 * stored_heat_price }

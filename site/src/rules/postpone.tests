@@ -1,5 +1,5 @@
 // When the generator is stopped for longer than the stored heat can last, somebody will be cold.
-// These check that it's never for want of heat that was there to be sent.
+// This checks that it's never for want of heat that was there to be sent.
 import ./campus { Campus }
 import ./desk { Span }
 import ./outlook { Outlook }
