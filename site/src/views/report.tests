@@ -1,5 +1,5 @@
 import test_tabs { css, open_tab, wait }
-import ../reading { clock, text_of }
+import ../reading { clock, skip_hours, text_of }
 import ../rules/contest { Contest }
 
 fn warm_row(name: Str, campus: Campus) -> List<Text> {
@@ -49,6 +49,18 @@ test "a shift runs to its end, stops, and reports on all three ways of running i
   tab.click("Next: Cold snap")
   expect clock(tab) == "Mon 06:00" and tab.value("Scenario") == "cold_snap"
   expect tab.count(css("dialog")) == 0 and tab.is_visible("Run")
+}
+
+test "a shift that leaves the next morning freezing isn't praised" with test_tabs {
+  set_time_limit(300s)
+  tab = open_tab("/")
+  tab.type("Scenario", "Cold snap")
+  skip_hours(tab, 44)
+  tab.type("For", "4 hours")
+  tab.click("Generator: Off")
+  skip_hours(tab, 4)
+  expect text_of(tab, ".verdict").starts_with("People were cold for")
+  expect text_of(tab, ".verdict").contains("next day")
 }
 
 expect sentence(:cheaper(250_000)).starts_with("You beat the plan by $250,")
