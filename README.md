@@ -15,19 +15,13 @@ only been tried in Chromium. The campus and its numbers are made up.
 
 ## Open questions for the owner
 
-1. **Should running the store down at the end beat the plan?** It does now. The plan keeps heat for
-   Wednesday morning, but the report stops at 06:00, values stored heat at $30 a megawatt-hour when
-   it costs about $85 to make at night, and doesn't count the heat in the rooms. So stopping for the
-   last four hours of the cold snap "beats the plan" by about $1,280, and hands over an empty tank.
-   Any fixed price can be played one way or the other. The alternative is to let the planner run
-   both campuses for another day before they're judged.
-2. **Should the plan keep a reserve?** It runs the tank to empty whenever its forecast allows. So a
+1. **Should the plan keep a reserve?** It runs the tank to empty whenever its forecast allows. So a
    cold front with exams at Tue 15:00 in Midwinter leaves people cold for 2 h 25 min, where never
    stopping leaves nobody cold. A reserve would cost money on every ordinary day.
-3. **Should a snowflake be about its own hour?** It's about the whole stretch, with the rest of the
+2. **Should a snowflake be about its own hour?** It's about the whole stretch, with the rest of the
    plan unchanged. For about one snowflake in 17, stopping for just that hour would leave everyone
    warm. The alternative is to try each hour by itself.
-4. **Should a shift be saved?** The page asks before a reload, but a phone may not, and a closed
+3. **Should a shift be saved?** The page asks before a reload, but a phone may not, and a closed
    tab's shift is gone. It could be replayed from its commands.
 
 ## Using it
@@ -43,6 +37,10 @@ only been tried in Chromium. The campus and its numbers are made up.
 - After 48 hours, a report compares your cost, cold rooms and wasted heat with those of the plan
   alone, and of a plant that never stops. Nothing is saved, so once you've done something in a
   shift, the page asks before you start over or reload.
+- **You answer for what you hand over.** For the report, each run goes on unseen through the *next
+  day*, from Wed 06:00 to Thu 06:00. Your overrides end, a trip is reset, and the plan runs your
+  campus. The verdict goes by the cold time of all three days, and then by the final cost: both net
+  costs, less the heat stored since Mon 06:00 at $30 a megawatt-hour.
 
 ## The rules, and what's proved
 
@@ -102,11 +100,16 @@ sentences, in `alert.stet` and `reasons.stet`:
   doesn't, or the cold that it names is in the forecast and isn't past. That a snowflake's hour gets
   the snowflake's reason is only tested.
 
-**The report compares the same two days.** It's proved that all three runs are at the same moment,
-that the plan alone has no override or trip, that both yardsticks get your weather and classes, and
-that the verdict follows from the cold time and the final costs. It's never about money if people
-were colder than under the plan alone, or, when you changed nothing, than under never stopping. No
-proof says that the final cost is fair (see the first question above). See `contest.stet`.
+**The report compares the same three days.** It's proved that all three runs are at the same moment,
+that the plan alone has no override or trip, and that both yardsticks get your weather and classes.
+All of that holds through the next day, which lasts 24 hours, and in which your campus has no
+override or trip either. It's played on a copy, so it can't change the shift, and it's proved that
+each run's shift is reported just as it ended. That this is at Wed 06:00 is checked on every call.
+It's also proved that the verdict, and the next day's part in one about cold, follow from the runs'
+cold times and final costs. It's never about money if, by Thu 06:00, people were cold for longer
+than under the plan alone, or, when you changed nothing, than under never stopping. That each run is
+given its own next day is only tested, against a relief operator who takes over by hand. See
+`contest.stet` and `results.stet`.
 
 These are only tested too:
 
@@ -134,6 +137,10 @@ These are only tested too:
   even if that empties the tank and makes the cure slower.
 - The main is one loop with a pump of one speed, so travel times are fixed, and a near building
   leaves cooler water for a far one. There's no backup boiler.
+- If your shift leaves no override or trip in force or to come, its plan just carries on into the
+  next day. Otherwise it's made again at Wed 06:00, as it is after a reset.
+- Cold in the shift and cold in the next day weigh the same, so one can make up for the other. A
+  verdict about cold then says what the difference would be without the next day.
 - Wasted heat is what leaks from the main and the tank, and what the fans dump. Net cost is gas and
   starts, less the power that's sold.
 

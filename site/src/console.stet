@@ -6,6 +6,7 @@ import ./rules/desk { Span }
 import ./rules/outlook { Surprise }
 import ./rules/pipe { slug_count }
 import ./rules/reasons
+import ./rules/results { Results }
 import ./rules/scenario { Scenario }
 import ./rules/shift { Command }
 import ./rules/units { steps_an_hour }
@@ -21,6 +22,9 @@ pub var is_running = false
 pub var is_report_open = false
 pub var is_help_open = false
 pub var speed = Speed.slow
+
+// These take a while to work out, so they're kept from the moment that the shift ends.
+pub var results: Results? = none
 
 // How far the water has slid toward its next place, from 0 to 1. Only the picture uses it.
 pub var glide = 0.0
@@ -87,6 +91,7 @@ pub action start_over(scenario: Scenario) {
   }
 
   @contest = Contest(scenario)
+  @results = none
   @picked_hour = none
   @followed = none
   @is_report_open = false
@@ -109,6 +114,7 @@ pub fn skip_an_hour() {
 fn step() {
   @contest.advance()
   if @contest.shift.is_over() {
+    if @results is none { @results = @contest.results() }
     @is_running = false
     @is_report_open = true
     @glide = 0.0

@@ -4,11 +4,11 @@ import ./campus { Campus }
 import ./desk { is_set }
 import ./laws
 import ./outlook { Surprise }
-import ./plant { value_of }
+import ./results { Results, Run, next_day_steps }
 import ./routine { follow_routine }
 import ./scenario { Scenario }
-import ./shift { Command, Shift }
-import ./units { Money, dollar }
+import ./shift { Command, Shift, end_hour }
+import ./units { steps_an_hour }
 
 // `unaided` is the plan with nobody at the controls. Until the operator first changes one, it would
 // be the same as `shift`, so it isn't run.
@@ -44,7 +44,12 @@ pub fn Contest.advance(edit self) {
     laws.warms_rooms(old @shift.outlook.actual(@routine.hour()), old @routine, @routine)
   }
 
-  if @shift.is_over() { return }
+  if not @shift.is_over() { @step() }
+}
+
+fn Contest.step(edit self) {
+  claim laws.warms_rooms(old @shift.outlook.actual(@routine.hour()), old @routine, @routine)
+
   follow_routine(edit @routine, @shift.outlook)
   @shift.advance()
   if edit @unaided is some(unaided) { unaided.advance() }
@@ -87,58 +92,35 @@ spec fn has_same_inputs(before: Shift, after: Shift) -> Bool {
     and every surprise: Surprise { before.outlook.has(surprise) == after.outlook.has(surprise) }
 }
 
-// The bill, less what the change in stored heat is worth. Heat costs more than that to make at
-// night, so running the store down at the end still pays. README.md asks the owner about it.
-pub fn final_cost(campus: Campus) -> Money { campus.bill.net() - value_of(campus.stored()) }
+// Plays out the next day on a copy, which takes as long as a day of the shift does.
+pub fn Contest.results(self) -> Results {
+  require @shift.campus.time == end_hour * steps_an_hour
 
-pub type Verdict =
-  | unaided(saving: Money)
-  | unaided_colder(steps: Int)
-  | colder(steps: Int)
-  | warmer(steps: Int)
-  | cheaper(saving: Money)
-  | dearer(extra: Money)
-  | level
+  // Each run's own shift is reported just as it ended.
+  claim result.own?.handed_over == if @has_intervened() { some(@shift.campus) } else { none }
+  claim result.plan_alone.handed_over == @plan_alone() and result.routine.handed_over == @routine
 
-pub fn Contest.verdict(self) -> Verdict {
-  // Each verdict's figure is the real difference, in cold time first and then in final cost.
-  spec own = @shift.campus
-  spec alone = if @unaided is some(unaided) { unaided.campus } else { own }
-  spec extra_cold = own.cold_steps() - alone.cold_steps()
-  spec extra_cost = final_cost(own) - final_cost(alone)
-  claim (result is :unaided(_) | :unaided_colder(_)) == (@unaided is none)
-  claim match result {
-    :unaided(saving) => saving == final_cost(@routine) - final_cost(own)
-    :unaided_colder(steps) => steps == own.cold_steps() - @routine.cold_steps() > 0
-    :colder(steps) => steps == extra_cold > 0
-    :warmer(steps) => steps == -extra_cold > 0
-    :cheaper(saving) => extra_cold == 0 and saving == -extra_cost >= 1000
-    :dearer(extra) => extra_cold == 0 and extra == extra_cost >= 1000
-    :level => extra_cold == 0 and -1000 < extra_cost < 1000
+  later = @a_day_later()
+  own = Run { handed_over: @shift.campus, a_day_later: later.shift.campus }
+  Results {
+    own: if @has_intervened() { own } else { none },
+    plan_alone: Run { handed_over: @plan_alone(), a_day_later: later.plan_alone() },
+    routine: Run { handed_over: @routine, a_day_later: later.routine },
   }
-
-  // Whoever ran the plant, no verdict is about money if people were left colder.
-  spec yardstick = if @unaided is some(unaided) { unaided.campus } else { @routine }
-  claim if result is :unaided(_) | :cheaper(_) | :dearer(_) | :level {
-    own.cold_steps() <= yardstick.cold_steps()
-  }
-
-  if not @has_intervened() {
-    longer = @shift.campus.cold_steps() - @routine.cold_steps()
-    if longer > 0 { return :unaided_colder(longer) }
-    return :unaided(final_cost(@routine) - final_cost(@shift.campus))
-  }
-
-  judge(
-    @shift.campus.cold_steps() - @plan_alone().cold_steps(),
-    final_cost(@shift.campus) - final_cost(@plan_alone()),
-  )
 }
 
-// Warmth comes first, so no saving makes up for colder rooms.
-fn judge(extra_cold: Int, extra_cost: Money) -> Verdict {
-  if extra_cold > 0 { return :colder(extra_cold) }
-  if extra_cold < 0 { return :warmer(-extra_cold) }
-  if extra_cost.abs() < dollar { return :level }
-  if extra_cost < 0 { :cheaper(-extra_cost) } else { :dearer(extra_cost) }
+fn Contest.a_day_later(self) -> Contest {
+  // All three go on under the same news, and none of them feels the operator's controls.
+  claim result.shift.campus.time == @shift.campus.time + next_day_steps
+  claim identical(result.shift.outlook, @shift.outlook) and is_untouched(result.shift)
+
+  var later = copy self
+  later.shift.hand_over()
+  for steps in 0..next_day_steps {
+    invariant later.shift.campus.time == @shift.campus.time + steps
+
+    later.step()
+  }
+
+  later
 }

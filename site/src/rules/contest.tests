@@ -1,4 +1,5 @@
 import ./desk { Span }
+import ./results { ColdGap }
 
 fn run_steps(edit contest: Contest, steps: Int) {
   for _ in 0..steps { contest.advance() }
@@ -31,21 +32,14 @@ test "nothing changes once the shift is over" {
   expect not contest.shift.desk.is_tripped
 }
 
-test "the verdict puts warmth before money" {
-  expect judge(3, -900_000) == :colder(3)
-  expect judge(-3, 900_000) == :warmer(3)
-  expect judge(0, -900_000) == :cheaper(900_000)
-  expect judge(0, 900_000) == :dearer(900_000)
-  expect judge(0, 999) == :level
-}
-
 test "dumping heat at a loss is dearer than the plan, which is cheaper than the old routine" {
+  set_time_limit(120s)
   var wasteful = Contest(:thaw), unaided = Contest(:thaw)
   wasteful.obey(:set(Span { from: 6, until: 14 }, :load(:full)))
-  run_steps(edit wasteful, 8 * 12)
-  run_steps(edit unaided, 8 * 12)
-  expect wasteful.verdict() is :dearer(_)
-  expect unaided.verdict() is :unaided(saving) and saving > 0
+  run_steps(edit wasteful, 48 * 12)
+  run_steps(edit unaided, 48 * 12)
+  expect wasteful.results().verdict() is :dearer(_)
+  expect unaided.results().verdict() is :unaided(saving) and saving > 0
 }
 
 test "a plan that left people colder than never stopping isn't just praised for its saving" {
@@ -56,7 +50,10 @@ test "a plan that left people colder than never stopping isn't just praised for 
   contest.obey(:announce(:night_exams))
   run_steps(edit contest, 15 * 12)
   expect contest.routine.cold_steps() == 0
-  expect contest.verdict() == :unaided_colder(contest.shift.campus.cold_steps())
+  results = contest.results()
+  next_day = results.plan_alone.next_day_cold() - results.routine.next_day_cold()
+  expect results.verdict()
+    == :unaided_colder(ColdGap { steps: contest.shift.campus.cold_steps() + next_day, next_day })
 }
 
 test "pressing a button that's already down doesn't beat the plan" {
@@ -65,5 +62,5 @@ test "pressing a button that's already down doesn't beat the plan" {
   run_steps(edit contest, 30 * 12)
   contest.obey(:set(Span { from: 36, until: 39 }, :load(none)))
   run_steps(edit contest, 18 * 12)
-  expect contest.verdict() is :unaided(_)
+  expect contest.results().verdict() is :unaided(_)
 }

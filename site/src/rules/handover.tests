@@ -3,6 +3,8 @@
 import ./campus { Campus }
 import ./contest { Contest }
 import ./desk { Setting, Span }
+import ./results { ColdGap, Results, Run }
+import ./routine { follow_routine }
 import ./scenario { Scenario }
 import ./shift { Command, Shift }
 
@@ -29,13 +31,29 @@ fn relieved(take shift: Shift) -> Campus {
   shift.campus
 }
 
+fn left_alone_until(hour: Int, scenario: Scenario) -> Contest {
+  var contest = Contest(scenario)
+  while contest.shift.campus.hour() < hour { contest.advance() }
+  contest
+}
+
+fn finished(take contest: Contest, commands: [Command]) -> Results {
+  for command in commands { contest.obey(command) }
+  while not contest.shift.is_over() { contest.advance() }
+  contest.results()
+}
+
+fn own_run(results: Results) -> Run { results.own else panic("the operator did nothing") }
+
+fn dollars(money: Int) -> Int { (money + 500).floor_div(1000) }
+
 fn cost_of(campus: Campus) -> Int { campus.bill.net() - campus.stored() / 1000 * 30 }
 
 test "however a shift ends, it's judged by what becomes of the campus that it hands over" {
   set_time_limit(300s)
-  var night = Contest(each(Scenario.cold_snap, Scenario.winter, Scenario.thaw))
-  while night.shift.campus.hour() < 50 { night.advance() }
+  night = left_alone_until(50, each(Scenario.cold_snap, Scenario.winter, Scenario.thaw))
   alone = relieved(night.shift)
+  expect alone.cold_steps() == 0
 
   for ending in endings {
     var contest = copy night
@@ -44,9 +62,12 @@ test "however a shift ends, it's judged by what becomes of the campus that it ha
     own = relieved(contest.shift)
     extra_cold = own.cold_steps() - alone.cold_steps()
     extra_cost = cost_of(own) - cost_of(alone)
-    expect contest.verdict()
+    expect contest.results().verdict()
       == if extra_cold > 0 {
-        :colder(extra_cold)
+        :colder(ColdGap {
+          steps: extra_cold,
+          next_day: extra_cold - contest.shift.campus.cold_steps(),
+        })
       } else if extra_cost.abs() < 1000 {
         :level
       } else if extra_cost > 0 {
@@ -55,4 +76,67 @@ test "however a shift ends, it's judged by what becomes of the campus that it ha
         :cheaper(-extra_cost)
       }
   }
+}
+
+test "stopping for just the last hour of the cold snap leaves people cold the next day" {
+  set_time_limit(120s)
+  results = finished(left_alone_until(53, :cold_snap), [from_hour(53, 1, :load(:off))])
+  shift = own_run(results).handed_over
+  expect dollars(shift.bill.net()) == 2769 and shift.cold_steps() == 0
+  expect results.verdict() is :colder(gap) and gap.next_day == gap.steps
+}
+
+test "a full tank at the end makes the next day cheaper, which wins back some of its cost" {
+  set_time_limit(120s)
+  results = finished(left_alone_until(50, :winter), [from_hour(50, 4, :load(:full))])
+  own = own_run(results)
+  expect dollars(own.handed_over.bill.net()) == 5918
+  expect (own.handed_over.tank + 500_000) / 1_000_000 == 28
+  expect own.next_day_cost() < results.plan_alone.next_day_cost()
+  expect results.verdict() is :dearer(extra) and dollars(extra) < 1519
+}
+
+test "left alone, nobody is cold in three days, and each run's figures are the owner's" {
+  set_time_limit(120s)
+  (scenario, plan_cost, routine_figures) = each(
+    (Scenario.winter, 3619, [12_859, 6749, -71, 19_822]),
+    (Scenario.cold_snap, 3374, [9975, 6192, -83, 16_417]),
+    (Scenario.thaw, 1859, [18_623, 9350, 119, 27_617]),
+  )
+  Results { own, plan_alone, routine } = finished(Contest(scenario), [])
+  expect own is none and dollars(plan_alone.handed_over.bill.net()) == plan_cost
+  expect plan_alone.a_day_later.cold_steps() == 0 and routine.a_day_later.cold_steps() == 0
+  expect routine_figures == [
+    dollars(routine.handed_over.bill.net()),
+    dollars(routine.next_day_cost()),
+    (routine.a_day_later.stored() + 50_000).floor_div(100_000),
+    dollars(routine.final_cost()),
+  ]
+}
+
+test "news in the last hour reaches all three next days, and the yardsticks just carry on" {
+  set_time_limit(120s)
+  night = left_alone_until(53, :winter)
+  news: List<Command> = [:announce(:cold_front), :announce(:price_spike), :announce(:night_exams)]
+  results = finished(night, [:trip] + news)
+
+  var own = copy night.shift, alone = copy night.shift, routine = copy night.routine
+  own.obey(:trip)
+  for command in news {
+    own.obey(command)
+    alone.obey(command)
+  }
+
+  while routine.hour() < thursday { follow_routine(edit routine, alone.outlook) }
+  expect own_run(results).a_day_later == relieved(own)
+  expect results.plan_alone.a_day_later == relieved(alone)
+  expect results.routine.a_day_later == routine
+}
+
+test "handing over ends a trip, and an override that hasn't begun" {
+  var shift = Shift(:winter)
+  shift.obey(from_hour(20, 12, :tank(:shut)))
+  shift.obey(:trip)
+  shift.hand_over()
+  expect shift.order().load != :off and shift.plan.orders.all(order => order.tank == :open)
 }

@@ -141,6 +141,20 @@ pub fn Shift.obey(edit self, command: Command) {
   @plan = make_plan(@campus, @outlook, @desk, without_holds(@plan), passes_after_news)
 }
 
+// Ends every override and resets a trip, so that the plan has all the controls from now on.
+pub fn Shift.hand_over(edit self) {
+  claim not @desk.is_tripped and every hour: Int { @desk.override_at(hour) == Hold {} }
+  claim @campus == old @campus and identical(@outlook, old @outlook)
+
+  // A plan that had them all anyway just carries on, since a fresh search could beat it by luck.
+  claim if every hold in old @plan.brief.holds { hold == Hold {} } { identical(@plan, old @plan) }
+
+  @desk = Desk()
+  if @plan.brief.holds.any(hold => hold != Hold {}) {
+    @plan = make_plan(@campus, @outlook, @desk, without_holds(@plan), passes_after_news)
+  }
+}
+
 // Whether things are already as the command asks.
 pub fn Shift.has_obeyed(self, command: Command) -> Bool {
   match command {

@@ -23,7 +23,7 @@ pub view Help() {
       <li>"Set the water to 95 °C, and watch North Dorm wait for it."</li>
       <li>"Click an hour that has a snowflake, to see which stop the plan turned down."</li>
       <li>"Trip the generator, and reset it as late as you dare. The cure takes two hours too."</li>
-      <li>"Finish a shift for less than the plan, with nobody cold."</li>
+      <li>"Finish a shift for less than the plan, with nobody cold. The next day counts too."</li>
     </ul>
     <h3>"Keys"</h3>
     <shortcuts.Sheet commands={keys.commands}/>

@@ -1,3 +1,6 @@
-.report { width: min(700px, 100vw - 24px); max-width: none }
+.report { width: min(900px, 100vw - 24px); max-width: none }
 .verdict { color: var(--heat); font-size: 1.15rem; font-weight: 600 }
 .note { color: var(--dim); font-size: 12.5px }
+
+/* Eight columns have to fit at every width at which the rows aren't yet cards. */
+.results :global(:is(th, td):not(:first-child)) { padding-inline-start: 0 }

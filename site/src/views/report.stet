@@ -1,35 +1,45 @@
-// The end of the shift: how it went, beside the other ways of running the same two days.
+// The end of the shift: how it went, beside the other ways of running the same three days.
 import fields
 import extra/data_table { column }
 import widgets/dialog
 import ../console
-import ../rules/campus { Campus }
-import ../rules/contest { Verdict, final_cost }
 import ../rules/plant { stored_heat_price }
+import ../rules/results { ColdGap, Results, Run, Verdict }
 import ../rules/scenario { Scenario }
 import ../rules/units { Heat, Money }
 import ./words
 
-data Row { name: Text, net: Money, stored: Heat, final: Money, cold_steps: Int, wasted: Heat }
+data Row {
+  name: Text,
+  net: Money,
+  cold_steps: Int,
+  wasted: Heat,
+  next_net: Money,
+  next_cold_steps: Int,
+  stored: Heat,
+  final: Money,
+}
 
 Row is fields.Fields
 
-fn row_for(name: Str, campus: Campus) -> Row {
+fn row_for(name: Str, run: Run) -> Row {
   Row {
     name,
-    net: campus.bill.net(),
-    stored: campus.stored(),
-    final: final_cost(campus),
-    cold_steps: campus.cold_steps(),
-    wasted: campus.ledger.lost(),
+    net: run.handed_over.bill.net(),
+    cold_steps: run.handed_over.cold_steps(),
+    wasted: run.handed_over.ledger.lost(),
+    next_net: run.next_day_cost(),
+    next_cold_steps: run.next_day_cold(),
+    stored: run.a_day_later.stored(),
+    final: run.final_cost(),
   }
 }
 
-fn rows() -> List<Row> {
+fn rows(results: Results) -> List<Row> {
   var found = List<Row>()
-  if console.contest.has_intervened() { found.push(row_for("You", console.shift.campus)) }
-  found.push(row_for("The plan alone", console.contest.plan_alone()))
-  found.push(row_for("Never stopping", console.contest.routine))
+  if results.own is some(own) { found.push(row_for("You", own)) }
+  found.push(row_for("The plan alone", results.plan_alone))
+  found.push(row_for("Never stopping", results.routine))
   found
 }
 
@@ -37,10 +47,12 @@ fn cell_text(row: Row, field: Str) -> Text {
   match field {
     "name" => row.name
     "net" => words.dollars(row.net)
-    "stored" => "{words.megawatt_hours(row.stored)} MWh"
-    "final" => words.dollars(row.final)
     "cold_steps" => words.duration(row.cold_steps)
     "wasted" => "{words.megawatt_hours(row.wasted)} MWh"
+    "next_net" => words.dollars(row.next_net)
+    "next_cold_steps" => words.duration(row.next_cold_steps)
+    "stored" => "{words.megawatt_hours(row.stored)} MWh"
+    "final" => words.dollars(row.final)
     else => panic("there's no such column")
   }
 }
@@ -48,10 +60,9 @@ fn cell_text(row: Row, field: Str) -> Text {
 fn sentence(verdict: Verdict) -> Text {
   match verdict {
     :unaided(saving) => "The plan saved {words.dollars(saving)} against never stopping. Could you do better with the overrides?"
-    :unaided_colder(steps) => "The plan left people cold for {words.duration(steps)} longer than never stopping would have. Could you do better with the overrides?"
-    :colder(steps) =>
-      "People were cold for {words.duration(steps)} longer than under the plan alone."
-    :warmer(steps) => "You spared people {words.duration(steps)} of the cold that the plan alone would have left them in."
+    :unaided_colder(gap) => "The plan left people cold for {words.duration(gap.steps)} longer than never stopping would have.{next_day_part(gap)} Could you do better with the overrides?"
+    :colder(gap) => "People were cold for {words.duration(gap.steps)} longer than under the plan alone.{next_day_part(gap)}"
+    :warmer(gap) => "You spared people {words.duration(gap.steps)} of the cold that the plan alone would have left them in.{next_day_part(gap)}"
     :cheaper(saving) =>
       "You beat the plan by {words.dollars(saving)}, with no more time in cold rooms."
     :dearer(extra) => "The plan alone would have done it for {words.dollars(extra)} less."
@@ -59,23 +70,42 @@ fn sentence(verdict: Verdict) -> Text {
   }
 }
 
-pub view Report() {
+fn next_day_part(gap: ColdGap) -> Text {
+  if gap.next_day == 0 {
+    ""
+  } else if gap.next_day < 0 {
+    " Without the next day, that would be {words.duration(gap.steps - gap.next_day)}."
+  } else if gap.next_day < gap.steps {
+    " The next day accounts for {words.duration(gap.next_day)} of that."
+  } else {
+    " The next day accounts for all of that."
+  }
+}
+
+pub view Report(results: Results) {
   live scenario = console.shift.outlook.scenario
   live next = Scenario.all[(Int(@scenario) + 1) % Scenario.all.size]
   live columns = [
-    column("name", "Run by"), column("net", "Net cost"), column("stored", "Stored"),
-    column("final", "Final cost"), column("cold_steps", "Cold for"), column("wasted", "Wasted"),
+    column("name", "Run by"),
+    column("net", "Net cost"),
+    column("cold_steps", "Cold for"),
+    column("wasted", "Wasted"),
+    column("next_net", "Next day cost"),
+    column("next_cold_steps", "Next day cold"),
+    column("stored", "Stored"),
+    column("final", "Final cost"),
   ]
-  live table = data_table.table(rows(), row => row.name, @columns)
+  live table = data_table.table(rows(results), row => row.name, @columns)
 
   <dialog.Dialog class="report" aria-label="Shift report" on.close={console.show_report(false)}>
     <h2 tabindex="-1" autofocus>"{@scenario.title}: the shift is over"</h2>
-    <p class="verdict">{sentence(console.contest.verdict())}</p>
-    <data_table.Table table={@table} label="Results">
+    <p class="verdict">{sentence(results.verdict())}</p>
+    <data_table.Table table={@table} label="Results" class="results in-pane">
       view cell(row, field) { {cell_text(row, field)} }
     </data_table.Table>
     <p class="note">
-      "The final cost counts heat that's left in store, or taken from it, at ${stored_heat_price} a megawatt-hour. Cold time is added up over the buildings."
+      "The next day is Wed 06:00 to Thu 06:00, played out unseen from what each run hands over: the plan takes every control of your campus, and the others carry on. "
+      "The final cost is both net costs, less the heat stored from Mon 06:00 to Thu 06:00 at ${stored_heat_price} a megawatt-hour. Cold time is added up over the buildings."
     </p>
     <footer>
       <button on.click={console.show_report(false)}>"Look around"</button>

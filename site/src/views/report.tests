@@ -1,15 +1,19 @@
-import test_tabs { css, open_tab, wait }
+import test_tabs { BrowserTab, css, open_tab, wait }
 import ../reading { clock, skip_hours, text_of }
 import ../rules/contest { Contest }
 
-fn warm_row(name: Str, campus: Campus) -> List<Text> {
+// Works a row out from the books at Wed 06:00 and at Thu 06:00.
+fn expected_row(name: Str, run: Run) -> List<Text> {
+  (wednesday, thursday) = (run.handed_over, run.a_day_later)
   [
     name,
-    words.dollars(campus.bill.net()),
-    "{words.megawatt_hours(campus.stored())} MWh",
-    words.dollars(campus.bill.net() - campus.stored() / 1000 * 30),
-    "0 min",
-    "{words.megawatt_hours(campus.ledger.lost())} MWh",
+    words.dollars(wednesday.bill.net()),
+    words.duration(wednesday.cold_steps()),
+    "{words.megawatt_hours(wednesday.ledger.lost())} MWh",
+    words.dollars(thursday.bill.net() - wednesday.bill.net()),
+    words.duration(thursday.cold_steps() - wednesday.cold_steps()),
+    "{words.megawatt_hours(thursday.stored())} MWh",
+    words.dollars(thursday.bill.net() - thursday.stored() / 1000 * 30),
   ]
 }
 
@@ -24,22 +28,24 @@ test "a shift runs to its end, stops, and reports on all three ways of running i
   expect clock(tab) == "Wed 06:00"
   expect text_of(tab, ".verdict").starts_with("People were cold for")
 
-  // A generator that never ran cost nothing, but the heat that was taken from store is charged for.
   var contest = Contest(:winter)
   contest.obey(:trip)
   while not contest.shift.is_over() { contest.advance() }
-  campus = contest.shift.campus
+  results = contest.results()
   cells = tab.texts(css("dialog tbody td"))
-  expect cells[..6] == [
-    "You",
-    "$0",
-    "{words.megawatt_hours(campus.stored())} MWh",
-    words.dollars(-campus.stored() / 1000 * 30),
-    words.duration(campus.cold_steps()),
-    "{words.megawatt_hours(campus.ledger.lost())} MWh",
-  ]
-  expect cells[6..12] == warm_row("The plan alone", contest.plan_alone())
-  expect cells[12..] == warm_row("Never stopping", contest.routine)
+  expect cells[..8] == expected_row("You", results.own else panic("the trip wasn't noticed"))
+  expect cells[8..16] == expected_row("The plan alone", results.plan_alone)
+  expect cells[16..] == expected_row("Never stopping", results.routine)
+
+  // A generator that never ran cost nothing, and neither yardstick left anyone cold.
+  expect cells[1] == "$0" and [10, 13, 18, 21].all(at => cells[at] == "0 min")
+
+  // These are about the longest figures that a report can have, and none may be cut off.
+  for width in [320, 360, 600, 700, 768, 830, 845, 860, 880, 900, 1280] {
+    tab.resize(width, 740)
+    expect not tab.overflows_horizontally(css("dialog"))
+    expect not tab.overflows_horizontally(css("dialog .results"))
+  }
 
   tab.click("Look around")
   expect ["+1 hour", "Reset the generator", "Water: 70", "Cold front"].all(
@@ -51,24 +57,85 @@ test "a shift runs to its end, stops, and reports on all three ways of running i
   expect tab.count(css("dialog")) == 0 and tab.is_visible("Run")
 }
 
-test "a shift that leaves the next morning freezing isn't praised" with test_tabs {
-  set_time_limit(300s)
+// Leaves the cold snap to the plan until Wed 02:00, and then presses `button` and finishes.
+fn end_cold_snap_with(button: Str) -> BrowserTab {
   tab = open_tab("/")
   tab.type("Scenario", "Cold snap")
   skip_hours(tab, 44)
   tab.type("For", "4 hours")
-  tab.click("Generator: Off")
+  tab.click(button)
   skip_hours(tab, 4)
-  expect text_of(tab, ".verdict").starts_with("People were cold for")
-  expect text_of(tab, ".verdict").contains("next day")
+  tab
+}
+
+fn cell(tab: BrowserTab, run: Str, heading: Str) -> Text {
+  (headings, cells) = (tab.texts(css("dialog thead th")), tab.texts(css("dialog tbody td")))
+  cells[
+    (cells.find(run) else panic("no such run"))
+      + (headings.find(heading) else panic("no such column"))
+  ]
+}
+
+fn whole_hours(duration: Str) -> Int { duration.cut_text(" h").0.to_int() else 0 }
+
+test "a shift that leaves the next morning freezing isn't praised" with test_tabs {
+  set_time_limit(300s)
+  tab = end_cold_snap_with("Generator: Off")
+  expect cell(tab, "You", "Net cost") == "$1,472" and cell(tab, "You", "Cold for") == "0 min"
+  cold = cell(tab, "You", "Next day cold")
+  expect whole_hours(cold) > 15 and cell(tab, "The plan alone", "Next day cold") == "0 min"
+  expect text_of(tab, ".verdict")
+    == "People were cold for {cold} longer than under the plan alone. The next day accounts for all of that."
+  expect text_of(tab, "dialog .note").starts_with("The next day is Wed 06:00 to Thu 06:00")
+}
+
+test "a trip is reset for the next day, but not on the console behind the report" with test_tabs {
+  set_time_limit(300s)
+  tab = end_cold_snap_with("Trip the generator")
+  expect cell(tab, "You", "Net cost") == "$1,472" and cell(tab, "You", "Cold for") == "0 min"
+  expect cell(tab, "You", "Next day cost").starts_with("$")
+  expect cell(tab, "You", "Next day cost") != "$0"
+  expect whole_hours(cell(tab, "You", "Next day cold")) > 15
+
+  tab.click("Look around")
+  expect clock(tab) == "Wed 06:00" and text_of(tab, ".cost .figure") == "$1,472"
+  expect text_of(tab, ".cold-rooms").contains("0 min in use below")
+  expect text_of(tab, ".comparison").contains("That costs $3,374, with 0 min cold")
+  expect text_of(tab, ".headline") == "Generator tripped"
+
+  // The next shift gets a report of its own.
+  tab.click("Report")
+  tab.click("Play again")
+  skip_hours(tab, 48)
+  expect text_of(tab, ".verdict").starts_with("The plan saved")
+  expect cell(tab, "Never stopping", "Final cost") == "$16,417"
 }
 
 expect sentence(:cheaper(250_000)).starts_with("You beat the plan by $250,")
-expect sentence(:colder(15)).starts_with("People were cold for 1 h 15 min longer")
-expect sentence(:warmer(15)).starts_with("You spared people 1 h 15 min of the cold")
+
+expect sentence(:colder(ColdGap { steps: 15, next_day: 0 }))
+  .starts_with("People were cold for 1 h 15 min longer")
+
+expect sentence(:warmer(ColdGap { steps: 15, next_day: 0 }))
+  .starts_with("You spared people 1 h 15 min of the cold")
+
 expect sentence(:dearer(250_000)) == "The plan alone would have done it for $250 less."
 expect sentence(:unaided(250_000)).starts_with("The plan saved $250 against never stopping.")
 expect sentence(:level) == "You and the plan finished level."
 
-expect sentence(:unaided_colder(29))
+expect sentence(:unaided_colder(ColdGap { steps: 29, next_day: 0 }))
   .starts_with("The plan left people cold for 2 h 25 min longer than never stopping")
+
+test next_day_part {
+  ColdGap { steps: 15, next_day: 0 }  => ""
+  ColdGap { steps: 15, next_day: 1 }  => " The next day accounts for 5 min of that."
+  ColdGap { steps: 15, next_day: 15 } => " The next day accounts for all of that."
+  ColdGap { steps: 15, next_day: 20 } => " The next day accounts for all of that."
+  ColdGap { steps: 15, next_day: -9 } => " Without the next day, that would be 2 h."
+}
+
+test "every verdict about cold gives the next day's part in it" {
+  gap = ColdGap { steps: 15, next_day: 12 }
+  verdict = each<Verdict>(:colder(gap), :warmer(gap), :unaided_colder(gap))
+  expect sentence(verdict).contains(". The next day accounts for 1 h of that.")
+}

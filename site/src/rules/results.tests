@@ -1,0 +1,11 @@
+test "the verdict puts warmth before money" {
+  (colder, warmer) = (ColdGap { steps: 3, next_day: 2 }, ColdGap { steps: -3, next_day: -2 })
+  expect judge(colder, -900_000) == :colder(colder)
+  expect judge(warmer, 900_000) == :warmer(colder)
+
+  // Cold in the shift and cold in the next day weigh the same.
+  even = ColdGap { steps: 0, next_day: -2 }
+  expect judge(even, -900_000) == :cheaper(900_000)
+  expect judge(even, 900_000) == :dearer(900_000)
+  expect judge(even, 999) == :level
+}
