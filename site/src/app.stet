@@ -35,7 +35,7 @@ view Page() {
       <Balance/>
       <Surprises/>
     </div>
-    if console.is_report_open and console.results is some(results) { <Report results={results}/> }
+    if console.is_report_open { <Report/> }
     if console.is_help_open { <Help/> }
     <dialog.ConfirmDialog/>
     <toasts.ToastList/>

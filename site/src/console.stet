@@ -1,5 +1,6 @@
 // The page's state: the shift that's being played, and the clock that drives it.
 import router
+import worker
 import widgets/dialog
 import ./rules/contest { Contest }
 import ./rules/desk { Span }
@@ -23,7 +24,7 @@ pub var is_report_open = false
 pub var is_help_open = false
 pub var speed = Speed.slow
 
-// These take a while to work out, so they're kept from the moment that the shift ends.
+// None until the shift is over and its next day has been played out.
 pub var results: Results? = none
 
 // How far the water has slid toward its next place, from 0 to 1. Only the picture uses it.
@@ -114,7 +115,6 @@ pub fn skip_an_hour() {
 fn step() {
   @contest.advance()
   if @contest.shift.is_over() {
-    if @results is none { @results = @contest.results() }
     @is_running = false
     @is_report_open = true
     @glide = 0.0
@@ -136,4 +136,12 @@ task run_clock {
       step()
     }
   }
+}
+
+// The next day takes seconds of planning, which would freeze the page.
+task play_next_day {
+  run while @shift.is_over()
+
+  ended = @contest
+  @results = (await worker.run(() => ended.results())) else ended.results()
 }

@@ -82,9 +82,33 @@ fn next_day_part(gap: ColdGap) -> Text {
   }
 }
 
-pub view Report(results: Results) {
+pub view Report() {
   live scenario = console.shift.outlook.scenario
   live next = Scenario.all[(Int(@scenario) + 1) % Scenario.all.size]
+
+  <dialog.Dialog class="report" aria-label="Shift report" on.close={console.show_report(false)}>
+    <h2 tabindex="-1" autofocus>"{@scenario.title}: the shift is over"</h2>
+    <div role="status">
+      if console.results is some(results) {
+        <p class="verdict">{sentence(results.verdict())}</p>
+      } else {
+        <p>"Playing out the next day…"</p>
+      }
+    </div>
+    if console.results is some(results) { <Runs results={results}/> }
+    <p class="note">
+      "The next day is Wed 06:00 to Thu 06:00, played out unseen from what each run hands over: the plan takes every control of your campus, and the others carry on. "
+      "The final cost is both net costs, less the heat stored from Mon 06:00 to Thu 06:00 at ${stored_heat_price} a megawatt-hour. Cold time is added up over the buildings."
+    </p>
+    <footer>
+      <button on.click={console.show_report(false)}>"Look around"</button>
+      <button on.click={console.start_over(@scenario)}>"Play again"</button>
+      <button class="primary" on.click={console.start_over(@next)}>"Next: {@next.title}"</button>
+    </footer>
+  </dialog.Dialog>
+}
+
+view Runs(results: Results) {
   live columns = [
     column("name", "Run by"),
     column("net", "Net cost"),
@@ -97,20 +121,7 @@ pub view Report(results: Results) {
   ]
   live table = data_table.table(rows(results), row => row.name, @columns)
 
-  <dialog.Dialog class="report" aria-label="Shift report" on.close={console.show_report(false)}>
-    <h2 tabindex="-1" autofocus>"{@scenario.title}: the shift is over"</h2>
-    <p class="verdict">{sentence(results.verdict())}</p>
-    <data_table.Table table={@table} label="Results" class="results in-pane">
-      view cell(row, field) { {cell_text(row, field)} }
-    </data_table.Table>
-    <p class="note">
-      "The next day is Wed 06:00 to Thu 06:00, played out unseen from what each run hands over: the plan takes every control of your campus, and the others carry on. "
-      "The final cost is both net costs, less the heat stored from Mon 06:00 to Thu 06:00 at ${stored_heat_price} a megawatt-hour. Cold time is added up over the buildings."
-    </p>
-    <footer>
-      <button on.click={console.show_report(false)}>"Look around"</button>
-      <button on.click={console.start_over(@scenario)}>"Play again"</button>
-      <button class="primary" on.click={console.start_over(@next)}>"Next: {@next.title}"</button>
-    </footer>
-  </dialog.Dialog>
+  <data_table.Table table={@table} label="Results" class="results in-pane">
+    view cell(row, field) { {cell_text(row, field)} }
+  </data_table.Table>
 }

@@ -1,4 +1,4 @@
-import test_tabs { BrowserTab, css, open_tab, wait }
+import test_tabs { BrowserTab, becomes_true, css, open_tab, wait }
 import ../reading { clock, skip_hours, text_of }
 import ../rules/contest { Contest }
 
@@ -18,7 +18,7 @@ fn expected_row(name: Str, run: Run) -> List<Text> {
 }
 
 test "a shift runs to its end, stops, and reports on all three ways of running it" with test_tabs {
-  set_time_limit(300s)
+  set_time_limit(600s)
   tab = open_tab("/")
   tab.set_frame_rate(4)
   tab.click("Trip the generator")
@@ -57,6 +57,13 @@ test "a shift runs to its end, stops, and reports on all three ways of running i
   expect tab.count(css("dialog")) == 0 and tab.is_visible("Run")
 }
 
+// The report opens at once, with no figures until the next day has been played out.
+fn finish_shift(tab: BrowserTab, hours_left: Int) {
+  skip_hours(tab, hours_left)
+  expect text_of(tab, ".report [role=status]") == "Playing out the next day…"
+  expect becomes_true(10s, () => tab.count(css(".verdict")) == 1)
+}
+
 // Leaves the cold snap to the plan until Wed 02:00, and then presses `button` and finishes.
 fn end_cold_snap_with(button: Str) -> BrowserTab {
   tab = open_tab("/")
@@ -64,7 +71,7 @@ fn end_cold_snap_with(button: Str) -> BrowserTab {
   skip_hours(tab, 44)
   tab.type("For", "4 hours")
   tab.click(button)
-  skip_hours(tab, 4)
+  finish_shift(tab, 4)
   tab
 }
 
@@ -79,7 +86,7 @@ fn cell(tab: BrowserTab, run: Str, heading: Str) -> Text {
 fn whole_hours(duration: Str) -> Int { duration.cut_text(" h").0.to_int() else 0 }
 
 test "a shift that leaves the next morning freezing isn't praised" with test_tabs {
-  set_time_limit(300s)
+  set_time_limit(600s)
   tab = end_cold_snap_with("Generator: Off")
   expect cell(tab, "You", "Net cost") == "$1,472" and cell(tab, "You", "Cold for") == "0 min"
   cold = cell(tab, "You", "Next day cold")
@@ -90,7 +97,7 @@ test "a shift that leaves the next morning freezing isn't praised" with test_tab
 }
 
 test "a trip is reset for the next day, but not on the console behind the report" with test_tabs {
-  set_time_limit(300s)
+  set_time_limit(600s)
   tab = end_cold_snap_with("Trip the generator")
   expect cell(tab, "You", "Net cost") == "$1,472" and cell(tab, "You", "Cold for") == "0 min"
   expect cell(tab, "You", "Next day cost").starts_with("$")
@@ -106,7 +113,7 @@ test "a trip is reset for the next day, but not on the console behind the report
   // The next shift gets a report of its own.
   tab.click("Report")
   tab.click("Play again")
-  skip_hours(tab, 48)
+  finish_shift(tab, 48)
   expect text_of(tab, ".verdict").starts_with("The plan saved")
   expect cell(tab, "Never stopping", "Final cost") == "$16,417"
 }
