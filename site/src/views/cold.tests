@@ -64,3 +64,27 @@ test "cold that's more than a day away is on the page, with its building and its
   expect text_of(tab, ".forecast")
     == "{chill.site.title} will be too cold at {words.day_and_clock(chill.time)}."
 }
+
+test "a stop that running flat out would make up for brings no warning" {
+  set_time_limit(120s)
+  tab = open_tab("/")
+  tab.type("Scenario", "Windy thaw")
+  skip_hours(tab, 19)
+  tab.type("For", "6 hours")
+  tab.click("Generator: Off")
+  expect text_of(tab, ".forecast") == "No cold rooms in the forecast."
+  for _ in 0..6 {
+    expect text_of(tab, ".headline") == "Stop the generator"
+    skip_hours(tab, 1)
+  }
+}
+
+test "a long stop that running flat out would prepare for brings no warning" {
+  set_time_limit(120s)
+  tab = open_tab("/")
+  skip_hours(tab, 17)
+  tab.type("From", "Tue 11:00")
+  tab.type("For", "12 hours")
+  tab.click("Generator: Off")
+  expect text_of(tab, ".forecast") == "No cold rooms in the forecast."
+}
