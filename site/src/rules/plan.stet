@@ -4,7 +4,7 @@ import ./brief { Brief, horizon }
 import ./building { Site }
 import ./campus { Campus }
 import ./laws
-import ./plant { Order }
+import ./plant { Order, Supply }
 
 // A shutdown is only recommended within this many hours. That leaves six more for its water to get
 // round the main, so the forecast can't end before the cold that it causes has begun.
@@ -121,6 +121,16 @@ pub data Chill { site: Site, time: Int }
 pub spec fn stays_warm(brief: Brief, forecast: [Campus], from: Int) -> Bool {
   forecast.size <= brief.moment_count() and every moment, campus in forecast {
     if campus.time >= from { is_warm_enough(campus, brief, brief.hour_of(moment)) }
+  }
+}
+
+// The plan forecasts cold only if running flat out, with the tank open and the water at a steady
+// 50, 55 and so on to 95 °C, would too. The operator's holds apply to those orders as well.
+pub spec fn has_no_needless_cold(plan: Plan) -> Bool {
+  brief = plan.brief
+  stays_warm(brief, plan.forecast, 0) or every supply: Supply {
+    flat_out = List.filled(horizon, Order { load: :full, supply, tank: :open })
+    supply % 5 != 0 or not stays_warm(brief, brief.forecast(with_holds(brief, flat_out)), 0)
   }
 }
 

@@ -6,7 +6,7 @@ import ./desk { Desk, Setting, Span, is_set }
 import ./laws
 import ./outlook { Outlook, Surprise }
 import ./pipe { slug_at }
-import ./plan { Plan }
+import ./plan { Plan, has_no_needless_cold }
 import ./plant { Order }
 import ./postpone { put_off_cold }
 import ./routine { follow_routine }
@@ -31,6 +31,8 @@ pub type Shift {
 }
   // The plan is never stale. It was made in this hour, from the latest news and overrides.
   claim is_current(@plan.brief, @campus, @outlook, @desk)
+  // The plan never forecasts cold where running flat out would keep everyone warm.
+  claim has_no_needless_cold(@plan)
   // No step of the past is missing or out of place.
   claim @past.size == @campus.time and every time, campus in @past { campus.time == time }
 
@@ -187,6 +189,7 @@ fn without_holds(plan: Plan) -> List<Order> {
 
 fn make_plan(campus: Campus, outlook: Outlook, desk: Desk, guess: [Order], passes: Int) -> Plan {
   claim result.brief.start == campus and is_current(result.brief, campus, outlook, desk)
+  claim has_no_needless_cold(result)
 
   brief = Brief {
     start: campus,
