@@ -79,6 +79,13 @@ made again from the real campus on every hour and after every change, and that t
 out the plan's order for the hour. A building counts as occupied just when the timetable or the
 exams say so, and what those say is only tested. See `plan.stet`, `shift.stet` and `outlook.stet`.
 
+**The plan never forecasts cold that running flat out at a steady temperature would avoid.** Take the
+orders that run flat out with the tank open and the water at 50, 55 and so on to 95 °C, except where
+an override or a trip says otherwise. It's proved that if any of them keeps everyone warm for the
+whole of the plan's own forecast, then so does the plan, however it came to be made. Falling back on
+them is proved to change only a plan that was cold, and only to one that's warm. If each of them has
+some cold, nothing is proved about how much the plan has. See `flat_out.stet` and `shift.stet`.
+
 **The operator has the last word.** It's proved that an override sets one control, in just the hours
 given that haven't gone, and that both the plan and the real plant obey it. A tripped generator
 makes no heat until it's reset, whatever the overrides. Every command takes effect until the shift
@@ -113,10 +120,9 @@ given its own next day is only tested, against a relief operator who takes over 
 
 These are only tested too:
 
-- That the plan is any good. It comes from a local search, so it isn't the cheapest possible, an
-  override can beat it by luck, and on rare occasions it forecasts cold that running flat out would
-  avoid. Left alone, it stops at times, keeps everyone warm and costs less than half as much as
-  never stopping, in all three scenarios. It leaves the tank open.
+- That the plan is any good. It comes from a local search, so it isn't the cheapest possible, and an
+  override can beat it by luck. Left alone, it stops at times, keeps everyone warm and costs less
+  than half as much as never stopping, in all three scenarios. It leaves the tank open.
 - That the plan puts off cold that it can't avoid. After a trip or a day-long stop on the first day,
   with no surprises, no steady water temperature would keep everyone warm for an hour longer, or at
   all longer if the tank still has heat when the cold comes.
@@ -133,6 +139,8 @@ These are only tested too:
   plant can meet in the cold snap, and with exams in any scenario.
 - The third rule is kept strictly: if the forecast has any cold building, the plan won't stop at any
   time before that, even when the stop wouldn't be the cause. The operator may always stop.
+- When the search leaves someone cold and running flat out wouldn't, the plan runs flat out for all
+  30 hours, whatever the prices. Its search starts from there on the next hour, and trims the cost.
 - When the plan finds no way to avoid cold, as after a trip, it puts the cold off as long as it can,
   even if that empties the tank and makes the cure slower.
 - The main is one loop with a pump of one speed, so travel times are fixed, and a near building
@@ -148,8 +156,9 @@ These are only tested too:
 
 - `site/src/rules/` is the simulation and the planner, in whole numbers, with no page in it.
   `search.stet` proposes orders, `postpone.stet` puts off any cold that they lead to, and
-  `plan.stet` decides which of their shutdowns may stand. `laws.stet` is only for the proofs, and is
-  kept apart from the code that it checks.
+  `plan.stet` decides which of their shutdowns may stand. If the plan is still cold, `flat_out.stet`
+  tries running flat out. `laws.stet` is only for the proofs, and is kept apart from the code that
+  it checks.
 - `site/src/console.stet` is the page's state and its clock. It plays the next day in a worker, so
   the report's figures come a second or two after it opens.
 - `site/src/views/` has a file for each part of the screen, with its styles and tests beside it.

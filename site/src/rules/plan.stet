@@ -47,7 +47,7 @@ spec fn is_warm_enough(campus: Campus, brief: Brief, hour: Int) -> Bool {
 // shutdowns, the latest first, until none is followed by a cold building.
 pub fn Plan.new(take brief: Brief, proposed: [Order]) -> Plan {
   require proposed.size == horizon
-  claim result.brief == brief
+  claim result.brief == brief and result.forecast == brief.forecast(result.orders)
   claim terminates
 
   // Nothing else is changed.
@@ -124,13 +124,26 @@ pub spec fn stays_warm(brief: Brief, forecast: [Campus], from: Int) -> Bool {
   }
 }
 
-// The plan forecasts cold only if running flat out, with the tank open and the water at a steady
-// 50, 55 and so on to 95 °C, would too. The operator's holds apply to those orders as well.
+// The plan forecasts cold only if running flat out would too, at each of 50, 55 and so on to 95 °C.
 pub spec fn has_no_needless_cold(plan: Plan) -> Bool {
-  brief = plan.brief
-  stays_warm(brief, plan.forecast, 0) or every supply: Supply {
-    flat_out = List.filled(horizon, Order { load: :full, supply, tank: :open })
-    supply % 5 != 0 or not stays_warm(brief, brief.forecast(with_holds(brief, flat_out)), 0)
+  stays_warm(plan.brief, plan.forecast, 0)
+    or every supply: Supply { supply % 5 != 0 or is_cold_flat_out(plan.brief, supply) }
+}
+
+pub spec fn is_cold_flat_out(brief: Brief, supply: Supply) -> Bool {
+  every orders: List<Order> {
+    if is_flat_out(brief, orders, supply) and brief.forecast(orders) returns forecast {
+      not stays_warm(brief, forecast, 0)
+    }
+  }
+}
+
+// Full load, an open tank and water at `supply`, except where the operator says otherwise.
+spec fn is_flat_out(brief: Brief, orders: [Order], supply: Supply) -> Bool {
+  orders.size == horizon and every hour, hold in brief.holds {
+    orders[hour].load == (hold.load else :full)
+      and orders[hour].supply == (hold.supply else supply)
+      and orders[hour].tank == (hold.tank else :open)
   }
 }
 

@@ -3,6 +3,7 @@
 import ./brief { Brief, Hold, horizon }
 import ./campus { Campus, Conditions }
 import ./desk { Desk, Setting, Span, is_set }
+import ./flat_out { avoid_cold }
 import ./laws
 import ./outlook { Outlook, Surprise }
 import ./pipe { slug_at }
@@ -197,5 +198,5 @@ fn make_plan(campus: Campus, outlook: Outlook, desk: Desk, guess: [Order], passe
     holds: List.filled_by(horizon, later => desk.hold_at(campus.hour() + later)),
   }
 
-  Plan(brief, put_off_cold(brief, search.improve(brief, guess, passes)))
+  avoid_cold(Plan(brief, put_off_cold(brief, search.improve(brief, guess, passes))))
 }

@@ -1,0 +1,36 @@
+import ./brief { Hold }
+import ./desk { Span }
+import ./plant { tank_capacity }
+import ./samples { off_in, shutdowns, steady_brief }
+import ./scenario { Scenario }
+import ./shift { Shift }
+
+test "a cold plan gives way to running flat out, round the operator's overrides" {
+  var brief = steady_brief(-5, 20, 0, time: 7)
+  brief.holds[10] = Hold { load: :off, supply: 50, tank: :shut }
+  lukewarm = Plan(brief, List.filled(horizon, Order { load: :half, supply: 50 }))
+  expect not is_warm(lukewarm)
+
+  plan = avoid_cold(lukewarm)
+  expect is_warm(plan) and shutdowns(plan.orders) == [10]
+  expect plan.orders[10] == Order { load: :off, supply: 50, tank: :shut }
+}
+
+test "a plan stays as it is if it's warm, or if running flat out is cold too" {
+  (outside, is_mild) = each((0, true), (-40, false))
+  plan = Plan(steady_brief(outside, 20, tank_capacity), off_in([0, 1]))
+  expect is_warm(plan) == is_mild and avoid_cold(plan) == plan
+}
+
+test "stops that only running flat out makes safe leave nobody cold in the real weather" {
+  set_time_limit(120s)
+  (scenario, now, stop) = each(
+    (Scenario.thaw, 25, Span { from: 25, until: 31 }),
+    (Scenario.winter, 23, Span { from: 35, until: 47 }),
+  )
+  var shift = Shift(scenario)
+  while shift.campus.hour() < now { shift.advance() }
+  shift.obey(:set(stop, :load(:off)))
+  while not shift.is_over() { shift.advance() }
+  expect shift.campus.cold_steps() == 0
+}
