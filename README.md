@@ -13,17 +13,6 @@ only been tried in Chromium. The campus and its numbers are made up.
     stet prove          # proves the claims
     stet release        # writes the site to site/dist
 
-## Open questions for the owner
-
-1. **Should the plan keep a reserve?** It runs the tank to empty whenever its forecast allows. So a
-   cold front with exams at Tue 15:00 in Midwinter leaves people cold for 2 h 25 min, where never
-   stopping leaves nobody cold. A reserve would cost money on every ordinary day.
-2. **Should a snowflake be about its own hour?** It's about the whole stretch, with the rest of the
-   plan unchanged. For about one snowflake in 17, stopping for just that hour would leave everyone
-   warm. The alternative is to try each hour by itself.
-3. **Should a shift be saved?** The page asks before a reload, but a phone may not, and a closed
-   tab's shift is gone. It could be replayed from its commands.
-
 ## Using it
 
 - **Run** starts the clock. Slugs of water travel under the buildings, and cool as each valve takes
@@ -132,11 +121,18 @@ These are only tested too:
 - That play doesn't panic. `play.tests` gives generated commands to the rules, and `app.tests`
   clicks at random.
 
-## Choices that the brief left open
+## Limits and choices
 
 - Too cold means below 19 °C with people in the building. The plan aims for 20 °C or more, because
   the real weather is up to 1.5 degrees off its forecast. A cold front can still be more than the
   plant can meet in the cold snap, and with exams in any scenario.
+- The plan keeps no reserve, since one would cost money on every ordinary day. It runs the tank to
+  empty whenever its forecast allows. So a cold front with exams at Tue 15:00 in Midwinter leaves
+  people cold for 2 h 25 min of the shift, where never stopping leaves nobody cold.
+- A snowflake is about its whole stretch, with the rest of the plan unchanged. For about one in 17,
+  stopping for just that hour would leave everyone warm.
+- A shift isn't saved. The page asks before a reload, but a phone may not, and a closed tab's shift
+  is gone.
 - The third rule is kept strictly: if the forecast has any cold building, the plan won't stop at any
   time before that, even when the stop wouldn't be the cause. The operator may always stop.
 - When the search leaves someone cold and running flat out wouldn't, the plan runs flat out for all
