@@ -3,4 +3,4 @@
 .note { color: var(--dim); font-size: 12.5px }
 
 /* Eight columns have to fit at every width at which the rows aren't yet cards. */
-.results :global(:is(th, td):not(:first-child)) { padding-inline-start: 0 }
+.results :global(:is(th, th *)) { white-space: normal; line-height: 1.15 }

@@ -122,6 +122,6 @@ view Runs(results: Results) {
   live table = data_table.table(rows(results), row => row.name, @columns)
 
   <data_table.Table table={@table} label="Results" class="results in-pane">
-    view cell(row, field) { {cell_text(row, field)} }
+    view cell(row, field) { <span>{cell_text(row, field)}</span> }
   </data_table.Table>
 }

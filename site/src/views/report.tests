@@ -47,6 +47,11 @@ test "a shift runs to its end, stops, and reports on all three ways of running i
     expect not tab.overflows_horizontally(css("dialog .results"))
   }
 
+  // On a phone each run is a card, whose figures leave room for their labels on the left.
+  tab.resize(360, 740)
+  figure = tab.bounding_box(css(".results td span", text: "$0"))
+  expect figure.x > tab.bounding_box(css(".results table")).x + 100.0
+
   tab.click("Look around")
   expect ["+1 hour", "Reset the generator", "Water: 70", "Cold front"].all(
     label => tab.is_disabled(label)
