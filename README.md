@@ -156,7 +156,7 @@ These are only tested too:
   tries running flat out. `laws.stet` is only for the proofs, and is kept apart from the code that
   it checks.
 - `site/src/console.stet` is the page's state and its clock. It plays the next day in a worker, so
-  the report's figures come a second or two after it opens.
+  the report's figures come a few seconds after it opens.
 - `site/src/views/` has a file for each part of the screen, with its styles and tests beside it.
 
 The page uses Stet's look, data tables, dialogs, toasts, tooltips, shortcuts and icons. It leaves
