@@ -31,6 +31,22 @@ only been tried in Chromium. The campus and its numbers are made up.
   campus. The verdict goes by the cold time of all three days, and then by the final cost: both net
   costs, less the heat stored since Mon 06:00 at $30 a megawatt-hour.
 
+## The standby boiler
+
+- It burns oil, makes no power, and is On or Off. It gives nothing and costs nothing until it has
+  been On for 30 minutes without a break, and then makes 6 MW, which joins the generator's heat.
+- Each run has oil for 48 MWh, to last all three days. It costs $150 a megawatt-hour as it's burned,
+  and isn't stored heat. Once it's gone the boiler is out, whatever the orders.
+- You can override it like the other controls, and a trip doesn't stop it.
+- The plan chooses it only against cold: never when the same orders, or running flat out, would keep
+  everyone warm without it. It chooses no stop in or before an hour for which it chose the boiler.
+- The plan burns no more than it finds it needs if the weather is 1.5 degrees colder than forecast.
+  Where cold can't be avoided, it puts it off or shortens it, and lights as late as that allows.
+- If running flat out with the boiler On from any one hour onward is warm, so is the plan.
+- The plan alone has its own boiler and oil. Never stopping doesn't light one. If you touched
+  nothing, and the plan was no colder than never stopping but dearer, the verdict gives the extra
+  cost and any cold that it spared.
+
 ## The rules, and what's proved
 
 The proofs cover every input, for calls that return. They don't rule out a panic: indexes, ranges
@@ -140,7 +156,7 @@ These are only tested too:
 - When the plan finds no way to avoid cold, as after a trip, it puts the cold off as long as it can,
   even if that empties the tank and makes the cure slower.
 - The main is one loop with a pump of one speed, so travel times are fixed, and a near building
-  leaves cooler water for a far one. There's no backup boiler.
+  leaves cooler water for a far one.
 - If your shift leaves no override or trip in force or to come, its plan just carries on into the
   next day. Otherwise it's made again at Wed 06:00, as it is after a reset.
 - Cold in the shift and cold in the next day weigh the same, so one can make up for the other. A
