@@ -19,6 +19,7 @@ pub fn Hold.apply(self, order: Order) -> Order {
     load: @load else order.load,
     supply: @supply else order.supply,
     tank: @tank else order.tank,
+    boiler: order.boiler,
   }
 }
 

@@ -1,4 +1,5 @@
 // The whole campus at one moment. The real campus and every forecast of it move by the same step.
+import ./boiler { Boiler, oil_capacity }
 import ./building { Building, Site, Usage, site_count }
 import ./laws
 import ./pipe { Slug, circulate, cooled, slug_at, slug_count }
@@ -10,14 +11,17 @@ import ./units { Heat, Temperature, degree, steps_an_hour }
 pub data Conditions { outside: Temperature, price: Int, usage: [Usage; site_count] }
 
 // Where heat has come from and been lost, since the campus was made. `opening` is what the tank and
-// the main held then.
+// the main held then, and `from_boiler` is the boiler's part of what's been produced.
 pub data Ledger {
   opening: Heat,
   produced: Heat = 0,
+  from_boiler: Heat = 0,
   dumped: Heat = 0,
   main_loss: Heat = 0,
   tank_loss: Heat = 0,
 }
+
+pub fn Ledger.from_generator(self) -> Heat { @produced - @from_boiler }
 
 pub fn Ledger.lost(self) -> Heat { @dumped + @main_loss + @tank_loss }
 
@@ -29,6 +33,7 @@ pub type Campus {
   pub readonly buildings: List<Building>,
   pub readonly tank: Tank,
   pub readonly load: Load,
+  pub readonly boiler: Boiler,
   pub readonly ledger: Ledger,
   pub readonly bill: Bill,
 }
@@ -40,6 +45,8 @@ pub type Campus {
       + (@ledger.dumped + @ledger.main_loss + @ledger.tank_loss)
   // No kind of loss can go negative to make up a shortfall.
   claim @ledger.dumped >= 0 and @ledger.main_loss >= 0 and @ledger.tank_loss >= 0
+  // All the heat that the boiler has ever given came out of its one fill of oil.
+  claim @ledger.from_boiler + @boiler.oil == oil_capacity
 
 // A campus whose main is all at one temperature, and whose rooms are all at another.
 pub fn Campus.new(time: Size, water: Slug, rooms: Temperature, tank: Tank) -> Campus {
@@ -51,12 +58,13 @@ pub fn Campus.new(time: Size, water: Slug, rooms: Temperature, tank: Tank) -> Ca
     buildings: Site.all.map(site => Building(site, rooms)),
     tank,
     load: :half,
+    boiler: Boiler {},
     bill: Bill {},
   }
 }
 
 // The same campus, with its ledger, its bill and its count of cold steps starting again from
-// nothing.
+// nothing, and with a cold boiler that's full of oil.
 pub fn Campus.with_fresh_books(take self) -> Campus {
   claim result.time == @time and result.water == @water and result.tank == @tank
   claim every site: Site {
@@ -66,6 +74,7 @@ pub fn Campus.with_fresh_books(take self) -> Campus {
   Campus {
     ..self,
     buildings: @buildings.map(building => Building { ..building, received: 0, cold_steps: 0 }),
+    boiler: Boiler {},
     ledger: Ledger { opening: @tank + @water.sum() },
     bill: Bill {},
   }
@@ -117,15 +126,18 @@ pub fn Campus.advance(edit self, order: Order, conditions: Conditions) {
   }
 
   returning = @water[slug_count - 1]
-  shares = dispatch(order, returning, @tank)
+  @boiler = @boiler.after(order.boiler)
+  shares = dispatch(order, @boiler.heat, returning, @tank)
   tank_loss = standing_loss(@tank + shares.to_tank)
   @tank += shares.to_tank - tank_loss
-  @ledger.produced += order.load.heat
+  @ledger.produced += order.load.heat + @boiler.heat
+  @ledger.from_boiler += @boiler.heat
   @ledger.dumped += shares.dumped
   @ledger.tank_loss += tank_loss
   @ledger.main_loss += circulate(edit @water, returning + shares.to_water)
   serve_buildings(edit @buildings, edit @water, conditions)
   @bill.charge(@load, order.load, conditions.price)
+  @bill.charge_oil(@boiler.heat)
   @load = order.load
   @time += 1
 }

@@ -60,3 +60,13 @@ test outcome {
   :full, :fill_only, 29_900_000 => (80_000, 29_992_500, 250_000)
   :full, :shut, 4_000_000       => (80_000, 3_999_000, 350_000)
 }
+
+test "oil is on the bill as it's burned, and makes no power" {
+  var campus = warm_campus()
+  for _ in 0..steps_an_hour {
+    campus.advance(Order { load: :off, supply: 80, boiler: :on }, freezing)
+  }
+
+  expect campus.ledger.from_boiler == 3_000_000 and campus.ledger.from_generator() == 0
+  expect campus.bill == Bill { oil: 450_000 } and campus.bill.net() == 450_000
+}

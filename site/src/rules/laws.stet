@@ -1,6 +1,7 @@
 // What five minutes must do to the campus, as someone who read its gauges before and after would
 // check it. Apart from the rate at which the main cools, none of this calls the code that takes the
 // step, so a slip there can't change both.
+import ./boiler { Burner }
 import ./building { Building, Site }
 import ./campus { Campus, Conditions }
 import ./pipe { cooled, slug_capacity, slug_count }
@@ -10,11 +11,25 @@ import ./units { degree, steps_an_hour }
 pub spec fn carries_out(order: Order, before: Campus, after: Campus) -> Bool {
   after.time == before.time + 1
     and after.load == order.load
-    and after.ledger.produced == before.ledger.produced + order.load.heat
+    and after.ledger.produced == before.ledger.produced + order.load.heat + oil_burned(before, after)
+    and obeys_burner(order.boiler, before, after)
     and obeys_valve(order.tank, before, after)
     and sends_as_ordered(order, before, after)
     and dumps_only_spare_heat(order, before, after)
 }
+
+// The boiler gives nothing and costs nothing until it has been On for six steps without a break.
+// Then it gives 6 MW for as long as its oil lasts, at $150 a megawatt-hour.
+pub spec fn obeys_burner(burner: Burner, before: Campus, after: Campus) -> Bool {
+  burned = oil_burned(before, after)
+  is_burning = burner == :on and before.boiler.steps_on >= 6
+  after.boiler.steps_on == (if burner == :on { before.boiler.steps_on + 1 } else { 0 })
+    and burned == (if is_burning { min(6_000_000 / 12, before.boiler.oil) } else { 0 })
+    and after.boiler.heat == burned
+    and after.bill.oil == before.bill.oil + burned / 1000 * 150
+}
+
+spec fn oil_burned(before: Campus, after: Campus) -> Int { before.boiler.oil - after.boiler.oil }
 
 // A tank leaks no more than a 4,000th of its heat. Apart from that, one that's set to "Fill only"
 // never falls, and a shut one never moves.
@@ -27,12 +42,14 @@ pub spec fn obeys_valve(valve: TankValve, before: Campus, after: Campus) -> Bool
   }
 }
 
-// The water leaves at the ordered temperature if the generator and an open tank have the heat for
-// that, and otherwise it gets all that they have. Water that came back hotter is sent on as it is.
+// The water leaves at the ordered temperature if the generator, the boiler and an open tank have
+// the heat for that, and otherwise it gets all that they have. Water that came back hotter is sent
+// on as it is.
 pub spec fn sends_as_ordered(order: Order, before: Campus, after: Campus) -> Bool {
   returning = before.water[slug_count - 1]
   ordered = order.supply * degree * slug_capacity
-  available = order.load.heat + if order.tank == :open { before.tank } else { 0 }
+  reserve = if order.tank == :open { before.tank } else { 0 }
+  available = order.load.heat + oil_burned(before, after) + reserve
   after.water[0] == max(returning, min(ordered, returning + available))
 }
 
@@ -41,7 +58,7 @@ spec fn dumps_only_spare_heat(order: Order, before: Campus, after: Campus) -> Bo
   level = level_but_for_leak(before, after)
   to_water = after.water[0] - before.water[slug_count - 1]
   dumped = after.ledger.dumped - before.ledger.dumped
-  dumped == order.load.heat - to_water - (level - before.tank)
+  dumped == order.load.heat + oil_burned(before, after) - to_water - (level - before.tank)
     and dumped >= 0
     and (dumped == 0 or order.tank == :shut or level == tank_capacity)
 }

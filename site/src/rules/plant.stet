@@ -1,5 +1,7 @@
-// The plant has a gas generator and a hot water tank. The generator makes heat whenever it makes
-// electricity, and that heat has to go somewhere: into the main, into the tank, or up the fans.
+// The plant has a gas generator, a standby boiler and a hot water tank. The generator makes heat
+// whenever it makes electricity, and all heat has to go somewhere: into the main, into the tank, or
+// up the fans.
+import ./boiler { Burner, Oil, oil_price }
 import ./pipe { Slug, slug_at }
 import ./units { Heat, Money, degree, dollar, megawatt_hour, steps_an_hour }
 
@@ -24,7 +26,7 @@ pub const highest_supply = 95
 pub type Supply = Int where lowest_supply <= it <= highest_supply
 
 // What the plant is told to do.
-pub data Order { load: Load, supply: Supply, tank: TankValve = :open }
+pub data Order { load: Load, supply: Supply, tank: TankValve = :open, boiler: Burner = :off }
 
 pub const tank_capacity: Heat = 30 * megawatt_hour
 pub type Tank = Int where 0 <= it <= tank_capacity
@@ -41,9 +43,10 @@ pub fn value_of(heat: Heat) -> Money { heat / 1000 * stored_heat_price }
 // Where one step's heat goes. `to_tank` is negative while the tank is being drawn on.
 pub data Dispatch { to_water: Heat, to_tank: Heat, dumped: Heat }
 
-// Shares out the generator's heat. The main comes first, up to the temperature that was ordered.
-pub fn dispatch(order: Order, returning: Slug, tank: Tank) -> Dispatch {
-  claim result.to_water + result.to_tank + result.dumped == order.load.heat
+// Shares out the generator's heat and the boiler's. The main comes first, up to the temperature
+// that was ordered.
+pub fn dispatch(order: Order, from_boiler: Oil, returning: Slug, tank: Tank) -> Dispatch {
+  claim result.to_water + result.to_tank + result.dumped == order.load.heat + from_boiler
   claim result.to_water >= 0 and result.dumped >= 0
   claim 0 <= tank + result.to_tank <= tank_capacity
   claim returning + result.to_water <= max(returning, slug_at(order.supply * degree))
@@ -54,21 +57,24 @@ pub fn dispatch(order: Order, returning: Slug, tank: Tank) -> Dispatch {
       and (order.tank == :shut or tank + result.to_tank == tank_capacity)
   }
 
+  produced = order.load.heat + from_boiler
   wanted = max(slug_at(order.supply * degree) - returning, 0)
-  spare = order.load.heat - wanted
+  spare = produced - wanted
   room = if order.tank.can_fill { tank_capacity - tank } else { 0 }
   reserve = if order.tank.can_draw { tank } else { 0 }
   to_tank = spare.clamp(-reserve, room)
-  to_water = min(wanted, order.load.heat - to_tank)
-  Dispatch { to_water, to_tank, dumped: order.load.heat - to_tank - to_water }
+  to_water = min(wanted, produced - to_tank)
+  Dispatch { to_water, to_tank, dumped: produced - to_tank - to_water }
 }
 
 // The tank loses about 7% of its heat in a day.
 pub fn standing_loss(tank: Tank) -> Heat { tank / 4000 }
 
-pub data Bill { gas: Money = 0, starts: Money = 0, power_sold: Money = 0 }
+pub data Bill { gas: Money = 0, starts: Money = 0, oil: Money = 0, power_sold: Money = 0 }
 
-pub fn Bill.net(self) -> Money { @gas + @starts - @power_sold }
+pub fn Bill.spent(self) -> Money { @gas + @starts + @oil }
+
+pub fn Bill.net(self) -> Money { @spent() - @power_sold }
 
 // Adds one step at `load`, after one at `previous`. The price of power can be negative.
 pub fn Bill.charge(edit self, previous: Load, load: Load, price: Int) {
@@ -76,6 +82,8 @@ pub fn Bill.charge(edit self, previous: Load, load: Load, price: Int) {
   @power_sold += load.power * price
   if previous == :off and load != :off { @starts += start_cost }
 }
+
+pub fn Bill.charge_oil(edit self, burned: Oil) { @oil += burned / 1000 * oil_price }
 
 // What an hour's power earns, less its gas.
 pub fn hourly_margin(load: Load, price: Int) -> Money {

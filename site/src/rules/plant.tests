@@ -1,6 +1,6 @@
 // Water comes back at 60 °C, so heating it to 80 °C takes 400 kWh.
-fn share(load: Load, tank: Tank, valve: TankValve = :open) -> (Heat, Heat, Heat) {
-  shares = dispatch(Order { load, supply: 80, tank: valve }, slug_at(60 * degree), tank)
+fn share(load: Load, tank: Tank, valve: TankValve = :open, boiler: Oil = 0) -> (Heat, Heat, Heat) {
+  shares = dispatch(Order { load, supply: 80, tank: valve }, boiler, slug_at(60 * degree), tank)
   (shares.to_water, shares.to_tank, shares.dumped)
 }
 
@@ -18,8 +18,14 @@ test "an open tank heats the water while the generator is off, until it's empty"
   expect share(:off, 1_000_000, valve: :shut) == (0, 0, 0)
 }
 
+test "the boiler's heat joins the generator's, and goes to the main, the tank and the fans" {
+  expect share(:off, 0, boiler: 500_000) == (400_000, 100_000, 0)
+  expect share(:half, tank_capacity - 100_000, boiler: 500_000) == (400_000, 100_000, 400_000)
+  expect share(:off, 0, valve: :shut, boiler: 500_000) == (400_000, 0, 100_000)
+}
+
 test "water that comes back hotter than was ordered is sent on as it is" {
-  shares = dispatch(Order { load: :half, supply: 50 }, slug_at(70 * degree), 0)
+  shares = dispatch(Order { load: :half, supply: 50 }, 0, slug_at(70 * degree), 0)
   expect shares == Dispatch { to_water: 0, to_tank: 400_000, dumped: 0 }
 }
 

@@ -120,7 +120,7 @@ spec fn last_bill(forecast: [Campus]) -> Int {
   require forecast.size > 0
 
   bill = forecast[forecast.size - 1].bill
-  bill.gas + bill.starts - bill.power_sold
+  bill.gas + bill.starts + bill.oil - bill.power_sold
 }
 
 fn final_cost(forecast: [Campus]) -> Money { forecast[forecast.size - 1].bill.net() }

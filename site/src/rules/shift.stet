@@ -91,7 +91,9 @@ pub fn Shift.advance(edit self) {
   // The plant carries out the plan's order, which obeys the operator.
   claim @campus == (old @campus).after(old @plan.orders[0], old @outlook.actual(@campus.hour()))
   claim if (old @desk.hold_at(@campus.hour())).load is some(load) { @campus.load == load }
-  claim if old @desk.is_tripped { @campus.ledger.produced == old @campus.ledger.produced }
+  claim if old @desk.is_tripped {
+    @campus.ledger.from_generator() == old @campus.ledger.from_generator()
+  }
 
   // An override of the tank or the water acts on the real campus, and lasts until it's changed.
   spec held = old @desk.override_at(@campus.hour())

@@ -15,7 +15,7 @@ pub view Figures() {
       <dt>"Net cost"</dt>
       <dd class="figure">{words.dollars(@bill.net())}</dd>
       <dd>
-        "{words.dollars(@bill.gas + @bill.starts)} to run, {words.dollars(@bill.power_sold)} of power sold"
+        "{words.dollars(@bill.spent())} to run, {words.dollars(@bill.power_sold)} of power sold"
       </dd>
     </div>
     <div class="cold-rooms" class.alarm={@cold_now > 0}>
