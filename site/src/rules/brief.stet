@@ -1,4 +1,5 @@
 // What the planner is given: the campus as it is now, and what's known of each coming hour.
+import ./boiler { Burner }
 import ./campus { Campus, Conditions }
 import ./plant { Load, Order, Supply, TankValve }
 import ./units { steps_an_hour }
@@ -7,19 +8,20 @@ import ./units { steps_an_hour }
 pub const horizon = 30
 
 // The parts of an hour's order that aren't the planner's to choose.
-pub data Hold { load: Load? = none, supply: Supply? = none, tank: TankValve? = none }
+pub data Hold { load: Load? = none, supply: Supply? = none, tank: TankValve? = none, boiler: Burner? = none }
 
 pub fn Hold.apply(self, order: Order) -> Order {
   claim @allows(result)
   claim @load is not none or result.load == order.load
   claim @supply is not none or result.supply == order.supply
   claim @tank is not none or result.tank == order.tank
+  claim @boiler is not none or result.boiler == order.boiler
 
   Order {
     load: @load else order.load,
     supply: @supply else order.supply,
     tank: @tank else order.tank,
-    boiler: order.boiler,
+    boiler: @boiler else order.boiler,
   }
 }
 
@@ -27,6 +29,7 @@ pub fn Hold.allows(self, order: Order) -> Bool {
   (@load is none or @load == order.load)
     and (@supply is none or @supply == order.supply)
     and (@tank is none or @tank == order.tank)
+    and (@boiler is none or @boiler == order.boiler)
 }
 
 // The lists have an entry for each hour, starting with the one that `start` is in.

@@ -1,15 +1,17 @@
 // What the operator has taken out of the planner's hands.
+import ./boiler { Burner }
 import ./brief { Hold }
 import ./plant { Load, Supply, TankValve }
 
 // One control, set by hand. A none gives that control back to the planner.
-pub type Setting = load(Load?) | supply(Supply?) | tank(TankValve?) | release_all
+pub type Setting = load(Load?) | supply(Supply?) | tank(TankValve?) | boiler(Burner?) | release_all
 
 fn Setting.applied_to(self, hold: Hold) -> Hold {
   match self {
     :load(load) => Hold { ..hold, load }
     :supply(supply) => Hold { ..hold, supply }
     :tank(tank) => Hold { ..hold, tank }
+    :boiler(boiler) => Hold { ..hold, boiler }
     :release_all => Hold {}
   }
 }
@@ -29,9 +31,10 @@ pub fn Desk.new() -> Desk {
 
 pub fn Desk.override_at(self, hour: Int) -> Hold { @overrides.get(hour) else Hold {} }
 
-// A trip outranks the operator's own overrides, and lasts until it's reset.
+// A trip outranks the operator's own overrides of the generator, and lasts until it's reset.
 pub fn Desk.hold_at(self, hour: Int) -> Hold {
   claim result.supply == @override_at(hour).supply and result.tank == @override_at(hour).tank
+  claim result.boiler == @override_at(hour).boiler
   claim if @is_tripped { result.load == :off } else { result.load == @override_at(hour).load }
 
   if @is_tripped { Hold { ..@override_at(hour), load: :off } } else { @override_at(hour) }
@@ -46,6 +49,7 @@ pub spec fn is_set(setting: Setting, from: Int, until: Int, before: Desk, after:
       :load(load) => Hold { ..was, load }
       :supply(supply) => Hold { ..was, supply }
       :tank(tank) => Hold { ..was, tank }
+      :boiler(boiler) => Hold { ..was, boiler }
       :release_all => Hold {}
     }
   }

@@ -144,6 +144,7 @@ spec fn is_flat_out(brief: Brief, orders: [Order], supply: Supply) -> Bool {
     orders[hour].load == (hold.load else :full)
       and orders[hour].supply == (hold.supply else supply)
       and orders[hour].tank == (hold.tank else :open)
+      and orders[hour].boiler == (hold.boiler else :off)
   }
 }
 

@@ -28,6 +28,7 @@ fn Asked.hold_at(self, hour: Int) -> Hold {
       :load(load) => hold.load = load
       :supply(supply) => hold.supply = supply
       :tank(tank) => hold.tank = tank
+      :boiler(boiler) => hold.boiler = boiler
       :release_all => hold = Hold {}
     }
   }

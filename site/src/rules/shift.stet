@@ -95,10 +95,12 @@ pub fn Shift.advance(edit self) {
     @campus.ledger.from_generator() == old @campus.ledger.from_generator()
   }
 
-  // An override of the tank or the water acts on the real campus, and lasts until it's changed.
+  // An override of the tank, the boiler or the water acts on the real campus, and lasts until it's
+  // changed.
   spec held = old @desk.override_at(@campus.hour())
   claim laws.carries_out(old @plan.orders[0], old @campus, @campus)
   claim if held.tank is some(valve) { laws.obeys_valve(valve, old @campus, @campus) }
+  claim if held.boiler is some(burner) { laws.obeys_burner(burner, old @campus, @campus) }
   claim if held.supply is some(supply) {
     laws.sends_as_ordered(Order { ..old @plan.orders[0], supply }, old @campus, @campus)
   }
@@ -183,6 +185,7 @@ fn without_holds(plan: Plan) -> List<Order> {
   var guess = copy plan.orders
   for hour, hold in plan.brief.holds {
     guess[hour].tank = :open
+    guess[hour].boiler = :off
     if hold.load is not none { guess[hour].load = :full }
     if hold != Hold {} { guess[hour].supply = search.usual_supply }
   }

@@ -1,3 +1,4 @@
+import ./boiler { Burner }
 import ./plan { first_chill }
 
 fn run_hours(edit shift: Shift, hours: Int) {
@@ -119,4 +120,43 @@ test "when the weather is more than the plant can meet, the plan sees that and n
   }
 
   expect shift.campus.cold_steps() > 0
+}
+
+fn boiler_alone(burner: Burner) -> Shift {
+  var shift = Shift(:winter)
+  settings: List<Setting> = [:load(:off), :supply(95), :tank(:shut), :boiler(burner)]
+  for setting in settings { shift.obey(:set(Span { from: 6, until: 9 }, setting)) }
+  shift
+}
+
+test "the boiler's heat reaches North Dorm after its warm-up and the water's two hours" {
+  var lit = boiler_alone(:on), unlit = boiler_alone(:off)
+  while lit.campus.building(:north) == unlit.campus.building(:north) {
+    lit.advance()
+    unlit.advance()
+  }
+
+  expect lit.campus.time == 8 * 12 + 7
+}
+
+test "a break restarts the boiler's wait only if time passes in it" {
+  (steps_off, oil) = each((1, 47_500_000), (0, 45_000_000))
+  var shift = Shift(:winter)
+  first = Span { from: 6, until: 7 }
+  shift.obey(:set(first, :boiler(:on)))
+  for _ in 0..4 { shift.advance() }
+  shift.obey(:set(first, :boiler(:off)))
+  for _ in 0..steps_off { shift.advance() }
+  shift.obey(:set(first, :boiler(:on)))
+  while shift.campus.hour() < 7 { shift.advance() }
+  expect shift.campus.boiler.oil == oil
+}
+
+test "a boiler override that's given back leaves no boiler hours in the plan" {
+  var shift = Shift(:winter)
+  evening = Span { from: 17, until: 20 }
+  shift.obey(:set(evening, :boiler(:on)))
+  expect shift.plan.orders.count(order => order.boiler == :on) == 3
+  shift.obey(:set(evening, :boiler(none)))
+  expect shift.plan.orders.all(order => order.boiler == :off)
 }

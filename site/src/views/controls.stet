@@ -1,6 +1,7 @@
 // The operator's controls: overrides for the chosen hours, and the trip.
 import icons { Icon }
 import ../console
+import ../rules/boiler { Burner }
 import ../rules/desk { Setting, Span }
 import ../rules/plant { Load, Supply, TankValve }
 import ./plots
@@ -69,6 +70,11 @@ view Settings() {
     // The plan always leaves the tank open.
     for valve in [TankValve.fill_only, TankValve.shut] {
       <Choice name="Tank" label={valve.label} is_on={@hold.tank == valve} setting={:tank(valve)}/>
+    }
+  </Choices>
+  <Choices title="Boiler" is_planned={@hold.boiler is none} release={:boiler(none)}>
+    for burner in Burner.all {
+      <Choice name="Boiler" label={burner.label} is_on={@hold.boiler == burner} setting={:boiler(burner)}/>
     }
   </Choices>
 }

@@ -107,3 +107,15 @@ test "an override that lasts more than a day says on which day it ends" {
 
   expect overrides(tab) == ["Mon 06:00–Tue 17:00 water 95 °C"]
 }
+
+test "the boiler is overridden like the other controls" {
+  tab = open_tab("/")
+  expect tab.attribute("Boiler: Plan", "aria-pressed") == "true"
+  tab.click("Boiler: On")
+  expect overrides(tab) == ["Mon 06:00–09:00 boiler on"]
+  expect tab.attribute("Boiler: On", "aria-pressed") == "true"
+  tab.click("Boiler: Off")
+  expect overrides(tab) == ["Mon 06:00–09:00 boiler off"]
+  tab.click("Boiler: Plan")
+  expect overrides(tab).is_empty()
+}

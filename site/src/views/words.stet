@@ -31,6 +31,7 @@ pub fn hold(held: Hold) -> Text {
   if held.load is some(load) { parts.push("generator {load.label.lower_ascii()}") }
   if held.supply is some(supply) { parts.push("water {supply} °C") }
   if held.tank is some(tank) { parts.push("tank {tank.label.lower_ascii()}") }
+  if held.boiler is some(boiler) { parts.push("boiler {boiler.label.lower_ascii()}") }
   parts.join(", ")
 }
 
