@@ -56,6 +56,11 @@ pub fn Brief.hour_of(self, moment: Int) -> Int {
 // Whether stopping the generator in this hour would be the planner's own idea.
 pub fn Brief.is_free(self, hour: Int) -> Bool { @holds[hour].load is none }
 
+// Whether `orders` have the boiler On in this hour by the planner's own choice.
+pub fn Brief.chooses_boiler(self, orders: [Order], hour: Int) -> Bool {
+  orders[hour].boiler == :on and @holds[hour].boiler is none
+}
+
 // The campus at each moment, if the plant follows `orders` and the weather does as it's told.
 pub fn Brief.forecast(self, orders: [Order]) -> List<Campus> {
   require orders.size == horizon

@@ -34,6 +34,17 @@ pub type Plan {
       @brief.start.time % 12 + @forecast.size >= (hour + 1 + 6) * 12
     }
   }
+  // Oil can't make up for a profitable stop: none is chosen in or before an hour for which the plan
+  // chose the boiler.
+  claim has_no_stop_before_boiler(@brief, @orders)
+
+spec fn has_no_stop_before_boiler(brief: Brief, orders: [Order]) -> Bool {
+  orders.size == horizon and every lit in 0..horizon {
+    if orders[lit].boiler == :on and brief.holds[lit].boiler is none {
+      every hour in 0..=lit { orders[hour].load != :off or brief.holds[hour].load == :off }
+    }
+  }
+}
 
 spec fn is_warm_enough(campus: Campus, brief: Brief, hour: Int) -> Bool {
   require 0 <= hour < horizon
@@ -44,7 +55,7 @@ spec fn is_warm_enough(campus: Campus, brief: Brief, hour: Int) -> Bool {
 }
 
 // Makes a plan of the proposed orders, by applying the operator's holds and then withdrawing
-// shutdowns, the latest first, until none is followed by a cold building.
+// shutdowns, the latest first, until none is followed by a cold building or by the plan's boiler.
 pub fn Plan.new(take brief: Brief, proposed: [Order]) -> Plan {
   require proposed.size == horizon
   claim result.brief == brief and result.forecast == brief.forecast(result.orders)
@@ -57,7 +68,8 @@ pub fn Plan.new(take brief: Brief, proposed: [Order]) -> Plan {
       or (wanted.load == :off and result.orders[hour] == Order { ..wanted, load: :full })
   }
 
-  // If the proposal keeps everyone warm, and has no shutdown that's too late, it stands.
+  // If the proposal keeps everyone warm, and has no shutdown that's too late or that comes before
+  // its boiler hours are over, it stands.
   spec proposal = with_holds(old brief, proposed)
   claim if is_safe(brief, proposal) { result.orders == proposal }
 
@@ -74,6 +86,7 @@ pub fn Plan.new(take brief: Brief, proposed: [Order]) -> Plan {
 spec fn is_safe(brief: Brief, orders: [Order]) -> Bool {
   orders.size == horizon
     and (every hour in 24..horizon { orders[hour].load != :off or brief.holds[hour].load == :off })
+    and has_no_stop_before_boiler(brief, orders)
     and stays_warm(brief, brief.forecast(orders), 0)
 }
 
@@ -83,9 +96,19 @@ pub fn with_holds(brief: Brief, orders: [Order]) -> List<Order> {
 
 fn unsafe_shutdown(brief: Brief, orders: [Order], forecast: [Campus]) -> Int? {
   last_cold = last_cold_hour(brief, forecast)
+  last_lit = last_boiler_hour(brief, orders) else -1
   for hour in reverse 0..horizon {
     is_recommended = orders[hour].load == :off and brief.is_free(hour)
-    if is_recommended and not may_shut_down(hour, last_cold) { return hour }
+    if is_recommended and (hour <= last_lit or not may_shut_down(hour, last_cold)) { return hour }
+  }
+
+  none
+}
+
+// The last hour for which the planner chose the boiler, if there is one.
+pub fn last_boiler_hour(brief: Brief, orders: [Order]) -> Int? {
+  for hour in reverse 0..horizon {
+    if brief.chooses_boiler(orders, hour) { return hour }
   }
 
   none

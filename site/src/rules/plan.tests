@@ -34,6 +34,19 @@ test "the operator may stop the generator, and the forecast then shows the cold"
   expect first_chill(plan.brief, plan.forecast) is not none
 }
 
+test "no stop is chosen in or before an hour for which the plan chose the boiler" {
+  var proposed = off_in([0, 2, 3])
+  proposed[2].boiler = :on
+  var brief = steady_brief(0, 20, tank_capacity)
+  expect shutdowns(Plan(brief, proposed).orders) == [3]
+
+  // The operator's own boiler hours don't count, and nor do the operator's stops.
+  brief.holds[0] = Hold { load: :off }
+  expect shutdowns(Plan(brief, proposed).orders) == [0, 3]
+  brief.holds[2] = Hold { boiler: :on }
+  expect shutdowns(Plan(brief, proposed).orders) == [0, 2, 3]
+}
+
 test "a plan that's made in the middle of an hour changes its order on the hour" {
   plan = Plan(steady_brief(0, 20, tank_capacity, time: 127), off_in([1]))
   stopped = plan.forecast.filter(campus => campus.load == :off).map(campus => campus.time)
