@@ -16,3 +16,12 @@ pub fn run_until(tab: BrowserTab, time: Str) {
   while clock(tab) != time { wait(250ms) }
   tab.click("Pause")
 }
+
+// Holds the boiler Off for the 24 hours from Mon 06:00, and leaves "Now, for 12 hours" chosen.
+pub fn hold_boiler_off(tab: BrowserTab) {
+  tab.type("For", "12 hours")
+  for from in ["Mon 18:00", "Now"] {
+    tab.type("From", from)
+    tab.click("Boiler: Off")
+  }
+}

@@ -1,8 +1,10 @@
 import ./desk { Span }
+import ./samples { no_boiler }
 
 test "cold that's more than a day away is announced" {
   var shift = Shift(:cold_snap)
   expect alert_for(shift) == :all_warm
+  shift.obey(no_boiler)
   shift.obey(:set(Span { from: 24, until: 36 }, :load(:off)))
   expect alert_for(shift) is :cold_coming(chill) and chill.time > shift.campus.time + 288
 }

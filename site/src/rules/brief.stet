@@ -2,13 +2,19 @@
 import ./boiler { Burner }
 import ./campus { Campus, Conditions }
 import ./plant { Load, Order, Supply, TankValve }
+import ./scenario { worst_miss }
 import ./units { steps_an_hour }
 
 // A plan looks this many hours ahead, counting the present one.
 pub const horizon = 30
 
 // The parts of an hour's order that aren't the planner's to choose.
-pub data Hold { load: Load? = none, supply: Supply? = none, tank: TankValve? = none, boiler: Burner? = none }
+pub data Hold {
+  load: Load? = none,
+  supply: Supply? = none,
+  tank: TankValve? = none,
+  boiler: Burner? = none,
+}
 
 pub fn Hold.apply(self, order: Order) -> Order {
   claim @allows(result)
@@ -59,6 +65,13 @@ pub fn Brief.is_free(self, hour: Int) -> Bool { @holds[hour].load is none }
 // Whether `orders` have the boiler On in this hour by the planner's own choice.
 pub fn Brief.chooses_boiler(self, orders: [Order], hour: Int) -> Bool {
   orders[hour].boiler == :on and @holds[hour].boiler is none
+}
+
+// The same brief, if the weather misses its forecast by as much as it can on the cold side.
+pub fn Brief.in_worst_weather(self) -> Brief {
+  var worst = copy self
+  for edit conditions in worst.conditions { conditions.outside -= worst_miss }
+  worst
 }
 
 // The campus at each moment, if the plant follows `orders` and the weather does as it's told.

@@ -1,5 +1,6 @@
 import ./desk { Span }
 import ./results { ColdGap }
+import ./samples { no_boiler }
 
 fn run_steps(edit contest: Contest, steps: Int) {
   for _ in 0..steps { contest.advance() }
@@ -48,9 +49,13 @@ test "a plan that left people colder than never stopping isn't just praised for 
   run_steps(edit contest, 33 * 12)
   contest.obey(:announce(:cold_front))
   contest.obey(:announce(:night_exams))
+  contest.obey(no_boiler)
   run_steps(edit contest, 15 * 12)
   expect contest.routine.cold_steps() == 0
-  results = contest.results()
+
+  // The plan's boiler now spares that cold, so the run without one is judged in its place.
+  played = contest.results()
+  results = Results { ..played, own: none, plan_alone: played.own else panic("no override") }
   next_day = results.plan_alone.next_day_cold() - results.routine.next_day_cold()
   expect results.verdict()
     == :unaided_colder(ColdGap { steps: contest.shift.campus.cold_steps() + next_day, next_day })

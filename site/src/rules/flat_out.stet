@@ -39,7 +39,7 @@ fn warm_flat_out(brief: Brief, supply: Supply) -> Plan? {
   if is_warm(plan) { plan } else { none }
 }
 
-fn is_warm(plan: Plan) -> Bool {
+pub fn is_warm(plan: Plan) -> Bool {
   claim result == stays_warm(plan.brief, plan.forecast, 0)
 
   first_chill(plan.brief, plan.forecast) is none

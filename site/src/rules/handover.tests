@@ -80,7 +80,8 @@ test "however a shift ends, it's judged by what becomes of the campus that it ha
 
 test "stopping for just the last hour of the cold snap leaves people cold the next day" {
   set_time_limit(120s)
-  results = finished(left_alone_until(53, :cold_snap), [from_hour(53, 1, :load(:off))])
+  stop = [from_hour(53, 1, :load(:off)), from_hour(53, 1, :boiler(:off))]
+  results = finished(left_alone_until(53, :cold_snap), stop)
   shift = own_run(results).handed_over
   expect dollars(shift.bill.net()) == 2769 and shift.cold_steps() == 0
   expect results.verdict() is :colder(gap) and gap.next_day == gap.steps

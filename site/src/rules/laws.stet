@@ -11,7 +11,8 @@ import ./units { degree, steps_an_hour }
 pub spec fn carries_out(order: Order, before: Campus, after: Campus) -> Bool {
   after.time == before.time + 1
     and after.load == order.load
-    and after.ledger.produced == before.ledger.produced + order.load.heat + oil_burned(before, after)
+    and after.ledger.produced
+      == before.ledger.produced + order.load.heat + oil_burned(before, after)
     and obeys_burner(order.boiler, before, after)
     and obeys_valve(order.tank, before, after)
     and sends_as_ordered(order, before, after)

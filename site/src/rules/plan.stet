@@ -94,6 +94,14 @@ pub fn with_holds(brief: Brief, orders: [Order]) -> List<Order> {
   List.filled_by(horizon, hour => brief.holds[hour].apply(orders[hour]))
 }
 
+// The same orders, with the boiler On only where the operator has it On.
+pub fn without_boiler(brief: Brief, orders: [Order]) -> List<Order> {
+  List.filled_by(horizon, hour => Order {
+    ..orders[hour],
+    boiler: brief.holds[hour].boiler else :off,
+  })
+}
+
 fn unsafe_shutdown(brief: Brief, orders: [Order], forecast: [Campus]) -> Int? {
   last_cold = last_cold_hour(brief, forecast)
   last_lit = last_boiler_hour(brief, orders) else -1
@@ -149,8 +157,37 @@ pub spec fn stays_warm(brief: Brief, forecast: [Campus], from: Int) -> Bool {
 
 // The plan forecasts cold only if running flat out would too, at each of 50, 55 and so on to 95 °C.
 pub spec fn has_no_needless_cold(plan: Plan) -> Bool {
-  stays_warm(plan.brief, plan.forecast, 0)
-    or every supply: Supply { supply % 5 != 0 or is_cold_flat_out(plan.brief, supply) }
+  stays_warm(plan.brief, plan.forecast, 0) or needs_more_than_generator(plan.brief)
+}
+
+// The plan chooses the boiler only if someone would be cold without it, both under the same orders
+// and running flat out.
+pub spec fn has_no_needless_oil(plan: Plan) -> Bool {
+  has_no_boiler_hours(plan.brief, plan.orders)
+    or (needs_more_than_generator(plan.brief) and is_cold_without_boiler(plan))
+}
+
+// The boiler is On only where the operator has it On.
+pub spec fn has_no_boiler_hours(brief: Brief, orders: [Order]) -> Bool {
+  orders.size == horizon
+    and every hour, hold in brief.holds { orders[hour].boiler == (hold.boiler else :off) }
+}
+
+pub spec fn is_cold_without_boiler(plan: Plan) -> Bool {
+  every orders: List<Order> {
+    if is_same_but_unlit(plan, orders) and plan.brief.forecast(orders) returns forecast {
+      not stays_warm(plan.brief, forecast, 0)
+    }
+  }
+}
+
+pub spec fn is_same_but_unlit(plan: Plan, orders: [Order]) -> Bool {
+  has_no_boiler_hours(plan.brief, orders)
+    and every hour, order in plan.orders { Order { ..orders[hour], boiler: order.boiler } == order }
+}
+
+pub spec fn needs_more_than_generator(brief: Brief) -> Bool {
+  every supply: Supply { supply % 5 != 0 or is_cold_flat_out(brief, supply) }
 }
 
 pub spec fn is_cold_flat_out(brief: Brief, supply: Supply) -> Bool {

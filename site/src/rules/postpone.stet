@@ -3,7 +3,6 @@
 import ./brief { Brief, horizon }
 import ./plan { first_chill, stays_warm, with_holds }
 import ./plant { Order, highest_supply, lowest_supply }
-import ./scenario { worst_miss }
 
 // If `proposed` leads to cold, tries it with the water at each steady temperature too, and returns
 // whichever keeps people warm longest.
@@ -14,8 +13,7 @@ pub fn put_off_cold(brief: Brief, proposed: [Order]) -> List<Order> {
   if first_chill(brief, brief.forecast(proposed)) is none { return proposed }
 
   // Orders that only just keep a room warm would last longest on paper, and fail in real weather.
-  var worst = copy brief
-  for edit conditions in worst.conditions { conditions.outside -= worst_miss }
+  worst = brief.in_worst_weather()
 
   var best: List<Order> = copy proposed, least_cold = cold_so_far(worst, proposed)
   for supply in lowest_supply..=highest_supply by 5 {

@@ -1,9 +1,11 @@
 // When the generator is stopped for longer than the stored heat can last, somebody will be cold.
-// This checks that it's never for want of heat that was there to be sent.
+// This checks, with the boiler held Off, that it's never for want of heat that was there to be
+// sent.
 import ./campus { Campus }
 import ./desk { Span }
 import ./outlook { Outlook }
 import ./plant { Supply }
+import ./samples { no_boiler }
 import ./scenario { Scenario }
 import ./shift { Shift }
 
@@ -32,6 +34,7 @@ test "nobody is cold while the tank holds heat that would have kept everyone war
   var shift = Shift(scenario)
   for _ in 0..steps { shift.advance() }
   start = copy shift.campus
+  shift.obey(no_boiler)
   shift.obey(match stop {
     :trip => :trip
     :override => :set(Span { from: start.hour(), until: start.hour() + 24 }, :load(:off))

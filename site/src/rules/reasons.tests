@@ -1,5 +1,5 @@
 import ./brief { Brief, Hold }
-import ./samples { off_in, steady_brief }
+import ./samples { no_boiler, off_in, steady_brief }
 
 // Power pays for its gas, except from hour 2 until `until`.
 fn cheap_until(until: Int, tank: Int) -> Brief {
@@ -47,6 +47,7 @@ test "each hour gets the reason that applies to it" {
 
 test "late in an hour, the cold that's given as a reason isn't already in the past" {
   var shift = Shift(:winter)
+  shift.obey(no_boiler)
   shift.obey(:trip)
   while shift.campus.hour() < 23 { shift.advance() }
   shift.obey(:reset)

@@ -1,9 +1,12 @@
-// Briefs for the tests of planning.
+// Briefs and shifts for the tests of planning.
 import ./brief { Brief, Hold, horizon }
 import ./building { Usage, site_count }
 import ./campus { Campus, Conditions }
+import ./desk { Span }
 import ./pipe { slug_at }
 import ./plant { Order, Tank }
+import ./scenario { Scenario }
+import ./shift { Command, Shift }
 import ./units { degree }
 
 // Every building is occupied, and neither the weather nor the price ever changes.
@@ -26,4 +29,17 @@ pub fn off_in(hours: [Int]) -> List<Order> {
 
 pub fn shutdowns(orders: [Order]) -> List<Int> {
   List.filled_by(orders.size, hour => hour).filter(hour => orders[hour].load == :off)
+}
+
+// Holds the boiler Off for longer than any test plays.
+pub const no_boiler: Command = :set(Span { from: 0, until: 120 }, :boiler(:off))
+
+pub fn boiler_hours(orders: [Order]) -> List<Int> {
+  List.filled_by(orders.size, hour => hour).filter(hour => orders[hour].boiler == :on)
+}
+
+pub fn left_alone_until(hour: Int, scenario: Scenario) -> Shift {
+  var shift = Shift(scenario)
+  while shift.campus.hour() < hour { shift.advance() }
+  shift
 }

@@ -7,12 +7,13 @@ import ./flat_out { avoid_cold }
 import ./laws
 import ./outlook { Outlook, Surprise }
 import ./pipe { slug_at }
-import ./plan { Plan, has_no_needless_cold }
+import ./plan { Plan, has_no_needless_cold, has_no_needless_oil, without_boiler }
 import ./plant { Order }
 import ./postpone { put_off_cold }
 import ./routine { follow_routine }
 import ./scenario { Scenario }
 import ./search
+import ./standby { call_on_boiler }
 import ./units { degree, megawatt_hour, steps_an_hour }
 
 pub const first_hour = 6
@@ -34,6 +35,8 @@ pub type Shift {
   claim is_current(@plan.brief, @campus, @outlook, @desk)
   // The plan never forecasts cold where running flat out would keep everyone warm.
   claim has_no_needless_cold(@plan)
+  // It never chooses the boiler where the same orders, or running flat out, are warm without it.
+  claim has_no_needless_oil(@plan)
   // No step of the past is missing or out of place.
   claim @past.size == @campus.time and every time, campus in @past { campus.time == time }
 
@@ -185,7 +188,6 @@ fn without_holds(plan: Plan) -> List<Order> {
   var guess = copy plan.orders
   for hour, hold in plan.brief.holds {
     guess[hour].tank = :open
-    guess[hour].boiler = :off
     if hold.load is not none { guess[hour].load = :full }
     if hold != Hold {} { guess[hour].supply = search.usual_supply }
   }
@@ -195,7 +197,7 @@ fn without_holds(plan: Plan) -> List<Order> {
 
 fn make_plan(campus: Campus, outlook: Outlook, desk: Desk, guess: [Order], passes: Int) -> Plan {
   claim result.brief.start == campus and is_current(result.brief, campus, outlook, desk)
-  claim has_no_needless_cold(result)
+  claim has_no_needless_cold(result) and has_no_needless_oil(result)
 
   brief = Brief {
     start: campus,
@@ -203,5 +205,6 @@ fn make_plan(campus: Campus, outlook: Outlook, desk: Desk, guess: [Order], passe
     holds: List.filled_by(horizon, later => desk.hold_at(campus.hour() + later)),
   }
 
-  avoid_cold(Plan(brief, put_off_cold(brief, search.improve(brief, guess, passes))))
+  unlit = search.improve(brief, without_boiler(brief, guess), passes)
+  call_on_boiler(avoid_cold(Plan(brief, put_off_cold(brief, unlit))))
 }

@@ -1,5 +1,6 @@
 import ./boiler { Burner }
 import ./plan { first_chill }
+import ./samples { no_boiler }
 
 fn run_hours(edit shift: Shift, hours: Int) {
   for _ in 0..hours * steps_an_hour { shift.advance() }
@@ -29,6 +30,7 @@ test "a shift opens at 06:00 with nothing on its books, and remembers the night"
 test "after a trip the rooms go cold at about the time that's forecast, and recover after a reset" {
   set_time_limit(120s)
   var shift = Shift(:cold_snap)
+  shift.obey(no_boiler)
   shift.obey(:trip)
   chill = first_chill(shift.plan.brief, shift.plan.forecast) else panic("no cold is forecast")
   while shift.campus.cold_steps() == 0 { shift.advance() }
@@ -70,6 +72,7 @@ test "a tank that's set to fill only keeps its heat through a trip, and the fore
   var shift = Shift(:winter)
   shift.obey(:set(Span { from: 6, until: 8 }, :tank(:fill_only)))
   shift.obey(:set(Span { from: 6, until: 10 }, :supply(80)))
+  shift.obey(no_boiler)
   shift.obey(:trip)
   opening = shift.campus.tank
   forecast = shift.campus_at(8 * 12).tank

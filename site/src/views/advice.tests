@@ -1,5 +1,5 @@
 import test_tabs { css, open_tab }
-import ../reading { run_until, skip_hours, text_of }
+import ../reading { hold_boiler_off, run_until, skip_hours, text_of }
 import ../rules/desk { Span }
 import ../rules/plan { Chill }
 import ../rules/reasons { Refusal, refusals }
@@ -85,6 +85,7 @@ test "a trip brings a warning of cold, which then comes true" with test_tabs {
   tab = open_tab("/")
   expect text_of(tab, ".forecast") == "No cold rooms in the forecast."
   expect tab.count(css(".forecast.cold")) == 0
+  hold_boiler_off(tab)
   tab.click("Trip the generator")
   expect tab.count(css(".forecast.cold")) == 1
   expect text_of(tab, ".headline") == "Generator tripped"

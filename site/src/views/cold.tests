@@ -1,6 +1,6 @@
 // Cold rooms are shown in five places, and each of them has to show every building.
 import test_tabs { BrowserTab, css, open_tab }
-import ../reading { skip_hours, text_of }
+import ../reading { hold_boiler_off, skip_hours, text_of }
 import ../rules/alert { alert_for }
 import ../rules/building { Site }
 import ../rules/desk { Span }
@@ -24,6 +24,7 @@ fn table_column(tab: BrowserTab, number: Int) -> List<Text> {
 test "every cold building is shown as cold, for just as long as people are in it" {
   set_time_limit(120s)
   tab = open_cold_snap()
+  hold_boiler_off(tab)
   tab.click("Tank: Shut")
   tab.click("Trip the generator")
 
@@ -57,8 +58,10 @@ test "cold that's more than a day away is on the page, with its building and its
   tab = open_cold_snap()
   tab.type("From", "Tue 00:00")
   tab.click("Generator: Off")
+  tab.click("Boiler: Off")
   var shift = Shift(Scenario.cold_snap)
   shift.obey(:set(Span { from: 24, until: 36 }, :load(:off)))
+  shift.obey(:set(Span { from: 24, until: 36 }, :boiler(:off)))
   :cold_coming(chill) = alert_for(shift) else panic("no cold is forecast")
   expect chill.time > 30 * 12
   expect text_of(tab, ".forecast")

@@ -74,7 +74,12 @@ view Settings() {
   </Choices>
   <Choices title="Boiler" is_planned={@hold.boiler is none} release={:boiler(none)}>
     for burner in Burner.all {
-      <Choice name="Boiler" label={burner.label} is_on={@hold.boiler == burner} setting={:boiler(burner)}/>
+      <Choice
+        name="Boiler"
+        label={burner.label}
+        is_on={@hold.boiler == burner}
+        setting={:boiler(burner)}
+      />
     }
   </Choices>
 }

@@ -1,5 +1,5 @@
 import test_tabs { BrowserTab, css, open_tab, wait }
-import ../reading { clock, skip_hours, text_of }
+import ../reading { clock, hold_boiler_off, skip_hours, text_of }
 
 with test_tabs
 
@@ -76,6 +76,7 @@ test "a trip outranks an override, chills the buildings, and lasts until it's re
   set_time_limit(120s)
   tab = open_tab("/")
   tab.click("Generator: Full")
+  hold_boiler_off(tab)
   tab.click("Trip the generator")
   expect text_of(tab, ".works .load") == "Tripped"
   expect tab.texts(css(".loads span"))[4..].all(load => load == "Off")

@@ -1,6 +1,7 @@
 import test_tabs { BrowserTab, css, open_tab }
-import ../reading { skip_hours, text_of }
+import ../reading { hold_boiler_off, skip_hours, text_of }
 import ../rules/contest { Contest }
+import ../rules/desk { Span }
 
 with test_tabs
 
@@ -46,9 +47,14 @@ test "with the tank shut and the water too hot to heat, all that's made is dumpe
 test "a trip burns no gas, counts its cold hours, and is compared with the plan alone" {
   set_time_limit(120s)
   tab = open_tab("/")
+  hold_boiler_off(tab)
   tab.click("Trip the generator")
   skip_hours(tab, 17)
   var trip = Contest(:winter)
+  for from in [18, 6] {
+    trip.obey(:set(Span { from, until: from + 12 }, :boiler(:off)))
+  }
+
   trip.obey(:trip)
   for _ in 0..17 * 12 { trip.advance() }
 

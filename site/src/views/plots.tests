@@ -1,4 +1,5 @@
 import ../rules/desk { Span }
+import ../rules/samples { no_boiler }
 
 test "an area steps up and down with its value" {
   shift = Shift(:winter)
@@ -23,6 +24,7 @@ test "an hour of hot water is a streak that reaches each building when the water
 test "cold is drawn only where a building is both in use and too cold" {
   var shift = Shift(:winter)
   expect Site.all.all(site => cold_strokes(shift, site) == "")
+  shift.obey(no_boiler)
   shift.obey(:trip)
   expect cold_strokes(shift, :sports).ends_with("16 H 240")
   expect cold_strokes(shift, :north).ends_with("24 H 336")

@@ -37,8 +37,9 @@ test "a shift runs to its end, stops, and reports on all three ways of running i
   expect cells[8..16] == expected_row("The plan alone", results.plan_alone)
   expect cells[16..] == expected_row("Never stopping", results.routine)
 
-  // A generator that never ran cost nothing, and neither yardstick left anyone cold.
-  expect cells[1] == "$0" and [10, 13, 18, 21].all(at => cells[at] == "0 min")
+  // A generator that never ran cost nothing, so the bill is the oil. Neither yardstick left anyone
+  // cold.
+  expect cells[1] == "$7,200" and [10, 13, 18, 21].all(at => cells[at] == "0 min")
 
   // These are about the longest figures that a report can have, and none may be cut off.
   for width in [320, 360, 600, 700, 768, 830, 845, 860, 880, 900, 1280] {
@@ -49,7 +50,7 @@ test "a shift runs to its end, stops, and reports on all three ways of running i
 
   // On a phone each run is a card, whose figures leave room for their labels on the left.
   tab.resize(360, 740)
-  figure = tab.bounding_box(css(".results td span", text: "$0"))
+  figure = tab.bounding_box(css(".results td span", text: "$7,200"))
   expect figure.x > tab.bounding_box(css(".results table")).x + 100.0
 
   tab.click("Look around")
@@ -69,12 +70,14 @@ fn finish_shift(tab: BrowserTab, hours_left: Int) {
   expect becomes_true(10s, () => tab.count(css(".verdict")) == 1)
 }
 
-// Leaves the cold snap to the plan until Wed 02:00, and then presses `button` and finishes.
+// Leaves the cold snap to the plan until Wed 02:00, and then holds the boiler Off, presses `button`
+// and finishes.
 fn end_cold_snap_with(button: Str) -> BrowserTab {
   tab = open_tab("/")
   tab.type("Scenario", "Cold snap")
   skip_hours(tab, 44)
   tab.type("For", "4 hours")
+  tab.click("Boiler: Off")
   tab.click(button)
   finish_shift(tab, 4)
   tab
@@ -95,7 +98,7 @@ test "a shift that leaves the next morning freezing isn't praised" with test_tab
   tab = end_cold_snap_with("Generator: Off")
   expect cell(tab, "You", "Net cost") == "$1,472" and cell(tab, "You", "Cold for") == "0 min"
   cold = cell(tab, "You", "Next day cold")
-  expect whole_hours(cold) > 15 and cell(tab, "The plan alone", "Next day cold") == "0 min"
+  expect 0 < whole_hours(cold) < 20 and cell(tab, "The plan alone", "Next day cold") == "0 min"
   expect text_of(tab, ".verdict")
     == "People were cold for {cold} longer than under the plan alone. The next day accounts for all of that."
   expect text_of(tab, "dialog .note").starts_with("The next day is Wed 06:00 to Thu 06:00")
@@ -107,7 +110,7 @@ test "a trip is reset for the next day, but not on the console behind the report
   expect cell(tab, "You", "Net cost") == "$1,472" and cell(tab, "You", "Cold for") == "0 min"
   expect cell(tab, "You", "Next day cost").starts_with("$")
   expect cell(tab, "You", "Next day cost") != "$0"
-  expect whole_hours(cell(tab, "You", "Next day cold")) > 15
+  expect 0 < whole_hours(cell(tab, "You", "Next day cold")) < 20
 
   tab.click("Look around")
   expect clock(tab) == "Wed 06:00" and text_of(tab, ".cost .figure") == "$1,472"

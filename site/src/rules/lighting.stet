@@ -1,0 +1,85 @@
+// Looks for the hours in which to burn oil. Money has no say in that: less cold comes first, and
+// then less oil, lit later. Orders are judged in the worst weather that the forecast allows.
+import ./brief { Brief, horizon }
+import ./plan { last_boiler_hour, with_holds, without_boiler }
+import ./plant { Order, Supply }
+import ./trial { Trial }
+
+// Lighting sooner isn't worth putting cold off by a quarter of an hour, since the operator may
+// reset first, and the weather decides more than that.
+const negligible_steps = 3
+
+// Each of these takes some milliseconds on every hour of a trip, and finer steps gain little.
+const steady_supplies: List<Supply> = [55, 65, 75, 85, 95]
+
+// `unlit` are the best orders that were found without the boiler, and lead to cold. This tries the
+// boiler with their water, and with the water at steady temperatures.
+pub fn propose(brief: Brief, unlit: [Order]) -> List<Order> {
+  worst = brief.in_worst_weather()
+  var trials: List<Trial> = [lit_sparingly(worst, unlit)]
+  for supply in steady_supplies {
+    trials.push(lit_sparingly(worst, unlit.map(order => Order { ..order, supply })))
+  }
+
+  best = best_of(worst, trials)
+  generator_alone = without_boiler(brief, best.orders)
+  if Trial(brief, generator_alone).first_cold() is none { return generator_alone }
+  eased(worst, best, unlit).orders
+}
+
+// Starts with the generator flat out and the boiler always On, and gives up each boiler hour that
+// can be done without. The earliest go first, so what's left is as late as it can be.
+fn lit_sparingly(brief: Brief, water: [Order]) -> Trial {
+  flat_out = water.map(order => Order { ..order, load: :full, boiler: :on })
+  var trial = Trial(brief, with_holds(brief, flat_out))
+  for hour in 0..horizon {
+    if without_boiler_in(brief, trial, hour) is some(leaner) { trial = leaner }
+  }
+
+  trial
+}
+
+fn without_boiler_in(brief: Brief, trial: Trial, hour: Int) -> Trial? {
+  if not brief.chooses_boiler(trial.orders, hour) { return none }
+  trial.with_order(brief, hour, Order { ..trial.orders[hour], boiler: :off })
+}
+
+fn best_of(brief: Brief, trials: [Trial]) -> Trial {
+  best = trials.min_by(trial => rank(brief, trial)) else panic("there are no trials")
+  cold_at = best.first_cold() else return best
+  if best.stages[brief.hour_of(cold_at)].boiler.oil > 0 { return best }
+
+  // The cold comes for want of oil, and many ways of burning it last about as long.
+  trials
+      .filter(trial => (trial.first_cold() else cold_at) >= cold_at - negligible_steps)
+      .min_by(trial => (-first_lit(brief, trial), trial.cold))
+    else best
+}
+
+fn rank(brief: Brief, trial: Trial) -> (List<Int>, Int, Int, Int) {
+  end = trial.stages[horizon]
+  (trial.cold, end.ledger.from_boiler, -first_lit(brief, trial), end.bill.net())
+}
+
+fn first_lit(brief: Brief, trial: Trial) -> Int {
+  for hour in 0..horizon {
+    if brief.chooses_boiler(trial.orders, hour) { return hour }
+  }
+
+  horizon
+}
+
+// Where the search saw no use in running flat out, goes back to its load if that's no colder.
+fn eased(brief: Brief, take trial: Trial, unlit: [Order]) -> Trial {
+  last_lit = last_boiler_hour(brief, trial.orders) else -1
+  for hour, order in unlit {
+    if order.load == trial.orders[hour].load or (order.load == :off and hour <= last_lit) {
+      continue
+    }
+
+    easier = Order { ..trial.orders[hour], load: order.load }
+    if trial.with_order(brief, hour, easier) is some(cheaper) { trial = cheaper }
+  }
+
+  trial
+}
