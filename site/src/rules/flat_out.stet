@@ -1,42 +1,118 @@
 // The search only makes small changes, and will trade a little cold for money, so it can miss the
 // plainest way of keeping everyone warm.
 import ./brief { Brief, horizon }
-import ./plan { Plan, first_chill, has_no_needless_cold, is_cold_flat_out, stays_warm }
+import ./campus { Campus }
+import ./plan {
+  Plan, first_chill, has_no_boiler_hours, is_cold_flat_out, is_cold_however_lit,
+  needs_more_than_boiler, is_flat_out, needs_more_than_generator, stays_warm,
+}
 import ./plant { Order, Supply, highest_supply, lowest_supply }
 import ./rehearsal { Rehearsal }
 
 // If `plan` forecasts cold, tries running flat out with the water at each steady temperature. Of
 // those that keep everyone warm, the best score wins, since it favors rooms with warmth to spare.
 pub fn avoid_cold(take plan: Plan) -> Plan {
-  claim result.brief == plan.brief and has_no_needless_cold(result)
+  claim result.brief == plan.brief
+  claim stays_warm(result.brief, result.forecast, 0) or needs_more_than_generator(result.brief)
 
   // A plan that's warm stays as it is, and so does one whose cold this can't cure.
   claim result == plan
     or (not stays_warm(plan.brief, plan.forecast, 0)
-      and stays_warm(result.brief, result.forecast, 0))
+      and stays_warm(result.brief, result.forecast, 0)
+      and has_no_boiler_hours(result.brief, result.orders))
 
   if is_warm(plan) { return plan }
 
   var warm = List<Plan>()
   for supply in lowest_supply..=highest_supply by 5 {
     invariant not warm.is_empty() or every tried: Supply {
-      tried >= supply or tried % 5 != 0 or is_cold_flat_out(plan.brief, tried)
+      tried >= supply or tried % 5 != 0 or is_cold_flat_out(plan.brief, tried, horizon)
     }
 
-    if warm_flat_out(plan.brief, supply) is some(found) { warm.push(found) }
+    orders = flat_out(plan.brief, supply, horizon)
+    if first_cold_hour(plan.brief, orders) is none { warm.push(Plan(plan.brief, orders)) }
   }
 
   warm.min_by(found => Rehearsal(found.brief, found.orders).score) else plan
 }
 
-fn warm_flat_out(brief: Brief, supply: Supply) -> Plan? {
-  claim match result {
-    some(plan) => plan.brief == brief and stays_warm(brief, plan.forecast, 0)
-    none => is_cold_flat_out(brief, supply)
+// The plans that keep everyone warm by running flat out with the boiler On from some hour onward.
+// There's at most one for each steady temperature.
+pub fn warm_with_boiler(brief: Brief) -> List<Plan> {
+  claim every plan in result { plan.brief == brief and stays_warm(brief, plan.forecast, 0) }
+  claim if result.is_empty() { needs_more_than_boiler(brief) }
+
+  var warm = List<Plan>()
+  for supply in lowest_supply..=highest_supply by 5 {
+    invariant not warm.is_empty() or every tried: Supply {
+      tried >= supply or tried % 5 != 0 or is_cold_however_lit(brief, tried)
+    }
+
+    if warm_when_lit(brief, supply) is some(found) { warm.push(found) }
   }
 
-  plan = Plan(brief, List.filled(horizon, Order { load: :full, supply }))
-  if is_warm(plan) { plan } else { none }
+  warm
+}
+
+fn warm_when_lit(brief: Brief, supply: Supply) -> Plan? {
+  claim match result {
+    some(plan) => plan.brief == brief and stays_warm(brief, plan.forecast, 0)
+    none => is_cold_however_lit(brief, supply)
+  }
+
+  for lit in 0..horizon {
+    invariant every sooner in 0..lit { is_cold_flat_out(brief, supply, sooner) }
+
+    orders = flat_out(brief, supply, lit)
+    cold = first_cold_hour(brief, orders) else return Plan(brief, orders)
+
+    // This cold comes before the boiler is lit, so lighting it later is no use.
+    if cold < lit { return none }
+  }
+
+  none
+}
+
+fn flat_out(brief: Brief, supply: Supply, lit: Int) -> List<Order> {
+  claim is_flat_out(brief, result, supply, lit)
+
+  List.filled_by(horizon, hour => brief.holds[hour].apply(Order {
+    load: :full,
+    supply,
+    boiler: if hour >= lit { :on } else { :off },
+  }))
+}
+
+// The first hour in which someone is too cold. This keeps no forecast, and stops as soon as it
+// knows, since a trip calls for it many times on every hour.
+fn first_cold_hour(brief: Brief, orders: [Order]) -> Int? {
+  require orders.size == horizon
+  claim match result {
+    none => every forecast: List<Campus> {
+      if brief.is_forecast(forecast, orders) { stays_warm(brief, forecast, 0) }
+    }
+    // No change to the later hours would help.
+    some(hour) => every other: List<Order> {
+      every forecast: List<Campus> {
+        if brief.is_forecast(forecast, other) and agree_through(hour, orders, other) {
+          not stays_warm(brief, forecast, 0)
+        }
+      }
+    }
+  }
+
+  var campus = copy brief.start
+  for moment in 0..brief.moment_count() {
+    hour = brief.hour_of(moment)
+    if campus.has_cold_building(brief.conditions[hour]) { return hour }
+    campus.advance(orders[hour], brief.conditions[hour])
+  }
+
+  none
+}
+
+spec fn agree_through(last: Int, orders: [Order], other: [Order]) -> Bool {
+  orders.size == other.size and every hour, order in orders { hour > last or other[hour] == order }
 }
 
 pub fn is_warm(plan: Plan) -> Bool {

@@ -34,3 +34,28 @@ test "stops that only running flat out makes safe leave nobody cold in the real 
   while not shift.is_over() { shift.advance() }
   expect shift.campus.cold_steps() == 0
 }
+
+test "the boiler is tried from every hour, at every steady temperature" {
+  set_time_limit(120s)
+  (hours_off, outside) = each((0, -25), (8, -5), (11, -5), (30, -5))
+  var brief = steady_brief(outside, 20, 5_000_000, time: 7)
+  for hour in 0..hours_off { brief.holds[hour] = Hold { load: :off } }
+  brief.holds[4].boiler = :off
+
+  var expected = List<Plan>()
+  for supply in 50..=95 by 5 {
+    plans = List.filled_by(horizon, lit => Plan(brief, lit_from(lit, supply)))
+    if plans.first_where(is_warm) is some(plan) { expected.push(plan) }
+  }
+
+  expect warm_with_boiler(brief) == expected
+  expect expected.is_empty() == (hours_off is 0 | 30)
+}
+
+fn lit_from(lit: Int, supply: Supply) -> List<Order> {
+  List.filled_by(horizon, hour => Order {
+    load: :full,
+    supply,
+    boiler: if hour < lit { :off } else { :on },
+  })
+}

@@ -1,7 +1,7 @@
 // Looks for the hours in which to burn oil. Money has no say in that: less cold comes first, and
 // then less oil, lit later. Orders are judged in the worst weather that the forecast allows.
 import ./brief { Brief, horizon }
-import ./plan { last_boiler_hour, with_holds, without_boiler }
+import ./plan { Plan, last_boiler_hour, with_holds, without_boiler }
 import ./plant { Order, Supply }
 import ./trial { Trial }
 
@@ -37,6 +37,26 @@ fn lit_sparingly(brief: Brief, water: [Order]) -> Trial {
   }
 
   trial
+}
+
+// `warm` are plans that keep everyone warm, with oil to spare. This gives up each boiler hour that
+// they can do without, both in the forecast's weather and in the worst, and picks the best.
+pub fn trim(brief: Brief, warm: [Plan]) -> List<Order> {
+  require not warm.is_empty()
+
+  worst = brief.in_worst_weather()
+  best_of(worst, warm.map(plan => trimmed(brief, worst, plan.orders))).orders
+}
+
+fn trimmed(brief: Brief, worst: Brief, orders: [Order]) -> Trial {
+  var expected = Trial(brief, orders), feared = Trial(worst, orders)
+  for hour in 0..horizon {
+    leaner = without_boiler_in(brief, expected, hour) else continue
+    feared = without_boiler_in(worst, feared, hour) else continue
+    expected = leaner
+  }
+
+  feared
 }
 
 fn without_boiler_in(brief: Brief, trial: Trial, hour: Int) -> Trial? {

@@ -155,9 +155,11 @@ pub spec fn stays_warm(brief: Brief, forecast: [Campus], from: Int) -> Bool {
   }
 }
 
-// The plan forecasts cold only if running flat out would too, at each of 50, 55 and so on to 95 °C.
+// The plan forecasts cold only if running flat out would too, at each of 50, 55 and so on to 95 °C,
+// both without the boiler and with it On from any one hour onward.
 pub spec fn has_no_needless_cold(plan: Plan) -> Bool {
-  stays_warm(plan.brief, plan.forecast, 0) or needs_more_than_generator(plan.brief)
+  stays_warm(plan.brief, plan.forecast, 0)
+    or (needs_more_than_generator(plan.brief) and needs_more_than_boiler(plan.brief))
 }
 
 // The plan chooses the boiler only if someone would be cold without it, both under the same orders
@@ -187,24 +189,33 @@ pub spec fn is_same_but_unlit(plan: Plan, orders: [Order]) -> Bool {
 }
 
 pub spec fn needs_more_than_generator(brief: Brief) -> Bool {
-  every supply: Supply { supply % 5 != 0 or is_cold_flat_out(brief, supply) }
+  every supply: Supply { supply % 5 != 0 or is_cold_flat_out(brief, supply, horizon) }
 }
 
-pub spec fn is_cold_flat_out(brief: Brief, supply: Supply) -> Bool {
+pub spec fn needs_more_than_boiler(brief: Brief) -> Bool {
+  every supply: Supply { supply % 5 != 0 or is_cold_however_lit(brief, supply) }
+}
+
+pub spec fn is_cold_however_lit(brief: Brief, supply: Supply) -> Bool {
+  every lit in 0..horizon { is_cold_flat_out(brief, supply, lit) }
+}
+
+pub spec fn is_cold_flat_out(brief: Brief, supply: Supply, lit: Int) -> Bool {
   every orders: List<Order> {
-    if is_flat_out(brief, orders, supply) and brief.forecast(orders) returns forecast {
+    if is_flat_out(brief, orders, supply, lit) and brief.forecast(orders) returns forecast {
       not stays_warm(brief, forecast, 0)
     }
   }
 }
 
-// Full load, an open tank and water at `supply`, except where the operator says otherwise.
-spec fn is_flat_out(brief: Brief, orders: [Order], supply: Supply) -> Bool {
+// Full load, an open tank, water at `supply` and the boiler On from the hour `lit`, except where
+// the operator says otherwise.
+pub spec fn is_flat_out(brief: Brief, orders: [Order], supply: Supply, lit: Int) -> Bool {
   orders.size == horizon and every hour, hold in brief.holds {
     orders[hour].load == (hold.load else :full)
       and orders[hour].supply == (hold.supply else supply)
       and orders[hour].tank == (hold.tank else :open)
-      and orders[hour].boiler == (hold.boiler else :off)
+      and orders[hour].boiler == (hold.boiler else if hour >= lit { :on } else { :off })
   }
 }
 

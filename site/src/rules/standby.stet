@@ -1,28 +1,48 @@
 // When the plan may call on the boiler. `lighting.stet` only proposes hours for it.
-import ./flat_out { is_warm }
+import ./flat_out { is_warm, warm_with_boiler }
 import ./lighting
 import ./plan {
-  Plan, has_no_needless_oil, has_no_boiler_hours, needs_more_than_generator, stays_warm,
-  without_boiler,
+  Plan, has_no_boiler_hours, has_no_needless_cold, has_no_needless_oil, needs_more_than_boiler,
+  needs_more_than_generator, stays_warm, without_boiler,
 }
 
 // `plan` is the best that was found without the boiler.
 pub fn call_on_boiler(take plan: Plan) -> Plan {
   proved require has_no_boiler_hours(plan.brief, plan.orders)
   proved require stays_warm(plan.brief, plan.forecast, 0) or needs_more_than_generator(plan.brief)
-  claim result.brief == plan.brief and has_no_needless_oil(result)
+  claim result.brief == plan.brief and has_no_needless_cold(result) and has_no_needless_oil(result)
 
   // The boiler is only ever chosen against cold, so a plan that's warm stays as it is.
   claim if stays_warm(plan.brief, plan.forecast, 0) { result == plan }
 
-  if is_warm(plan) or plan.brief.start.boiler.oil == 0 { return plan }
+  if is_warm(plan) { return plan }
 
-  lit = Plan(plan.brief, lighting.propose(plan.brief, plan.orders))
+  lit = with_boiler(plan)
   unlit = Plan(plan.brief, without_boiler(plan.brief, lit.orders))
   if is_warm(unlit) { return unlit }
 
   // Some cold is over before the boiler could do anything about it.
   if is_warm(lit) or cold_so_far(lit) < cold_so_far(unlit) { lit } else { plan }
+}
+
+fn with_boiler(plan: Plan) -> Plan {
+  claim result.brief == plan.brief
+  claim stays_warm(plan.brief, result.forecast, 0) or needs_more_than_boiler(plan.brief)
+
+  brief = plan.brief
+  proposed = if brief.start.boiler.oil > 0 {
+    Plan(brief, lighting.propose(brief, plan.orders))
+  } else {
+    plan
+  }
+
+  if is_warm(proposed) { return proposed }
+
+  // Orders that put off the worst weather's cold can bring cold that the forecast's needn't have.
+  warm = warm_with_boiler(brief)
+  if warm.is_empty() { return proposed }
+  trimmed = Plan(brief, lighting.trim(brief, warm))
+  if is_warm(trimmed) { trimmed } else { warm[0] }
 }
 
 fn cold_so_far(plan: Plan) -> List<Int> { plan.forecast.map(campus => campus.cold_steps()) }

@@ -5,6 +5,7 @@ import ./pipe { slug_at }
 import ./plan { first_chill }
 import ./plant { Order }
 import ./samples { boiler_hours, left_alone_until, off_in, shutdowns, steady_brief }
+import ./scenario { Scenario }
 import ./shift { Shift }
 import ./units { degree, megawatt_hour }
 
@@ -98,4 +99,14 @@ test "no oil is burned against cold that's over before its heat could arrive" {
   brief.start = Campus(0, slug_at(90 * degree), 18_900, 0)
   plan = call_on_boiler(Plan(brief, off_in([])))
   expect not is_warm(plan) and boiler_hours(plan.orders).is_empty()
+}
+
+test "a stop that takes nearly all the oil is forecast warm, with no boiler hour left idle" {
+  set_time_limit(120s)
+  (scenario, now, hours) = each((Scenario.winter, 15, 12), (Scenario.thaw, 6, 24))
+  var shift = left_alone_until(now, scenario)
+  shift.obey(:set(Span { from: now, until: now + hours }, :load(:off)))
+  plan = shift.plan
+  expect is_warm(plan)
+  for hour in boiler_hours(plan.orders) { expect plan.forecast[hour * 12].boiler.oil > 0 }
 }

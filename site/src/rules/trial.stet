@@ -23,7 +23,7 @@ pub fn Trial.new(brief: Brief, take orders: List<Order>) -> Trial {
 // on are played again.
 pub fn Trial.with_order(self, brief: Brief, hour: Int, order: Order) -> Trial? {
   var trial = Trial {
-    orders: @orders,
+    orders: copy @orders,
     stages: @stages[..hour + 1],
     cold: @cold[..@stages[hour].time - brief.start.time],
   }
