@@ -7,7 +7,7 @@ import ./flat_out { avoid_cold }
 import ./laws
 import ./outlook { Outlook, Surprise }
 import ./pipe { slug_at }
-import ./plan { Plan, has_no_needless_cold, has_no_needless_oil, without_boiler }
+import ./plan { Plan, has_no_needless_cold, has_no_needless_oil, last_boiler_hour, without_boiler }
 import ./plant { Order }
 import ./postpone { put_off_cold }
 import ./routine { follow_routine }
@@ -116,10 +116,17 @@ pub fn Shift.advance(edit self) {
 
   campus = @campus.after(@order(), @outlook.actual(@campus.hour()))
   if campus.hour() != @campus.hour() {
-    @plan = make_plan(campus, @outlook, @desk, an_hour_later(@plan), passes_on_the_hour)
+    @plan = make_plan(campus, @outlook, @desk, an_hour_later(@plan), @hourly_passes())
   }
 
   @past.push(replace(edit @campus, campus))
+}
+
+// In a trip that calls for the boiler, the search has little to choose. It gives up a pass, so that
+// finding the boiler's hours doesn't stall the animation.
+fn Shift.hourly_passes(self) -> Int {
+  is_on_standby = @desk.is_tripped and last_boiler_hour(@plan.brief, @plan.orders) is not none
+  if is_on_standby { passes_on_the_hour - 1 } else { passes_on_the_hour }
 }
 
 // A command takes effect at once, even in the middle of an hour. It changes nothing on the campus
