@@ -12,6 +12,7 @@
   --well: #0d131e;
   --hairline: #263044;
   --heat: #ffb347;
+  --oil: #ff8a4c;
   --power: #7fdc9b;
   --frost: #7ee3ff;
   --hand: #d3b3ff;

@@ -18,7 +18,7 @@ pub type Oil = Int where 0 <= it <= oil_capacity
 // `steps_on` is how long it has been On without a break, and `heat` is what its last step gave.
 pub data Boiler { oil: Oil = oil_capacity, steps_on: Size = 0, heat: Oil = 0 }
 
-pub fn Boiler.is_warm(self) -> Bool { @steps_on >= warm_up_steps }
+fn Boiler.is_warm(self) -> Bool { @steps_on >= warm_up_steps }
 
 // The boiler one step later.
 pub fn Boiler.after(self, burner: Burner) -> Boiler {
@@ -26,4 +26,20 @@ pub fn Boiler.after(self, burner: Burner) -> Boiler {
 
   heat = if @is_warm() { min(boiler_heat, @oil) } else { 0 }
   Boiler { oil: @oil - heat, steps_on: @steps_on + 1, heat }
+}
+
+pub table Firing | label: Str {
+  off | "Off"
+  warming_up | "Warming up"
+  burning | "Burning"
+  out_of_oil | "Out of oil"
+}
+
+// What the boiler is doing, if that's its order.
+pub fn Boiler.firing(self, burner: Burner) -> Firing {
+  claim (result == :burning) == (@after(burner).heat > 0)
+
+  if @oil == 0 { return :out_of_oil }
+  if burner == :off { return :off }
+  if @is_warm() { :burning } else { :warming_up }
 }

@@ -10,6 +10,9 @@ dl > div::before { content: ""; width: 100%; background: var(--well) }
 i { background: var(--bar) }
 i.negative { background: repeating-linear-gradient(90deg, var(--bar) 0 3px, transparent 3px 5px) }
 dl > .produced { --bar: var(--power) }
+dl > .oil { --bar: var(--oil) }
+dl > .part { margin-left: 1.1em; font-size: 12.5px }
+.part :is(dt, dd) { color: var(--dim) }
 dl > .delivered { --bar: var(--heat) }
 dl > .stored { --bar: #cf6fd0 }
 p { color: var(--dim); font-size: 12px }

@@ -5,9 +5,9 @@ import ../rules/desk { Span }
 
 with test_tabs
 
-// The balance's lines, in tenths of a megawatt-hour.
+// The balance's main lines, in tenths of a megawatt-hour.
 fn balance(tab: BrowserTab) -> List<Int> {
-  tab.texts(css(".balance dd")).map(
+  tab.texts(css(".balance dl > :not(.part) dd")).map(
     text => text.replace("−", "-").replace(".", "").replace(" MWh", "").to_int()
       else panic("not a number")
   )

@@ -40,11 +40,13 @@ header { display: flex; flex-wrap: wrap; justify-content: space-between; gap: 4p
 .prices .pays i { background: var(--power) }
 .prices .negative { color: var(--alarm) }
 
-.loads, .tank { margin-bottom: 4px; background: var(--well) }
+.loads, .burners, .tank { margin-bottom: 4px; background: var(--well) }
 .loads { height: 28px; font-size: 10.5px }
 .loads span { padding-top: 10px }
 .loads .area { fill: #2c7a55 }
-.loads .off { color: var(--dim) }
+.loads .off, .burners .off { color: var(--dim) }
+.burners { font-size: 10.5px }
+.burners .area { fill: #a8481a }
 .tank { height: 34px }
 .tank .area { fill: #ffb34744; stroke: var(--heat); vector-effect: non-scaling-stroke }
 

@@ -1,5 +1,6 @@
 // The plan, hour by hour: what it was given, what it orders, and where that heat goes.
 import ../console
+import ../rules/boiler { Burner, boiler_heat }
 import ../rules/brief { Hold }
 import ../rules/building { Site }
 import ../rules/campus { Campus, Conditions }
@@ -10,8 +11,9 @@ import ./color
 import ./plots { hour_count, map_depth, step_count }
 import ./words
 
-// One column. `load` and `sent` are those of the hour's last step.
-data Column { key hour: Size, conditions: Conditions, hold: Hold, load: Load, sent: Int }
+// One column. `load`, `burner` and `sent` are those of the hour's last step, and `has_oil` is about
+// its start.
+data Column { key hour: Size, conditions: Conditions, hold: Hold, load: Load, burner: Burner, has_oil: Bool, sent: Int }
 
 live columns = List.filled_by(hour_count, at => column_for(plots.first_hour(console.shift) + at))
 
@@ -22,6 +24,8 @@ fn column_for(hour: Size) -> Column {
     conditions: console.shift.conditions_at(hour),
     hold: console.shift.desk.override_at(hour),
     load: campus.load,
+    burner: if campus.boiler.steps_on > 0 { :on } else { :off },
+    has_oil: console.shift.campus_at(hour * steps_an_hour).boiler.oil > 0,
     sent: temperature_of(campus.water[0]),
   }
 }
@@ -46,6 +50,7 @@ pub view Timeline() {
         <Weather/>
         <Prices/>
         <Generator/>
+        <Boiler/>
         <TankLevel/>
         <Supply/>
         <HeatMap/>
@@ -122,6 +127,17 @@ view Generator() {
         class.held={column.hold.load is not none}
       >
         {column.load.label}
+      </span>
+    }
+  </Lane>
+}
+
+view Boiler() {
+  <Lane title="Boiler" class="burners">
+    <Area path={plots.area(console.shift, campus => 100 * campus.boiler.heat / boiler_heat)}/>
+    for column in @columns {
+      <span class.off={column.burner == :off or not column.has_oil} class.held={column.hold.boiler is not none}>
+        if column.has_oil { {column.burner.label} } else { "Out" }
       </span>
     }
   </Lane>

@@ -12,6 +12,15 @@
 .figure { fill: var(--ink); font-size: 17px; font-weight: 700; text-anchor: middle }
 .tripped .load { fill: var(--alarm) }
 
+.firebox, .gauge { fill: var(--well) }
+.level { fill: var(--oil) }
+.flame { fill: #3a4356; transform-box: fill-box; transform-origin: bottom }
+.oil { fill: var(--ink) }
+[data-firing=warming_up] .flame { fill: #6fb1ff; scale: 0.6 }
+[data-firing=burning] .flame { fill: var(--oil); animation: flicker 0.5s ease-in-out infinite alternate }
+[data-firing=burning] .hall { stroke: var(--oil) }
+[data-firing=out_of_oil] .firing { fill: var(--alarm) }
+
 .puff { fill: #e8edf6; opacity: 0.3; animation: rise 3s linear infinite }
 .puff:nth-child(2) { animation-delay: -1s }
 .puff:nth-child(3) { animation-delay: -2s }
@@ -19,6 +28,10 @@
 
 @keyframes turn {
   to { transform: rotate(360deg) }
+}
+
+@keyframes flicker {
+  to { scale: 0.92 0.85 }
 }
 
 @keyframes blink {

@@ -1,10 +1,13 @@
-// The plant: its tank, its generator, and the fans that blow away heat that has nowhere to go.
+// The plant: its tank, its generator, its boiler, and the fans that blow away heat that has nowhere
+// to go.
 import ../console
+import ../rules/boiler { Firing, Oil, oil_capacity }
 import ../rules/plant { tank_capacity }
 import ./layout { ground, plant_x, supply_y }
 import ./words
 
 const tank_height = 112.0
+const gauge_width = 148.0
 
 pub view Works() {
   live campus = console.shift.campus
@@ -42,6 +45,31 @@ pub view Works() {
     <text class="figure load" x="220" y="-20">
       if @is_tripped { "Tripped" } else { {@load.label} }
     </text>
+  </g>
+  <Boiler firing={@campus.boiler.firing(console.shift.order().boiler)} oil={@campus.boiler.oil}/>
+}
+
+// The boiler is in a cellar under the plant, with a gauge for its oil.
+view Boiler(firing: Firing, oil: Oil) {
+  <g class="cellar" data-firing={firing.name} transform="translate(0 {ground})">
+    <path class="duct" d="M 140 82 V 32"/>
+    <rect class="hall" x="8" y="82" width="162" height="68" rx="4"/>
+    <rect class="firebox" x="15" y="89" width="34" height="42" rx="6"/>
+    <path
+      class="flame"
+      d="M 32 94 C 35 104 43 108 43 117 A 11 11 0 0 1 21 117 C 21 111 25 109 26 104 L 29 108 Q 32 102 32 94 Z"
+    />
+    <text class="caption" x="109" y="97">"Boiler"</text>
+    <text class="figure firing" x="109" y="115">{firing.label}</text>
+    <text class="caption oil" x="109" y="132">"{words.megawatt_hours(oil)} MWh of oil"</text>
+    <rect class="gauge" x="15" y="138" width={gauge_width} height="6"/>
+    <rect
+      class="level"
+      x="15"
+      y="138"
+      width={gauge_width * F64(oil) / F64(oil_capacity)}
+      height="6"
+    />
   </g>
 }
 
