@@ -5,6 +5,7 @@ import ./plan {
   Plan, has_no_boiler_hours, has_no_needless_cold, has_no_needless_oil, needs_more_than_boiler,
   needs_more_than_generator, stays_warm, without_boiler,
 }
+import ./trial { Trial }
 
 // `plan` is the best that was found without the boiler.
 pub fn call_on_boiler(take plan: Plan) -> Plan {
@@ -22,7 +23,7 @@ pub fn call_on_boiler(take plan: Plan) -> Plan {
   if is_warm(unlit) { return unlit }
 
   // Some cold is over before the boiler could do anything about it.
-  if is_warm(lit) or cold_so_far(lit) < cold_so_far(unlit) { lit } else { plan }
+  if is_warm(lit) or is_less_cold(lit, unlit) { lit } else { plan }
 }
 
 fn with_boiler(plan: Plan) -> Plan {
@@ -45,4 +46,6 @@ fn with_boiler(plan: Plan) -> Plan {
   if is_warm(trimmed) { trimmed } else { warm[0] }
 }
 
-fn cold_so_far(plan: Plan) -> List<Int> { plan.forecast.map(campus => campus.cold_steps()) }
+fn is_less_cold(plan: Plan, other: Plan) -> Bool {
+  Trial(plan.brief, plan.orders).cold < Trial(other.brief, other.orders).cold
+}

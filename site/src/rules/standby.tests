@@ -83,15 +83,37 @@ test "every hour of oil is needed if the weather misses its forecast, and the re
   }
 }
 
+fn cold_time(plan: Plan) -> Int { plan.forecast[plan.forecast.size - 1].cold_steps() }
+
 test "cold that has already come is shortened, by lighting at once" {
   frozen = stopped_for(30, -5).forecast[8 * 12]
   brief = Brief { ..steady_brief(-5, 20, 0), start: frozen }
   unlit = Plan(brief, List.filled(horizon, Order { load: :full, supply: 95 }))
   plan = call_on_boiler(unlit)
   expect first_cold(plan) == frozen.time and plan.orders[0].boiler == :on
-  expect cold_so_far(plan).last() is some(lit)
-    and cold_so_far(unlit).last() is some(was)
-    and lit < was
+  expect cold_time(plan) < cold_time(unlit)
+}
+
+test "in a trip, oil isn't kept back from rooms that are too cold for it to cure" {
+  set_time_limit(120s)
+  (scenario, now, wait) = each((Scenario.cold_snap, 15, 6), (Scenario.winter, 6, 12))
+  var shift = left_alone_until(now, scenario)
+  shift.obey(:set(Span { from: now, until: now + wait }, :boiler(:off)))
+  shift.obey(:trip)
+  finish(edit shift, until: now + wait)
+  expect first_cold(shift.plan) == shift.campus.time and shift.order().boiler == :on
+
+  // That's what shortens the cold, once the generator is reset.
+  var unlit = copy shift
+  unlit.obey(:set(Span { from: now + wait, until: now + wait + 3 }, :boiler(:off)))
+  expect cold_if_reset_in(3, shift) < cold_if_reset_in(3, unlit)
+}
+
+fn cold_if_reset_in(hours: Int, take shift: Shift) -> Int {
+  finish(edit shift, until: shift.campus.hour() + hours)
+  shift.obey(:reset)
+  finish(edit shift)
+  shift.campus.cold_steps()
 }
 
 test "no oil is burned against cold that's over before its heat could arrive" {

@@ -1,11 +1,12 @@
 // Plays a list of orders through some weather, to see when people would be cold.
 import ./brief { Brief, horizon }
-import ./campus { Campus }
+import ./building { Site, cold_limit }
+import ./campus { Campus, Conditions }
 import ./plant { Order }
-import ./units { steps_an_hour }
+import ./units { degree, steps_an_hour }
 
-// `stages` has the campus at the start of each hour, and at the end. `cold` has the running total
-// of cold time after each step. Lists compare by their first difference, so of two trials, the one
+// `stages` has the campus at the start of each hour, and at the end. `cold` has how cold people
+// are at each moment. Lists compare by their first difference, so of two trials, the one
 // with the lesser `cold` is the one whose cold comes later, or else is less.
 pub type Trial {
   pub readonly orders: List<Order>,
@@ -41,12 +42,25 @@ fn Trial.play_an_hour(edit self, brief: Brief) {
   hour = @stages.size - 1
   var campus = copy @stages[hour]
   for _ in campus.time % steps_an_hour..steps_an_hour {
+    @cold.push(degrees_short(campus, brief.conditions[hour]))
     campus.advance(@orders[hour], brief.conditions[hour])
-    @cold.push(campus.cold_steps())
   }
 
   @stages.push(campus)
 }
 
+// How far the occupied buildings are below the limit, each rounded up to a whole degree. Depth
+// counts even in cold that outlasts the forecast, since warmer rooms recover sooner after a reset.
+fn degrees_short(campus: Campus, conditions: Conditions) -> Int {
+  var short = 0
+  for site in Site.all {
+    if campus.is_too_cold(site, conditions) {
+      short += (cold_limit - campus.temperature(site)).ceil_div(degree)
+    }
+  }
+
+  short
+}
+
 // The first moment at which someone is too cold.
-pub fn Trial.first_cold(self) -> Int? { @cold.find_where(total => total > @stages[0].cold_steps()) }
+pub fn Trial.first_cold(self) -> Int? { @cold.find_where(degrees => degrees > 0) }
