@@ -1,5 +1,5 @@
 /* The height is held steady, so that the controls below don't move as the sentences change. */
-.advice { display: flex; flex-direction: column; gap: 6px; min-height: 20.5em }
+.advice { display: flex; flex-direction: column; gap: 6px; min-height: 28em }
 .headline { font-size: 1.35rem; font-weight: 700; line-height: 1.2 }
 .why { color: var(--dim) }
 .why.refused { color: var(--frost) }
@@ -15,3 +15,8 @@
 }
 
 .advice .forecast.cold { background: var(--frost); color: #04222e; font-weight: 600 }
+
+/* On a narrower screen, the controls aren't below. */
+@media (max-width: 1240px) {
+  .advice { min-height: 22em }
+}

@@ -2,10 +2,15 @@
 import icons { Icon }
 import ../console
 import ../rules/alert { Alert, alert_for }
+import ../rules/boiler_advice {
+  BoilerReason, Lighting, boiler_reason, lighting_in, next_lit, oil_runs_out,
+}
 import ../rules/building { Site }
 import ../rules/pipe { temperature_of }
+import ../rules/plan { Chill }
 import ../rules/plant { Load, Order, break_even_price, hourly_margin }
 import ../rules/reasons { Reason, Refusal, reason_for }
+import ../rules/shift { Shift }
 import ../rules/units { Heat, Temperature, degree, steps_an_hour }
 import ./words
 
@@ -15,12 +20,23 @@ pub view Advice() {
   live start = console.shift.campus_at(max(@hour * steps_an_hour, console.now))
   live end = console.shift.campus_at((@hour + 1) * steps_an_hour)
   live reason = reason_for(console.shift, @hour, console.refusals)
+  live why_lit = boiler_reason(console.shift, @hour)
+
+  // Whether the forecast counts on the boiler from this hour on.
+  live has_boiler = @start.boiler.oil > 0
+    and console.shift.plan.orders[@hour - console.hour..].any(later => later.boiler == :on)
 
   <section class="panel advice" aria-label="Orders">
     <h2>"Orders for {words.period(@start.time, @end.time)}"</h2>
     <p class="headline">{headline(@order.load, @reason)}</p>
     <p class="why" class.refused={@reason is :refused(_)}>
-      {explanation(@reason, @order.load, console.shift.conditions_at(@hour).price, console.now)}
+      {explanation(
+        @reason,
+        @order.load,
+        console.shift.conditions_at(@hour).price,
+        console.now,
+        has_boiler: @has_boiler,
+      )}
     </p>
     <p class="detail water">
       <Icon name={icons.thermometer}/>
@@ -30,6 +46,15 @@ pub view Advice() {
       <Icon name={icons.cylinder}/>
       <span>{tank_order(@start.tank, @end.tank)}</span>
     </p>
+    if @why_lit is some(why_lit) {
+      <p class="detail lit">
+        <Icon name={icons.flame}/>
+        <span>
+          {boiler_order(why_lit, console.now) + first_heat(lighting_in(console.shift, @hour))}
+        </span>
+      </p>
+    }
+    <BoilerOutlook/>
     <Warning/>
   </section>
 }
@@ -41,13 +66,15 @@ table headline(load: Load, reason: Reason) -> Str {
   :full | _        => "Run flat out"
 }
 
-fn explanation(reason: Reason, load: Load, price: Int, now: Int) -> Text {
+fn explanation(reason: Reason, load: Load, price: Int, now: Int, has_boiler: Bool = false) -> Text {
   margin = hourly_margin(load, price)
+  cover = if has_boiler { "Stored heat and your boiler hours cover" } else { "Stored heat covers" }
   match reason {
+    :tripped if has_boiler => "The campus lives on stored heat and the boiler until you reset it."
     :tripped => "The campus lives on stored heat until you reset it."
     :overridden => "That's your override, and the plan works round it."
-    :stored_heat_lasts => "Power fetches {words.dollars(price * 1000)}, and needs ${break_even_price} to pay for its gas. Stored heat covers the stop."
-    :not_worth_running => "Power fetches ${price}, which pays for its gas, but the plan found no gain in running. Stored heat covers the stop."
+    :stored_heat_lasts => "Power fetches {words.dollars(price * 1000)}, and needs ${break_even_price} to pay for its gas. {cover} the stop."
+    :not_worth_running => "Power fetches ${price}, which pays for its gas, but the plan found no gain in running. {cover} the stop."
     :power_pays =>
       "Power fetches ${price}, which earns {words.dollars(margin)} an hour. The heat comes free."
     :cold_anyway(chill) => "{chill.site.title} is forecast to be too cold at {words.day_and_clock(chill.time)}, so the plan won't stop before then."
@@ -87,6 +114,56 @@ fn tank_order(before: Heat, after: Heat) -> Text {
   // A change that's smaller than this is mostly the tank's own leak.
   if (after - before).abs() < 100_000 { return "The tank stays at {level}." }
   if after > before { "Charge the tank to {level}." } else { "Draw the tank down to {level}." }
+}
+
+fn boiler_order(reason: BoilerReason, now: Int) -> Text {
+  match reason {
+    :overridden => "Boiler On, by your override."
+    :prevents(chill) => "Boiler On. {without_boiler(chill, now)}"
+    :too_late_for(chill) =>
+      "Boiler On. {without_boiler(chill, now)} They can only ease the cold from then on."
+  }
+}
+
+fn without_boiler(chill: Chill, now: Int) -> Text {
+  verb = if chill.time < now { "would have been" } else { "would be" }
+  "Without the plan's boiler hours, {chill.site.title} {verb} too cold at {words.day_and_clock(chill.time)}."
+}
+
+fn first_heat(lighting: Lighting) -> Text {
+  match lighting {
+    :no_oil => " It has no oil to burn."
+    :already_burning => ""
+    :cut_short => " It goes Off before it has warmed up, so it gives no heat."
+    :arrives(time) => " Its first heat reaches North Dorm at {words.clock(time)}."
+  }
+}
+
+// This is about the whole forecast, whichever hour is chosen.
+view BoilerOutlook() {
+  <p class="detail standby">
+    <Icon name={icons.fuel}/>
+    <span>{boiler_outlook(console.shift)}</span>
+  </p>
+}
+
+fn boiler_outlook(shift: Shift) -> Text {
+  boiler = shift.campus.boiler
+  if boiler.oil == 0 { return "The boiler is out of oil." }
+
+  is_lit = boiler.steps_on > 0 and shift.order().boiler == :on
+  lighting = match next_lit(shift) {
+    some(time) if time == shift.campus.time =>
+      "The boiler lights now, at {words.day_and_clock(time)}."
+    some(time) if is_lit =>
+      "The boiler is lit, and will be lit again at {words.day_and_clock(time)}."
+    some(time) => "The boiler will next be lit at {words.day_and_clock(time)}."
+    none if is_lit => "The boiler is lit."
+    none => "The forecast has no boiler hours."
+  }
+
+  empty_at = oil_runs_out(shift.plan) else return lighting
+  "{lighting} The oil runs out at {words.day_and_clock(empty_at)}."
 }
 
 view Warning() {

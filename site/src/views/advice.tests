@@ -1,9 +1,7 @@
 import test_tabs { css, open_tab }
 import ../reading { hold_boiler_off, run_until, skip_hours, text_of }
 import ../rules/desk { Span }
-import ../rules/plan { Chill }
 import ../rules/reasons { Refusal, refusals }
-import ../rules/shift { Shift }
 
 test "the orders for a peak hour say what it earns, and when its water arrives" with test_tabs {
   tab = open_tab("/")
@@ -93,6 +91,72 @@ test "a trip brings a warning of cold, which then comes true" with test_tabs {
   skip_hours(tab, 17)
   expect text_of(tab, ".forecast") == "Too cold now: Elm House, North Dorm."
 }
+
+test "the orders say that a boiler hour is the operator's, and when its heat arrives"
+    with test_tabs {
+  set_time_limit(120s)
+  tab = open_tab("/")
+  expect text_of(tab, ".standby") == "The forecast has no boiler hours."
+    and tab.count(css(".advice .lit")) == 0
+  for choice in ["Generator: Off", "Water: 95", "Tank: Shut", "Boiler: On"] { tab.click(choice) }
+  lighting = "Boiler On, by your override. Its first heat reaches North Dorm at 08:35."
+  expect text_of(tab, ".advice .lit") == lighting
+  expect text_of(tab, ".standby") == "The boiler lights now, at Mon 06:00."
+  run_until(tab, "Mon 06:45")
+  expect text_of(tab, ".advice .lit") == lighting
+    and text_of(tab, ".standby") == "The boiler is lit."
+
+  tab.click("Choose Mon 07:00")
+  expect text_of(tab, ".advice .lit") == "Boiler On, by your override."
+  tab.click("Choose Mon 12:00")
+  tab.click("Boiler: On")
+  expect text_of(tab, ".standby") == "The boiler is lit, and will be lit again at Mon 12:00."
+}
+
+test "the console says when the oil runs out, whichever hour is chosen" with test_tabs {
+  set_time_limit(120s)
+  tab = open_tab("/")
+  tab.type("Scenario", "Windy thaw")
+  tab.click("Trip the generator")
+  tab.type("For", "12 hours")
+  tab.click("Boiler: On")
+  expect text_of(tab, ".why")
+    == "The campus lives on stored heat and the boiler until you reset it."
+  for from in ["Now", "Tue 03:00", "Mon 16:00"] {
+    tab.type("From", from)
+    expect text_of(tab, ".standby")
+      == "The boiler lights now, at Mon 06:00. The oil runs out at Mon 14:30."
+  }
+
+  expect text_of(tab, ".advice .lit") == "Boiler On, by your override. It has no oil to burn."
+  expect text_of(tab, ".why") == "The campus lives on stored heat until you reset it."
+  skip_hours(tab, 9)
+  expect text_of(tab, ".standby") == "The boiler is out of oil."
+}
+
+test "after a trip, the orders say when the plan lights the boiler, and against what"
+    with test_tabs {
+  set_time_limit(120s)
+  tab = open_tab("/")
+  tab.click("Trip the generator")
+  var shift = Shift(:winter)
+  shift.obey(:trip)
+  hour =
+    6 + (shift.plan.orders.find_where(order => order.boiler == :on) else panic("it's never lit"))
+  some(:prevents(chill)) = boiler_reason(shift, hour) else panic("it prevents nothing")
+
+  expect text_of(tab, ".standby")
+    .starts_with("The boiler will next be lit at Mon {hour.zero_pad(2)}:00. The oil runs out at")
+  tab.click("Choose Mon {hour.zero_pad(2)}:00")
+  expect text_of(tab, ".advice .lit")
+    == "Boiler On. Without the plan's boiler hours, {chill.site.title} would be too cold at {words.day_and_clock(chill.time)}. Its first heat reaches North Dorm at {hour + 2}:35."
+}
+
+expect boiler_order(:too_late_for(Chill { site: :elm, time: 100 }), 101)
+  == "Boiler On. Without the plan's boiler hours, Elm House would have been too cold at Mon 08:20. They can only ease the cold from then on."
+
+expect explanation(:stored_heat_lasts, :off, 20, 72, has_boiler: true)
+  .ends_with("Stored heat and your boiler hours cover the stop.")
 
 test "a refusal gives its hours, its saving and its victim" {
   chill = Chill { site: :elm, time: 24 * 12 + 29 }

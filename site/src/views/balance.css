@@ -11,7 +11,7 @@ i { background: var(--bar) }
 i.negative { background: repeating-linear-gradient(90deg, var(--bar) 0 3px, transparent 3px 5px) }
 dl > .produced { --bar: var(--power) }
 dl > .oil { --bar: var(--oil) }
-dl > .part { margin-left: 1.1em; font-size: 12.5px }
+dl > .part { padding-left: 1.1em; font-size: 12.5px }
 .part :is(dt, dd) { color: var(--dim) }
 dl > .delivered { --bar: var(--heat) }
 dl > .stored { --bar: #cf6fd0 }
