@@ -21,7 +21,7 @@ test "the help stops the clock, and keys do nothing behind it" {
   tab = open_tab("/")
   tab.click("Run")
   tab.press("?")
-  expect tab.is_visible("Trip or reset the generator")
+  expect tab.is_visible("Trip or reset the generator") and tab.is_visible("The standby boiler")
   tab.press("x")
   wait(2s)
   tab.press("escape")

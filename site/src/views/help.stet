@@ -15,6 +15,10 @@ pub view Help() {
       " looks 30 hours ahead, and is redrawn every hour. It runs the generator when power is dear, stores the heat in the tank and in the water itself, and coasts when power is cheap. It never recommends a stop if its forecast has an occupied building below 19 °C afterward."
     </p>
     <p>
+      <b>"The standby boiler"</b>
+      " makes 6 MW and no power, once it has been On for 30 minutes without a break. It has oil for 48 MWh, at $150 each, which has to last the next day too. A trip doesn't stop it. The plan lights it only against cold, as late as it can, and chooses no stop until its boiler hours are over."
+    </p>
+    <p>
       <b>"The heat map"</b>
       " at the foot of the plan shows the water's temperature along the main. Each change slants to the right, because it reaches each building later than the last."
     </p>
@@ -22,7 +26,9 @@ pub view Help() {
     <ul>
       <li>"Set the water to 95 °C, and watch North Dorm wait for it."</li>
       <li>"Click an hour that has a snowflake, to see which stop the plan turned down."</li>
-      <li>"Trip the generator, and reset it as late as you dare. The cure takes two hours too."</li>
+      <li>
+        "Trip the generator, and reset it before the boiler has to light. The cure takes two hours too."
+      </li>
       <li>"Finish a shift for less than the plan, with nobody cold. The next day counts too."</li>
     </ul>
     <h3>"Keys"</h3>
