@@ -29,10 +29,10 @@ pub fn Boiler.after(self, burner: Burner) -> Boiler {
 }
 
 pub table Firing | label: Str {
-  off | "Off"
-  warming_up | "Warming up"
-  burning | "Burning"
-  out_of_oil | "Out of oil"
+  off            | "Off"
+  warming_up     | "Warming up"
+  burning        | "Burning"
+  out_of_oil     | "Out of oil"
 }
 
 // What the boiler is doing, if that's its order.

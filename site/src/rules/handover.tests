@@ -1,5 +1,6 @@
 // An operator can end a shift in ways whose cost or cold only comes after it. This plays such
 // endings, has a relief operator take over by hand, and judges the shift by Thursday morning.
+import ./alert { alert_for }
 import ./campus { Campus }
 import ./contest { Contest }
 import ./desk { Setting, Span }
@@ -18,7 +19,8 @@ fn from_hour(from: Size, hours: Size, setting: Setting) -> Command {
 // Each is given at Wed 02:00. There's one for every control, and some outlast the shift.
 const endings: List<Command> = [
   from_hour(50, 4, :load(:off)), from_hour(53, 12, :load(:off)), from_hour(50, 12, :load(:full)),
-  from_hour(50, 12, :supply(50)), from_hour(50, 12, :tank(:shut)), :trip,
+  from_hour(50, 12, :supply(50)), from_hour(50, 12, :tank(:shut)), from_hour(53, 12, :boiler(:on)),
+  :trip,
 ]
 
 fn relieved(take shift: Shift) -> Campus {
@@ -99,14 +101,16 @@ test "a full tank at the end makes the next day cheaper, which wins back some of
 
 test "left alone, nobody is cold in three days, and each run's figures are the owner's" {
   set_time_limit(120s)
-  (scenario, plan_cost, routine_figures) = each(
-    (Scenario.winter, 3619, [12_859, 6749, -71, 19_822]),
-    (Scenario.cold_snap, 3374, [9975, 6192, -83, 16_417]),
-    (Scenario.thaw, 1859, [18_623, 9350, 119, 27_617]),
+  (scenario, plan_cost, final_cost, routine_figures) = each(
+    (Scenario.winter, 3619, 8495, [12_859, 6749, -71, 19_822]),
+    (Scenario.cold_snap, 3374, 9002, [9975, 6192, -83, 16_417]),
+    (Scenario.thaw, 1859, 6608, [18_623, 9350, 119, 27_617]),
   )
   Results { own, plan_alone, routine } = finished(Contest(scenario), [])
   expect own is none and dollars(plan_alone.handed_over.bill.net()) == plan_cost
   expect plan_alone.a_day_later.cold_steps() == 0 and routine.a_day_later.cold_steps() == 0
+  expect dollars(plan_alone.final_cost()) == final_cost
+  expect [plan_alone, routine].all(run => run.a_day_later.ledger.from_boiler == 0)
   expect routine_figures == [
     dollars(routine.handed_over.bill.net()),
     dollars(routine.next_day_cost()),
@@ -140,4 +144,35 @@ test "handing over ends a trip, and an override that hasn't begun" {
   shift.obey(:trip)
   shift.hand_over()
   expect shift.order().load != :off and shift.plan.orders.all(order => order.tank == :open)
+}
+
+test "oil that was burned in the shift is gone in the next day" {
+  set_time_limit(120s)
+  own = own_run(finished(Contest(:thaw), [:trip, from_hour(6, 12, :boiler(:on))]))
+  expect dollars(own.handed_over.bill.net()) == 7200
+  expect own.a_day_later.ledger.from_boiler == 48_000_000 and own.a_day_later.bill.oil == 7_200_000
+}
+
+test "a warm boiler burns on into the next day without warming up again" {
+  set_time_limit(120s)
+  var shift = left_alone_until(50, :cold_snap).shift
+  for command in [from_hour(50, 3, :boiler(:off)), from_hour(53, 1, :boiler(:on)), :trip] {
+    shift.obey(command)
+  }
+
+  while not shift.is_over() { shift.advance() }
+  shift.hand_over()
+  shift.advance()
+  expect shift.campus.boiler.heat == 500_000 and shift.campus.ledger.from_boiler == 3_500_000
+}
+
+test "the plan meets a cold front in the cold snap with oil, and never stopping doesn't" {
+  set_time_limit(120s)
+  var contest = left_alone_until(31, :cold_snap)
+  contest.obey(:announce(:cold_front))
+  expect alert_for(contest.shift) == :all_warm
+  Results { plan_alone, routine, .. } = finished(contest, [])
+  expect plan_alone.handed_over.cold_steps() < 24 and plan_alone.handed_over.ledger.from_boiler > 0
+  expect routine.handed_over.cold_steps() == 13 * 12 + 11
+    and routine.a_day_later.ledger.from_boiler == 0
 }

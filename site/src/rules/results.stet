@@ -25,8 +25,11 @@ pub data Results { own: Run?, plan_alone: Run, routine: Run }
 // day. That part can be negative, or more than the whole.
 pub data ColdGap { steps: Int, next_day: Int }
 
+fn ColdGap.reversed(self) -> ColdGap { ColdGap { steps: -@steps, next_day: -@next_day } }
+
 pub type Verdict =
   | unaided(saving: Money)
+  | unaided_dearer(extra: Money, spared: ColdGap?)
   | unaided_colder(ColdGap)
   | colder(ColdGap)
   | warmer(ColdGap)
@@ -40,9 +43,12 @@ pub fn Results.verdict(self) -> Verdict {
   spec yardstick = if @own is none { @routine } else { @plan_alone }
   spec extra_cold = judged.a_day_later.cold_steps() - yardstick.a_day_later.cold_steps()
   spec extra_cost = judged.final_cost() - yardstick.final_cost()
-  claim (result is :unaided(_) | :unaided_colder(_)) == (@own is none)
+  claim (result is :unaided(_) | :unaided_dearer(_, _) | :unaided_colder(_)) == (@own is none)
   claim match result {
-    :unaided(saving) => saving == -extra_cost
+    :unaided(saving) => saving == -extra_cost >= 0
+    :unaided_dearer(extra, none) => extra == extra_cost > 0 and extra_cold == 0
+    :unaided_dearer(extra, some(gap)) =>
+      extra == extra_cost > 0 and is_colder_by(gap, yardstick, judged)
     :unaided_colder(gap) | :colder(gap) => is_colder_by(gap, judged, yardstick)
     :warmer(gap) => is_colder_by(gap, yardstick, judged)
     :cheaper(saving) => extra_cold == 0 and saving == -extra_cost >= 1000
@@ -51,14 +57,14 @@ pub fn Results.verdict(self) -> Verdict {
   }
 
   // Whoever ran the plant, no verdict is about money if people were left colder by Thu 06:00.
-  claim if result is :unaided(_) | :cheaper(_) | :dearer(_) | :level { extra_cold <= 0 }
-
-  own = @own else {
-    gap = cold_gap(@plan_alone, @routine)
-    if gap.steps > 0 { return :unaided_colder(gap) }
-    return :unaided(@routine.final_cost() - @plan_alone.final_cost())
+  claim if result is :unaided(_) | :unaided_dearer(_, _) | :cheaper(_) | :dearer(_) | :level {
+    extra_cold <= 0
   }
 
+  own = @own else return judge_unaided(
+    cold_gap(@plan_alone, @routine),
+    @plan_alone.final_cost() - @routine.final_cost(),
+  )
   judge(cold_gap(own, @plan_alone), own.final_cost() - @plan_alone.final_cost())
 }
 
@@ -78,10 +84,14 @@ fn cold_gap(run: Run, other: Run) -> ColdGap {
 // Warmth comes first, so no saving makes up for colder rooms.
 fn judge(gap: ColdGap, extra_cost: Money) -> Verdict {
   if gap.steps > 0 { return :colder(gap) }
-  if gap.steps < 0 {
-    return :warmer(ColdGap { steps: -gap.steps, next_day: -gap.next_day })
-  }
-
+  if gap.steps < 0 { return :warmer(gap.reversed()) }
   if extra_cost.abs() < dollar { return :level }
   if extra_cost < 0 { :cheaper(-extra_cost) } else { :dearer(extra_cost) }
+}
+
+// Oil can make the plan dearer than never stopping, and that's no saving.
+fn judge_unaided(gap: ColdGap, extra_cost: Money) -> Verdict {
+  if gap.steps > 0 { return :unaided_colder(gap) }
+  if extra_cost <= 0 { return :unaided(-extra_cost) }
+  :unaided_dearer(extra_cost, if gap.steps < 0 { gap.reversed() } else { none })
 }

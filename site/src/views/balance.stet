@@ -14,8 +14,20 @@ pub view Balance() {
     <h2>"Heat balance"</h2>
     <dl>
       <Line sign="" title="Produced" heat={@ledger.produced} scale={@scale} class="produced"/>
-      <Line sign="" title="By the generator" heat={@ledger.from_generator()} scale={@scale} class="produced part"/>
-      <Line sign="" title="By the boiler" heat={@ledger.from_boiler} scale={@scale} class="oil part"/>
+      <Line
+        sign=""
+        title="By the generator"
+        heat={@ledger.from_generator()}
+        scale={@scale}
+        class="produced part"
+      />
+      <Line
+        sign=""
+        title="By the boiler"
+        heat={@ledger.from_boiler}
+        scale={@scale}
+        class="oil part"
+      />
       <Line
         sign="="
         title="Delivered to buildings"

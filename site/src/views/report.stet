@@ -16,6 +16,7 @@ data Row {
   wasted: Heat,
   next_net: Money,
   next_cold_steps: Int,
+  oil: Heat,
   stored: Heat,
   final: Money,
 }
@@ -30,6 +31,7 @@ fn row_for(name: Str, run: Run) -> Row {
     wasted: run.handed_over.ledger.lost(),
     next_net: run.next_day_cost(),
     next_cold_steps: run.next_day_cold(),
+    oil: run.a_day_later.ledger.from_boiler,
     stored: run.a_day_later.stored(),
     final: run.final_cost(),
   }
@@ -51,6 +53,7 @@ fn cell_text(row: Row, field: Str) -> Text {
     "wasted" => "{words.megawatt_hours(row.wasted)} MWh"
     "next_net" => words.dollars(row.next_net)
     "next_cold_steps" => words.duration(row.next_cold_steps)
+    "oil" => "{words.megawatt_hours(row.oil)} MWh"
     "stored" => "{words.megawatt_hours(row.stored)} MWh"
     "final" => words.dollars(row.final)
     else => panic("there's no such column")
@@ -60,6 +63,8 @@ fn cell_text(row: Row, field: Str) -> Text {
 fn sentence(verdict: Verdict) -> Text {
   match verdict {
     :unaided(saving) => "The plan saved {words.dollars(saving)} against never stopping. Could you do better with the overrides?"
+    :unaided_dearer(extra, none) => "The plan cost {words.dollars(extra)} more than never stopping. Could you do better with the overrides?"
+    :unaided_dearer(extra, some(gap)) => "The plan cost {words.dollars(extra)} more than never stopping, and spared people {words.duration(gap.steps)} of cold.{next_day_part(gap)} Could you do better with the overrides?"
     :unaided_colder(gap) => "The plan left people cold for {words.duration(gap.steps)} longer than never stopping would have.{next_day_part(gap)} Could you do better with the overrides?"
     :colder(gap) => "People were cold for {words.duration(gap.steps)} longer than under the plan alone.{next_day_part(gap)}"
     :warmer(gap) => "You spared people {words.duration(gap.steps)} of the cold that the plan alone would have left them in.{next_day_part(gap)}"
@@ -98,7 +103,7 @@ pub view Report() {
     if console.results is some(results) { <Runs results={results}/> }
     <p class="note">
       "The next day is Wed 06:00 to Thu 06:00, played out unseen from what each run hands over: the plan takes every control of your campus, and the others carry on. "
-      "The final cost is both net costs, less the heat stored from Mon 06:00 to Thu 06:00 at ${stored_heat_price} a megawatt-hour. Cold time is added up over the buildings."
+      "The final cost is both net costs, less the heat stored from Mon 06:00 to Thu 06:00 at ${stored_heat_price} a megawatt-hour. Oil is for all three days, and is in the net costs. Cold time is added up over the buildings."
     </p>
     <footer>
       <button on.click={console.show_report(false)}>"Look around"</button>
@@ -116,6 +121,7 @@ view Runs(results: Results) {
     column("wasted", "Wasted"),
     column("next_net", "Next day cost"),
     column("next_cold_steps", "Next day cold"),
+    column("oil", "Oil burned"),
     column("stored", "Stored"),
     column("final", "Final cost"),
   ]

@@ -12,6 +12,7 @@ fn expected_row(name: Str, run: Run) -> List<Text> {
     "{words.megawatt_hours(wednesday.ledger.lost())} MWh",
     words.dollars(thursday.bill.net() - wednesday.bill.net()),
     words.duration(thursday.cold_steps() - wednesday.cold_steps()),
+    "{words.megawatt_hours(48_000_000 - thursday.boiler.oil)} MWh",
     "{words.megawatt_hours(thursday.stored())} MWh",
     words.dollars(thursday.bill.net() - thursday.stored() / 1000 * 30),
   ]
@@ -33,13 +34,14 @@ test "a shift runs to its end, stops, and reports on all three ways of running i
   while not contest.shift.is_over() { contest.advance() }
   results = contest.results()
   cells = tab.texts(css("dialog tbody td"))
-  expect cells[..8] == expected_row("You", results.own else panic("the trip wasn't noticed"))
-  expect cells[8..16] == expected_row("The plan alone", results.plan_alone)
-  expect cells[16..] == expected_row("Never stopping", results.routine)
+  expect cells[..9] == expected_row("You", results.own else panic("the trip wasn't noticed"))
+  expect cells[9..18] == expected_row("The plan alone", results.plan_alone)
+  expect cells[18..] == expected_row("Never stopping", results.routine)
 
   // A generator that never ran cost nothing, so the bill is the oil. Neither yardstick left anyone
   // cold.
-  expect cells[1] == "$7,200" and [10, 13, 18, 21].all(at => cells[at] == "0 min")
+  expect cells[1] == "$7,200" and [11, 14, 20, 23].all(at => cells[at] == "0 min")
+  expect [6, 15, 24].map(at => cells[at]) == ["48.0 MWh", "0.0 MWh", "0.0 MWh"]
 
   // These are about the longest figures that a report can have, and none may be cut off.
   for width in [320, 360, 600, 700, 768, 830, 845, 860, 880, 900, 1280] {
@@ -102,6 +104,11 @@ test "a shift that leaves the next morning freezing isn't praised" with test_tab
   expect text_of(tab, ".verdict")
     == "People were cold for {cold} longer than under the plan alone. The next day accounts for all of that."
   expect text_of(tab, "dialog .note").starts_with("The next day is Wed 06:00 to Thu 06:00")
+
+  // The next day's oil is burned on a copy.
+  expect cell(tab, "You", "Oil burned") != "0.0 MWh"
+  tab.click("Look around")
+  expect text_of(tab, ".cellar .oil") == "48.0 MWh of oil"
 }
 
 test "a trip is reset for the next day, but not on the console behind the report" with test_tabs {
@@ -141,6 +148,13 @@ expect sentence(:level) == "You and the plan finished level."
 expect sentence(:unaided_colder(ColdGap { steps: 29, next_day: 0 }))
   .starts_with("The plan left people cold for 2 h 25 min longer than never stopping")
 
+expect sentence(:unaided_dearer(250_000, none))
+  == "The plan cost $250 more than never stopping. Could you do better with the overrides?"
+
+expect sentence(:unaided_dearer(250_000, ColdGap { steps: 15, next_day: 0 })).starts_with(
+  "The plan cost $250 more than never stopping, and spared people 1 h 15 min of cold. Could"
+)
+
 test next_day_part {
   ColdGap { steps: 15, next_day: 0 }  => ""
   ColdGap { steps: 15, next_day: 1 }  => " The next day accounts for 5 min of that."
@@ -151,6 +165,7 @@ test next_day_part {
 
 test "every verdict about cold gives the next day's part in it" {
   gap = ColdGap { steps: 15, next_day: 12 }
-  verdict = each<Verdict>(:colder(gap), :warmer(gap), :unaided_colder(gap))
+  verdict =
+    each<Verdict>(:colder(gap), :warmer(gap), :unaided_colder(gap), :unaided_dearer(1000, gap))
   expect sentence(verdict).contains(". The next day accounts for 1 h of that.")
 }

@@ -13,7 +13,15 @@ import ./words
 
 // One column. `load`, `burner` and `sent` are those of the hour's last step, and `has_oil` is about
 // its start.
-data Column { key hour: Size, conditions: Conditions, hold: Hold, load: Load, burner: Burner, has_oil: Bool, sent: Int }
+data Column {
+  key hour: Size,
+  conditions: Conditions,
+  hold: Hold,
+  load: Load,
+  burner: Burner,
+  has_oil: Bool,
+  sent: Int,
+}
 
 live columns = List.filled_by(hour_count, at => column_for(plots.first_hour(console.shift) + at))
 
@@ -136,7 +144,10 @@ view Boiler() {
   <Lane title="Boiler" class="burners">
     <Area path={plots.area(console.shift, campus => 100 * campus.boiler.heat / boiler_heat)}/>
     for column in @columns {
-      <span class.off={column.burner == :off or not column.has_oil} class.held={column.hold.boiler is not none}>
+      <span
+        class.off={column.burner == :off or not column.has_oil}
+        class.held={column.hold.boiler is not none}
+      >
         if column.has_oil { {column.burner.label} } else { "Out" }
       </span>
     }
