@@ -37,7 +37,7 @@ pub table Firing | label: Str {
 
 // What the boiler is doing, if that's its order.
 pub fn Boiler.firing(self, burner: Burner) -> Firing {
-  claim (result == :burning) == (@after(burner).heat > 0)
+  claim if @after(burner) returns later { (result == :burning) == (later.heat > 0) }
 
   if @oil == 0 { return :out_of_oil }
   if burner == :off { return :off }

@@ -25,6 +25,12 @@ pub fn avoid_cold(take plan: Plan) -> Plan {
 
   var warm = List<Plan>()
   for supply in lowest_supply..=highest_supply by 5 {
+    invariant every found in warm {
+      found.brief == plan.brief
+        and stays_warm(found.brief, found.forecast, 0)
+        and has_no_boiler_hours(found.brief, found.orders)
+    }
+
     invariant not warm.is_empty() or every tried: Supply {
       tried >= supply or tried % 5 != 0 or is_cold_flat_out(plan.brief, tried, horizon)
     }
@@ -103,6 +109,19 @@ fn first_cold_hour(brief: Brief, orders: [Order]) -> Int? {
 
   var campus = copy brief.start
   for moment in 0..brief.moment_count() {
+    invariant moment == brief.moment_count() or every other: List<Order> {
+      every forecast: List<Campus> {
+        if brief.is_forecast(forecast, other)
+            and agree_through(brief.hour_of(moment), orders, other) {
+          forecast[moment] == campus
+        }
+      }
+    }
+
+    invariant every forecast: List<Campus> {
+      if brief.is_forecast(forecast, orders) { stays_warm(brief, forecast[..moment], 0) }
+    }
+
     hour = brief.hour_of(moment)
     if campus.has_cold_building(brief.conditions[hour]) { return hour }
     campus.advance(orders[hour], brief.conditions[hour])

@@ -1,7 +1,7 @@
 // When cold can't be avoided, later is better, since the operator may yet do something about it.
 // The search doesn't see that. It would leave someone cold now, to save heat for a worse night.
 import ./brief { Brief, horizon }
-import ./plan { first_chill, stays_warm, with_holds }
+import ./plan { first_chill, has_no_boiler_hours, stays_warm, with_holds }
 import ./plant { Order, highest_supply, lowest_supply }
 
 // If `proposed` leads to cold, tries it with the water at each steady temperature too, and returns
@@ -9,6 +9,7 @@ import ./plant { Order, highest_supply, lowest_supply }
 pub fn put_off_cold(brief: Brief, proposed: [Order]) -> List<Order> {
   require proposed.size == horizon
   claim if stays_warm(brief, brief.forecast(proposed), 0) { result == proposed }
+  claim if has_no_boiler_hours(brief, proposed) { has_no_boiler_hours(brief, result) }
 
   if first_chill(brief, brief.forecast(proposed)) is none { return proposed }
 

@@ -21,6 +21,8 @@ pub type Rehearsal {
 }
 
 pub fn Rehearsal.new(brief: Brief, take orders: List<Order>) -> Rehearsal {
+  claim result.orders == orders
+
   var stages: List<Stage> = [Stage { campus: brief.start }]
   for hour, order in orders {
     var stage = copy stages[hour]

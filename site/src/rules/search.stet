@@ -1,7 +1,7 @@
 // Looks for cheap, warm orders, by trying small changes and keeping those that score better. It
 // knows nothing of travel times. Heat gets sent ahead because orders that send it late score badly.
 import ./brief { Brief, horizon }
-import ./plan { with_holds }
+import ./plan { has_no_boiler_hours, with_holds, without_boiler }
 import ./plant { Load, Order, highest_supply, lowest_supply }
 import ./rehearsal { Rehearsal }
 import ./units { dollar }
@@ -32,9 +32,11 @@ pub fn first_guess() -> List<Order> {
   List.filled(horizon, Order { load: :full, supply: usual_supply })
 }
 
-// Tries every move at every hour, up to `passes` times.
+// Tries every move at every hour, up to `passes` times. The boiler isn't the search's to choose.
 pub fn improve(brief: Brief, guess: [Order], passes: Int) -> List<Order> {
-  var best = Rehearsal(brief, with_holds(brief, guess))
+  claim has_no_boiler_hours(brief, result)
+
+  var best = Rehearsal(brief, with_holds(brief, without_boiler(brief, guess)))
   for _ in 0..passes {
     score_before = best.score
     for hour in 0..horizon {
@@ -53,6 +55,9 @@ pub fn improve(brief: Brief, guess: [Order], passes: Int) -> List<Order> {
 }
 
 fn moved(take orders: List<Order>, hour: Int, move: Move, brief: Brief) -> List<Order> {
+  claim result.size == orders.size
+    and every at, order in orders { result[at].boiler == order.boiler }
+
   match move {
     :run(load, hours) => for at in hour..min(hour + hours, horizon) { orders[at].load = load }
     :warm(degrees, hours) => for at in hour..min(hour + hours, horizon) {

@@ -7,7 +7,7 @@ import ./flat_out { avoid_cold }
 import ./laws
 import ./outlook { Outlook, Surprise }
 import ./pipe { slug_at }
-import ./plan { Plan, has_no_needless_cold, has_no_needless_oil, last_boiler_hour, without_boiler }
+import ./plan { Plan, has_no_needless_cold, has_no_needless_oil, last_boiler_hour }
 import ./plant { Order }
 import ./postpone { put_off_cold }
 import ./routine { follow_routine }
@@ -212,6 +212,6 @@ fn make_plan(campus: Campus, outlook: Outlook, desk: Desk, guess: [Order], passe
     holds: List.filled_by(horizon, later => desk.hold_at(campus.hour() + later)),
   }
 
-  unlit = search.improve(brief, without_boiler(brief, guess), passes)
+  unlit = search.improve(brief, guess, passes)
   call_on_boiler(avoid_cold(Plan(brief, put_off_cold(brief, unlit))))
 }

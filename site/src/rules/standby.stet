@@ -2,9 +2,11 @@
 import ./flat_out { is_warm, warm_with_boiler }
 import ./lighting
 import ./plan {
-  Plan, has_no_boiler_hours, has_no_needless_cold, has_no_needless_oil, needs_more_than_boiler,
-  needs_more_than_generator, stays_warm, without_boiler,
+  Plan, has_no_boiler_hours, has_no_needless_cold, has_no_needless_oil, is_cold_without_boiler,
+  is_same_but_unlit, with_holds, needs_more_than_boiler, needs_more_than_generator, stays_warm,
+  without_boiler,
 }
+import ./plant { Order }
 import ./trial { Trial }
 
 // `plan` is the best that was found without the boiler.
@@ -19,7 +21,7 @@ pub fn call_on_boiler(take plan: Plan) -> Plan {
   if is_warm(plan) { return plan }
 
   lit = with_boiler(plan)
-  unlit = Plan(plan.brief, without_boiler(plan.brief, lit.orders))
+  unlit = same_but_unlit(lit)
   if is_warm(unlit) { return unlit }
 
   // Some cold is over before the boiler could do anything about it.
@@ -44,6 +46,19 @@ fn with_boiler(plan: Plan) -> Plan {
   if warm.is_empty() { return proposed }
   trimmed = Plan(brief, lighting.trim(brief, warm))
   if is_warm(trimmed) { trimmed } else { warm[0] }
+}
+
+fn same_but_unlit(plan: Plan) -> Plan {
+  claim result.brief == plan.brief and has_no_boiler_hours(plan.brief, result.orders)
+  claim stays_warm(plan.brief, result.forecast, 0) or is_cold_without_boiler(plan)
+
+  orders = without_boiler(plan.brief, plan.orders)
+  prove every other: List<Order> {
+    if is_same_but_unlit(plan, other) { other == orders }
+  }
+
+  prove if with_holds(plan.brief, orders) returns held { held == orders }
+  Plan(plan.brief, orders)
 }
 
 fn is_less_cold(plan: Plan, other: Plan) -> Bool {
