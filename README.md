@@ -20,32 +20,22 @@ only been tried in Chromium. The campus and its numbers are made up.
 - **The plan** shows the next 24 hours. On its heat map, each change of temperature slants toward
   the dorms. Click an hour to see its orders and the reason for them. A snowflake marks a stop that
   would save money, but that would leave someone cold if the rest of the plan stayed the same.
-- **Override** the generator, the water or the tank for the hours that you've chosen, and the plan
-  works round you. Or **trip** the generator, which then stays off until you reset it.
+- **Override** the generator, the water, the tank or the boiler for the hours that you've chosen,
+  and the plan works round you. Or **trip** the generator, which then stays off until you reset it.
+- **The standby boiler** burns oil and makes no power. Once it has been On for 30 minutes without a
+  break, it makes 6 MW. Each run has oil for 48 MWh, to last all three days, which costs $150 a
+  megawatt-hour as it's burned and isn't stored heat. A trip doesn't stop it. The plan lights it
+  only against cold, and the orders say why, when it will next be lit and when its oil runs out.
 - **Surprise the planner** with a cold front, a price spike or all-night exams.
-- After 48 hours, a report compares your cost, cold rooms and wasted heat with those of the plan
-  alone, and of a plant that never stops. Nothing is saved, so once you've done something in a
-  shift, the page asks before you start over or reload.
+- After 48 hours, a report compares your cost, cold rooms, wasted heat and oil with those of the
+  plan alone, which has its own boiler, and of a plant that never stops and never lights one.
+  Nothing is saved, so once you've done something in a shift, the page asks before you start over
+  or reload.
 - **You answer for what you hand over.** For the report, each run goes on unseen through the *next
   day*, from Wed 06:00 to Thu 06:00. Your overrides end, a trip is reset, and the plan runs your
-  campus. The verdict goes by the cold time of all three days, and then by the final cost: both net
-  costs, less the heat stored since Mon 06:00 at $30 a megawatt-hour.
-
-## The standby boiler
-
-- It burns oil, makes no power, and is On or Off. It gives nothing and costs nothing until it has
-  been On for 30 minutes without a break, and then makes 6 MW, which joins the generator's heat.
-- Each run has oil for 48 MWh, to last all three days. It costs $150 a megawatt-hour as it's burned,
-  and isn't stored heat. Once it's gone the boiler is out, whatever the orders.
-- You can override it like the other controls, and a trip doesn't stop it.
-- The plan chooses it only against cold: never when the same orders, or running flat out, would keep
-  everyone warm without it. It chooses no stop in or before an hour for which it chose the boiler.
-- The plan burns no more than it finds it needs if the weather is 1.5 degrees colder than forecast.
-  Where cold can't be avoided, it puts it off or shortens it, and lights as late as that allows.
-- If running flat out with the boiler On from any one hour onward is warm, so is the plan.
-- The plan alone has its own boiler and oil. Never stopping doesn't light one. If you touched
-  nothing, and the plan was no colder than never stopping but dearer, the verdict gives the extra
-  cost and any cold that it spared.
+  campus, with your oil and your boiler as you left them. The verdict goes by the cold time of all
+  three days, and then by the final cost: both net costs, less the heat stored since Mon 06:00 at
+  $30 a megawatt-hour.
 
 ## The rules, and what's proved
 
@@ -66,8 +56,12 @@ the tank stays between empty and full. These are proved of every step too, in `l
 
 - A building's rooms gain just what the water loses under it, less what its walls and fans pass to
   the weather. That's also what it's shown as having taken.
-- The water leaves at the ordered temperature if the generator and an open tank have the heat for
-  that, and otherwise gets all that they have. Water that comes back hotter is sent on as it is.
+- The boiler gives nothing and costs nothing until it has been On for 30 minutes without a break.
+  Then it gives 6 MW for as long as its oil lasts, and that oil is on the bill. All that it has ever
+  given, and the oil that's left, come to 48 MWh.
+- The water leaves at the ordered temperature if the generator, the boiler and an open tank have the
+  heat for that, and otherwise gets all that they have. Water that comes back hotter is sent on as
+  it is.
 - A "Fill only" tank is never drawn on, and a shut one only leaks. No tank leaks more than a 4,000th
   of its heat in a step.
 - Heat is dumped only when the water needs no more, and the tank is full or shut.
@@ -78,18 +72,26 @@ whenever the water is at least 20 °C, and never leaves the water colder than th
 **The plan never recommends a shutdown that its own forecast says would leave an occupied building
 too cold.** It's proved that from the start of any stop that the plan chooses until its forecast
 ends, no occupied building is below 19 °C, and that the forecast covers six more hours after each
-such hour. A proposal that keeps everyone warm, and chooses no stop after its 24th hour, is kept as
-it is. It's also proved that the forecast is the simulation of those very orders, that the plan is
-made again from the real campus on every hour and after every change, and that the plant carries
-out the plan's order for the hour. A building counts as occupied just when the timetable or the
-exams say so, and what those say is only tested. See `plan.stet`, `shift.stet` and `outlook.stet`.
+such hour. A proposal that keeps everyone warm, and chooses no stop after its 24th hour or before
+its boiler hours are over, is kept as it is. It's also proved that the forecast is the simulation of
+those very orders, that the plan is made again from the real campus on every hour and after every
+change, and that the plant carries out the plan's order for the hour. A building counts as occupied
+just when the timetable or the exams say so, and what those say is only tested. See `plan.stet`,
+`shift.stet` and `outlook.stet`.
 
 **The plan never forecasts cold that running flat out at a steady temperature would avoid.** Take the
-orders that run flat out with the tank open and the water at 50, 55 and so on to 95 °C, except where
-an override or a trip says otherwise. It's proved that if any of them keeps everyone warm for the
-whole of the plan's own forecast, then so does the plan, however it came to be made. Falling back on
-them is proved to change only a plan that was cold, and only to one that's warm. If each of them has
-some cold, nothing is proved about how much the plan has. See `flat_out.stet` and `shift.stet`.
+orders that run flat out with the tank open and the water at 50, 55 and so on to 95 °C, with the boiler
+Off or else On from any one hour onward, except where an override or a trip says otherwise. It's
+proved that if any of them keeps everyone warm for the whole of the plan's own forecast, then so
+does the plan, however it came to be made. Falling back on those without the boiler is proved to
+change only a plan that was cold, and only to one that's warm. If each of them has some cold,
+nothing is proved about how much the plan has. See `flat_out.stet`, `standby.stet` and `shift.stet`.
+
+**The plan chooses the boiler only against cold.** It's proved that a plan has boiler hours of its
+own only if its forecast would have cold without them, both under the same orders and running flat
+out at each of those temperatures. A plan that's warm without the boiler is left just as it is. And
+no plan chooses a stop in or before an hour for which it chose the boiler. How much it burns, and
+when, is only tested. See `standby.stet`, `plan.stet` and `shift.stet`.
 
 **The operator has the last word.** It's proved that an override sets one control, in just the hours
 given that haven't gone, and that both the plan and the real plant obey it. A tripped generator
@@ -98,7 +100,7 @@ is over, and one that asks for what's already so changes nothing. That the page'
 right commands is only tested. See `desk.stet`, `shift.stet` and `contest.stet`.
 
 **The console's advice is true of the forecast.** These are proved of the values behind its
-sentences, in `alert.stet` and `reasons.stet`:
+sentences, in `alert.stet`, `reasons.stet` and `boiler_advice.stet`:
 
 - The warning names just the buildings that are too cold now. If there are none, it names the
   forecast's first cold moment, and a building that's cold then. It says "No cold rooms in the
@@ -111,6 +113,10 @@ sentences, in `alert.stet` and `reasons.stet`:
 - An hour's reason is true of it: its stop leaves everyone warm, its power pays for its gas or
   doesn't, or the cold that it names is in the forecast and isn't past. That a snowflake's hour gets
   the snowflake's reason is only tested.
+- An hour has a reason for the boiler just when it's On, and that's your override just when you set
+  it On. Otherwise it names a building that would be too cold, at that time, without the plan's
+  boiler hours, and none would be between now and then. When the boiler is next lit, when its first
+  heat arrives and when its oil runs out are only tested.
 
 **The report compares the same three days.** It's proved that all three runs are at the same moment,
 that the plan alone has no override or trip, and that both yardsticks get your weather and classes.
@@ -119,9 +125,10 @@ override or trip either. It's played on a copy, so it can't change the shift, an
 each run's shift is reported just as it ended. That this is at Wed 06:00 is checked on every call.
 It's also proved that the verdict, and the next day's part in one about cold, follow from the runs'
 cold times and final costs. It's never about money if, by Thu 06:00, people were cold for longer
-than under the plan alone, or, when you changed nothing, than under never stopping. That each run is
-given its own next day is only tested, against a relief operator who takes over by hand. See
-`contest.stet` and `results.stet`.
+than under the plan alone, or, when you changed nothing, than under never stopping. A plan that was
+no colder than never stopping, but dearer, gets a verdict with the extra cost and any cold that it
+spared, and never a saving. That each run is given its own next day is only tested, against a relief
+operator who takes over by hand. See `contest.stet` and `results.stet`.
 
 These are only tested too:
 
@@ -129,8 +136,11 @@ These are only tested too:
   override can beat it by luck. Left alone, it stops at times, keeps everyone warm and costs less
   than half as much as never stopping, in all three scenarios. It leaves the tank open.
 - That the plan puts off cold that it can't avoid. After a trip or a day-long stop on the first day,
-  with no surprises, no steady water temperature would keep everyone warm for an hour longer, or at
-  all longer if the tank still has heat when the cold comes.
+  with no surprises and the boiler held Off, no steady water temperature would keep everyone warm
+  for an hour longer, or at all longer if the tank still has heat when the cold comes.
+- That the plan uses its oil well. In 15 trips, no steady water and hour of lighting would have kept
+  everyone warm for half an hour longer, or as long by lighting two hours later. In three stops that
+  it covers, the plan is warm in the worst weather, and needs each of its boiler hours for that.
 - The buildings' and the generator's numbers, the rate at which the main cools, the bill and the
   final cost, the surprises, a slug's story, and the total of cold time.
 - Everything that the page draws. Page tests read back its figures, sentences and chart paths.
@@ -140,11 +150,16 @@ These are only tested too:
 ## Limits and choices
 
 - Too cold means below 19 °C with people in the building. The plan aims for 20 °C or more, because
-  the real weather is up to 1.5 degrees off its forecast. A cold front can still be more than the
-  plant can meet in the cold snap, and with exams in any scenario.
+  the real weather is up to 1.5 degrees off its forecast. A cold front in the cold snap can still leave
+  people cold with oil to spare, since even water at 95 °C isn't enough for the radiators.
 - The plan keeps no reserve, since one would cost money on every ordinary day. It runs the tank to
-  empty whenever its forecast allows. So a cold front with exams at Tue 15:00 in Midwinter leaves
-  people cold for 2 h 25 min of the shift, where never stopping leaves nobody cold.
+  empty whenever its forecast allows. So a cold front with exams at Tue 15:00 in Midwinter takes oil
+  to meet.
+- The plan picks its boiler hours for weather that's 1.5 degrees colder than forecast. But it has to
+  give them all up once the forecast itself is warm without them, so a miss can still bring some
+  cold. Each hour's plan picks afresh, so the boiler may go Off and be lit again.
+- While it counts on the boiler, the plan runs the generator flat out wherever less would be colder,
+  whatever the prices.
 - A snowflake is about its whole stretch, with the rest of the plan unchanged. For about one in 17,
   stopping for just that hour would leave everyone warm.
 - A shift isn't saved. The page asks before a reload, but a phone may not, and a closed tab's shift
@@ -154,23 +169,26 @@ These are only tested too:
 - When the search leaves someone cold and running flat out wouldn't, the plan runs flat out for all
   30 hours, whatever the prices. Its search starts from there on the next hour, and trims the cost.
 - When the plan finds no way to avoid cold, as after a trip, it puts the cold off as long as it can,
-  even if that empties the tank and makes the cure slower.
+  even if that empties the tank and makes the cure slower. When the oil can't last, it gives up a
+  quarter of an hour of that to light later. Once cold has come, it burns oil that makes rooms less
+  cold even if they stay too cold, since they then recover sooner after a reset.
 - The main is one loop with a pump of one speed, so travel times are fixed, and a near building
   leaves cooler water for a far one.
 - If your shift leaves no override or trip in force or to come, its plan just carries on into the
   next day. Otherwise it's made again at Wed 06:00, as it is after a reset.
 - Cold in the shift and cold in the next day weigh the same, so one can make up for the other. A
   verdict about cold then says what the difference would be without the next day.
-- Wasted heat is what leaks from the main and the tank, and what the fans dump. Net cost is gas and
-  starts, less the power that's sold.
+- Wasted heat is what leaks from the main and the tank, and what the fans dump. Net cost is gas,
+  starts and oil, less the power that's sold.
 
 ## The code
 
 - `site/src/rules/` is the simulation and the planner, in whole numbers, with no page in it.
   `search.stet` proposes orders, `postpone.stet` puts off any cold that they lead to, and
   `plan.stet` decides which of their shutdowns may stand. If the plan is still cold, `flat_out.stet`
-  tries running flat out. `laws.stet` is only for the proofs, and is kept apart from the code that
-  it checks.
+  tries running flat out. If it's cold even so, `lighting.stet` proposes boiler hours, and
+  `standby.stet` decides whether they may stand. `laws.stet` is only for the proofs, and is kept
+  apart from the code that it checks.
 - `site/src/console.stet` is the page's state and its clock. It plays the next day in a worker, so
   the report's figures come a few seconds after it opens.
 - `site/src/views/` has a file for each part of the screen, with its styles and tests beside it.

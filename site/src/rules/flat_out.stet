@@ -109,6 +109,7 @@ fn first_cold_hour(brief: Brief, orders: [Order]) -> Int? {
 
   var campus = copy brief.start
   for moment in 0..brief.moment_count() {
+    // Any orders that are the same so far have led to this campus, and nobody has been cold yet.
     invariant moment == brief.moment_count() or every other: List<Order> {
       every forecast: List<Campus> {
         if brief.is_forecast(forecast, other)

@@ -1,5 +1,6 @@
 // Plays shifts with generated commands, and checks them against a plain list of what was asked.
 import ./alert { Alert, alert_for }
+import ./boiler_advice { boiler_reason, lighting_in, next_lit }
 import ./brief { Hold, horizon }
 import ./building { Site }
 import ./desk { Setting, Span }
@@ -55,6 +56,16 @@ fn plain_alert(shift: Shift) -> Alert {
   :all_warm
 }
 
+// Looks for the first step of the forecast that the boiler has only just been On for.
+fn plain_next_lit(shift: Shift) -> Int? {
+  for time in shift.campus.time..(shift.campus.hour() + horizon) * 12 - 1 {
+    boiler = shift.campus_at(time + 1).boiler
+    if boiler.steps_on == 1 and boiler.oil > 0 { return time }
+  }
+
+  none
+}
+
 fn check(shift: Shift, asked: Asked) {
   now = shift.campus.hour()
   for later, order in shift.plan.orders {
@@ -66,10 +77,18 @@ fn check(shift: Shift, asked: Asked) {
   }
 
   expect alert_for(shift) == plain_alert(shift)
+  expect next_lit(shift) == plain_next_lit(shift)
 
   // The proofs don't rule out a panic in what the page asks for.
   refused = refusals(shift.plan)
   for hour in now..now + 24 { _ = reason_for(shift, hour, refused) }
+  for hour in now..now + 24 {
+    if boiler_reason(shift, hour) is not none and lighting_in(shift, hour) is :arrives(time) {
+      expect shift.campus_at(time - 25).boiler.heat == 0
+        and shift.campus_at(time - 24).boiler.heat > 0
+    }
+  }
+
   for age in [0, 24, 52] {
     expect journey_of(shift, shift.campus.time - age).to_buildings >= 0
   }
