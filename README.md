@@ -79,11 +79,11 @@ change, and that the plant carries out the plan's order for the hour. A building
 just when the timetable or the exams say so, and what those say is only tested. See `plan.stet`,
 `shift.stet` and `outlook.stet`.
 
-**The plan never forecasts cold that running flat out at a steady temperature would avoid.** Take the
-orders that run flat out with the tank open and the water at 50, 55 and so on to 95 °C, with the boiler
-Off or else On from any one hour onward, except where an override or a trip says otherwise. It's
-proved that if any of them keeps everyone warm for the whole of the plan's own forecast, then so
-does the plan, however it came to be made. Falling back on those without the boiler is proved to
+**The plan never forecasts cold that running flat out at a steady temperature would avoid.** Take
+the orders that run flat out with the tank open and the water at 50, 55 and so on to 95 °C, with the
+boiler Off or else On from any one hour onward, except where an override or a trip says otherwise.
+It's proved that if any of them keeps everyone warm for the whole of the plan's own forecast, then
+so does the plan, however it came to be made. Falling back on those without the boiler is proved to
 change only a plan that was cold, and only to one that's warm. If each of them has some cold,
 nothing is proved about how much the plan has. See `flat_out.stet`, `standby.stet` and `shift.stet`.
 
@@ -150,8 +150,8 @@ These are only tested too:
 ## Limits and choices
 
 - Too cold means below 19 °C with people in the building. The plan aims for 20 °C or more, because
-  the real weather is up to 1.5 degrees off its forecast. A cold front in the cold snap can still leave
-  people cold with oil to spare, since even water at 95 °C isn't enough for the radiators.
+  the real weather is up to 1.5 degrees off its forecast. A cold front in the cold snap can still
+  leave people cold with oil to spare, since even water at 95 °C isn't enough for the radiators.
 - The plan keeps no reserve, since one would cost money on every ordinary day. It runs the tank to
   empty whenever its forecast allows. So a cold front with exams at Tue 15:00 in Midwinter takes oil
   to meet.
