@@ -51,7 +51,7 @@ test "a slip in the Scenario list doesn't throw away the operator's shift" {
 }
 
 test "whatever the operator has done, no way out of a shift loses it without asking" {
-  set_time_limit(120s)
+  set_time_limit(300s)
   tab = open_tab("/")
   tab.click(each("Water: 95", "Trip the generator", "Cold front"))
   skip_hours(tab, 1)

@@ -122,11 +122,11 @@ pub fn Shift.advance(edit self) {
   @past.push(replace(edit @campus, campus))
 }
 
-// In a trip that calls for the boiler, the search has little to choose. It gives up a pass, so that
-// finding the boiler's hours doesn't stall the animation.
+// In a trip that calls for the boiler, the search has only the water to choose, and the lighting
+// chooses that again. So it sits the hour out, and the animation doesn't stall for both.
 fn Shift.hourly_passes(self) -> Int {
   is_on_standby = @desk.is_tripped and last_boiler_hour(@plan.brief, @plan.orders) is not none
-  if is_on_standby { passes_on_the_hour - 1 } else { passes_on_the_hour }
+  if is_on_standby { 0 } else { passes_on_the_hour }
 }
 
 // A command takes effect at once, even in the middle of an hour. It changes nothing on the campus
