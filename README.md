@@ -22,6 +22,11 @@ only been tried in Chromium. The campus and its numbers are made up.
   would save money, but that would leave someone cold if the rest of the plan stayed the same.
 - **Override** the generator, the water, the tank or the boiler for the hours that you've chosen,
   and the plan works round you. Or **trip** the generator, which then stays off until you reset it.
+- **Stop below** gives the plan a stop price, from $0 to $60, which holds until you change it or
+  until Wed 06:00. The timeline marks the prices below it, and the plan stops in those hours and
+  arranges the others round them. Your override of the generator stands. These are the plan's own
+  stops, so its rules for stops come first: it runs in a marked hour if a stop would be followed by
+  a cold room or by its boiler, and the orders say so.
 - **The standby boiler** burns oil and makes no power. Once it has been On for 30 minutes without a
   break, it makes 6 MW. Each run has oil for 48 MWh, to last all three days, which costs $150 a
   megawatt-hour as it's burned and isn't stored heat. A trip doesn't stop it. The plan lights it
@@ -32,10 +37,10 @@ only been tried in Chromium. The campus and its numbers are made up.
   Nothing is saved, so once you've done something in a shift, the page asks before you start over
   or reload.
 - **You answer for what you hand over.** For the report, each run goes on unseen through the *next
-  day*, from Wed 06:00 to Thu 06:00. Your overrides end, a trip is reset, and the plan runs your
-  campus, with your oil and your boiler as you left them. The verdict goes by the cold time of all
-  three days, and then by the final cost: both net costs, less the heat stored since Mon 06:00 at
-  $30 a megawatt-hour.
+  day*, from Wed 06:00 to Thu 06:00. Your overrides and your stop price end, a trip is reset, and
+  the plan runs your campus, with your oil and your boiler as you left them. The verdict goes by the
+  cold time of all three days, and then by the final cost: both net costs, less the heat stored
+  since Mon 06:00 at $30 a megawatt-hour.
 
 ## The rules, and what's proved
 
