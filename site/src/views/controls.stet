@@ -109,7 +109,14 @@ view Overrides() {
   live overrides = console.shift.desk.overrides_in(@coming)
 
   if @overrides.is_empty() {
-    <p class="hint">"The plan has every control. Click the timeline to choose other hours."</p>
+    <p class="hint">
+      if console.shift.desk.is_tripped {
+        "The generator is tripped."
+      } else {
+        "The plan has every control."
+      }
+      " Click the timeline to choose other hours."
+    </p>
   }
   <ul class="overrides" tabindex="-1">
     for entry in @overrides key entry.span.until {

@@ -120,3 +120,14 @@ test "the boiler is overridden like the other controls" {
   tab.click("Boiler: Plan")
   expect overrides(tab).is_empty()
 }
+
+test "the plan isn't said to have every control while the generator is tripped" {
+  tab = open_tab("/")
+  skip_hours(tab, 3)
+  tab.click("Trip the generator")
+  expect text_of(tab, ".hint")
+    == "The generator is tripped. Click the timeline to choose other hours."
+  tab.click("Reset the generator")
+  expect text_of(tab, ".hint")
+    == "The plan has every control. Click the timeline to choose other hours."
+}
