@@ -1,6 +1,7 @@
 // What the planner is given: the campus as it is now, and what's known of each coming hour.
 import ./boiler { Burner }
 import ./campus { Campus, Conditions }
+import ./plan { shutdown_horizon }
 import ./plant { Load, Order, Supply, TankValve }
 import ./scenario { worst_miss }
 import ./units { steps_an_hour }
@@ -39,8 +40,13 @@ pub fn Hold.allows(self, order: Order) -> Bool {
 }
 
 // The lists have an entry for each hour, starting with the one that `start` is in.
-pub data Brief { start: Campus, conditions: List<Conditions>, holds: List<Hold> }
-  where conditions.size == horizon and holds.size == horizon
+pub data Brief {
+  start: Campus,
+  conditions: List<Conditions>,
+  holds: List<Hold>,
+  below_stop_price: List<Bool> = List.filled(horizon, false),
+}
+  where conditions.size == horizon and holds.size == horizon and below_stop_price.size == horizon
 
 // The number of steps of the present hour that have already gone.
 pub fn Brief.head_start(self) -> Int { @start.time % steps_an_hour }
@@ -61,6 +67,12 @@ pub fn Brief.hour_of(self, moment: Int) -> Int {
 
 // Whether stopping the generator in this hour would be the planner's own idea.
 pub fn Brief.is_free(self, hour: Int) -> Bool { @holds[hour].load is none }
+
+// Whether the stop price asks for a stop in this hour. An override or a trip outranks it, and an
+// hour that's too far off for any shutdown has to wait until it's nearer.
+pub fn Brief.asks_to_stop(self, hour: Int) -> Bool {
+  hour < shutdown_horizon and @below_stop_price[hour] and @is_free(hour)
+}
 
 // Whether `orders` have the boiler On in this hour by the planner's own choice.
 pub fn Brief.chooses_boiler(self, orders: [Order], hour: Int) -> Bool {

@@ -65,6 +65,7 @@ pub fn Contest.obey(edit self, command: Command) {
       old @shift.desk,
       @shift.desk,
     )
+    :stop_below(price) => @shift.desk.stop_price == price
     :trip => @shift.desk.is_tripped
     :reset => not @shift.desk.is_tripped
     :announce(surprise) => @shift.outlook.has(surprise)
@@ -86,6 +87,7 @@ pub fn Contest.obey(edit self, command: Command) {
 
 spec fn has_same_inputs(before: Shift, after: Shift) -> Bool {
   before.desk.is_tripped == after.desk.is_tripped
+    and before.desk.stop_price == after.desk.stop_price
     and (every hour: Int {
       before.desk.override_at(hour) == after.desk.override_at(hour)
     })

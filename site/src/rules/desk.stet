@@ -1,4 +1,4 @@
-// What the operator has taken out of the planner's hands.
+// What the operator has taken out of the planner's hands, and the stop price that it's been given.
 import ./boiler { Burner }
 import ./brief { Hold }
 import ./plant { Load, Supply, TankValve }
@@ -21,7 +21,14 @@ pub data Span { from: Size, until: Size }
 
 pub fn Span.has(self, hour: Int) -> Bool { @from <= hour < @until }
 
-pub type Desk { overrides: Map<Int, Hold> = Map(), pub is_tripped: Bool = false }
+// In dollars a megawatt-hour.
+pub type StopPrice = Int where 0 <= it <= 60 and it % 5 == 0
+
+pub type Desk {
+  overrides: Map<Int, Hold> = Map(),
+  pub is_tripped: Bool = false,
+  pub stop_price: StopPrice? = none,
+}
 
 pub fn Desk.new() -> Desk {
   claim not result.is_tripped and every hour: Int { result.override_at(hour) == Hold {} }

@@ -2,7 +2,7 @@
 // plan is made again on every hour, and whenever the operator does anything.
 import ./brief { Brief, Hold, horizon }
 import ./campus { Campus, Conditions }
-import ./desk { Desk, Setting, Span, is_set }
+import ./desk { Desk, Setting, Span, StopPrice, is_set }
 import ./flat_out { avoid_cold }
 import ./laws
 import ./outlook { Outlook, Surprise }
@@ -14,6 +14,7 @@ import ./routine { follow_routine }
 import ./scenario { Scenario }
 import ./search
 import ./standby { call_on_boiler }
+import ./stop_price { stop_where_safe }
 import ./units { degree, megawatt_hour, steps_an_hour }
 
 pub const first_hour = 6
@@ -47,7 +48,7 @@ spec fn is_current(brief: Brief, campus: Campus, outlook: Outlook, desk: Desk) -
   }
 }
 
-pub type Command = set(Span, Setting) | trip | reset | announce(Surprise)
+pub type Command = set(Span, Setting) | stop_below(StopPrice?) | trip | reset | announce(Surprise)
 
 pub fn Shift.new(scenario: Scenario) -> Shift {
   claim result.plan.brief.start == result.campus
@@ -87,6 +88,15 @@ pub fn Shift.campus_at(self, time: Int) -> read Campus {
 
 pub fn Shift.conditions_at(self, hour: Size) -> Conditions {
   if hour <= @campus.hour() { @outlook.actual(hour) } else { @outlook.expected(hour) }
+}
+
+pub fn Shift.is_below_stop_price(self, hour: Size) -> Bool {
+  is_below_stop_price(@outlook, @desk, hour)
+}
+
+// The stop price ends with the shift, so the plan doesn't count on it for any later hour.
+fn is_below_stop_price(outlook: Outlook, desk: Desk, hour: Size) -> Bool {
+  hour < end_hour and desk.stop_price is some(limit) and outlook.expected(hour).price < limit
 }
 
 // Moves on by five minutes.
@@ -136,6 +146,7 @@ pub fn Shift.obey(edit self, command: Command) {
   claim match command {
     :set(span, setting) =>
       is_set(setting, max(span.from, @campus.time / 12), span.until, old @desk, @desk)
+    :stop_below(price) => @desk.stop_price == price
     :trip => @desk.is_tripped
     :reset => not @desk.is_tripped
     :announce(surprise) => @outlook.has(surprise) and identical(@desk, old @desk)
@@ -150,6 +161,7 @@ pub fn Shift.obey(edit self, command: Command) {
 
   match command {
     :set(span, setting) => @desk.set(@rest_of(span), setting)
+    :stop_below(price) => @desk.stop_price = price
     :trip => @desk.is_tripped = true
     :reset => @desk.is_tripped = false
     :announce(surprise) => @outlook.announce(surprise, @campus.hour())
@@ -158,7 +170,7 @@ pub fn Shift.obey(edit self, command: Command) {
   @plan = make_plan(@campus, @outlook, @desk, without_holds(@plan), passes_after_news)
 }
 
-// Ends every override and resets a trip, so that the plan has all the controls from now on.
+// Ends every override and the stop price, and resets a trip, so that the plan is on its own.
 pub fn Shift.hand_over(edit self) {
   claim not @desk.is_tripped and every hour: Int { @desk.override_at(hour) == Hold {} }
   claim @campus == old @campus and identical(@outlook, old @outlook)
@@ -167,7 +179,7 @@ pub fn Shift.hand_over(edit self) {
   claim if every hold in old @plan.brief.holds { hold == Hold {} } { identical(@plan, old @plan) }
 
   @desk = Desk()
-  if @plan.brief.holds.any(hold => hold != Hold {}) {
+  if @plan.brief.holds.any(hold => hold != Hold {}) or @plan.brief.below_stop_price.has(true) {
     @plan = make_plan(@campus, @outlook, @desk, without_holds(@plan), passes_after_news)
   }
 }
@@ -176,6 +188,7 @@ pub fn Shift.hand_over(edit self) {
 pub fn Shift.has_obeyed(self, command: Command) -> Bool {
   match command {
     :set(span, setting) => @desk.is_already_set(@rest_of(span), setting)
+    :stop_below(price) => @desk.stop_price == price
     :trip => @desk.is_tripped
     :reset => not @desk.is_tripped
     :announce(surprise) => @outlook.has(surprise)
@@ -190,13 +203,14 @@ fn an_hour_later(plan: Plan) -> List<Order> {
   plan.orders[1..] + [Order { load: :full, supply: plan.orders[horizon - 1].supply }]
 }
 
-// What was held wasn't the planner's choice, and mustn't linger once it has been given back.
+// What was held, or stopped for the stop price, mustn't linger once the operator no longer asks it.
 fn without_holds(plan: Plan) -> List<Order> {
   var guess = copy plan.orders
   for hour, hold in plan.brief.holds {
+    was_asked = plan.brief.asks_to_stop(hour)
     guess[hour].tank = :open
-    if hold.load is not none { guess[hour].load = :full }
-    if hold != Hold {} { guess[hour].supply = search.usual_supply }
+    if hold.load is not none or was_asked { guess[hour].load = :full }
+    if hold != Hold {} or was_asked { guess[hour].supply = search.usual_supply }
   }
 
   guess
@@ -210,8 +224,9 @@ fn make_plan(campus: Campus, outlook: Outlook, desk: Desk, guess: [Order], passe
     start: campus,
     conditions: List.filled_by(horizon, later => outlook.expected(campus.hour() + later)),
     holds: List.filled_by(horizon, later => desk.hold_at(campus.hour() + later)),
+    below_stop_price: List.filled_by(horizon, later => is_below_stop_price(outlook, desk, campus.hour() + later)),
   }
 
   unlit = search.improve(brief, guess, passes)
-  call_on_boiler(avoid_cold(Plan(brief, put_off_cold(brief, unlit))))
+  stop_where_safe(call_on_boiler(avoid_cold(Plan(brief, put_off_cold(brief, unlit)))))
 }

@@ -48,7 +48,7 @@ fn with_boiler(plan: Plan) -> Plan {
   if is_warm(trimmed) { trimmed } else { warm[0] }
 }
 
-fn same_but_unlit(plan: Plan) -> Plan {
+pub fn same_but_unlit(plan: Plan) -> Plan {
   claim result.brief == plan.brief and has_no_boiler_hours(plan.brief, result.orders)
   claim stays_warm(plan.brief, result.forecast, 0) or is_cold_without_boiler(plan)
 

@@ -1,0 +1,79 @@
+import ./brief { Hold }
+import ./desk { StopPrice }
+import ./plant { tank_capacity }
+import ./samples { boiler_hours, off_in, shutdowns, steady_brief }
+import ./shift { Shift }
+
+// The hours from `from` up to `until` are below the stop price, and each is cheaper than the last.
+fn asking(take brief: Brief, from: Int, until: Int) -> Brief {
+  for hour in from..until {
+    brief.below_stop_price[hour] = true
+    brief.conditions[hour].price = 30 - hour
+  }
+
+  brief
+}
+
+fn stops_made(brief: Brief, orders: [Order]) -> List<Int> {
+  shutdowns(stop_where_safe(Plan(brief, orders)).orders)
+}
+
+test "every stop that's asked for is made, unless it's overridden or too far off" {
+  var brief = asking(asking(steady_brief(5, 200, tank_capacity), 2, 5), 23, 26)
+  brief.holds[3] = Hold { load: :half }
+  expect stops_made(brief, off_in([])) == [2, 4, 23]
+}
+
+test "when the heat won't last through them all, the cheapest hours are stopped" {
+  plan = stop_where_safe(Plan(asking(steady_brief(-5, 200, 0), 0, 4), off_in([])))
+  expect shutdowns(plan.orders) == [1, 2, 3] and is_warm(plan)
+  expect obstacle_to_stop(plan, 0) is some(:cold(_))
+}
+
+test "no stop is made before cold that's coming anyway, and one after it is" {
+  var brief = asking(asking(steady_brief(-5, 200, 0), 0, 1), 22, 23)
+  for hour in 2..8 { brief.holds[hour] = Hold { load: :off } }
+  expect stops_made(brief, off_in([])) == [2, 3, 4, 5, 6, 7, 22]
+}
+
+test "no stop is made before the plan's boiler hours are over, and one after them is" {
+  var brief = asking(asking(steady_brief(-5, 200, 0), 0, 1), 22, 23), lit = off_in([])
+  for hour in 2..8 { brief.holds[hour] = Hold { load: :off } }
+  for hour in 1..8 { lit[hour].boiler = :on }
+  plan = stop_where_safe(Plan(brief, lit))
+  expect is_warm(plan) and boiler_hours(plan.orders) == boiler_hours(lit)
+  expect shutdowns(plan.orders) == [2, 3, 4, 5, 6, 7, 22]
+  expect obstacle_to_stop(plan, 0) == :boiler_hours
+}
+
+// These count from Monday's midnight.
+fn hours_below(shift: Shift) -> List<Int> {
+  List
+    .filled_by(24, later => shift.campus.hour() + later)
+    .filter(hour => shift.is_below_stop_price(hour))
+}
+
+fn winter_with(price: StopPrice) -> Shift {
+  var shift = Shift(:winter)
+  shift.obey(:stop_below(price))
+  shift
+}
+
+test "an hour at exactly the stop price isn't below it" {
+  expect hours_below(Shift(:winter)).is_empty()
+  expect hours_below(winter_with(30)) == [26, 27, 28]
+  expect hours_below(winter_with(25)).is_empty()
+}
+
+test "a stop price of $0 is about negative prices, and None is about none" {
+  var shift = Shift(:thaw)
+  expect hours_below(shift).is_empty()
+  shift.obey(:stop_below(0))
+  expect hours_below(shift) == [12, 24, 25, 26, 27, 28, 29]
+}
+
+test "handing over ends the stop price" {
+  var shift = winter_with(60)
+  shift.hand_over()
+  expect shift.desk.stop_price is none and not shift.plan.brief.below_stop_price.has(true)
+}
