@@ -69,3 +69,26 @@ test "pressing a button that's already down doesn't beat the plan" {
   run_steps(edit contest, 18 * 12)
   expect contest.results().verdict() is :unaided(_)
 }
+
+test "choosing a stop price counts as touching a control, unless it's already chosen" {
+  var contest = Contest(:winter)
+  contest.obey(:stop_below(none))
+  expect not contest.has_intervened()
+
+  // No price in Midwinter is below this.
+  contest.obey(:stop_below(0))
+  expect contest.has_intervened()
+  run_steps(edit contest, 5)
+  contest.obey(:stop_below(0))
+  expect contest.shift.plan.brief.start.time == 72
+}
+
+test "neither yardstick feels the stop price" {
+  set_time_limit(120s)
+  var touched = Contest(:winter), untouched = Contest(:winter)
+  touched.obey(:stop_below(60))
+  run_steps(edit touched, 18 * 12)
+  run_steps(edit untouched, 18 * 12)
+  expect touched.plan_alone() == untouched.shift.campus and touched.routine == untouched.routine
+  expect touched.shift.campus != untouched.shift.campus
+}

@@ -79,7 +79,7 @@ fn warm_when_lit(brief: Brief, supply: Supply) -> Plan? {
   none
 }
 
-fn flat_out(brief: Brief, supply: Supply, lit: Int) -> List<Order> {
+pub fn flat_out(brief: Brief, supply: Supply, lit: Int) -> List<Order> {
   claim is_flat_out(brief, result, supply, lit)
 
   List.filled_by(horizon, hour => brief.holds[hour].apply(Order {
@@ -91,7 +91,7 @@ fn flat_out(brief: Brief, supply: Supply, lit: Int) -> List<Order> {
 
 // The first hour in which someone is too cold. This keeps no forecast, and stops as soon as it
 // knows, since a trip calls for it many times on every hour.
-fn first_cold_hour(brief: Brief, orders: [Order]) -> Int? {
+pub fn first_cold_hour(brief: Brief, orders: [Order]) -> Int? {
   require orders.size == horizon
   claim match result {
     none => every forecast: List<Campus> {

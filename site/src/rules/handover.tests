@@ -176,3 +176,12 @@ test "the plan meets a cold front in the cold snap with oil, and never stopping 
   expect routine.handed_over.cold_steps() == 13 * 12 + 11
     and routine.a_day_later.ledger.from_boiler == 0
 }
+
+test "the next day has no stop price, and its plan just carries on" {
+  set_time_limit(120s)
+  var contest = left_alone_until(50, :winter)
+  contest.obey(:stop_below(60))
+  while not contest.shift.is_over() { contest.advance() }
+  expect not contest.shift.plan.brief.below_stop_price.has(true)
+  expect own_run(contest.results()).a_day_later == relieved(contest.shift)
+}

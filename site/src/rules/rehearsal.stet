@@ -84,6 +84,12 @@ fn Stage.score(self, brief: Brief, orders: [Order]) -> Money {
       score += 10_000 * dollar
     }
 
+    // The stop price outranks money and comfort. But no stop counts if anyone is cold at any time,
+    // or the search would let earlier cold get worse to save heat for it.
+    if brief.asks_to_stop(hour) and (order.load != :off or @last_cold is not none) {
+      score += 100_000 * dollar
+    }
+
     // Swings in temperature wear the main, and make the plan hard to read.
     if hour > 0 {
       score += (order.supply - orders[hour - 1].supply).abs() * dollar / 4

@@ -14,6 +14,7 @@ import ./routine { follow_routine }
 import ./scenario { Scenario }
 import ./search
 import ./standby { call_on_boiler }
+import ./stocking { stock_up }
 import ./stop_price { stop_where_safe }
 import ./units { degree, megawatt_hour, steps_an_hour }
 
@@ -227,6 +228,6 @@ fn make_plan(campus: Campus, outlook: Outlook, desk: Desk, guess: [Order], passe
     below_stop_price: List.filled_by(horizon, later => is_below_stop_price(outlook, desk, campus.hour() + later)),
   }
 
-  unlit = search.improve(brief, guess, passes)
+  unlit = search.improve(brief, stock_up(brief, guess, passes), passes)
   stop_where_safe(call_on_boiler(avoid_cold(Plan(brief, put_off_cold(brief, unlit)))))
 }

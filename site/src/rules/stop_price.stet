@@ -19,7 +19,8 @@ pub fn stop_where_safe(take plan: Plan) -> Plan {
   }
 }
 
-fn cheapest_first(brief: Brief) -> List<Int> {
+// The hours in which the stop price asks for a stop.
+pub fn cheapest_first(brief: Brief) -> List<Int> {
   List
     .filled_by(shutdown_horizon, hour => hour)
     .filter(hour => brief.asks_to_stop(hour))
@@ -41,7 +42,7 @@ pub fn obstacle_to_stop(plan: Plan, hour: Int) -> Obstacle? {
   :cold(try first_chill(plan.brief, forecast, from: from))
 }
 
-fn with_stop(take orders: List<Order>, hour: Int) -> List<Order> {
+pub fn with_stop(take orders: List<Order>, hour: Int) -> List<Order> {
   orders[hour].load = :off
   orders
 }

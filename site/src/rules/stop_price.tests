@@ -1,7 +1,7 @@
 import ./brief { Hold }
-import ./desk { StopPrice }
-import ./plant { tank_capacity }
-import ./samples { boiler_hours, off_in, shutdowns, steady_brief }
+import ./desk { Span, StopPrice }
+import ./plant { Load, tank_capacity }
+import ./samples { boiler_hours, left_alone_until, off_in, shutdowns, steady_brief }
 import ./shift { Shift }
 
 // The hours from `from` up to `until` are below the stop price, and each is cheaper than the last.
@@ -70,6 +70,56 @@ test "a stop price of $0 is about negative prices, and None is about none" {
   expect hours_below(shift).is_empty()
   shift.obey(:stop_below(0))
   expect hours_below(shift) == [12, 24, 25, 26, 27, 28, 29]
+}
+
+fn load_in(shift: Shift, hour: Int) -> Load { shift.plan.orders[hour - shift.campus.hour()].load }
+
+test "an override of the generator stands, until its hour is given back" {
+  var shift = winter_with(30)
+  shift.obey(:set(Span { from: 27, until: 28 }, :load(:full)))
+  expect [26, 27, 28].map(hour => load_in(shift, hour)) == [:off, :full, :off]
+  shift.obey(:set(Span { from: 27, until: 28 }, :load(none)))
+  expect [26, 27, 28].all(hour => load_in(shift, hour) == :off)
+}
+
+test "a stop price takes effect partway through an hour, and ends at Wed 06:00" {
+  set_time_limit(120s)
+  var shift = left_alone_until(52, :winter)
+  for _ in 0..6 { shift.advance() }
+  expect shift.order().load == :half
+  shift.obey(:stop_below(30))
+  expect shift.order().load == :off
+
+  // Power fetches $27, $25 and $28 on Thursday morning too.
+  expect hours_below(shift) == [52]
+  produced = shift.campus.ledger.produced
+  for _ in 0..6 { shift.advance() }
+  expect shift.campus.ledger.produced == produced
+}
+
+test "a price spike lifts its hours above the stop price" {
+  set_time_limit(120s)
+  var shift = winter_with(30)
+  while shift.campus.hour() < 23 { shift.advance() }
+  shift.obey(:announce(:price_spike))
+  expect hours_below(shift) == [28]
+  expect [26, 27, 28].map(hour => load_in(shift, hour)) == [:full, :full, :off]
+}
+
+test "a trip outranks the stop price, which is still there after the reset" {
+  var shift = winter_with(45)
+  shift.obey(:trip)
+  expect shift.plan.orders.all(order => order.load == :off)
+  shift.obey(:reset)
+  expect hours_below(shift).size == 9
+    and hours_below(shift).all(hour => load_in(shift, hour) == :off)
+}
+
+test "a stop price that's taken back leaves no stop behind for its own sake" {
+  var shift = winter_with(60)
+  expect load_in(shift, 22) == :off and load_in(shift, 23) == :off
+  shift.obey(:stop_below(none))
+  expect load_in(shift, 22) != :off
 }
 
 test "handing over ends the stop price" {
