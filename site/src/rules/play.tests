@@ -3,7 +3,7 @@ import ./alert { Alert, alert_for }
 import ./boiler_advice { boiler_reason, lighting_in, next_lit }
 import ./brief { Hold, horizon }
 import ./building { Site }
-import ./desk { Setting, Span }
+import ./desk { Setting, Span, StopPrice }
 import ./journey { journey_of }
 import ./outlook { Surprise }
 import ./plan { Chill }
@@ -15,11 +15,21 @@ import ./shift { Shift }
 type Later = Int where 0 <= it < 24
 type Hours = Int where 1 <= it <= 12
 
-type Action = set(Later, Hours, Setting) | trip | reset | announce(Surprise)
+type Action =
+  | set(Later, Hours, Setting)
+  | stop_below(StopPrice?)
+  | trip
+  | reset
+  | announce(Surprise)
+
 type Steps = Int where 0 <= it <= 30
 type Turns = List<(Action, Steps)> where 1 <= it.size <= 4
 
-data Asked { settings: List<(Span, Setting)> = [], is_tripped: Bool = false }
+data Asked {
+  settings: List<(Span, Setting)> = [],
+  is_tripped: Bool = false,
+  stop_price: Int? = none,
+}
 
 fn Asked.hold_at(self, hour: Int) -> Hold {
   var hold = Hold {}
@@ -66,6 +76,36 @@ fn plain_next_lit(shift: Shift) -> Int? {
   none
 }
 
+// Whether stopping in one more hour would be followed by the plan's boiler or by a cold building.
+fn is_stop_unsafe(shift: Shift, asked: Asked, later: Int) -> Bool {
+  now = shift.campus.hour()
+  for at in later..horizon {
+    if shift.plan.orders[at].boiler == :on and asked.hold_at(now + at).boiler is none {
+      return true
+    }
+  }
+
+  var orders = copy shift.plan.orders
+  orders[later].load = :off
+  shift.plan.brief.forecast(orders).any(
+    campus => campus.hour() >= now + later
+      and campus.has_cold_building(shift.outlook.expected(campus.hour()))
+  )
+}
+
+fn check_stop_price(shift: Shift, asked: Asked) {
+  for later in 0..24 {
+    hour = shift.campus.hour() + later
+    is_below = hour < 54 and shift.outlook.expected(hour).price < (asked.stop_price else -1000)
+    expect shift.is_below_stop_price(hour) == is_below
+
+    is_asked = is_below and asked.hold_at(hour).load is none
+    is_off = shift.plan.orders[later].load == :off
+    expect (reason_for(shift, hour, []) is :below_stop_price(_)) == (is_asked and is_off)
+    if is_asked { expect is_off != is_stop_unsafe(shift, asked, later) }
+  }
+}
+
 fn check(shift: Shift, asked: Asked) {
   now = shift.campus.hour()
   for later, order in shift.plan.orders {
@@ -76,6 +116,7 @@ fn check(shift: Shift, asked: Asked) {
     expect order.tank == (hold.tank else :open)
   }
 
+  check_stop_price(shift, asked)
   expect alert_for(shift) == plain_alert(shift)
   expect next_lit(shift) == plain_next_lit(shift)
 
@@ -103,6 +144,10 @@ fn play(scenario: Scenario, turns: [(Action, Steps)]) {
         span = Span { from, until: from + hours }
         shift.obey(:set(span, setting))
         asked.settings.push((span, setting))
+      }
+      :stop_below(price) => {
+        shift.obey(:stop_below(price))
+        asked.stop_price = price
       }
       :trip => {
         shift.obey(:trip)
@@ -135,5 +180,14 @@ test "they follow overlapping overrides, given back in part, through a trip and 
     (:set(0, 12, :tank(:fill_only)), 5), (:set(23, 12, :tank(:shut)), 0), (:trip, 30),
     (:set(0, 3, :supply(50)), 30), (:set(1, 2, :release_all), 7), (:announce(:cold_front), 11),
     (:reset, 30), (:set(0, 12, :tank(none)), 30),
+  ])
+}
+
+test "they follow a stop price through cold, the boiler, overrides and news" {
+  set_time_limit(300s)
+  play(each(Scenario.winter, Scenario.cold_snap), [
+    (:stop_below(60), 5), (:set(6, 12, :load(:off)), 30), (:set(2, 2, :load(:half)), 30),
+    (:set(0, 12, :supply(50)), 30), (:announce(:price_spike), 7), (:trip, 30), (:reset, 30),
+    (:stop_below(30), 11), (:stop_below(none), 0),
   ])
 }

@@ -1,10 +1,11 @@
 // Explains a plan, by forecasting what would happen if it did otherwise.
 import ./brief { horizon }
 import ./campus { Campus }
-import ./desk { Span }
+import ./desk { Span, StopPrice }
 import ./plan { Chill, Plan, first_chill, is_first_chill, shutdown_horizon, stays_warm }
 import ./plant { Load, Order, break_even_price, gas_price, hourly_margin }
 import ./shift { Shift }
+import ./stop_price { Obstacle, obstacle_to_stop }
 import ./units { Money, steps_an_hour }
 
 // A shutdown that would save money, and that the plan passes up because of the cold it would cause.
@@ -129,6 +130,8 @@ fn final_cost(forecast: [Campus]) -> Money { forecast[forecast.size - 1].bill.ne
 pub type Reason =
   | tripped
   | overridden
+  | below_stop_price(StopPrice)
+  | despite_stop_price(StopPrice, Obstacle)
   | stored_heat_lasts
   | not_worth_running
   | power_pays
@@ -149,7 +152,9 @@ pub fn reason_for(shift: Shift, hour: Int, refused: [Refusal]) -> Reason {
   plan = shift.plan
   if shift.desk.is_tripped { return :tripped }
   if not plan.brief.is_free(later) { return :overridden }
+  stop_price = if plan.brief.asks_to_stop(later) { shift.desk.stop_price } else { none }
   if plan.orders[later].load == :off {
+    if stop_price is some(limit) { return :below_stop_price(limit) }
     is_cheap = plan.brief.conditions[later].price < break_even_price
     return if is_cheap { :stored_heat_lasts } else { :not_worth_running }
   }
@@ -159,6 +164,11 @@ pub fn reason_for(shift: Shift, hour: Int, refused: [Refusal]) -> Reason {
   from = max(hour * steps_an_hour, shift.campus.time)
   if first_chill(plan.brief, plan.forecast, from: from) is some(chill) {
     return :cold_anyway(chill)
+  }
+
+  if stop_price is some(limit) {
+    obstacle = obstacle_to_stop(plan, later) else panic("the plan passed up a safe stop")
+    return :despite_stop_price(limit, obstacle)
   }
 
   if refused.first_where(it => it.span.has(hour)) is some(refusal) { return :refused(refusal) }
@@ -177,6 +187,7 @@ spec fn is_true_of(reason: Reason, shift: Shift, hour: Int) -> Bool {
   match reason {
     :tripped => shift.desk.is_tripped and load == :off
     :overridden => not shift.desk.is_tripped and held == load
+    :below_stop_price(_) | :despite_stop_price(_, _) => true
     :stored_heat_lasts => is_warm_stop and not could_pay
     :not_worth_running => is_warm_stop and could_pay
     :power_pays => held is none and load != :off and not is_losing(plan, later)

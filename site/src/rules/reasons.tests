@@ -54,3 +54,27 @@ test "late in an hour, the cold that's given as a reason isn't already in the pa
   for _ in 0..7 { shift.advance() }
   expect reason_for(shift, 23, []) == :cold_anyway(Chill { site: :elm, time: 23 * 12 + 7 })
 }
+
+test "only an hour that's below the stop price, and is the plan's, is put down to it" {
+  var shift = Shift(:winter)
+  shift.obey(:stop_below(25))
+  expect reason_for(shift, 27, []) == :stored_heat_lasts
+  shift.obey(:stop_below(30))
+  expect reason_for(shift, 27, []) == :below_stop_price(30)
+  expect reason_for(shift, 25, []) == :stored_heat_lasts
+  shift.obey(:set(Span { from: 27, until: 28 }, :load(:off)))
+  expect reason_for(shift, 27, []) == :overridden
+  shift.obey(:trip)
+  expect reason_for(shift, 28, []) == :tripped
+}
+
+test "an hour in which the plan runs below the stop price says what stands in the way" {
+  var shift = Shift(:cold_snap)
+  shift.obey(:stop_below(60))
+  expect reason_for(shift, 23, refusals(shift.plan)) is :despite_stop_price(60, :cold(_))
+
+  shift = Shift(:winter)
+  shift.obey(:stop_below(60))
+  shift.obey(:set(Span { from: 14, until: 30 }, :load(:off)))
+  expect reason_for(shift, 12, []) == :despite_stop_price(60, :boiler_hours)
+}

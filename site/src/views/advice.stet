@@ -6,11 +6,13 @@ import ../rules/boiler_advice {
   BoilerReason, Lighting, boiler_reason, lighting_in, next_lit, oil_runs_out,
 }
 import ../rules/building { Site }
+import ../rules/desk { StopPrice }
 import ../rules/pipe { temperature_of }
 import ../rules/plan { Chill }
 import ../rules/plant { Load, Order, break_even_price, hourly_margin }
 import ../rules/reasons { Reason, Refusal, reason_for }
 import ../rules/shift { Shift }
+import ../rules/stop_price { Obstacle }
 import ../rules/units { Heat, Temperature, degree, steps_an_hour }
 import ./words
 
@@ -29,7 +31,7 @@ pub view Advice() {
   <section class="panel advice" aria-label="Orders">
     <h2>"Orders for {words.period(@start.time, @end.time)}"</h2>
     <p class="headline">{headline(@order.load, @reason)}</p>
-    <p class="why" class.refused={@reason is :refused(_)}>
+    <p class="why" class.refused={@reason is :refused(_) | :despite_stop_price(_, _)}>
       {explanation(
         @reason,
         @order.load,
@@ -73,6 +75,9 @@ fn explanation(reason: Reason, load: Load, price: Int, now: Int, has_boiler: Boo
     :tripped if has_boiler => "The campus lives on stored heat and the boiler until you reset it."
     :tripped => "The campus lives on stored heat until you reset it."
     :overridden => "That's your override, and the plan works round it."
+    :below_stop_price(limit) => "{below_stop_price(price, limit)}."
+    :despite_stop_price(limit, obstacle) =>
+      "{below_stop_price(price, limit)}, but {why_not_stop(obstacle, now)}."
     :stored_heat_lasts => "Power fetches {words.dollars(price * 1000)}, and needs ${break_even_price} to pay for its gas. {cover} the stop."
     :not_worth_running => "Power fetches ${price}, which pays for its gas, but the plan found no gain in running. {cover} the stop."
     :power_pays =>
@@ -80,6 +85,17 @@ fn explanation(reason: Reason, load: Load, price: Int, now: Int, has_boiler: Boo
     :cold_anyway(chill) => "{chill.site.title} is forecast to be too cold at {words.day_and_clock(chill.time)}, so the plan won't stop before then."
     :refused(refusal) => refused_stop(refusal, now)
     :heat_is_wanted => "That loses {words.dollars(-margin)} an hour at this price, but makes heat for now and for later."
+  }
+}
+
+fn below_stop_price(price: Int, limit: StopPrice) -> Text {
+  "Power fetches {words.dollars(price * 1000)}, below your stop price of ${limit}"
+}
+
+fn why_not_stop(obstacle: Obstacle, now: Int) -> Text {
+  match obstacle {
+    :boiler_hours => "the plan won't stop until its boiler hours are over"
+    :cold(chill) => "if this plan stopped here, {would_be_cold(chill, now)}"
   }
 }
 
@@ -126,8 +142,12 @@ fn boiler_order(reason: BoilerReason, now: Int) -> Text {
 }
 
 fn without_boiler(chill: Chill, now: Int) -> Text {
+  "Without the plan's boiler hours, {would_be_cold(chill, now)}."
+}
+
+fn would_be_cold(chill: Chill, now: Int) -> Text {
   verb = if chill.time < now { "would have been" } else { "would be" }
-  "Without the plan's boiler hours, {chill.site.title} {verb} too cold at {words.day_and_clock(chill.time)}."
+  "{chill.site.title} {verb} too cold at {words.day_and_clock(chill.time)}"
 }
 
 fn first_heat(lighting: Lighting) -> Text {

@@ -176,6 +176,15 @@ expect explanation(:heat_is_wanted, :half, 100, 72).starts_with("That loses $190
 expect explanation(:stored_heat_lasts, :off, -18, 72)
   .starts_with("Power fetches −$18, and needs $136")
 
+expect explanation(:below_stop_price(0), :off, -18, 72)
+  == "Power fetches −$18, below your stop price of $0."
+
+expect explanation(:despite_stop_price(30, :boiler_hours), :full, 25, 72)
+  == "Power fetches $25, below your stop price of $30, but the plan won't stop until its boiler hours are over."
+
+expect explanation(:despite_stop_price(30, :cold(Chill { site: :elm, time: 100 })), :full, 25, 72)
+  == "Power fetches $25, below your stop price of $30, but if this plan stopped here, Elm House would be too cold at Mon 08:20."
+
 expect water_order(Order { load: :off, supply: 80 }, 62_000, 1).contains("only runs to 62.")
 expect water_order(Order { load: :off, supply: 50 }, 61_000, 1).contains("comes back at 61.")
 expect tank_order(5_000_000, 9_200_000) == "Charge the tank to 9.2 MWh."
