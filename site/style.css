@@ -16,6 +16,7 @@
   --power: #7fdc9b;
   --frost: #7ee3ff;
   --hand: #d3b3ff;
+  --cheap: #ffe066;
   --alarm: #ff7a70;
 }
 

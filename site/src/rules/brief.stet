@@ -45,8 +45,7 @@ pub data Brief {
   conditions: List<Conditions>,
   holds: List<Hold>,
   below_stop_price: List<Bool> = List.filled(horizon, false),
-}
-  where conditions.size == horizon and holds.size == horizon and below_stop_price.size == horizon
+} where conditions.size == horizon and holds.size == horizon and below_stop_price.size == horizon
 
 // The number of steps of the present hour that have already gone.
 pub fn Brief.head_start(self) -> Int { @start.time % steps_an_hour }

@@ -225,7 +225,10 @@ fn make_plan(campus: Campus, outlook: Outlook, desk: Desk, guess: [Order], passe
     start: campus,
     conditions: List.filled_by(horizon, later => outlook.expected(campus.hour() + later)),
     holds: List.filled_by(horizon, later => desk.hold_at(campus.hour() + later)),
-    below_stop_price: List.filled_by(horizon, later => is_below_stop_price(outlook, desk, campus.hour() + later)),
+    below_stop_price: List.filled_by(
+      horizon,
+      later => is_below_stop_price(outlook, desk, campus.hour() + later),
+    ),
   }
 
   unlit = search.improve(brief, stock_up(brief, guess, passes), passes)

@@ -15,6 +15,10 @@ pub view Help() {
       " looks 30 hours ahead, and is redrawn every hour. It runs the generator when power is dear, stores the heat in the tank and in the water itself, and coasts when power is cheap. It never recommends a stop if its forecast has an occupied building below 19 °C afterward."
     </p>
     <p>
+      <b>"Stop below"</b>
+      " gives the plan a stop price, until you change it or the shift ends. The timeline marks each price that's below it with ▼, and the plan stops in those hours and stores heat for them beforehand. It still runs if a stop would be followed by a cold building or by its boiler, and the orders then say so. Your override of the generator always stands."
+    </p>
+    <p>
       <b>"The standby boiler"</b>
       " makes 6 MW and no power, once it has been On for 30 minutes without a break. It has oil for 48 MWh, at $150 each, which has to last the next day too. A trip doesn't stop it. The plan lights it only against cold, as late as it can, and chooses no stop until its boiler hours are over."
     </p>

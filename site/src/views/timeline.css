@@ -1,11 +1,16 @@
 .timeline { padding-block: 10px }
-header { display: flex; flex-wrap: wrap; justify-content: space-between; gap: 4px 16px; margin-bottom: 6px }
+header { display: flex; flex-wrap: wrap; align-items: center; justify-content: space-between; gap: 4px 16px; margin-bottom: 6px }
 .legend { display: flex; flex-wrap: wrap; gap: 2px 14px; margin: 0; padding: 0; list-style: none }
 .legend li { display: flex; align-items: center; gap: 5px; margin: 0; color: var(--dim); font-size: 12px }
 .key { width: 14px; height: 8px; border-radius: 2px }
 .key.pays { background: var(--power) }
 .key.in-use { height: 3px; background: #fff }
 .key.too-cold { background: var(--frost) }
+
+.stop-below, .stop-below label { display: flex; align-items: center; gap: 6px; margin: 0; white-space: nowrap }
+.stop-below label { font-weight: 400 }
+.stop-below select { width: 6.5em }
+.stop-below small { color: var(--dim) }
 
 .scroller { overflow-x: auto }
 
@@ -38,7 +43,11 @@ header { display: flex; flex-wrap: wrap; justify-content: space-between; gap: 4p
 .prices i { flex: none; min-height: 1px; margin-inline: 2px; border-radius: 3px 3px 0 0; background: #3d5a56 }
 .prices .pays { color: var(--power) }
 .prices .pays i { background: var(--power) }
+
+.prices .below { color: var(--cheap); font-weight: 700 }
+.prices .below i { background: var(--cheap) }
 .prices .negative { color: var(--alarm) }
+.below::before { content: "▼"; color: var(--cheap); font-size: 10px; line-height: 11px }
 
 .loads, .burners, .tank { margin-bottom: 4px; background: var(--well) }
 .loads { height: 28px; font-size: 10.5px }
@@ -69,6 +78,6 @@ path.too-cold { stroke: var(--frost); stroke-width: 9 }
 .hour:enabled:hover { background: #ffffff22 }
 .hour.chosen { border-block: 2px solid var(--hand); background: #d3b3ff1c }
 
-.key.refused { width: auto; height: auto; font-style: normal }
+.key.refused, .key.below { width: auto; height: auto; font-style: normal }
 .refused::before { content: "❄︎"; color: var(--frost); font-size: 12px }
 .loads .refused::before { position: absolute; inset: 0 0 auto; line-height: 15px }

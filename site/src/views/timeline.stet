@@ -4,6 +4,7 @@ import ../rules/boiler { Burner, boiler_heat }
 import ../rules/brief { Hold }
 import ../rules/building { Site }
 import ../rules/campus { Campus, Conditions }
+import ../rules/desk { StopPrice }
 import ../rules/pipe { temperature_of }
 import ../rules/plant { Load, break_even_price, tank_capacity }
 import ../rules/units { steps_an_hour }
@@ -11,11 +12,14 @@ import ./color
 import ./plots { hour_count, map_depth, step_count }
 import ./words
 
+const stop_prices: List<StopPrice> = [0, 5, 10, 15, 20, 25, 30, 35, 40, 45, 50, 55, 60]
+
 // One column. `load`, `burner` and `sent` are those of the hour's last step, and `has_oil` is about
 // its start.
 data Column {
   key hour: Size,
   conditions: Conditions,
+  is_below_stop_price: Bool,
   hold: Hold,
   load: Load,
   burner: Burner,
@@ -30,6 +34,7 @@ fn column_for(hour: Size) -> Column {
   Column {
     hour,
     conditions: console.shift.conditions_at(hour),
+    is_below_stop_price: hour >= console.hour and console.shift.is_below_stop_price(hour),
     hold: console.shift.desk.override_at(hour),
     load: campus.load,
     burner: if campus.boiler.steps_on > 0 { :on } else { :off },
@@ -44,8 +49,10 @@ pub view Timeline() {
   <section class="panel timeline" aria-label="The plan">
     <header>
       <h2>"The plan"</h2>
+      <StopBelow/>
       <ul class="legend">
         <li><i class="key pays"></i>"Power pays for its gas"</li>
+        <li><i class="key below"></i>"Below your stop price"</li>
         <li><i class="key refused"></i>"Too cold to stop"</li>
         <li><i class="key by-hand"></i>"Your override"</li>
         <li><i class="key in-use"></i>"Building in use"</li>
@@ -69,6 +76,23 @@ pub view Timeline() {
       </div>
     </div>
   </section>
+}
+
+view StopBelow() {
+  <div class="stop-below">
+    <label>
+      "Stop below"
+      <select
+        value={console.shift.desk.stop_price}
+        disabled={console.shift.is_over()}
+        on.change={console.obey(:stop_below(value))}
+      >
+        <option value="">"None"</option>
+        for price in stop_prices { <option value={price}>"${price}"</option> }
+      </select>
+    </label>
+    <small>"a megawatt-hour"</small>
+  </div>
 }
 
 // These cover the chart, to choose where an override starts. The From list does that for a
@@ -117,7 +141,11 @@ view Prices() {
   <Lane title="Power" unit="$/MWh" class="prices">
     for column in @columns {
       price = column.conditions.price
-      <span class.pays={price >= break_even_price} class.negative={price < 0}>
+      <span
+        class.pays={price >= break_even_price}
+        class.negative={price < 0}
+        class.below={column.is_below_stop_price}
+      >
         {words.whole(price)}
         <i style.height="{30 * max(price, 0) / @dearest}px"></i>
       </span>

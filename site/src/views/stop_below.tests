@@ -1,0 +1,125 @@
+// The stop price, from its list on the timeline through to the orders and the report.
+import test_tabs { BrowserTab, becomes_true, css, open_tab }
+import ../reading { clock, run_until, skip_hours, text_of }
+
+with test_tabs
+
+fn with_stop_price(price: Str) -> BrowserTab {
+  tab = open_tab("/")
+  tab.type("Stop below", price)
+  tab
+}
+
+// Each marked column's hour, its price and what the generator does.
+fn marked(tab: BrowserTab) -> List<Text> {
+  hours = tab.texts(css(".hours span"))
+  prices = tab.texts(css(".prices span"))
+  loads = tab.texts(css(".loads span"))
+  List
+    .filled_by(hours.size, at => at)
+    .filter(at => tab.count(css(".prices span:nth-of-type({at + 1}).below")) == 1)
+    .map(at => "{hours[at]} ${prices[at]} {loads[at]}")
+}
+
+fn why(tab: BrowserTab, hour: Str) -> Text {
+  tab.click("Choose {hour}")
+  text_of(tab, ".why")
+}
+
+fn finish(tab: BrowserTab, hours_left: Int) -> List<Text> {
+  skip_hours(tab, hours_left)
+  expect becomes_true(10s, () => tab.count(css(".verdict")) == 1)
+  tab.texts(css("dialog tbody td"))
+}
+
+test "the list has None and $0 to $60, and a shift starts at None" {
+  tab = open_tab("/")
+  expect tab.texts(css(".stop-below option")).join(" ")
+    == "None $0 $5 $10 $15 $20 $25 $30 $35 $40 $45 $50 $55 $60"
+  expect tab.value("Stop below") == "" and marked(tab).is_empty()
+}
+
+test "the coming prices below it are marked and stopped, and aren't overrides" {
+  tab = with_stop_price("$30")
+  expect marked(tab) == ["02 $27 Off", "03 $25 Off", "04 $28 Off"]
+  expect tab.count(css(".held")) == 0 and tab.count(css(".overrides li")) == 0
+  expect why(tab, "Tue 03:00") == "Power fetches $25, below your stop price of $30."
+  expect not why(tab, "Tue 01:00").contains("stop price")
+
+  tab.type("Stop below", "$25")
+  expect marked(tab).is_empty() and not why(tab, "Tue 03:00").contains("stop price")
+}
+
+test "an override stands in a marked hour, which stops again once it's given back" {
+  tab = with_stop_price("$30")
+  tab.type("From", "Tue 03:00")
+  tab.type("For", "1 hour")
+  tab.click("Generator: Full")
+  expect marked(tab) == ["02 $27 Off", "03 $25 Full", "04 $28 Off"]
+  expect text_of(tab, ".why") == "That's your override, and the plan works round it."
+  tab.click("Give Tue 03:00–04:00 back to the plan")
+  expect marked(tab) == ["02 $27 Off", "03 $25 Off", "04 $28 Off"]
+}
+
+test "the marks follow a price spike" {
+  set_time_limit(120s)
+  tab = with_stop_price("$30")
+  skip_hours(tab, 17)
+  tab.click("Price spike")
+  expect marked(tab) == ["04 $28 Off"]
+  expect tab.texts(css(".loads span"))[7..9] == ["Full", "Full"]
+}
+
+test "a marked hour that's too cold to stop in says so" {
+  tab = open_tab("/")
+  tab.type("Scenario", "Cold snap")
+  tab.type("Stop below", "$60")
+  expect marked(tab).has("23 $50 Full")
+    and text_of(tab, ".forecast") == "No cold rooms in the forecast."
+  expect why(tab, "Mon 23:00")
+    .starts_with("Power fetches $50, below your stop price of $60, but if this plan stopped here,")
+}
+
+test "a change takes effect partway through an hour, and marks nothing after the shift" {
+  set_time_limit(300s)
+  tab = open_tab("/")
+  skip_hours(tab, 46)
+  run_until(tab, "Wed 04:30")
+  expect text_of(tab, ".works .load") == "Half"
+  tab.type("Stop below", "$30")
+  expect clock(tab) == "Wed 04:30" and text_of(tab, ".works .load") == "Off"
+  expect marked(tab) == ["04 $25 Off"]
+  expect text_of(tab, ".why") == "Power fetches $25, below your stop price of $30."
+  tab.type("Stop below", "None")
+  expect marked(tab).is_empty() and not text_of(tab, ".advice").contains("stop price")
+}
+
+test "a shift with a stop price is reported as the operator's, and the next starts at None" {
+  set_time_limit(600s)
+  tab = with_stop_price("$30")
+  cells = finish(tab, 48)
+  expect [0, 2, 9, 17].map(at => cells[at]) == ["You", "0 min", "The plan alone", "$8,495"]
+  expect tab.is_disabled("Stop below") and marked(tab).is_empty()
+  tab.click("Play again")
+  expect tab.value("Stop below") == "" and marked(tab).is_empty()
+}
+
+test "choosing None when it's already chosen isn't touching a control" {
+  set_time_limit(600s)
+  cells = finish(with_stop_price("None"), 48)
+  expect cells.size == 18 and cells[0] == "The plan alone" and cells[8] == "$8,495"
+}
+
+test "on a phone, the list is in view without scrolling sideways" {
+  set_time_limit(120s)
+  tab = with_stop_price("$60")
+  tab.resize(320, 740)
+  expect not tab.overflows_horizontally(css("html"))
+  expect not tab.overflows_horizontally(css(".timeline header"))
+}
+
+test "How it works explains the stop price" {
+  tab = open_tab("/")
+  tab.click("How it works")
+  expect text_of(tab, "dialog.help").contains("Stop below gives the plan a stop price")
+}
