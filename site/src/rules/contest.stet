@@ -24,7 +24,9 @@ pub type Contest { pub readonly shift: Shift, pub readonly routine: Campus, unai
   claim if @unaided is some(unaided) { identical(unaided.outlook, @shift.outlook) }
 
 spec fn is_untouched(shift: Shift) -> Bool {
-  not shift.desk.is_tripped and every hour: Int { shift.desk.override_at(hour) == Hold {} }
+  not shift.desk.is_tripped
+    and shift.desk.stop_price is none
+    and every hour: Int { shift.desk.override_at(hour) == Hold {} }
 }
 
 pub fn Contest.new(scenario: Scenario) -> Contest {

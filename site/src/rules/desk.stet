@@ -32,6 +32,7 @@ pub type Desk {
 
 pub fn Desk.new() -> Desk {
   claim not result.is_tripped and every hour: Int { result.override_at(hour) == Hold {} }
+  claim result.stop_price is none
 
   Desk {}
 }
@@ -49,17 +50,19 @@ pub fn Desk.hold_at(self, hour: Int) -> Hold {
 
 // The one control is set in just the hours from `from` up to `until`, and nothing else differs.
 pub spec fn is_set(setting: Setting, from: Int, until: Int, before: Desk, after: Desk) -> Bool {
-  after.is_tripped == before.is_tripped and every hour: Int {
-    was = before.override_at(hour)
-    after.override_at(hour) == match setting {
-      _ if hour < from or hour >= until => was
-      :load(load) => Hold { ..was, load }
-      :supply(supply) => Hold { ..was, supply }
-      :tank(tank) => Hold { ..was, tank }
-      :boiler(boiler) => Hold { ..was, boiler }
-      :release_all => Hold {}
+  after.is_tripped == before.is_tripped
+    and after.stop_price == before.stop_price
+    and every hour: Int {
+      was = before.override_at(hour)
+      after.override_at(hour) == match setting {
+        _ if hour < from or hour >= until => was
+        :load(load) => Hold { ..was, load }
+        :supply(supply) => Hold { ..was, supply }
+        :tank(tank) => Hold { ..was, tank }
+        :boiler(boiler) => Hold { ..was, boiler }
+        :release_all => Hold {}
+      }
     }
-  }
 }
 
 pub fn Desk.set(edit self, span: Span, setting: Setting) {

@@ -38,7 +38,7 @@ pub type Plan {
   // chose the boiler.
   claim has_no_stop_before_boiler(@brief, @orders)
 
-spec fn has_no_stop_before_boiler(brief: Brief, orders: [Order]) -> Bool {
+pub spec fn has_no_stop_before_boiler(brief: Brief, orders: [Order]) -> Bool {
   orders.size == horizon and every lit in 0..horizon {
     if orders[lit].boiler == :on and brief.holds[lit].boiler is none {
       every hour in 0..=lit { orders[hour].load != :off or brief.holds[hour].load == :off }
@@ -83,7 +83,7 @@ pub fn Plan.new(take brief: Brief, proposed: [Order]) -> Plan {
   }
 }
 
-spec fn is_safe(brief: Brief, orders: [Order]) -> Bool {
+pub spec fn is_safe(brief: Brief, orders: [Order]) -> Bool {
   orders.size == horizon
     and (every hour in 24..horizon { orders[hour].load != :off or brief.holds[hour].load == :off })
     and has_no_stop_before_boiler(brief, orders)

@@ -5,7 +5,7 @@ import ./desk { Span, StopPrice }
 import ./plan { Chill, Plan, first_chill, is_first_chill, shutdown_horizon, stays_warm }
 import ./plant { Load, Order, break_even_price, gas_price, hourly_margin }
 import ./shift { Shift }
-import ./stop_price { Obstacle, obstacle_to_stop }
+import ./stop_price { Obstacle, obstacle_to_stop, stands_in_the_way }
 import ./units { Money, steps_an_hour }
 
 // A shutdown that would save money, and that the plan passes up because of the cold it would cause.
@@ -145,6 +145,16 @@ pub fn reason_for(shift: Shift, hour: Int, refused: [Refusal]) -> Reason {
   claim is_true_of(result, shift, hour)
   claim if result is :refused(refusal) { refused.has(refusal) and refusal.span.has(hour) }
 
+  // Every stop that the plan makes below the stop price is put down to it.
+  spec at = hour - shift.campus.hour()
+  claim if at < 24
+      and shift.plan.orders[at].load == :off
+      and shift.plan.brief.holds[at].load is none
+      and shift.desk.stop_price is some(limit)
+      and is_below(limit, shift, hour) {
+    result == :below_stop_price(limit)
+  }
+
   // What's called a forecast is never about the past.
   claim if result is :cold_anyway(chill) { chill.time >= shift.campus.time }
 
@@ -187,7 +197,10 @@ spec fn is_true_of(reason: Reason, shift: Shift, hour: Int) -> Bool {
   match reason {
     :tripped => shift.desk.is_tripped and load == :off
     :overridden => not shift.desk.is_tripped and held == load
-    :below_stop_price(_) | :despite_stop_price(_, _) => true
+    :below_stop_price(limit) => is_warm_stop and is_below(limit, shift, hour)
+    :despite_stop_price(limit, obstacle) => is_losing(plan, later)
+      and is_below(limit, shift, hour)
+      and stands_in_the_way(obstacle, plan, later)
     :stored_heat_lasts => is_warm_stop and not could_pay
     :not_worth_running => is_warm_stop and could_pay
     :power_pays => held is none and load != :off and not is_losing(plan, later)
@@ -201,4 +214,13 @@ spec fn is_true_of(reason: Reason, shift: Shift, hour: Int) -> Bool {
     :refused(_) | :heat_is_wanted =>
       is_losing(plan, later) and stays_warm(plan.brief, plan.forecast, from)
   }
+}
+
+spec fn is_below(limit: Int, shift: Shift, hour: Int) -> Bool {
+  require shift.campus.hour() <= hour < shift.campus.hour() + horizon
+
+  shift.desk.stop_price is some(chosen)
+    and chosen == limit
+    and hour < 2 * 24 + 6
+    and shift.plan.brief.conditions[hour - shift.campus.hour()].price < limit
 }

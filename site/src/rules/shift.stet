@@ -15,7 +15,7 @@ import ./scenario { Scenario }
 import ./search
 import ./standby { call_on_boiler }
 import ./stocking { stock_up }
-import ./stop_price { stop_where_safe }
+import ./stop_price { has_no_needless_run, stop_where_safe }
 import ./units { degree, megawatt_hour, steps_an_hour }
 
 pub const first_hour = 6
@@ -39,6 +39,8 @@ pub type Shift {
   claim has_no_needless_cold(@plan)
   // It never chooses the boiler where the same orders, or running flat out, are warm without it.
   claim has_no_needless_oil(@plan)
+  // It runs below the stop price only where a stop would be followed by cold or by its boiler.
+  claim has_no_needless_run(@plan)
   // No step of the past is missing or out of place.
   claim @past.size == @campus.time and every time, campus in @past { campus.time == time }
 
@@ -46,6 +48,10 @@ spec fn is_current(brief: Brief, campus: Campus, outlook: Outlook, desk: Desk) -
   brief.start.hour() == campus.hour() and every later in 0..horizon {
     brief.holds[later] == desk.hold_at(campus.hour() + later)
       and brief.conditions[later] == outlook.expected(campus.hour() + later)
+      and brief.below_stop_price[later] == match desk.stop_price {
+        some(limit) => campus.hour() + later < 2 * 24 + 6 and brief.conditions[later].price < limit
+        none => false
+      }
   }
 }
 
@@ -54,6 +60,7 @@ pub type Command = set(Span, Setting) | stop_below(StopPrice?) | trip | reset | 
 pub fn Shift.new(scenario: Scenario) -> Shift {
   claim result.plan.brief.start == result.campus
   claim not result.desk.is_tripped and every hour: Int { result.desk.override_at(hour) == Hold {} }
+  claim result.desk.stop_price is none
 
   (outlook, desk) = (Outlook(scenario), Desk())
   var campus = Campus(0, slug_at(68 * degree), 20 * degree, 12 * megawatt_hour)
@@ -153,8 +160,14 @@ pub fn Shift.obey(edit self, command: Command) {
     :announce(surprise) => @outlook.has(surprise) and identical(@desk, old @desk)
   }
 
-  // A trip and its reset leave the overrides alone, and only news changes the outlook.
-  claim if command is :trip | :reset {
+  // Each command changes only what it's about.
+  claim if command is :stop_below(_) {
+    @desk.is_tripped == old @desk.is_tripped
+  } else {
+    @desk.stop_price == old @desk.stop_price
+  }
+
+  claim if command is :trip | :reset | :stop_below(_) {
     every hour: Int { @desk.override_at(hour) == (old @desk).override_at(hour) }
   }
 
@@ -174,10 +187,14 @@ pub fn Shift.obey(edit self, command: Command) {
 // Ends every override and the stop price, and resets a trip, so that the plan is on its own.
 pub fn Shift.hand_over(edit self) {
   claim not @desk.is_tripped and every hour: Int { @desk.override_at(hour) == Hold {} }
+  claim @desk.stop_price is none
   claim @campus == old @campus and identical(@outlook, old @outlook)
 
   // A plan that had them all anyway just carries on, since a fresh search could beat it by luck.
-  claim if every hold in old @plan.brief.holds { hold == Hold {} } { identical(@plan, old @plan) }
+  spec had_no_holds = every hold in old @plan.brief.holds { hold == Hold {} }
+  claim if had_no_holds and not old @plan.brief.below_stop_price.has(true) {
+    identical(@plan, old @plan)
+  }
 
   @desk = Desk()
   if @plan.brief.holds.any(hold => hold != Hold {}) or @plan.brief.below_stop_price.has(true) {
@@ -219,7 +236,7 @@ fn without_holds(plan: Plan) -> List<Order> {
 
 fn make_plan(campus: Campus, outlook: Outlook, desk: Desk, guess: [Order], passes: Int) -> Plan {
   claim result.brief.start == campus and is_current(result.brief, campus, outlook, desk)
-  claim has_no_needless_cold(result) and has_no_needless_oil(result)
+  claim has_no_needless_cold(result) and has_no_needless_oil(result) and has_no_needless_run(result)
 
   brief = Brief {
     start: campus,

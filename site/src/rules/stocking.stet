@@ -10,6 +10,8 @@ import ./stop_price { cheapest_first, with_stop }
 
 // The orders to search from, in place of `guess`.
 pub fn stock_up(brief: Brief, guess: [Order], passes: Int) -> List<Order> {
+  claim if not brief.below_stop_price.has(true) { result == guess }
+
   asked = cheapest_first(brief)
   if asked.is_empty() { return guess }
 
