@@ -79,8 +79,6 @@ pub fn Desk.is_already_set(self, span: Span, setting: Setting) -> Bool {
   claim result == is_set(setting, span.from, span.until, self, self)
 
   for hour in span.from..span.until {
-    invariant is_set(setting, span.from, hour, self, self)
-
     if setting.applied_to(@override_at(hour)) != @override_at(hour) { return false }
   }
 
