@@ -98,11 +98,21 @@ out at each of those temperatures. A plan that's warm without the boiler is left
 no plan chooses a stop in or before an hour for which it chose the boiler. How much it burns, and
 when, is only tested. See `standby.stet`, `plan.stet` and `shift.stet`.
 
+**The plan stops below your stop price, unless the rules above forbid it.** Those stops are the
+plan's own, so all that's proved of its stops holds for them too. Take any of the next 24 hours that
+is before Wed 06:00, is priced below the stop price, and has no trip or override of the generator.
+It's proved that the plan runs in it only if stopping there, with the rest of the plan unchanged,
+would be followed by a cold building or by the plan's boiler. How well the rest is arranged to make
+room for the stops is only tested. With no stop price, it's proved that the search's start and the
+finished plan are left alone, and that whole shifts go as they did before is only tested. See
+`stop_price.stet`, `stocking.stet` and `shift.stet`.
+
 **The operator has the last word.** It's proved that an override sets one control, in just the hours
-given that haven't gone, and that both the plan and the real plant obey it. A tripped generator
-makes no heat until it's reset, whatever the overrides. Every command takes effect until the shift
-is over, and one that asks for what's already so changes nothing. That the page's buttons send the
-right commands is only tested. See `desk.stet`, `shift.stet` and `contest.stet`.
+given that haven't gone, and that both the plan and the real plant obey it, whatever the stop price.
+Choosing a stop price changes no override, and no other command changes the stop price. A tripped
+generator makes no heat until it's reset, whatever the overrides. Every command takes effect until
+the shift is over, and one that asks for what's already so changes nothing. That the page's buttons
+send the right commands is only tested. See `desk.stet`, `shift.stet` and `contest.stet`.
 
 **The console's advice is true of the forecast.** These are proved of the values behind its
 sentences, in `alert.stet`, `reasons.stet` and `boiler_advice.stet`:
@@ -117,23 +127,26 @@ sentences, in `alert.stet`, `reasons.stet` and `boiler_advice.stet`:
   "would have saved" is only tested.
 - An hour's reason is true of it: its stop leaves everyone warm, its power pays for its gas or
   doesn't, or the cold that it names is in the forecast and isn't past. That a snowflake's hour gets
-  the snowflake's reason is only tested.
+  the snowflake's reason, unless it's below the stop price, is only tested.
+- A stop of the plan's in the next 24 hours is put down to the stop price just when it's below it.
+  When the plan is said to run in spite of that price, the boiler hours or the cold that's named
+  would follow a stop there.
 - An hour has a reason for the boiler just when it's On, and that's your override just when you set
   it On. Otherwise it names a building that would be too cold, at that time, without the plan's
   boiler hours, and none would be between now and then. When the boiler is next lit, when its first
   heat arrives and when its oil runs out are only tested.
 
 **The report compares the same three days.** It's proved that all three runs are at the same moment,
-that the plan alone has no override or trip, and that both yardsticks get your weather and classes.
-All of that holds through the next day, which lasts 24 hours, and in which your campus has no
-override or trip either. It's played on a copy, so it can't change the shift, and it's proved that
-each run's shift is reported just as it ended. That this is at Wed 06:00 is checked on every call.
-It's also proved that the verdict, and the next day's part in one about cold, follow from the runs'
-cold times and final costs. It's never about money if, by Thu 06:00, people were cold for longer
-than under the plan alone, or, when you changed nothing, than under never stopping. A plan that was
-no colder than never stopping, but dearer, gets a verdict with the extra cost and any cold that it
-spared, and never a saving. That each run is given its own next day is only tested, against a relief
-operator who takes over by hand. See `contest.stet` and `results.stet`.
+that the plan alone has no override, trip or stop price, and that both yardsticks get your weather
+and classes. All of that holds through the next day, which lasts 24 hours, and in which your campus
+has none of those three either. It's played on a copy, so it can't change the shift, and it's proved
+that each run's shift is reported just as it ended. That this is at Wed 06:00 is checked on every
+call. It's also proved that the verdict, and the next day's part in one about cold, follow from the
+runs' cold times and final costs. It's never about money if, by Thu 06:00, people were cold for
+longer than under the plan alone, or, when you changed nothing, than under never stopping. A plan
+that was no colder than never stopping, but dearer, gets a verdict with the extra cost and any cold
+that it spared, and never a saving. That each run is given its own next day is only tested, against
+a relief operator who takes over by hand. See `contest.stet` and `results.stet`.
 
 These are only tested too:
 
@@ -146,6 +159,8 @@ These are only tested too:
 - That the plan uses its oil well. In 15 trips, no steady water and hour of lighting would have kept
   everyone warm for half an hour longer, or as long by lighting two hours later. In three stops that
   it covers, the plan is warm in the worst weather, and needs each of its boiler hours for that.
+- That the plan makes room for the stop price. At Mon 06:00, for $30, $45 and $60 in all three
+  scenarios, it makes every stop just when the same stops by hand would need no cold and no oil.
 - The buildings' and the generator's numbers, the rate at which the main cools, the bill and the
   final cost, the surprises, a slug's story, and the total of cold time.
 - Everything that the page draws. Page tests read back its figures, sentences and chart paths.
@@ -160,6 +175,13 @@ These are only tested too:
 - The plan keeps no reserve, since one would cost money on every ordinary day. It runs the tank to
   empty whenever its forecast allows. So a cold front with exams at Tue 15:00 in Midwinter takes oil
   to meet.
+- The stop price outranks the aim of 20 °C, so a stop stands if the forecast stays at 19 °C. When
+  heat is that short, a miss in the weather can bring a little cold, or call for oil.
+- When there isn't heat for every stop below the stop price, the plan keeps as many as it can find
+  room for, and tries the cheapest hours first. While its forecast has cold or boiler hours, it
+  doesn't stock up for the stops that come after those.
+- A stop price that the plan can't fully meet takes a second search on every hour, so the hour's
+  planning takes a little over twice as long.
 - The plan picks its boiler hours for weather that's 1.5 degrees colder than forecast. But it has to
   give them all up once the forecast itself is warm without them, so a miss can still bring some
   cold. Each hour's plan picks afresh, so the boiler may go Off and be lit again.
@@ -192,8 +214,9 @@ These are only tested too:
   `search.stet` proposes orders, `postpone.stet` puts off any cold that they lead to, and
   `plan.stet` decides which of their shutdowns may stand. If the plan is still cold, `flat_out.stet`
   tries running flat out. If it's cold even so, `lighting.stet` proposes boiler hours, and
-  `standby.stet` decides whether they may stand. `laws.stet` is only for the proofs, and is kept
-  apart from the code that it checks.
+  `standby.stet` decides whether they may stand. With a stop price, `stocking.stet` gives the search
+  its start, and `stop_price.stet` adds any safe stop that's still missing at the end. `laws.stet`
+  is only for the proofs, and is kept apart from the code that it checks.
 - `site/src/console.stet` is the page's state and its clock. It plays the next day in a worker, so
   the report's figures come a few seconds after it opens.
 - `site/src/views/` has a file for each part of the screen, with its styles and tests beside it.
