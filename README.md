@@ -178,8 +178,8 @@ These are only tested too:
 - The stop price outranks the aim of 20 °C, so a stop stands if the forecast stays at 19 °C. When
   heat is that short, a miss in the weather can bring a little cold, or call for oil.
 - When there isn't heat for every stop below the stop price, the plan keeps as many as it can find
-  room for, and tries the cheapest hours first. While its forecast has cold or boiler hours, it
-  doesn't stock up for the stops that come after those.
+  room for, and tries the cheapest hours first. To stock up for those that come after cold or boiler
+  hours, it may forecast running flat out from then on, which it trims once those have passed.
 - A stop price that the plan can't fully meet takes a second search on every hour, so the hour's
   planning takes a little over twice as long.
 - The plan picks its boiler hours for weather that's 1.5 degrees colder than forecast. But it has to
@@ -215,7 +215,7 @@ These are only tested too:
   `plan.stet` decides which of their shutdowns may stand. If the plan is still cold, `flat_out.stet`
   tries running flat out. If it's cold even so, `lighting.stet` proposes boiler hours, and
   `standby.stet` decides whether they may stand. With a stop price, `stocking.stet` gives the search
-  its start, and `stop_price.stet` adds any safe stop that's still missing at the end. `laws.stet`
+  its start, and `stop_price.stet` decides which missing stops may be added at the end. `laws.stet`
   is only for the proofs, and is kept apart from the code that it checks.
 - `site/src/console.stet` is the page's state and its clock. It plays the next day in a worker, so
   the report's figures come a few seconds after it opens.

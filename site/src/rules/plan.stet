@@ -113,6 +113,12 @@ fn unsafe_shutdown(brief: Brief, orders: [Order], forecast: [Campus]) -> Int? {
   none
 }
 
+// The first hour that's after all of the plan's cold and all of its boiler hours.
+pub fn first_hour_to_stop(plan: Plan) -> Int {
+  last_cold = last_cold_hour(plan.brief, plan.forecast) else -1
+  max(last_cold, last_boiler_hour(plan.brief, plan.orders) else -1) + 1
+}
+
 // The last hour for which the planner chose the boiler, if there is one.
 pub fn last_boiler_hour(brief: Brief, orders: [Order]) -> Int? {
   for hour in reverse 0..horizon {

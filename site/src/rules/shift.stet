@@ -15,7 +15,7 @@ import ./scenario { Scenario }
 import ./search
 import ./standby { call_on_boiler }
 import ./stocking { stock_up }
-import ./stop_price { has_no_needless_run, stop_where_safe }
+import ./stop_price { has_no_needless_run, keep_stop_price }
 import ./units { degree, megawatt_hour, steps_an_hour }
 
 pub const first_hour = 6
@@ -249,5 +249,5 @@ fn make_plan(campus: Campus, outlook: Outlook, desk: Desk, guess: [Order], passe
   }
 
   unlit = search.improve(brief, stock_up(brief, guess, passes), passes)
-  stop_where_safe(call_on_boiler(avoid_cold(Plan(brief, put_off_cold(brief, unlit)))))
+  keep_stop_price(call_on_boiler(avoid_cold(Plan(brief, put_off_cold(brief, unlit)))))
 }

@@ -9,10 +9,26 @@ import ./plan {
 }
 import ./plant { Order }
 import ./standby { same_but_unlit }
+import ./stocking { stock_up_afterward }
 import ./units { steps_an_hour }
 
+// Adds to a finished plan whichever of those stops it lacks and can make.
+pub fn keep_stop_price(take plan: Plan) -> Plan {
+  proved require has_no_needless_cold(plan) and has_no_needless_oil(plan)
+  claim result.brief == plan.brief and has_no_needless_run(result)
+  claim has_no_needless_cold(result) and has_no_needless_oil(result)
+  claim if not plan.brief.below_stop_price.has(true) { result == plan }
+
+  stopped = stop_where_safe(plan)
+  proposed = stock_up_afterward(stopped) else return stopped
+  orders =
+    List.filled_by(horizon, hour => Order { ..proposed[hour], boiler: stopped.orders[hour].boiler })
+  stocked = lit_only_if_needed(Plan(stopped.brief, orders))
+  if is_warm(stocked) or not is_warm(stopped) { stop_where_safe(stocked) } else { stopped }
+}
+
 // Stops in each hour that the stop price asks for, the cheapest first, unless there's an obstacle.
-pub fn stop_where_safe(take plan: Plan) -> Plan {
+fn stop_where_safe(take plan: Plan) -> Plan {
   proved require has_no_needless_cold(plan) and has_no_needless_oil(plan)
   claim result.brief == plan.brief and has_no_needless_run(result)
   claim has_no_needless_cold(result) and has_no_needless_oil(result)
@@ -95,11 +111,13 @@ fn stopped_in(take plan: Plan, hour: Int) -> Plan {
   prove if stays_warm(plan.brief, plan.forecast, 0) { stays_warm(plan.brief, forecast, 0) }
   prove has_no_stop_before_boiler(plan.brief, orders)
   prove if stays_warm(plan.brief, plan.forecast, 0) { is_safe(plan.brief, orders) }
-  stopped = Plan(plan.brief, orders)
+  lit_only_if_needed(Plan(plan.brief, orders))
+}
 
-  // The boiler has to be needed under these very orders, so that's checked again.
-  unlit = same_but_unlit(stopped)
-  if is_warm(unlit) { unlit } else { stopped }
+// The boiler has to be needed under a plan's very orders, so that's checked after each change.
+fn lit_only_if_needed(take plan: Plan) -> Plan {
+  unlit = same_but_unlit(plan)
+  if is_warm(unlit) { unlit } else { plan }
 }
 
 // A stop changes nothing before its own hour.
@@ -150,7 +168,7 @@ pub spec fn stands_in_the_way(obstacle: Obstacle, plan: Plan, hour: Int) -> Bool
   }
 }
 
-pub fn with_stop(orders: [Order], hour: Int) -> List<Order> {
+fn with_stop(orders: [Order], hour: Int) -> List<Order> {
   var stopped: List<Order> = copy orders
   stopped[hour].load = :off
   stopped

@@ -46,6 +46,19 @@ test "no stop is made before the plan's boiler hours are over, and one after the
   expect obstacle_to_stop(plan, 0) == :boiler_hours
 }
 
+test "the hours after the boiler's are rearranged to make room for a stop" {
+  var brief = asking(steady_brief(-5, 200, 0), 18, 23), lit = off_in([])
+  for hour in 2..8 { brief.holds[hour] = Hold { load: :off } }
+  for hour in 1..8 { lit[hour].boiler = :on }
+  for hour in 15..18 { lit[hour].load = :half }
+  expect is_warm(Plan(brief, lit)) and stops_made(brief, lit).size < 11
+
+  plan = keep_stop_price(Plan(brief, lit))
+  expect is_warm(plan) and shutdowns(plan.orders) == [2, 3, 4, 5, 6, 7, 18, 19, 20, 21, 22]
+  expect plan.orders[..8] == Plan(brief, lit).orders[..8]
+  expect boiler_hours(plan.orders) == boiler_hours(lit)
+}
+
 // These count from Monday's midnight.
 fn hours_below(shift: Shift) -> List<Int> {
   List
