@@ -6,6 +6,7 @@ import ./flat_out { is_warm }
 import ./plan {
   Chill, Plan, first_chill, has_no_needless_cold, has_no_needless_oil, is_first_chill,
   last_boiler_hour, shutdown_horizon, stays_warm, with_holds, is_safe, has_no_stop_before_boiler,
+  has_no_boiler_hours, needs_more_than_generator,
 }
 import ./plant { Order }
 import ./standby { same_but_unlit }
@@ -116,6 +117,11 @@ fn stopped_in(take plan: Plan, hour: Int) -> Plan {
 
 // The boiler has to be needed under a plan's very orders, so that's checked after each change.
 fn lit_only_if_needed(take plan: Plan) -> Plan {
+  proved require has_no_boiler_hours(plan.brief, plan.orders)
+    or needs_more_than_generator(plan.brief)
+  claim result.brief == plan.brief and has_no_needless_oil(result)
+  claim if stays_warm(plan.brief, plan.forecast, 0) { stays_warm(result.brief, result.forecast, 0) }
+
   unlit = same_but_unlit(plan)
   if is_warm(unlit) { unlit } else { plan }
 }
