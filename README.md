@@ -48,12 +48,18 @@ The proofs cover every input, for calls that return. They don't rule out a panic
 and overflow are checked at run time wherever the compiler hasn't proved them safe. No proof reaches
 what the page draws.
 
+What's proved of the plan and its advice is about the plan's *forecast*, which looks 30 hours ahead
+and can be 55 minutes old. What really happens can differ from it in two ways:
+
+- The weather can be 1.5 degrees off, so people can be cold after a forecast that had no cold.
+- The forecast counts on an override or a trip going on after Wed 06:00, though both end then. So
+  the plan can stop, burn oil or warn of cold because of hours that won't happen. See REVIEWS.md.
+
 **A temperature change reaches a building only when the water carrying it does.** It's proved that
 however the plant's orders differ, a building stays exactly the same until its travel time has
 passed, that each slug moves one place every five minutes, and that a building's valve gets the slug
-that has just arrived. The travel times themselves are only tested, and so is that the experiment in
-`delay.stet` does tell two campuses apart once the water is there. See `delay.stet` and
-`campus.stet`.
+that has just arrived. The travel times themselves are only tested, and so is that the building does
+feel the change once the water is there. See `delay.stet` and `campus.stet`.
 
 **Heat produced equals heat delivered, stored or lost.** That's proved to the watt-hour, for the
 real campus, for every forecast and for the totals that the page is given. No loss is negative, and
@@ -71,48 +77,51 @@ the tank stays between empty and full. These are proved of every step too, in `l
   of its heat in a step.
 - Heat is dumped only when the water needs no more, and the tank is full or shut.
 
-How much a valve draws is only tested, beyond this: it's wide open for people who are too cold
-whenever the water is at least 20 °C, and never leaves the water colder than the rooms.
+It's also proved that a building's valve is wide open when people there are too cold and the water
+is at least 20 °C, and that it never leaves the water colder than the rooms. How much it draws is
+otherwise only tested.
 
 **The plan never recommends a shutdown that its own forecast says would leave an occupied building
 too cold.** It's proved that from the start of any stop that the plan chooses until its forecast
 ends, no occupied building is below 19 °C, and that the forecast covers six more hours after each
-such hour. A proposal that keeps everyone warm, and chooses no stop after its 24th hour or before
-its boiler hours are over, is kept as it is. It's also proved that the forecast is the simulation of
-those very orders, that the plan is made again from the real campus on every hour and after every
-change, and that the plant carries out the plan's order for the hour. A building counts as occupied
-just when the timetable or the exams say so, and what those say is only tested. See `plan.stet`,
-`shift.stet` and `outlook.stet`.
+such hour. The check for this doesn't just refuse every stop: orders that keep everyone warm pass
+it, if their stops are in the next 24 hours and after the plan's boiler hours. It's also proved that
+the forecast is the simulation of the plan's own orders, that the plan is made again from the real
+campus on every hour and after every change, and that the plant carries out the plan's order for the
+hour. A building counts as occupied just when the timetable or the exams say so, and what those say
+is only tested. See `plan.stet`, `shift.stet` and `outlook.stet`.
 
-**The plan never forecasts cold that running flat out at a steady temperature would avoid.** Take
-the orders that run flat out with the tank open and the water at 50, 55 and so on to 95 °C, with the
-boiler Off or else On from any one hour onward, except where an override or a trip says otherwise.
-It's proved that if any of them keeps everyone warm for the whole of the plan's own forecast, then
-so does the plan, however it came to be made. Falling back on those without the boiler is proved to
-change only a plan that was cold, and only to one that's warm. If each of them has some cold,
-nothing is proved about how much the plan has. See `flat_out.stet`, `standby.stet` and `shift.stet`.
+**The plan never forecasts cold that running flat out at a steady temperature would avoid.** Only
+part of this is proved: if running flat out would keep everyone warm for the *whole* forecast, then
+so does the plan. Flat out means full load with the tank open, the water at one of 50, 55 and so on
+to 95 °C, and the boiler Off or else On from any one hour onward, except where an override or a trip
+says otherwise. If even five minutes of cold can't be avoided that way, this proof says nothing, and
+the plan can forecast later cold that it could avoid (see REVIEWS.md). See `flat_out.stet`,
+`standby.stet` and `shift.stet`.
 
-**The plan chooses the boiler only against cold.** It's proved that a plan has boiler hours of its
+**The plan chooses the boiler only against cold.** It's proved that the plan has boiler hours of its
 own only if its forecast would have cold without them, both under the same orders and running flat
-out at each of those temperatures. A plan that's warm without the boiler is left just as it is. And
-no plan chooses a stop in or before an hour for which it chose the boiler. How much it burns, and
-when, is only tested. See `standby.stet`, `plan.stet` and `shift.stet`.
+out at each of those temperatures. It's also proved that the plan chooses no stop in or before such
+an hour. That those hours lessen the cold, how much oil they burn and when they come are only
+tested. See `standby.stet`, `plan.stet` and `shift.stet`.
 
 **The plan stops below your stop price, unless the rules above forbid it.** Those stops are the
 plan's own, so all that's proved of its stops holds for them too. Take any of the next 24 hours that
 is before Wed 06:00, is priced below the stop price, and has no trip or override of the generator.
 It's proved that the plan runs in it only if stopping there, with the rest of the plan unchanged,
-would be followed by a cold building or by the plan's boiler. How well the rest is arranged to make
-room for the stops is only tested. With no stop price, it's proved that the search's start and the
-finished plan are left alone, and that whole shifts go as they did before is only tested. See
+would be followed by a cold building or by the plan's boiler. That may be cold that the stop
+wouldn't cause, or that other orders would avoid, since how well the plan makes room for the stops
+is only tested. So is that a whole shift with no stop price goes as it did before there was one. See
 `stop_price.stet`, `stocking.stet` and `shift.stet`.
 
-**The operator has the last word.** It's proved that an override sets one control, in just the hours
-given that haven't gone, and that both the plan and the real plant obey it, whatever the stop price.
-Choosing a stop price changes no override, and no other command changes the stop price. A tripped
-generator makes no heat until it's reset, whatever the overrides. Every command takes effect until
-the shift is over, and one that asks for what's already so changes nothing. That the page's buttons
-send the right commands is only tested. See `desk.stet`, `shift.stet` and `contest.stet`.
+**The operator has the last word, until Wed 06:00.** It's proved that an override sets one control,
+in just those of your chosen hours that haven't gone, and that both the plan and the real plant obey
+it, whatever the stop price. Hours after Wed 06:00 can be overridden too, but the plant never
+carries those out. Choosing a stop price changes no override, and no other control changes the stop
+price. A tripped generator makes no heat until it's reset, whatever the overrides. No command is
+ignored during the shift, except one that asks for what's already so, which changes nothing. That
+the page's buttons send the right commands is only tested. See `desk.stet`, `shift.stet` and
+`contest.stet`.
 
 **The console's advice is true of the forecast.** These are proved of the values behind its
 sentences, in `alert.stet`, `reasons.stet` and `boiler_advice.stet`:
@@ -120,11 +129,10 @@ sentences, in `alert.stet`, `reasons.stet` and `boiler_advice.stet`:
 - The warning names just the buildings that are too cold now. If there are none, it names the
   forecast's first cold moment, and a building that's cold then. It says "No cold rooms in the
   forecast" only if no building is cold at any moment from now until the forecast ends.
-- Of the whole stretches in the next 24 hours in which the plan chooses to run at a loss, snowflakes
-  mark just those where stopping would lower the bill and bring cold to a forecast that has none
-  from then on. The saving, the building and the time are those of the forecast with that stop.
-  That forecast starts when the plan was made, which can be 55 minutes ago. That the page then says
-  "would have saved" is only tested.
+- Take any whole stretch of the next 24 hours in which the plan chooses to run at a loss. It gets
+  snowflakes just when stopping for all of it would lower the bill, but bring cold to a forecast
+  that has none from then on. The saving, the building and the time are those of the forecast with
+  that stop. That the page says "would have saved" once it's too late for that stop is only tested.
 - An hour's reason is true of it: its stop leaves everyone warm, its power pays for its gas or
   doesn't, or the cold that it names is in the forecast and isn't past. That a snowflake's hour gets
   the snowflake's reason, unless it's below the stop price, is only tested.
@@ -133,26 +141,30 @@ sentences, in `alert.stet`, `reasons.stet` and `boiler_advice.stet`:
   would follow a stop there.
 - An hour has a reason for the boiler just when it's On, and that's your override just when you set
   it On. Otherwise it names a building that would be too cold, at that time, without the plan's
-  boiler hours, and none would be between now and then. When the boiler is next lit, when its first
-  heat arrives and when its oil runs out are only tested.
+  boiler hours, and none would be between now and then. Whether the boiler is in time for that cold,
+  when it's next lit, when its first heat arrives and when its oil runs out are only tested.
 
-**The report compares the same three days.** It's proved that all three runs are at the same moment,
-that the plan alone has no override, trip or stop price, and that both yardsticks get your weather
-and classes. All of that holds through the next day, which lasts 24 hours, and in which your campus
-has none of those three either. It's played on a copy, so it can't change the shift, and it's proved
-that each run's shift is reported just as it ended. That this is at Wed 06:00 is checked on every
-call. It's also proved that the verdict, and the next day's part in one about cold, follow from the
-runs' cold times and final costs. It's never about money if, by Thu 06:00, people were cold for
-longer than under the plan alone, or, when you changed nothing, than under never stopping. A plan
-that was no colder than never stopping, but dearer, gets a verdict with the extra cost and any cold
-that it spared, and never a saving. That each run is given its own next day is only tested, against
-a relief operator who takes over by hand. See `contest.stet` and `results.stet`.
+**The report compares the same three days.** These are proved, in `contest.stet` and `results.stet`:
+
+- Your run, the plan alone and never stopping are always at the same moment, with the same weather
+  and classes. The plan alone has no override, trip or stop price.
+- The same holds through the next day, which lasts 24 hours, and in which your campus has no
+  override, trip or stop price either. Each run's shift is reported just as it ended. That it ended
+  at Wed 06:00 is checked on every call.
+- The verdict follows from the runs' cold times and final costs, and so does the next day's part in
+  a verdict about cold. It's never about money if, by Thu 06:00, people were cold for longer than
+  under the plan alone, or, when you changed nothing, than under never stopping.
+- If you changed nothing, and the plan was no colder than never stopping but dearer, the verdict
+  gives the extra cost and any cold that it spared, and never a saving.
+
+That the report gives each run its own next day, and not another's, is only tested.
 
 These are only tested too:
 
 - That the plan is any good. It comes from a local search, so it isn't the cheapest possible, and an
-  override can beat it by luck. Left alone, it stops at times, keeps everyone warm and costs less
-  than half as much as never stopping, in all three scenarios. It leaves the tank open.
+  override can beat it by luck. Left alone, it stops at times, keeps everyone warm and gets through
+  the shift for less than half of what never stopping costs, in all three scenarios. It leaves the
+  tank open.
 - That the plan puts off cold that it can't avoid. After a trip or a day-long stop on the first day,
   with no surprises and the boiler held Off, no steady water temperature would keep everyone warm
   for an hour longer, or at all longer if the tank still has heat when the cold comes.
