@@ -68,3 +68,74 @@ README.md names each of these, and each could hurt an operator.
 4. **Should the radiators be able to meet a cold front in the Cold snap?** Announced at Tue 18:00,
    it leaves people cold for 9 h 30 min in the next day, with 33 MWh of oil unburned. Running flat
    out at 95 °C for the rest of the shift makes no difference.
+
+## 2027-01-09, a second review, at 5e94432
+
+Two more bugs, both seen on the built page in Chromium. The code is as it was for the review above,
+and the numbers here go on from its own.
+
+**Tried.** On the page: 59 whole shifts of random play, checking the orders of some 10,000 hours
+against the timeline and the warning; the orders against the slugs that really left; keys behind
+dialogs and in lists; a campus left to freeze; and widths from 320 to 1,920 pixels. Nothing
+panicked, and no press took more than 0.6 seconds. Through the rules alone, from a caller that isn't
+committed: some 3,000 shifts, with each surprise at every hour, trips of up to 18 hours, each
+control overridden alone, and stop prices with surprises. I compared many of the cold ones with
+running flat out by hand. In the sweeps of surprises, trips and overrides, the plan never burned oil
+while it dumped heat or chose less than full load.
+
+### Bug 3. After a reset, the plan charges the tank while people go cold for want of that heat
+
+- **Input.** Midwinter. Trip the generator at Mon 10:00, and reset it at Tue 04:00, when the oil is
+  gone and nobody has been cold yet. Finish.
+- **Right answer.** No more cold than running flat out at a steady 95 °C gives. README.md says that
+  the plan never forecasts cold that this would avoid. Setting the water to 95 for just the two
+  hours from Tue 04:00 ends the shift with 3 h 45 min of cold.
+- **What it did.** Under the warning "North Dorm will be too cold at Tue 05:30", the orders for
+  05:00 were "Send water at 75 °C" and "Charge the tank to 2.3 MWh". The shift had 4 h 30 min of
+  cold. The plan's own forecast at 05:00 had cold until 09:45, where flat out at 95 °C has it start
+  at the same moment and end at 07:30 (those two times seen through the rules alone).
+
+It's in the same gap as bug 2, where some cold can't be avoided. But here the cold is real, and it
+comes from the plan that's made before the cold begins, so check both inputs after a fix.
+
+### Bug 4. The orders give one slug's temperature with another's time of arrival
+
+They can promise hot water at North Dorm up to 45 minutes before it gets there, or say that there's
+no heat for water that does go out hot.
+
+- **Input.** Midwinter. At Tue 09:00, set the generator to Off for 6 hours. Run to Tue 11:00.
+- **Right answer.** That the water which reaches North Dorm at 13:05 leaves at 41 °C, or else that
+  75 °C water won't be there until about 13:50. When a change reaches a building is SPEC.md's first
+  rule.
+- **What it did.** It said "Send water at 75 °C. It reaches North Dorm at 13:05." Following that slug
+  gives "This slug left at 11:05, at 41 °C." North Dorm's water is 29 °C at 13:00, still 29 at
+  13:05, and doesn't pass 30 until 13:35.
+
+Two more of the same kind:
+
+- **The other way.** Midwinter. At Mon 15:00, set the generator to Off for 6 hours. The orders say
+  "Aim for 95 °C, though the heat only runs to 38. It reaches North Dorm at 17:05." That slug leaves
+  at 95, as do the next ten, and only the hour's last is at 38. The timeline's "Water sent" shows 38
+  for the hour, even once it's over.
+- **With the water overridden.** Windy thaw. At Mon 12:00, set the water to 95 for 12 hours. At
+  20:00 it says "Send water at 95 °C. It reaches North Dorm at 22:05." The first four slugs leave at
+  62, and only the last two at 95.
+
+### For the owner to decide
+
+README.md allows each of these, and I saw each on the page.
+
+5. **Should a forecast that's only just warm keep the boiler off?** Cold snap: at Tue 15:00, set the
+   generator to Half for 3 hours. The console says "No cold rooms in the forecast" on each hour
+   until 20:00, and then people are cold for 1 h 20 min, with all 48 MWh of oil unburned. One hour
+   of the boiler at 15:00 prevents all of it, for $98 more. This is question 1 with no stop price.
+   It doesn't need an override either: in the Windy thaw, exams announced at Tue 10:00 leave the
+   plan alone with 20 minutes of cold in the next day, where never stopping has none.
+6. **Should a stop price ever sell more cheap power than having none?** Cold snap: choosing $60 at
+   Mon 06:00 sells 79.2 MWh below $60, where None sells 72.3. The plan stops in more of those hours,
+   12 against 7, but runs flat out in all the rest. One is Tue 12:00, at $32, where it would
+   otherwise be Off.
+7. **Should a press that changes nothing at the plant be able to beat the plan?** Midwinter: at Tue
+   01:00, with the clock paused, trip the generator and reset it. The report says "You beat the plan
+   by $567". Choosing a stop price of $0 at Tue 04:00 wins $299, though no price there is ever below
+   $0. README.md calls this luck, but it meets the challenge in "How it works" with no decision made.
