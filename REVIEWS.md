@@ -100,7 +100,7 @@ comes from the plan that's made before the cold begins, so check both inputs aft
 
 ### Bug 4. The orders give one slug's temperature with another's time of arrival
 
-They can promise hot water at North Dorm up to 45 minutes before it gets there, or say that there's
+They can promise hot water at North Dorm up to 50 minutes before it gets there, or say that there's
 no heat for water that does go out hot.
 
 - **Input.** Midwinter. At Tue 09:00, set the generator to Off for 6 hours. Run to Tue 11:00.
