@@ -119,6 +119,17 @@ test "left alone, nobody is cold in three days, and each run's figures are the o
   ]
 }
 
+test "left alone, a shift and its next day keep their books to the last unit" {
+  set_time_limit(120s)
+  (scenario, books) = each(
+    (Scenario.winter, [3_618_600, 7_419_900, -35_836_891]),
+    (Scenario.cold_snap, [3_373_800, 8_477_700, -17_474_041]),
+    (Scenario.thaw, [1_858_500, 5_137_200, -49_011_365]),
+  )
+  Run { handed_over, a_day_later } = finished(Contest(scenario), []).plan_alone
+  expect [handed_over.bill.net(), a_day_later.bill.net(), a_day_later.stored()] == books
+}
+
 test "news in the last hour reaches all three next days, and the yardsticks just carry on" {
   set_time_limit(120s)
   night = left_alone_until(53, :winter)
