@@ -89,6 +89,20 @@ test "stopping for just the last hour of the cold snap leaves people cold the ne
   expect results.verdict() is :colder(gap) and gap.next_day == gap.steps
 }
 
+test "a stop that would outlast the shift is no dearer than one that ends with it" {
+  set_time_limit(120s)
+  results = finished(left_alone_until(50, :thaw), [from_hour(50, 12, :load(:off))])
+  own = own_run(results)
+  expect own.a_day_later.ledger.from_boiler == 0 and dollars(own.final_cost()) == 6608
+  expect results.verdict() == :level
+}
+
+test "boiler hours that are set for after the shift leave nobody cold" {
+  set_time_limit(120s)
+  results = finished(left_alone_until(50, :thaw), [from_hour(54, 12, :boiler(:on))])
+  expect results.own is none and results.plan_alone.a_day_later.cold_steps() == 0
+}
+
 test "a full tank at the end makes the next day cheaper, which wins back some of its cost" {
   set_time_limit(120s)
   results = finished(left_alone_until(50, :winter), [from_hour(50, 4, :load(:full))])
