@@ -35,6 +35,8 @@ pub type Shift {
 }
   // The plan is never stale. It was made in this hour, from the latest news and overrides.
   claim is_current(@plan.brief, @campus, @outlook, @desk)
+  // Nobody is there to carry out an override from Wed 06:00 on, so there's none to count on.
+  claim every hour: Int { hour < 2 * 24 + 6 or @desk.override_at(hour) == Hold {} }
   // The plan never forecasts cold where running flat out would keep everyone warm.
   claim has_no_needless_cold(@plan)
   // It never chooses the boiler where the same orders, or running flat out, are warm without it.
@@ -195,6 +197,9 @@ pub fn Shift.hand_over(edit self) {
   claim if had_no_holds and not old @plan.brief.below_stop_price.has(true) {
     identical(@plan, old @plan)
   }
+
+  // At the end of a shift, a trip is all that the plan can have counted on in vain.
+  claim if @campus.hour() >= 2 * 24 + 6 and not old @desk.is_tripped { identical(@plan, old @plan) }
 
   @desk = Desk()
   if @plan.brief.holds.any(hold => hold != Hold {}) or @plan.brief.below_stop_price.has(true) {
