@@ -21,7 +21,9 @@ only been tried in Chromium. The campus and its numbers are made up.
   the dorms. Click an hour to see its orders and the reason for them. A snowflake marks a stop that
   would save money, but that would leave someone cold if the rest of the plan stayed the same.
 - **Override** the generator, the water, the tank or the boiler for the hours that you've chosen,
-  and the plan works round you. Or **trip** the generator, which then stays off until you reset it.
+  and the plan works round you. An override is cut at Wed 06:00, so you can read the orders for
+  later hours, but not override them. Or **trip** the generator, which then stays off until you
+  reset it.
 - **Stop below** gives the plan a stop price, from $0 to $60, which holds until you change it or
   until Wed 06:00. The timeline marks the prices below it, and the plan stops in those hours and
   arranges the others round them. Your override of the generator stands. These are the plan's own
@@ -52,8 +54,8 @@ What's proved of the plan and its advice is about the plan's *forecast*, which l
 and can be 55 minutes old. What really happens can differ from it in two ways:
 
 - The weather can be 1.5 degrees off, so people can be cold after a forecast that had no cold.
-- The forecast counts on an override or a trip going on after Wed 06:00, though both end then. So
-  the plan can stop, burn oil or warn of cold because of hours that won't happen. See REVIEWS.md.
+- The forecast assumes that a trip goes on until you reset it, though it's reset at Wed 06:00. So in
+  a trip, the plan can burn oil or warn of cold because of hours that won't happen.
 
 **A temperature change reaches a building only when the water carrying it does.** It's proved that
 however the plant's orders differ, a building stays exactly the same until its travel time has
@@ -115,13 +117,13 @@ is only tested. So is that a whole shift with no stop price goes as it did befor
 `stop_price.stet`, `stocking.stet` and `shift.stet`.
 
 **The operator has the last word, until Wed 06:00.** It's proved that an override sets one control,
-in just those of your chosen hours that haven't gone, and that both the plan and the real plant obey
-it, whatever the stop price. Hours after Wed 06:00 can be overridden too, but the plant never
-carries those out. Choosing a stop price changes no override, and no other control changes the stop
-price. A tripped generator makes no heat until it's reset, whatever the overrides. No command is
-ignored during the shift, except one that asks for what's already so, which changes nothing. That
-the page's buttons send the right commands is only tested. See `desk.stet`, `shift.stet` and
-`contest.stet`.
+in just those of your chosen hours that are left before then, and that both the plan and the real
+plant obey it, whatever the stop price. No later hour ever has an override, so the plan never counts
+on one that won't be carried out. Choosing a stop price changes no override, and no other control
+changes the stop price. A tripped generator makes no heat until it's reset, whatever the overrides.
+No command is ignored during the shift, except one that asks for what's already so or only for later
+hours, which changes nothing. That the page's buttons send the right commands is only tested. See
+`desk.stet`, `shift.stet` and `contest.stet`.
 
 **The console's advice is true of the forecast.** These are proved of the values behind its
 sentences, in `alert.stet`, `reasons.stet` and `boiler_advice.stet`:
@@ -213,8 +215,8 @@ These are only tested too:
   cold even if they stay too cold, since they then recover sooner after a reset.
 - The main is one loop with a pump of one speed, so travel times are fixed, and a near building
   leaves cooler water for a far one.
-- If your shift leaves no override or trip in force or to come, its plan just carries on into the
-  next day. Otherwise it's made again at Wed 06:00, as it is after a reset.
+- Your plan just carries on into the next day, unless your shift ends in a trip. Then it's made again
+  at Wed 06:00, as it is after a reset.
 - Cold in the shift and cold in the next day weigh the same, so one can make up for the other. A
   verdict about cold then says what the difference would be without the next day.
 - Wasted heat is what leaks from the main and the tank, and what the fans dump. Net cost is gas,

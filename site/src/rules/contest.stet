@@ -63,7 +63,7 @@ pub fn Contest.obey(edit self, command: Command) {
     :set(span, setting) => is_set(
       setting,
       max(span.from, @shift.campus.hour()),
-      span.until,
+      min(span.until, 2 * 24 + 6),
       old @shift.desk,
       @shift.desk,
     )

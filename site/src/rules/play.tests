@@ -8,6 +8,7 @@ import ./journey { journey_of }
 import ./outlook { Surprise }
 import ./plan { Chill }
 import ./reasons { reason_for, refusals }
+import ./samples { left_alone_until }
 import ./scenario { Scenario }
 import ./shift { Shift }
 
@@ -34,7 +35,7 @@ data Asked {
 fn Asked.hold_at(self, hour: Int) -> Hold {
   var hold = Hold {}
   for (span, setting) in @settings {
-    if hour < span.from or hour >= span.until { continue }
+    if hour < span.from or hour >= span.until or hour >= 54 { continue }
     match setting {
       :load(load) => hold.load = load
       :supply(supply) => hold.supply = supply
@@ -135,8 +136,8 @@ fn check(shift: Shift, asked: Asked) {
   }
 }
 
-fn play(scenario: Scenario, turns: [(Action, Steps)]) {
-  var shift = Shift(scenario), asked = Asked {}
+fn play(scenario: Scenario, turns: [(Action, Steps)], from_hour: Int = 6) {
+  var shift = left_alone_until(from_hour, scenario), asked = Asked {}
   for (action, steps) in turns {
     match action {
       :set(later, hours, setting) => {
@@ -190,4 +191,16 @@ test "they follow a stop price through cold, the boiler, overrides and news" {
     (:set(0, 12, :supply(50)), 30), (:announce(:price_spike), 7), (:trip, 30), (:reset, 30),
     (:stop_below(30), 11), (:stop_below(none), 0),
   ])
+}
+
+test "they follow overrides only until Wed 06:00, and a trip for as long as it lasts" {
+  set_time_limit(120s)
+  play(
+    :winter,
+    [
+      (:set(0, 12, :load(:off)), 5), (:set(3, 2, :supply(95)), 7), (:set(8, 12, :boiler(:on)), 0),
+      (:trip, 13), (:reset, 0), (:set(0, 12, :tank(:shut)), 11),
+    ],
+    from_hour: 50,
+  )
 }

@@ -31,7 +31,7 @@ pub fn shutdowns(orders: [Order]) -> List<Int> {
   List.filled_by(orders.size, hour => hour).filter(hour => orders[hour].load == :off)
 }
 
-// Holds the boiler Off for longer than any test plays.
+// Holds the boiler Off for the rest of the shift.
 pub const no_boiler: Command = :set(Span { from: 0, until: 120 }, :boiler(:off))
 
 pub fn boiler_hours(orders: [Order]) -> List<Int> {

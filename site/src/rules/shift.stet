@@ -154,8 +154,13 @@ fn Shift.hourly_passes(self) -> Int {
 pub fn Shift.obey(edit self, command: Command) {
   claim @campus == old @campus and @plan.brief.start == @campus
   claim match command {
-    :set(span, setting) =>
-      is_set(setting, max(span.from, @campus.time / 12), span.until, old @desk, @desk)
+    :set(span, setting) => is_set(
+      setting,
+      max(span.from, @campus.time / 12),
+      min(span.until, 2 * 24 + 6),
+      old @desk,
+      @desk,
+    )
     :stop_below(price) => @desk.stop_price == price
     :trip => @desk.is_tripped
     :reset => not @desk.is_tripped
@@ -218,8 +223,9 @@ pub fn Shift.has_obeyed(self, command: Command) -> Bool {
   }
 }
 
+// The hours of `span` that are left in the shift.
 fn Shift.rest_of(self, span: Span) -> Span {
-  Span { from: max(span.from, @campus.hour()), until: span.until }
+  Span { from: max(span.from, @campus.hour()), until: min(span.until, end_hour) }
 }
 
 fn an_hour_later(plan: Plan) -> List<Order> {

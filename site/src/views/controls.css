@@ -15,6 +15,8 @@ fieldset {
 .when label { display: flex; align-items: center; gap: 6px; margin: 0; font-weight: 400 }
 .when select { flex: 1; min-width: 0 }
 
+.too-late { color: var(--hand); font-size: 12.5px }
+.settings { flex: none }
 .choices { display: grid; gap: 2px }
 .choices small { color: var(--dim) }
 .segmented { display: flex; flex-wrap: nowrap; width: 100%; background: var(--well) }

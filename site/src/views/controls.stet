@@ -4,6 +4,7 @@ import ../console
 import ../rules/boiler { Burner }
 import ../rules/desk { Setting, Span }
 import ../rules/plant { Load, Supply, TankValve }
+import ../rules/shift { end_hour }
 import ./plots
 import ./words
 
@@ -11,11 +12,18 @@ const supplies: List<Supply> = [50, 60, 70, 80, 90, 95]
 const span_lengths = [1, 2, 3, 4, 6, 8, 12]
 
 pub view Controls() {
+  live is_too_late = console.span.from >= end_hour
+
   <section class="panel" aria-label="Override">
     <h2>"Override"</h2>
     <fieldset disabled={console.shift.is_over()}>
       <Hours/>
-      <Settings/>
+      if @is_too_late {
+        <p class="too-late">
+          "Overrides end with the shift, at Wed 06:00. You can read the orders for later hours, but not override them."
+        </p>
+      }
+      <fieldset class="settings" disabled={@is_too_late}><Settings/></fieldset>
       <Trip/>
       <Overrides/>
     </fieldset>

@@ -131,3 +131,33 @@ test "the plan isn't said to have every control while the generator is tripped" 
   expect text_of(tab, ".hint")
     == "The plan has every control. Click the timeline to choose other hours."
 }
+
+test "an override is cut at Wed 06:00, and listed so" {
+  set_time_limit(300s)
+  tab = open_tab("/")
+  tab.type("Scenario", "Windy thaw")
+  skip_hours(tab, 44)
+  tab.type("For", "12 hours")
+  tab.click("Generator: Off")
+  expect overrides(tab) == ["Wed 02:00–06:00 generator off"]
+  expect tab.count(css(".loads .held")) == 4
+  expect text_of(tab, ".standby") == "The forecast has no boiler hours."
+}
+
+test "the hours from Wed 06:00 on can be read but not overridden, and the panel says why" {
+  set_time_limit(300s)
+  settings = ["Generator: Off", "Generator: Plan", "Water: 95", "Tank: Shut", "Boiler: On"]
+  tab = open_tab("/")
+  tab.type("Scenario", "Cold snap")
+  skip_hours(tab, 36)
+  tab.click("Choose Wed 06:00")
+  expect text_of(tab, ".advice h2") == "Orders for Wed 06:00–07:00"
+  expect settings.all(label => tab.is_disabled(label)) and not tab.is_disabled("Trip the generator")
+  expect text_of(tab, ".too-late").starts_with("Overrides end with the shift, at Wed 06:00.")
+  expect text_of(tab, ".forecast") == "No cold rooms in the forecast."
+
+  for from in ["Wed 05:00", "Now"] {
+    tab.type("From", from)
+    expect not settings.any(label => tab.is_disabled(label)) and tab.count(css(".too-late")) == 0
+  }
+}
