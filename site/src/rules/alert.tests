@@ -1,5 +1,5 @@
 import ./desk { Span }
-import ./samples { no_boiler }
+import ./samples { left_alone_until, no_boiler }
 
 test "cold that's more than a day away is announced" {
   var shift = Shift(:cold_snap)
@@ -20,4 +20,20 @@ test "after a trip, cold is announced at every step until it comes, and then it'
   alert = alert_for(shift)
   shift.advance()
   expect alert == :cold_now(Site.all.filter(site => shift.campus.building(site).cold_steps == 1))
+}
+
+test "cold that the weather brings to a stop price's plan doesn't come unannounced" {
+  set_time_limit(120s)
+  var shift = left_alone_until(10, :cold_snap)
+  shift.obey(:stop_below(40))
+  while shift.campus.hour() < 24 + 14 { shift.advance() }
+  expect alert_for(shift) == :all_warm
+
+  while shift.campus.hour() < 24 + 15 { shift.advance() }
+  while shift.campus.time < (24 + 20) * 12 + 6 {
+    expect alert_for(shift) != :all_warm
+    shift.advance()
+  }
+
+  expect alert_for(shift) == :cold_now([:north]) and shift.campus.cold_steps() == 0
 }
