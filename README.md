@@ -20,6 +20,9 @@ only been tried in Chromium. The campus and its numbers are made up.
 - **The plan** shows the next 24 hours. On its heat map, each change of temperature slants toward
   the dorms. Click an hour to see its orders and the reason for them. A snowflake marks a stop that
   would save money, but that would leave someone cold if the rest of the plan stayed the same.
+- **Under the orders,** the console warns of who is too cold, or will be. If the forecast has no
+  cold, but the same plan would have some within six hours in weather 1.5 degrees colder, it gives
+  the first such moment as a milder *caution*. That changes no orders.
 - **Override** the generator, the water, the tank or the boiler for the hours that you've chosen,
   and the plan works round you. An override is cut at Wed 06:00, so you can read the orders for
   later hours, but not override them. Or **trip** the generator, which then stays off until you
@@ -129,8 +132,12 @@ hours, which changes nothing. That the page's buttons send the right commands is
 sentences, in `alert.stet`, `reasons.stet` and `boiler_advice.stet`:
 
 - The warning names just the buildings that are too cold now. If there are none, it names the
-  forecast's first cold moment, and a building that's cold then. It says "No cold rooms in the
-  forecast" only if no building is cold at any moment from now until the forecast ends.
+  forecast's first cold moment, and a building that's cold then.
+- If no building is cold at any moment from now until the forecast ends, the plan's orders are
+  played from the real campus in weather 1.5 degrees colder. The caution names the first cold moment
+  of that, if it's within six hours. Only otherwise does the console say "No cold rooms in the
+  forecast", and then nobody is cold five minutes later in the *real* weather, whatever the orders.
+  Longer notice isn't promised, since each hour has a new plan.
 - Take any whole stretch of the next 24 hours in which the plan chooses to run at a loss. It gets
   snowflakes just when stopping for all of it would lower the bill, but bring cold to a forecast
   that has none from then on. The saving, the building and the time are those of the forecast with

@@ -1,5 +1,6 @@
 import ./desk { Span }
 import ./samples { left_alone_until, no_boiler }
+import ./scenario { Scenario }
 
 test "cold that's more than a day away is announced" {
   var shift = Shift(:cold_snap)
@@ -30,10 +31,20 @@ test "cold that the weather brings to a stop price's plan doesn't come unannounc
   expect alert_for(shift) == :all_warm
 
   while shift.campus.hour() < 24 + 15 { shift.advance() }
+  expect alert_for(shift) == :cold_possible(Chill { site: :north, time: (24 + 19) * 12 + 7 })
   while shift.campus.time < (24 + 20) * 12 + 6 {
     expect alert_for(shift) != :all_warm
     shift.advance()
   }
 
   expect alert_for(shift) == :cold_now([:north]) and shift.campus.cold_steps() == 0
+}
+
+test "left alone, the console gives the all-clear on every hour" {
+  set_time_limit(120s)
+  var shift = Shift(each(Scenario.winter, Scenario.cold_snap))
+  while not shift.is_over() {
+    expect alert_for(shift) == :all_warm
+    for _ in 0..12 { shift.advance() }
+  }
 }

@@ -146,7 +146,7 @@ pub fn Campus.advance(edit self, order: Order, conditions: Conditions) {
 pub fn Campus.after(self, order: Order, conditions: Conditions) -> Campus {
   claim laws.carries_out(order, self, result)
   claim laws.warms_rooms(conditions, self, result)
-  claim has_moved_one_place(self, result)
+  claim has_moved_one_place(self, result) and has_been_served(conditions, self, result)
 
   var later = copy self
   later.advance(order, conditions)
@@ -157,6 +157,39 @@ fn served(building: Building, site: Site, slug: Slug, conditions: Conditions) ->
   claim laws.feels(site, slug, conditions, building, result)
 
   building.after(site, slug, conditions.usage[Int(site)], conditions.outside)
+}
+
+pub spec fn has_been_served(conditions: Conditions, before: Campus, after: Campus) -> Bool {
+  every site: Site {
+    (was, slug) = (before.buildings[Int(site)], cooled(before.water[site.delay - 1]))
+    served(was, site, slug, conditions) returns _
+      and after.buildings[Int(site)] == served(was, site, slug, conditions)
+  }
+}
+
+// No order reaches a building in five minutes, so only the weather can make it colder by then.
+pub proof fn milder_is_no_colder(
+  start: Campus,
+  mild: Conditions,
+  warm: Campus,
+  harsh: Conditions,
+  cold: Campus,
+) {
+  require mild.usage == harsh.usage and mild.outside >= harsh.outside
+  require has_been_served(mild, start, warm) and has_been_served(harsh, start, cold)
+  claim every site: Site {
+    warm.buildings[Int(site)].heat >= cold.buildings[Int(site)].heat
+  }
+
+  prove every site: Site {
+    warm.buildings[Int(site)].drawn == cold.buildings[Int(site)].drawn
+  }
+
+  prove every site: Site {
+    warm.buildings[Int(site)].heat >= cold.buildings[Int(site)].heat
+  } by {
+    cases site
+  }
 }
 
 // Each slug is the one from the place before, less what the ground and a building have taken.

@@ -64,6 +64,23 @@ fn plain_alert(shift: Shift) -> Alert {
     }
   }
 
+  plain_caution(shift)
+}
+
+// Follows the plan's orders from now on for six hours, with the weather 1.5 degrees colder.
+fn plain_caution(shift: Shift) -> Alert {
+  var campus = copy shift.campus
+  for _ in 0..6 * 12 {
+    var conditions = shift.outlook.expected(campus.hour())
+    conditions.outside -= 1500
+    campus.advance(shift.plan.orders[campus.hour() - shift.campus.hour()], conditions)
+    usage = shift.outlook.expected(campus.hour()).usage
+    site = Site.all.first_where(
+      site => usage[Int(site)] == :occupied and campus.temperature(site) < 19_000
+    ) else continue
+    return :cold_possible(Chill { site, time: campus.time })
+  }
+
   :all_warm
 }
 

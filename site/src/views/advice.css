@@ -14,6 +14,7 @@
   color: #a9efc0;
 }
 
+.advice .forecast.caution { background: #12303d; color: var(--frost) }
 .advice .forecast.cold { background: var(--frost); color: #04222e; font-weight: 600 }
 
 /* On a narrower screen, the controls aren't below. */

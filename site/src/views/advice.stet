@@ -189,7 +189,14 @@ fn boiler_outlook(shift: Shift) -> Text {
 view Warning() {
   live alert = alert_for(console.shift)
 
-  <p class="forecast" class.cold={@alert != :all_warm} role="status">{warning(@alert)}</p>
+  <p
+    class="forecast"
+    class.cold={@alert is :cold_now(_) | :cold_coming(_)}
+    class.caution={@alert is :cold_possible(_)}
+    role="status"
+  >
+    {warning(@alert)}
+  </p>
 }
 
 fn warning(alert: Alert) -> Text {
@@ -197,6 +204,7 @@ fn warning(alert: Alert) -> Text {
     :cold_now(sites) => "Too cold now: {sites.map(site => site.title).join(", ")}."
     :cold_coming(chill) =>
       "{chill.site.title} will be too cold at {words.day_and_clock(chill.time)}."
+    :cold_possible(chill) => "{chill.site.title} could be too cold at {words.day_and_clock(chill.time)}, if the weather is 1.5 degrees colder than forecast."
     :all_warm => "No cold rooms in the forecast."
   }
 }

@@ -91,3 +91,23 @@ test "a long stop that running flat out would prepare for brings no warning" {
   tab.click("Generator: Off")
   expect text_of(tab, ".forecast") == "No cold rooms in the forecast."
 }
+
+test "cold that would take a miss in the weather gets a caution, which isn't a warning" {
+  set_time_limit(300s)
+  tab = open_cold_snap()
+  skip_hours(tab, 4)
+  tab.type("Stop below", "$40")
+  skip_hours(tab, 28)
+  expect text_of(tab, ".forecast") == "No cold rooms in the forecast."
+  expect tab.count(css(".caution")) == 0
+  skip_hours(tab, 1)
+  expect text_of(tab, ".forecast.caution")
+    == "North Dorm could be too cold at Tue 19:35, if the weather is 1.5 degrees colder than forecast."
+  expect tab.count(css(".forecast.cold")) == 0
+}
+
+test "How it works explains the caution" {
+  tab = open_tab("/")
+  tab.click("How it works")
+  expect text_of(tab, "dialog.help").contains("tries the same plan in weather 1.5 degrees colder")
+}

@@ -15,6 +15,10 @@ pub view Help() {
       " looks 30 hours ahead, and is redrawn every hour. It runs the generator when power is dear, stores the heat in the tank and in the water itself, and coasts when power is cheap. It never recommends a stop if its forecast has an occupied building below 19 °C afterward."
     </p>
     <p>
+      <b>"The weather"</b>
+      " can miss its forecast by 1.5 degrees, and the plan keeps no reserve for that. So when the forecast has no cold, the console also tries the same plan in weather 1.5 degrees colder. If a building could then be too cold within six hours, it says which, and when. That's only a caution, and changes no orders. Whether to send more heat is up to you."
+    </p>
+    <p>
       <b>"Stop below"</b>
       " gives the plan a stop price, until you change it or the shift ends. The timeline marks each price that's below it with ▼, and the plan stops in those hours and stores heat for them beforehand. It still runs if a stop would be followed by a cold building or by its boiler, and the orders then say so. Your override of the generator always stands."
     </p>
