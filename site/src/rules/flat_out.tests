@@ -1,7 +1,8 @@
+import ./alert { alert_for }
 import ./brief { Hold }
 import ./desk { Span }
 import ./plant { tank_capacity }
-import ./samples { off_in, shutdowns, steady_brief }
+import ./samples { left_alone_until, off_in, shutdowns, steady_brief }
 import ./scenario { Scenario }
 import ./shift { Shift }
 
@@ -58,4 +59,40 @@ fn lit_from(lit: Int, supply: Supply) -> List<Order> {
     supply,
     boiler: if hour < lit { :off } else { :on },
   })
+}
+
+fn run_until(edit shift: Shift, hour: Int, minutes: Int = 0) {
+  while shift.campus.time < hour * 12 + minutes / 5 { shift.advance() }
+}
+
+fn after_trip(from: Int, until: Int) -> Shift {
+  var shift = left_alone_until(from, :winter)
+  shift.obey(:trip)
+  run_until(edit shift, until)
+  shift.obey(:reset)
+  shift
+}
+
+test "after a reset, the tank isn't charged with heat that would shorten the cold" {
+  set_time_limit(120s)
+  var shift = after_trip(10, 24 + 4)
+  forecast = shift.plan.forecast
+  expect shift.campus.cold_steps() == 0 and forecast[forecast.size - 1].cold_steps() <= 100 / 5
+  run_until(edit shift, 54)
+  expect shift.campus.cold_steps() <= 4 * 12
+}
+
+test "a few minutes of cold under a stop price bring no warning of more" {
+  set_time_limit(120s)
+  var shift = left_alone_until(18, :winter)
+  shift.obey(:stop_below(55))
+  run_until(edit shift, 24 + 7, minutes: 10)
+  expect shift.campus.cold_steps() > 0 and alert_for(shift) is :all_warm | :cold_possible(_)
+}
+
+test "nor does the cold that follows a trip" {
+  set_time_limit(120s)
+  var shift = after_trip(24 + 6, 24 + 16)
+  run_until(edit shift, 24 + 17, minutes: 55)
+  expect alert_for(shift) is :all_warm | :cold_possible(_)
 }
