@@ -168,6 +168,44 @@ pub spec fn has_no_needless_cold(plan: Plan) -> Bool {
     or (needs_more_than_generator(plan.brief) and needs_more_than_boiler(plan.brief))
 }
 
+// However much cold the plan forecasts, running flat out at any of those temperatures, with the
+// plan's own boiler hours, would forecast no less, except by starting it sooner.
+pub spec fn has_no_needless_cold_time(plan: Plan) -> Bool {
+  stays_warm(plan.brief, plan.forecast, 0)
+    or every supply: Supply { supply % 5 != 0 or is_no_better_flat_out(plan, supply) }
+}
+
+pub spec fn is_no_better_flat_out(plan: Plan, supply: Supply) -> Bool {
+  every orders: List<Order> {
+    if is_same_but_flat_out(plan, orders, supply) and plan.brief.forecast(orders) returns forecast {
+      cold_time(forecast) >= cold_time(plan.forecast)
+        or is_cold_sooner(plan.brief, forecast, plan.forecast)
+    }
+  }
+}
+
+pub spec fn is_same_but_flat_out(plan: Plan, orders: [Order], supply: Supply) -> Bool {
+  orders.size == horizon and every hour, hold in plan.brief.holds {
+    orders[hour].load == (hold.load else :full)
+      and orders[hour].supply == (hold.supply else supply)
+      and orders[hour].tank == (hold.tank else :open)
+      and orders[hour].boiler == plan.orders[hour].boiler
+  }
+}
+
+// The steps that occupied buildings have spent too cold by the end, added over the buildings.
+pub spec fn cold_time(forecast: [Campus]) -> Int {
+  require forecast.size > 0
+
+  forecast[forecast.size - 1].buildings.sum(building => building.cold_steps)
+}
+
+pub spec fn is_cold_sooner(brief: Brief, forecast: [Campus], other: [Campus]) -> Bool {
+  forecast.size == other.size and any moments in 0..=forecast.size {
+    stays_warm(brief, other[..moments], 0) and not stays_warm(brief, forecast[..moments], 0)
+  }
+}
+
 // The plan chooses the boiler only if someone would be cold without it, both under the same orders
 // and running flat out.
 pub spec fn has_no_needless_oil(plan: Plan) -> Bool {

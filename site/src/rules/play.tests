@@ -3,10 +3,12 @@ import ./alert { Alert, alert_for }
 import ./boiler_advice { boiler_reason, lighting_in, next_lit }
 import ./brief { Hold, horizon }
 import ./building { Site }
+import ./campus { Campus }
 import ./desk { Setting, Span, StopPrice }
 import ./journey { journey_of }
 import ./outlook { Surprise }
 import ./plan { Chill }
+import ./plant { Order }
 import ./reasons { reason_for, refusals }
 import ./samples { left_alone_until }
 import ./scenario { Scenario }
@@ -124,6 +126,31 @@ fn check_stop_price(shift: Shift, asked: Asked) {
   }
 }
 
+// When a forecast's cold starts, and how many steps of it there are, added over the buildings.
+fn cold_in(shift: Shift, forecast: [Campus]) -> (Int, Int) {
+  counts = forecast.map(campus => {
+    conditions = shift.plan.brief.conditions[campus.hour() - shift.campus.hour()]
+    Site.all.count(site => campus.is_too_cold(site, conditions))
+  })
+
+  (counts.find_where(count => count > 0) else counts.size, counts[..counts.size - 1].sum())
+}
+
+fn check_flat_out(shift: Shift, asked: Asked) {
+  (starts, steps) = cold_in(shift, shift.plan.forecast)
+  if asked.is_tripped or steps == 0 { return }
+
+  for supply in 50..=95 by 5 {
+    orders = List.filled_by(horizon, later => {
+      flat_out = Order { load: :full, supply, boiler: shift.plan.orders[later].boiler }
+      asked.hold_at(shift.campus.hour() + later).apply(flat_out)
+    })
+
+    (its_start, its_steps) = cold_in(shift, shift.plan.brief.forecast(orders))
+    expect its_steps >= steps or its_start < starts
+  }
+}
+
 fn check(shift: Shift, asked: Asked) {
   now = shift.campus.hour()
   for later, order in shift.plan.orders {
@@ -135,6 +162,7 @@ fn check(shift: Shift, asked: Asked) {
   }
 
   check_stop_price(shift, asked)
+  check_flat_out(shift, asked)
   expect alert_for(shift) == plain_alert(shift)
   expect next_lit(shift) == plain_next_lit(shift)
 
@@ -220,4 +248,18 @@ test "they follow overrides only until Wed 06:00, and a trip for as long as it l
     ],
     from_hour: 50,
   )
+}
+
+test "they follow the cold that a long trip leaves behind" {
+  set_time_limit(120s)
+  (scenario, from, hours) =
+    each((Scenario.winter, 30, 10), (Scenario.winter, 10, 18), (Scenario.cold_snap, 12, 14))
+  var shift = left_alone_until(from, scenario)
+  shift.obey(:trip)
+  for _ in 0..hours * 12 { shift.advance() }
+  shift.obey(:reset)
+  for _ in 0..6 {
+    check(shift, Asked {})
+    for _ in 0..12 { shift.advance() }
+  }
 }

@@ -7,7 +7,9 @@ import ./flat_out { avoid_cold }
 import ./laws
 import ./outlook { Outlook, Surprise }
 import ./pipe { slug_at }
-import ./plan { Plan, has_no_needless_cold, has_no_needless_oil, last_boiler_hour }
+import ./plan {
+  Plan, has_no_needless_cold, has_no_needless_cold_time, has_no_needless_oil, last_boiler_hour,
+}
 import ./plant { Order }
 import ./postpone { put_off_cold }
 import ./routine { follow_routine }
@@ -39,6 +41,8 @@ pub type Shift {
   claim every hour: Int { hour < 2 * 24 + 6 or @desk.override_at(hour) == Hold {} }
   // The plan never forecasts cold where running flat out would keep everyone warm.
   claim has_no_needless_cold(@plan)
+  // Except in a trip, it doesn't forecast more cold than running flat out would have either.
+  claim @desk.is_tripped or has_no_needless_cold_time(@plan)
   // It never chooses the boiler where the same orders, or running flat out, are warm without it.
   claim has_no_needless_oil(@plan)
   // It runs below the stop price only where a stop would be followed by cold or by its boiler.
@@ -248,6 +252,7 @@ fn without_holds(plan: Plan) -> List<Order> {
 fn make_plan(campus: Campus, outlook: Outlook, desk: Desk, guess: [Order], passes: Int) -> Plan {
   claim result.brief.start == campus and is_current(result.brief, campus, outlook, desk)
   claim has_no_needless_cold(result) and has_no_needless_oil(result) and has_no_needless_run(result)
+  claim desk.is_tripped or has_no_needless_cold_time(result)
 
   brief = Brief {
     start: campus,
