@@ -96,13 +96,19 @@ campus on every hour and after every change, and that the plant carries out the 
 hour. A building counts as occupied just when the timetable or the exams say so, and what those say
 is only tested. See `plan.stet`, `shift.stet` and `outlook.stet`.
 
-**The plan never forecasts cold that running flat out at a steady temperature would avoid.** Only
-part of this is proved: if running flat out would keep everyone warm for the *whole* forecast, then
-so does the plan. Flat out means full load with the tank open, the water at one of 50, 55 and so on
-to 95 °C, and the boiler Off or else On from any one hour onward, except where an override or a trip
-says otherwise. If even five minutes of cold can't be avoided that way, this proof says nothing, and
-the plan can forecast later cold that it could avoid (see REVIEWS.md). See `flat_out.stet`,
-`standby.stet` and `shift.stet`.
+**The plan never forecasts cold that running flat out at a steady temperature would avoid.** Flat
+out means full load with the tank open and the water at one of 50, 55 and so on to 95 °C, except
+where an override or a trip says otherwise. Two things are proved:
+
+- If that would keep everyone warm for the whole forecast, with the boiler Off or else On from any
+  one hour onward, then so does the plan.
+- When the plan does forecast cold and the generator isn't tripped, running flat out with the plan's
+  own boiler hours never forecasts less cold time, except by starting the cold sooner. Cold time is
+  added over the buildings, as it is in the report.
+
+Between equally good temperatures, the plan takes the one with the least cold time in weather 1.5
+degrees colder, which is only tested. See `flat_out.stet`, `standby.stet`, `shorten.stet` and
+`shift.stet`.
 
 **The plan chooses the boiler only against cold.** It's proved that the plan has boiler hours of its
 own only if its forecast would have cold without them, both under the same orders and running flat
@@ -174,9 +180,10 @@ These are only tested too:
   override can beat it by luck. Left alone, it stops at times, keeps everyone warm and gets through
   the shift for less than half of what never stopping costs, in all three scenarios. It leaves the
   tank open.
-- That the plan puts off cold that it can't avoid. After a trip or a day-long stop on the first day,
-  with no surprises and the boiler held Off, no steady water temperature would keep everyone warm
-  for an hour longer, or at all longer if the tank still has heat when the cold comes.
+- That the plan puts off cold that it can't avoid. After a trip on the first day, with no surprises
+  and the boiler held Off, no steady water temperature would keep everyone warm for an hour longer,
+  or at all longer if the tank still has heat when the cold comes. So it is in a day-long stop,
+  apart from the margin for the weather that the plan gives up there to forecast less cold time.
 - That the plan uses its oil well. In 15 trips, no steady water and hour of lighting would have kept
   everyone warm for half an hour longer, or as long by lighting two hours later. In three stops that
   it covers, the plan is warm in the worst weather, and needs each of its boiler hours for that.
@@ -214,8 +221,12 @@ These are only tested too:
   is gone.
 - The third rule is kept strictly: if the forecast has any cold building, the plan won't stop at any
   time before that, even when the stop wouldn't be the cause. The operator may always stop.
-- When the search leaves someone cold and running flat out wouldn't, the plan runs flat out for all
-  30 hours, whatever the prices. Its search starts from there on the next hour, and trims the cost.
+- When running flat out would avoid or shorten the cold that the search leaves, the plan runs flat
+  out for all 30 hours, whatever the prices, apart from the stop price's safe stops. Its search
+  starts from there on the next hour, and trims the cost.
+- Outside a trip, less cold time in the forecast outranks a margin for the weather, so the real cold
+  can start sooner for it. In day-long stops with the boiler held Off, about one in 25 went cold an
+  hour or more sooner than it had to, and the worst over five hours sooner.
 - When the plan finds no way to avoid cold, as after a trip, it puts the cold off as long as it can,
   even if that empties the tank and makes the cure slower. When the oil can't last, it gives up a
   quarter of an hour of that to light later. Once cold has come, it burns oil that makes rooms less
@@ -236,8 +247,9 @@ These are only tested too:
   `plan.stet` decides which of their shutdowns may stand. If the plan is still cold, `flat_out.stet`
   tries running flat out. If it's cold even so, `lighting.stet` proposes boiler hours, and
   `standby.stet` decides whether they may stand. With a stop price, `stocking.stet` gives the search
-  its start, and `stop_price.stet` decides which missing stops may be added at the end. `laws.stet`
-  is only for the proofs, and is kept apart from the code that it checks.
+  its start, and `stop_price.stet` decides which missing stops may be added. Last, if there's still
+  cold and no trip, `shorten.stet` sees whether running flat out has less. `laws.stet` is only for
+  the proofs, and is kept apart from the code that it checks.
 - `site/src/console.stet` is the page's state and its clock. It plays the next day in a worker, so
   the report's figures come a few seconds after it opens.
 - `site/src/views/` has a file for each part of the screen, with its styles and tests beside it.

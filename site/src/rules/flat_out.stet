@@ -9,8 +9,8 @@ import ./plan {
 import ./plant { Order, Supply, highest_supply, lowest_supply }
 import ./rehearsal { Rehearsal }
 
-// If `plan` forecasts cold, tries running flat out with the water at each steady temperature. Of
-// those that keep everyone warm, the best score wins, since it favors rooms with warmth to spare.
+// If `plan` forecasts cold, tries running flat out with the water at each steady temperature, and
+// picks the best of those that keep everyone warm.
 pub fn avoid_cold(take plan: Plan) -> Plan {
   claim result.brief == plan.brief
   claim stays_warm(result.brief, result.forecast, 0) or needs_more_than_generator(result.brief)
@@ -39,8 +39,17 @@ pub fn avoid_cold(take plan: Plan) -> Plan {
     if first_cold_hour(plan.brief, orders) is none { warm.push(Plan(plan.brief, orders)) }
   }
 
-  warm.min_by(found => Rehearsal(found.brief, found.orders).score) else plan
+  warm.min_by(rank) else plan
 }
+
+// Less cold time comes first, and then less of it if the weather misses its forecast. The score
+// settles a tie, since it favors rooms with warmth to spare.
+pub fn rank(plan: Plan) -> (Int, Int, Int) {
+  feared = plan.brief.in_worst_weather().forecast(plan.orders)
+  (cold_steps_in(plan.forecast), cold_steps_in(feared), Rehearsal(plan.brief, plan.orders).score)
+}
+
+pub fn cold_steps_in(forecast: [Campus]) -> Int { forecast[forecast.size - 1].cold_steps() }
 
 // The plans that keep everyone warm by running flat out with the boiler On from some hour onward.
 // There's at most one for each steady temperature.

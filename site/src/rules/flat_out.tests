@@ -82,12 +82,31 @@ test "after a reset, the tank isn't charged with heat that would shorten the col
   expect shift.campus.cold_steps() <= 4 * 12
 }
 
+fn cold_at_end(brief: Brief, orders: [Order]) -> Int {
+  brief.forecast(orders).last()?.cold_steps() else panic("there's no forecast")
+}
+
+test "of equally good temperatures, the plan takes one that's least cold in worse weather" {
+  set_time_limit(120s)
+  var shift = after_trip(24 + 6, 24 + 16)
+  run_until(edit shift, 24 + 17)
+  (plan, worst) = (shift.plan, shift.plan.brief.in_worst_weather())
+  (mild, hot) = (lit_from(horizon, 70), lit_from(horizon, 95))
+  expect cold_at_end(plan.brief, mild) == cold_at_end(plan.brief, hot)
+  expect cold_at_end(worst, mild) > cold_at_end(worst, hot)
+  expect plan.orders == lit_from(horizon, plan.orders[0].supply)
+  expect cold_at_end(worst, plan.orders) == cold_at_end(worst, hot)
+}
+
 test "a few minutes of cold under a stop price bring no warning of more" {
   set_time_limit(120s)
   var shift = left_alone_until(18, :winter)
   shift.obey(:stop_below(55))
   run_until(edit shift, 24 + 7, minutes: 10)
   expect shift.campus.cold_steps() > 0 and alert_for(shift) is :all_warm | :cold_possible(_)
+
+  // The stop price gets back the stops that there's heat for, which are nine of its ten.
+  expect shutdowns(shift.plan.orders).count(later => shift.plan.brief.asks_to_stop(later)) == 9
 }
 
 test "nor does the cold that follows a trip" {

@@ -4,6 +4,7 @@
 import ./campus { Campus }
 import ./desk { Span }
 import ./outlook { Outlook }
+import ./plan { Plan }
 import ./plant { Supply }
 import ./samples { no_boiler }
 import ./scenario { Scenario }
@@ -25,6 +26,16 @@ fn lasts_until(take campus: Campus, outlook: Outlook, supply: Supply) -> Int {
   campus.time
 }
 
+// How much longer the best steady water would keep everyone warm in the worst weather.
+fn margin_given_up(plan: Plan) -> Int {
+  worst = plan.brief.in_worst_weather()
+  cold_starts(worst, put_off_cold(plan.brief, plan.orders)) - cold_starts(worst, plan.orders)
+}
+
+fn cold_starts(brief: Brief, orders: [Order]) -> Int {
+  first_chill(brief, brief.forecast(orders))?.time else panic("no cold is forecast")
+}
+
 test "nobody is cold while the tank holds heat that would have kept everyone warm" (
   scenario: Scenario,
   steps: StepOfFirstDay,
@@ -40,12 +51,22 @@ test "nobody is cold while the tank holds heat that would have kept everyone war
     :override => :set(Span { from: start.hour(), until: start.hour() + 24 }, :load(:off))
   })
 
-  while not is_anyone_cold(shift.campus, shift.outlook) { shift.advance() }
+  // Outside a trip, the plan has to prefer less cold time in its forecast to a margin for the
+  // weather. The most that it gives up that way is excused.
+  var excused = 0
+  while not is_anyone_cold(shift.campus, shift.outlook) {
+    if stop == :override and shift.plan.brief.start.time == shift.campus.time {
+      excused = max(excused, margin_given_up(shift.plan))
+    }
+
+    shift.advance()
+  }
+
   for supply in lowest_supply..=highest_supply {
     missed = lasts_until(start, shift.outlook, supply) - shift.campus.time
-    expect shift.campus.tank == 0 or missed <= 0
+    expect shift.campus.tank == 0 or missed <= 0 or excused >= 12
 
     // Squandering the tank is no way out. Hindsight about the weather is worth less than an hour.
-    expect missed < 12
+    expect missed < 12 + excused
   }
 }

@@ -15,6 +15,7 @@ import ./postpone { put_off_cold }
 import ./routine { follow_routine }
 import ./scenario { Scenario }
 import ./search
+import ./shorten { shorten_cold }
 import ./standby { call_on_boiler }
 import ./stocking { stock_up }
 import ./stop_price { has_no_needless_run, keep_stop_price }
@@ -265,5 +266,8 @@ fn make_plan(campus: Campus, outlook: Outlook, desk: Desk, guess: [Order], passe
   }
 
   unlit = search.improve(brief, stock_up(brief, guess, passes), passes)
-  keep_stop_price(call_on_boiler(avoid_cold(Plan(brief, put_off_cold(brief, unlit)))))
+  plan = keep_stop_price(call_on_boiler(avoid_cold(Plan(brief, put_off_cold(brief, unlit)))))
+
+  // A trip may be reset at any time, so putting its cold off matters more than the total.
+  if desk.is_tripped { plan } else { shorten_cold(plan) }
 }

@@ -1,0 +1,100 @@
+// When some cold can't be avoided, the steps before this one only put it off. That can leave more
+// of it than simply running flat out would.
+import ./brief { horizon }
+import ./flat_out { cold_steps_in, rank }
+import ./plan {
+  Chill, Plan, cold_time, first_chill, has_no_needless_cold, has_no_needless_cold_time,
+  has_no_needless_oil, is_cold_flat_out, is_cold_sooner, is_first_chill, is_flat_out,
+  is_no_better_flat_out, is_same_but_flat_out, is_same_but_unlit, stays_warm,
+}
+import ./plant { Order, Supply, highest_supply, lowest_supply }
+import ./stop_price { has_no_needless_run, keep_stop_price }
+
+// Runs flat out in place of a finished plan, if that has less cold time and starts the cold no
+// sooner. The stop price then gets back those of its stops that are safe.
+pub fn shorten_cold(take plan: Plan) -> Plan {
+  proved require has_no_needless_cold(plan)
+    and has_no_needless_oil(plan)
+    and has_no_needless_run(plan)
+  claim result.brief == plan.brief and has_no_needless_cold_time(result)
+  claim has_no_needless_cold(result) and has_no_needless_oil(result) and has_no_needless_run(result)
+
+  // A plan that's no colder than it has to be stays as it is.
+  claim if has_no_needless_cold_time(plan) { result == plan }
+
+  // Those stops add no cold, so each round has less than the last.
+  loop {
+    better = better_flat_out(plan) else return plan
+    plan = keep_stop_price(better)
+  }
+}
+
+fn better_flat_out(plan: Plan) -> Plan? {
+  proved require has_no_needless_cold(plan) and has_no_needless_oil(plan)
+  claim (result is none) == has_no_needless_cold_time(plan)
+  claim if result is some(better) { may_replace(better, plan) and is_less_cold(better, plan) }
+
+  chill = try first_chill(plan.brief, plan.forecast)
+  var better = List<Plan>()
+  for supply in lowest_supply..=highest_supply by 5 {
+    invariant every found in better { may_replace(found, plan) and is_less_cold(found, plan) }
+    invariant better.is_empty() or not has_no_needless_cold_time(plan)
+    invariant not better.is_empty() or every tried: Supply {
+      tried >= supply or tried % 5 != 0 or is_no_better_flat_out(plan, tried)
+    }
+
+    rival = flat_out_with_boiler_of(plan, supply)
+    prove every orders: List<Order> {
+      if is_same_but_flat_out(plan, orders, supply) { orders == rival.orders }
+    }
+
+    if is_better(rival, plan, chill) { better.push(rival) }
+  }
+
+  better.min_by(rank)
+}
+
+spec fn may_replace(rival: Plan, plan: Plan) -> Bool {
+  rival.brief == plan.brief and has_no_needless_cold(rival) and has_no_needless_oil(rival)
+}
+
+fn flat_out_with_boiler_of(plan: Plan, supply: Supply) -> Plan {
+  proved require supply % 5 == 0
+    and has_no_needless_cold(plan)
+    and not stays_warm(plan.brief, plan.forecast, 0)
+  claim may_replace(result, plan) and is_same_but_flat_out(plan, result.orders, supply)
+  claim result.forecast == plan.brief.forecast(result.orders)
+
+  orders = List.filled_by(horizon, hour => plan.brief.holds[hour].apply(Order {
+    load: :full,
+    supply,
+    boiler: plan.orders[hour].boiler,
+  }))
+
+  rival = Plan(plan.brief, orders)
+  prove rival.orders == orders
+  prove is_cold_flat_out(plan.brief, supply, horizon)
+  prove every unlit: List<Order> {
+    if is_same_but_unlit(rival, unlit) { is_flat_out(plan.brief, unlit, supply, horizon) }
+  }
+
+  rival
+}
+
+spec fn is_less_cold(rival: Plan, plan: Plan) -> Bool {
+  cold_time(rival.forecast) < cold_time(plan.forecast)
+    and not is_cold_sooner(plan.brief, rival.forecast, plan.forecast)
+}
+
+// `chill` is the plan's first.
+fn is_better(rival: Plan, plan: Plan, chill: Chill) -> Bool {
+  proved require rival.brief == plan.brief and is_first_chill(chill, plan.brief, plan.forecast, 0)
+  claim result == is_less_cold(rival, plan)
+
+  if cold_steps_in(rival.forecast) >= cold_steps_in(plan.forecast) { return false }
+  first = first_chill(plan.brief, rival.forecast) else return true
+  spec moments = chill.time - plan.brief.start.time
+  prove stays_warm(plan.brief, plan.forecast[..moments], 0)
+    and stays_warm(plan.brief, rival.forecast[..moments], 0) == (first.time >= chill.time)
+  first.time >= chill.time
+}
