@@ -20,6 +20,8 @@ only been tried in Chromium. The campus and its numbers are made up.
 - **The plan** shows the next 24 hours. On its heat map, each change of temperature slants toward
   the dorms. Click an hour to see its orders and the reason for them. A snowflake marks a stop that
   would save money, but that would leave someone cold if the rest of the plan stayed the same.
+- **"Water sent"** is the mean of each hour's slugs. When an hour's next slug and its last differ by
+  a degree or more, its orders give each one's leaving temperature with its own arrival.
 - **Under the orders,** the console warns of who is too cold, or will be. If the forecast has no
   cold, but the same plan would have some within six hours in weather 1.5 degrees colder, it gives
   the first such moment as a milder *caution*. That changes no orders.

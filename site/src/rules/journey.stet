@@ -1,7 +1,8 @@
 // The story of one slug of water, from the plant round the main and back.
+import ./building { Site }
 import ./pipe { cooled, slug_count, temperature_of }
 import ./shift { Shift }
-import ./units { Heat, Temperature }
+import ./units { Heat, Temperature, steps_an_hour }
 
 // `place` is as far as it has got, and is the main's last place once it's home.
 pub data Journey {
@@ -31,4 +32,22 @@ pub fn journey_of(shift: Shift, left_at: Size) -> Journey {
     to_buildings: slugs[0] - slugs[place] - to_ground,
     to_ground,
   }
+}
+
+// How hot a slug is as it leaves the plant, and when that same slug reaches North Dorm.
+pub data Departure { temperature: Temperature, arrives: Int }
+
+// `left_at` may be past or forecast.
+pub fn departure_of(shift: Shift, left_at: Int) -> Departure {
+  Departure {
+    temperature: temperature_of(shift.campus_at(left_at).water[0]),
+    arrives: left_at + Site.north.delay,
+  }
+}
+
+// The mean of an hour's slugs, each of which leaves at the end of one of its steps.
+pub fn mean_sent(shift: Shift, hour: Int) -> Temperature {
+  slugs =
+    List.filled_by(steps_an_hour, step => departure_of(shift, hour * steps_an_hour + step + 1))
+  slugs.sum(slug => slug.temperature) / steps_an_hour
 }

@@ -5,15 +5,14 @@ import ../rules/alert { Alert, alert_for }
 import ../rules/boiler_advice {
   BoilerReason, Lighting, boiler_reason, lighting_in, next_lit, oil_runs_out,
 }
-import ../rules/building { Site }
 import ../rules/desk { StopPrice }
-import ../rules/pipe { temperature_of }
+import ../rules/journey { Departure, departure_of }
 import ../rules/plan { Chill }
 import ../rules/plant { Load, Order, break_even_price, hourly_margin }
 import ../rules/reasons { Reason, Refusal, reason_for }
 import ../rules/shift { Shift }
 import ../rules/stop_price { Obstacle }
-import ../rules/units { Heat, Temperature, degree, steps_an_hour }
+import ../rules/units { Heat, degree, steps_an_hour }
 import ./words
 
 pub view Advice() {
@@ -42,7 +41,13 @@ pub view Advice() {
     </p>
     <p class="detail water">
       <Icon name={icons.thermometer}/>
-      <span>{water_order(@order, temperature_of(@end.water[0]), @start.time + 1)}</span>
+      <span>
+        {water_order(
+          @order,
+          departure_of(console.shift, @start.time + 1),
+          departure_of(console.shift, @end.time),
+        )}
+      </span>
     </p>
     <p class="detail charge">
       <Icon name={icons.cylinder}/>
@@ -111,9 +116,14 @@ fn refused_stop(refusal: Refusal, now: Int) -> Text {
   }
 }
 
-// `sent` is how hot the hour's last slug is forecast to be, and `leaves` is when its next one goes.
-fn water_order(order: Order, sent: Temperature, leaves: Int) -> Text {
-  arrives = words.clock(leaves + Site.north.delay)
+// `next` and `last` are the hour's next slug and its last.
+fn water_order(order: Order, next: Departure, last: Departure) -> Text {
+  (sent, arrives) = (last.temperature, words.clock(next.arrives))
+  if (next.temperature - sent).abs() >= degree {
+    return "Aim for {order.supply} °C. Water leaving at {words.degrees(next.temperature)} °C reaches North Dorm at {arrives}, and water leaving at {words.degrees(sent)} °C reaches it at {words.clock(last.arrives)}."
+  }
+
+  // The two are alike, so one temperature will do for both.
   miss = sent - order.supply * degree
   if miss <= -degree {
     "Aim for {order.supply} °C, though the heat only runs to {words.degrees(sent)}. It reaches North Dorm at {arrives}."

@@ -1,6 +1,7 @@
 import test_tabs { BrowserTab, css, open_tab }
 import ../reading { hold_boiler_off, run_until, skip_hours, text_of }
 import ../rules/desk { Span }
+import ../rules/plant { Supply }
 import ../rules/reasons { Refusal, refusals }
 
 test "the orders for a peak hour say what it earns, and when its water arrives" with test_tabs {
@@ -185,8 +186,17 @@ expect explanation(:despite_stop_price(30, :boiler_hours), :full, 25, 72)
 expect explanation(:despite_stop_price(30, :cold(Chill { site: :elm, time: 100 })), :full, 25, 72)
   == "Power fetches $25, below your stop price of $30, but if this plan stopped here, Elm House would be too cold at Mon 08:20."
 
-expect water_order(Order { load: :off, supply: 80 }, 62_000, 1).contains("only runs to 62.")
-expect water_order(Order { load: :off, supply: 50 }, 61_000, 1).contains("comes back at 61.")
+fn water_for(supply: Supply, next: Int, last: Int) -> Text {
+  water_order(
+    Order { load: :off, supply },
+    Departure { temperature: next, arrives: 25 },
+    Departure { temperature: last, arrives: 36 },
+  )
+}
+
+expect water_for(80, 62_999, 62_000).contains("only runs to 62. It reaches North Dorm at 02:05.")
+expect water_for(80, 63_000, 62_000).contains("at 63 °C reaches North Dorm at 02:05, and water")
+expect water_for(50, 61_000, 61_000).contains("comes back at 61.")
 expect tank_order(5_000_000, 9_200_000) == "Charge the tank to 9.2 MWh."
 expect tank_order(5_000_000, 1_000_000) == "Draw the tank down to 1.0 MWh."
 expect tank_order(5_000_000, 4_985_000) == "The tank stays at 5.0 MWh."

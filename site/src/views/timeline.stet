@@ -5,7 +5,7 @@ import ../rules/brief { Hold }
 import ../rules/building { Site }
 import ../rules/campus { Campus, Conditions }
 import ../rules/desk { StopPrice }
-import ../rules/pipe { temperature_of }
+import ../rules/journey { mean_sent }
 import ../rules/plant { Load, break_even_price, tank_capacity }
 import ../rules/units { steps_an_hour }
 import ./color
@@ -14,8 +14,8 @@ import ./words
 
 const stop_prices: List<StopPrice> = [0, 5, 10, 15, 20, 25, 30, 35, 40, 45, 50, 55, 60]
 
-// One column. `load`, `burner` and `sent` are those of the hour's last step, and `has_oil` is about
-// its start.
+// One column. `load` and `burner` are those of the hour's last step, and `has_oil` is about its
+// start.
 data Column {
   key hour: Size,
   conditions: Conditions,
@@ -39,7 +39,7 @@ fn column_for(hour: Size) -> Column {
     load: campus.load,
     burner: if campus.boiler.steps_on > 0 { :on } else { :off },
     has_oil: console.shift.campus_at(hour * steps_an_hour).boiler.oil > 0,
-    sent: temperature_of(campus.water[0]),
+    sent: mean_sent(console.shift, hour),
   }
 }
 
