@@ -178,10 +178,9 @@ That the report gives each run its own next day, and not another's, is only test
 
 These are only tested too:
 
-- That the plan is any good. It comes from a local search, so it isn't the cheapest possible, and an
-  override can beat it by luck. Left alone, it stops at times, keeps everyone warm and gets through
-  the shift for less than half of what never stopping costs, in all three scenarios. It leaves the
-  tank open.
+- That the plan is any good. It comes from a local search, so it isn't the cheapest possible. Left
+  alone, it stops at times, keeps everyone warm and gets through the shift for less than half of
+  what never stopping costs, in all three scenarios. It leaves the tank open.
 - That the plan puts off cold that it can't avoid. After a trip on the first day, with no surprises
   and the boiler held Off, no steady water temperature would keep everyone warm for an hour longer,
   or at all longer if the tank still has heat when the cold comes. So it is in a day-long stop,
@@ -192,7 +191,8 @@ These are only tested too:
 - That the plan makes room for the stop price. At Mon 06:00, for $30, $45 and $60 in all three
   scenarios, it makes every stop just when the same stops by hand would need no cold and no oil.
 - The buildings' and the generator's numbers, the rate at which the main cools, the bill and the
-  final cost, the surprises, a slug's story, and the total of cold time.
+  final cost, the surprises, a slug's story, the orders' water temperatures and arrivals, and the
+  total of cold time.
 - Everything that the page draws. Page tests read back its figures, sentences and chart paths.
 - That play doesn't panic. `play.tests` gives generated commands to the rules, and `app.tests`
   clicks at random.
@@ -200,13 +200,19 @@ These are only tested too:
 ## Limits and choices
 
 - Too cold means below 19 °C with people in the building. The plan aims for 20 °C or more, because
-  the real weather is up to 1.5 degrees off its forecast. A cold front in the cold snap can still
-  leave people cold with oil to spare, since even water at 95 °C isn't enough for the radiators.
+  the real weather is up to 1.5 degrees off its forecast.
+- The plan can't always meet a cold front. One in the cold snap can leave people cold with oil to
+  spare, since even water at 95 °C isn't enough for the radiators.
 - The plan keeps no reserve, since one would cost money on every ordinary day. It runs the tank to
   empty whenever its forecast allows. So a cold front with exams at Tue 15:00 in Midwinter takes oil
-  to meet.
+  to meet, and a forecast that's only just warm gets a caution and no more heat.
+- The plan can be beaten by luck. Any change makes it search again, so even a trip that's reset at
+  once can end in a cheaper shift.
 - The stop price outranks the aim of 20 °C, so a stop stands if the forecast stays at 19 °C. When
   heat is that short, a miss in the weather can bring a little cold, or call for oil.
+- The plan may miss a stop below the stop price that other orders would have had room for.
+- It may sell more cheap power with a stop price than without one, since it can run flat out in some
+  marked hours to stop in the others.
 - When there isn't heat for every stop below the stop price, the plan keeps as many as it can find
   room for, and tries the cheapest hours first. To stock up for those that come after cold or boiler
   hours, it may forecast running flat out from then on, which it trims once those have passed.
@@ -235,8 +241,8 @@ These are only tested too:
   cold even if they stay too cold, since they then recover sooner after a reset.
 - The main is one loop with a pump of one speed, so travel times are fixed, and a near building
   leaves cooler water for a far one.
-- Your plan just carries on into the next day, unless your shift ends in a trip. Then it's made again
-  at Wed 06:00, as it is after a reset.
+- Your plan just carries on into the next day, unless your shift ends in a trip. Then it's made
+  again at Wed 06:00, as it is after a reset.
 - Cold in the shift and cold in the next day weigh the same, so one can make up for the other. A
   verdict about cold then says what the difference would be without the next day.
 - Wasted heat is what leaks from the main and the tank, and what the fans dump. Net cost is gas,

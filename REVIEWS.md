@@ -1,5 +1,8 @@
 # Reviews
 
+Bugs 1 to 4 below are fixed. The owner answered questions 1 and 5 with the console's caution, and
+left the rest as limits, which README.md gives.
+
 ## 2027-01-09, at eb9adda
 
 Two bugs, both seen on the built page in Chromium.
