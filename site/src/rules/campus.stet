@@ -159,6 +159,7 @@ fn served(building: Building, site: Site, slug: Slug, conditions: Conditions) ->
   building.after(site, slug, conditions.usage[Int(site)], conditions.outside)
 }
 
+// Each building has felt only the weather and the slug that was just upstream of it.
 pub spec fn has_been_served(conditions: Conditions, before: Campus, after: Campus) -> Bool {
   every site: Site {
     (was, slug) = (before.buildings[Int(site)], cooled(before.water[site.delay - 1]))
@@ -183,12 +184,6 @@ pub proof fn milder_is_no_colder(
 
   prove every site: Site {
     warm.buildings[Int(site)].drawn == cold.buildings[Int(site)].drawn
-  }
-
-  prove every site: Site {
-    warm.buildings[Int(site)].heat >= cold.buildings[Int(site)].heat
-  } by {
-    cases site
   }
 }
 

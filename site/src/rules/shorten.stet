@@ -72,7 +72,6 @@ fn flat_out_with_boiler_of(plan: Plan, supply: Supply) -> Plan {
   }))
 
   rival = Plan(plan.brief, orders)
-  prove rival.orders == orders
   prove is_cold_flat_out(plan.brief, supply, horizon)
   prove every unlit: List<Order> {
     if is_same_but_unlit(rival, unlit) { is_flat_out(plan.brief, unlit, supply, horizon) }
