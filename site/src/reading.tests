@@ -1,5 +1,11 @@
-// Helpers that read the page back.
-import test_tabs { BrowserTab, css, wait }
+// Helpers that play the page, and read it back.
+import test_tabs { BrowserTab, becomes_true, css, open_tab, wait }
+
+pub fn open_scenario(title: Str) -> BrowserTab {
+  tab = open_tab("/")
+  tab.type("Scenario", title)
+  tab
+}
 
 pub fn text_of(tab: BrowserTab, selector: Str) -> Text { tab.texts(css(selector)).join(" | ") }
 
@@ -25,3 +31,21 @@ pub fn hold_boiler_off(tab: BrowserTab) {
     tab.click("Boiler: Off")
   }
 }
+
+// The report opens at once, with no figures until the next day has been played out.
+pub fn finish_shift(tab: BrowserTab, hours_left: Int) {
+  skip_hours(tab, hours_left)
+  expect text_of(tab, ".report [role=status]") == "Playing out the next day…"
+  expect becomes_true(10s, () => tab.count(css(".verdict")) == 1)
+}
+
+// One figure of the report.
+pub fn cell(tab: BrowserTab, run: Str, heading: Str) -> Text {
+  (headings, cells) = (tab.texts(css("dialog thead th")), tab.texts(css("dialog tbody td")))
+  cells[
+    (cells.find(run) else panic("no such run"))
+      + (headings.find(heading) else panic("no such column"))
+  ]
+}
+
+pub fn overrides(tab: BrowserTab) -> List<Text> { tab.texts(css(".overrides li span")) }

@@ -1,5 +1,5 @@
 import test_tabs { BrowserTab, css, open_tab }
-import ../reading { hold_boiler_off, run_until, skip_hours, text_of }
+import ../reading { hold_boiler_off, open_scenario, run_until, skip_hours, text_of }
 import ../rules/desk { Span }
 import ../rules/plant { Supply }
 import ../rules/reasons { Refusal, refusals }
@@ -116,8 +116,7 @@ test "the orders say that a boiler hour is the operator's, and when its heat arr
 
 test "the console says when the oil runs out, whichever hour is chosen" with test_tabs {
   set_time_limit(120s)
-  tab = open_tab("/")
-  tab.type("Scenario", "Windy thaw")
+  tab = open_scenario("Windy thaw")
   tab.click("Trip the generator")
   tab.type("For", "12 hours")
   tab.click("Boiler: On")

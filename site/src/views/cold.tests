@@ -1,6 +1,6 @@
 // Cold rooms are shown in five places, and each of them has to show every building.
 import test_tabs { BrowserTab, css, open_tab }
-import ../reading { hold_boiler_off, skip_hours, text_of }
+import ../reading { hold_boiler_off, open_scenario, skip_hours, text_of }
 import ../rules/alert { alert_for }
 import ../rules/building { Site }
 import ../rules/desk { Span }
@@ -11,8 +11,7 @@ import ./words
 with test_tabs
 
 fn open_cold_snap() -> BrowserTab {
-  tab = open_tab("/")
-  tab.type("Scenario", "Cold snap")
+  tab = open_scenario("Cold snap")
   tab.type("For", "12 hours")
   tab
 }
@@ -70,8 +69,7 @@ test "cold that's more than a day away is on the page, with its building and its
 
 test "a stop that running flat out would make up for brings no warning" {
   set_time_limit(120s)
-  tab = open_tab("/")
-  tab.type("Scenario", "Windy thaw")
+  tab = open_scenario("Windy thaw")
   skip_hours(tab, 19)
   tab.type("For", "6 hours")
   tab.click("Generator: Off")

@@ -1,9 +1,7 @@
-import test_tabs { BrowserTab, css, open_tab, wait }
-import ../reading { clock, hold_boiler_off, skip_hours, text_of }
+import test_tabs { css, open_tab, wait }
+import ../reading { clock, hold_boiler_off, open_scenario, overrides, skip_hours, text_of }
 
 with test_tabs
-
-fn overrides(tab: BrowserTab) -> List<Text> { tab.texts(css(".overrides li span")) }
 
 test "hotter water leaves at once, and reaches North Dorm two hours later" {
   tab = open_tab("/")
@@ -134,8 +132,7 @@ test "the plan isn't said to have every control while the generator is tripped" 
 
 test "an override is cut at Wed 06:00, and listed so" {
   set_time_limit(300s)
-  tab = open_tab("/")
-  tab.type("Scenario", "Windy thaw")
+  tab = open_scenario("Windy thaw")
   skip_hours(tab, 44)
   tab.type("For", "12 hours")
   tab.click("Generator: Off")
@@ -147,8 +144,7 @@ test "an override is cut at Wed 06:00, and listed so" {
 test "the hours from Wed 06:00 on can be read but not overridden, and the panel says why" {
   set_time_limit(300s)
   settings = ["Generator: Off", "Generator: Plan", "Water: 95", "Tank: Shut", "Boiler: On"]
-  tab = open_tab("/")
-  tab.type("Scenario", "Cold snap")
+  tab = open_scenario("Cold snap")
   skip_hours(tab, 36)
   tab.click("Choose Wed 06:00")
   expect text_of(tab, ".advice h2") == "Orders for Wed 06:00–07:00"

@@ -1,5 +1,5 @@
-import test_tabs { BrowserTab, becomes_true, css, open_tab, wait }
-import ../reading { clock, skip_hours, text_of }
+import test_tabs { BrowserTab, css, open_tab, wait }
+import ../reading { cell, clock, finish_shift, open_scenario, skip_hours, text_of }
 import ../rules/contest { Contest }
 
 // Works a row out from the books at Wed 06:00 and at Thu 06:00.
@@ -65,32 +65,16 @@ test "a shift runs to its end, stops, and reports on all three ways of running i
   expect tab.count(css("dialog")) == 0 and tab.is_visible("Run")
 }
 
-// The report opens at once, with no figures until the next day has been played out.
-fn finish_shift(tab: BrowserTab, hours_left: Int) {
-  skip_hours(tab, hours_left)
-  expect text_of(tab, ".report [role=status]") == "Playing out the next day…"
-  expect becomes_true(10s, () => tab.count(css(".verdict")) == 1)
-}
-
 // Leaves the cold snap to the plan until Wed 02:00, and then holds the boiler Off, presses `button`
 // and finishes.
 fn end_cold_snap_with(button: Str) -> BrowserTab {
-  tab = open_tab("/")
-  tab.type("Scenario", "Cold snap")
+  tab = open_scenario("Cold snap")
   skip_hours(tab, 44)
   tab.type("For", "4 hours")
   tab.click("Boiler: Off")
   tab.click(button)
   finish_shift(tab, 4)
   tab
-}
-
-fn cell(tab: BrowserTab, run: Str, heading: Str) -> Text {
-  (headings, cells) = (tab.texts(css("dialog thead th")), tab.texts(css("dialog tbody td")))
-  cells[
-    (cells.find(run) else panic("no such run"))
-      + (headings.find(heading) else panic("no such column"))
-  ]
 }
 
 fn whole_hours(duration: Str) -> Int { duration.cut_text(" h").0.to_int() else 0 }

@@ -1,6 +1,6 @@
 // Whatever the page says of an hour's water has to be true of the slugs themselves.
-import test_tabs { BrowserTab, css, open_tab }
-import ../reading { run_until, text_of }
+import test_tabs { BrowserTab, css }
+import ../reading { open_scenario, run_until, text_of }
 import ../rules/desk { Setting, Span }
 import ../rules/scenario { Scenario }
 import ../rules/shift { Shift }
@@ -41,8 +41,7 @@ test "every hour's orders and \"Water sent\" are true of its slugs" {
   scenario = each(Scenario.winter, Scenario.cold_snap, Scenario.thaw)
   (button, setting) =
     each<(Str, Setting)>(("Generator: Off", :load(:off)), ("Water: 95", :supply(95)))
-  tab = open_tab("/")
-  tab.type("Scenario", scenario.title)
+  tab = open_scenario(scenario.title)
   tab.type("For", "12 hours")
   run_until(tab, "Mon 06:20")
   tab.click(button)

@@ -1,6 +1,6 @@
 // The stop price, from its list on the timeline through to the orders and the report.
-import test_tabs { BrowserTab, becomes_true, css, open_tab }
-import ../reading { clock, run_until, skip_hours, text_of }
+import test_tabs { BrowserTab, css, open_tab }
+import ../reading { clock, finish_shift, open_scenario, run_until, skip_hours, text_of }
 
 with test_tabs
 
@@ -24,12 +24,6 @@ fn marked(tab: BrowserTab) -> List<Text> {
 fn why(tab: BrowserTab, hour: Str) -> Text {
   tab.click("Choose {hour}")
   text_of(tab, ".why")
-}
-
-fn finish(tab: BrowserTab, hours_left: Int) -> List<Text> {
-  skip_hours(tab, hours_left)
-  expect becomes_true(10s, () => tab.count(css(".verdict")) == 1)
-  tab.texts(css("dialog tbody td"))
 }
 
 test "the list has None and $0 to $60, and a shift starts at None" {
@@ -71,8 +65,7 @@ test "the marks follow a price spike" {
 }
 
 test "a marked hour that's too cold to stop in says so" {
-  tab = open_tab("/")
-  tab.type("Scenario", "Cold snap")
+  tab = open_scenario("Cold snap")
   tab.type("Stop below", "$60")
   expect marked(tab).has("23 $50 Full")
     and text_of(tab, ".forecast") == "No cold rooms in the forecast."
@@ -97,7 +90,8 @@ test "a change takes effect partway through an hour, and marks nothing after the
 test "a shift with a stop price is reported as the operator's, and the next starts at None" {
   set_time_limit(600s)
   tab = with_stop_price("$30")
-  cells = finish(tab, 48)
+  finish_shift(tab, 48)
+  cells = tab.texts(css("dialog tbody td"))
   expect [0, 2, 9, 17].map(at => cells[at]) == ["You", "0 min", "The plan alone", "$8,495"]
   expect tab.is_disabled("Stop below") and marked(tab).is_empty()
   tab.click("Play again")
@@ -106,7 +100,9 @@ test "a shift with a stop price is reported as the operator's, and the next star
 
 test "choosing None when it's already chosen isn't touching a control" {
   set_time_limit(600s)
-  cells = finish(with_stop_price("None"), 48)
+  tab = with_stop_price("None")
+  finish_shift(tab, 48)
+  cells = tab.texts(css("dialog tbody td"))
   expect cells.size == 18 and cells[0] == "The plan alone" and cells[8] == "$8,495"
 }
 

@@ -1,5 +1,5 @@
 import test_tabs { BrowserTab, css, open_tab }
-import ../reading { run_until, skip_hours, text_of }
+import ../reading { open_scenario, run_until, skip_hours, text_of }
 
 with test_tabs
 
@@ -33,8 +33,7 @@ test "the boiler warms up, burns, and is on the bill and in the balance" {
 
 test "the boiler burns through a trip, and is out when its oil is, whatever the orders" {
   set_time_limit(120s)
-  tab = open_tab("/")
-  tab.type("Scenario", "Windy thaw")
+  tab = open_scenario("Windy thaw")
   tab.click("Trip the generator")
   tab.type("For", "12 hours")
   tab.click("Boiler: On")
