@@ -48,4 +48,8 @@ pub fn cell(tab: BrowserTab, run: Str, heading: Str) -> Text {
   ]
 }
 
+pub fn cells(tab: BrowserTab, run: Str, headings: [Str]) -> List<Text> {
+  headings.map(heading => cell(tab, run, heading))
+}
+
 pub fn overrides(tab: BrowserTab) -> List<Text> { tab.texts(css(".overrides li span")) }

@@ -1,5 +1,7 @@
 import test_tabs { BrowserTab, css, open_tab }
-import ../reading { hold_boiler_off, open_scenario, run_until, skip_hours, text_of }
+import ../reading {
+  cells, finish_shift, hold_boiler_off, open_scenario, run_until, skip_hours, text_of,
+}
 import ../rules/desk { Span }
 import ../rules/plant { Supply }
 import ../rules/reasons { Refusal, refusals }
@@ -114,6 +116,17 @@ test "the orders say that a boiler hour is the operator's, and when its heat arr
   expect text_of(tab, ".standby") == "The boiler is lit, and will be lit again at Mon 12:00."
 }
 
+test "the orders say when the boiler goes Off too soon to give any heat" with test_tabs {
+  tab = open_tab("/")
+  run_until(tab, "Mon 06:40")
+  tab.type("For", "1 hour")
+  tab.click("Boiler: On")
+  expect text_of(tab, ".advice .lit")
+    == "Boiler On, by your override. It goes Off before it has warmed up, so it gives no heat."
+  run_until(tab, "Mon 07:00")
+  expect text_of(tab, ".cellar :is(.firing, .oil)") == "Off | 48.0 MWh of oil"
+}
+
 test "the console says when the oil runs out, whichever hour is chosen" with test_tabs {
   set_time_limit(120s)
   tab = open_scenario("Windy thaw")
@@ -150,6 +163,21 @@ test "after a trip, the orders say when the plan lights the boiler, and against 
   tab.click("Choose Mon {hour.zero_pad(2)}:00")
   expect text_of(tab, ".advice .lit")
     == "Boiler On. Without the plan's boiler hours, {chill.site.title} would be too cold at {words.day_and_clock(chill.time)}. Its first heat reaches North Dorm at {hour + 2}:35."
+}
+
+test "a trip that's reset before the oil runs out leaves nobody cold" with test_tabs {
+  set_time_limit(600s)
+  tab = open_scenario("Cold snap")
+  skip_hours(tab, 9)
+  tab.click("Trip the generator")
+  expect text_of(tab, ".standby")
+    == "The boiler lights now, at Mon 15:00. The oil runs out at Mon 23:30."
+  expect text_of(tab, ".forecast") == "North Dorm will be too cold at Tue 02:50."
+  skip_hours(tab, 4)
+  tab.click("Reset the generator")
+  finish_shift(tab, 35)
+  expect cells(tab, "You", ["Oil burned", "Cold for", "Next day cold", "Final cost"])
+    == ["21.0 MWh", "0 min", "0 min", "$14,585"]
 }
 
 expect boiler_order(:too_late_for(Chill { site: :elm, time: 100 }), 101)
@@ -232,4 +260,15 @@ test "an hour whose heat gives out at its very end isn't shown as a cold one" wi
   expect water_sent(tab, 0) == "90"
   skip_hours(tab, 1)
   expect water_sent(tab, -1) == "90"
+}
+
+test "the orders say when the water comes back hotter than was ordered" with test_tabs {
+  tab = open_tab("/")
+  tab.click("Generator: Full")
+  tab.click("Water: 50")
+  expect text_of(tab, ".advice .water")
+    == "Aim for 50 °C. Water leaving at 66 °C reaches North Dorm at 08:05, and water leaving at 62 °C reaches it at 09:00."
+  tab.click("Choose Mon 07:00")
+  expect text_of(tab, ".advice .water")
+    == "Aim for 50 °C, though it comes back at 62. It reaches North Dorm at 09:05."
 }

@@ -1,6 +1,6 @@
 // Cold rooms are shown in five places, and each of them has to show every building.
 import test_tabs { BrowserTab, css, open_tab }
-import ../reading { hold_boiler_off, open_scenario, skip_hours, text_of }
+import ../reading { hold_boiler_off, open_scenario, overrides, run_until, skip_hours, text_of }
 import ../rules/alert { alert_for }
 import ../rules/building { Site }
 import ../rules/desk { Span }
@@ -102,6 +102,37 @@ test "cold that would take a miss in the weather gets a caution, which isn't a w
   expect text_of(tab, ".forecast.caution")
     == "North Dorm could be too cold at Tue 19:35, if the weather is 1.5 degrees colder than forecast."
   expect tab.count(css(".forecast.cold")) == 0
+}
+
+test "a caution comes and goes in a shift that's left alone" {
+  set_time_limit(300s)
+  tab = open_scenario("Windy thaw")
+  skip_hours(tab, 43)
+  expect text_of(tab, ".forecast") == "No cold rooms in the forecast."
+  skip_hours(tab, 1)
+  expect text_of(tab, ".forecast")
+    == "North Dorm could be too cold at Wed 07:45, if the weather is 1.5 degrees colder than forecast."
+  skip_hours(tab, 3)
+  expect text_of(tab, ".forecast") == "No cold rooms in the forecast."
+}
+
+test "the cold that comes over five hours early in a day-long stop lasts five minutes" {
+  set_time_limit(300s)
+  tab = open_cold_snap()
+  run_until(tab, "Mon 06:05")
+  hold_boiler_off(tab)
+  for from in ["Now", "Mon 18:00"] {
+    tab.type("From", from)
+    tab.click("Generator: Off")
+  }
+
+  expect overrides(tab) == ["Mon 06:00–Tue 06:00 generator off, boiler off"]
+  skip_hours(tab, 2)
+  run_until(tab, "Mon 09:00")
+  expect text_of(tab, ".forecast") == "Too cold now: Library."
+  skip_hours(tab, 5)
+  expect text_of(tab, ".cold-rooms dd") == "None | 5 min in use below 19 °C so far"
+  expect text_of(tab, ".forecast") == "North Dorm will be too cold at Mon 14:25."
 }
 
 test "How it works explains the caution" {

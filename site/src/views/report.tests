@@ -117,6 +117,21 @@ test "a trip is reset for the next day, but not on the console behind the report
   expect cell(tab, "Never stopping", "Final cost") == "$16,417"
 }
 
+test "sparing people cold in the next day wins, whatever it costs" with test_tabs {
+  set_time_limit(600s)
+  tab = open_scenario("Windy thaw")
+  skip_hours(tab, 28)
+  tab.click("All-night exams")
+  tab.type("From", "Wed 02:00")
+  tab.type("For", "4 hours")
+  tab.click("Generator: Full")
+  finish_shift(tab, 20)
+  expect cell(tab, "You", "Final cost") == "$8,910"
+  expect cell(tab, "The plan alone", "Final cost") == "$6,785"
+  expect text_of(tab, ".verdict")
+    == "You spared people 20 min of the cold that the plan alone would have left them in. The next day accounts for all of that."
+}
+
 expect sentence(:cheaper(250_000)).starts_with("You beat the plan by $250,")
 
 expect sentence(:colder(ColdGap { steps: 15, next_day: 0 }))

@@ -1,6 +1,6 @@
 // The stop price, from its list on the timeline through to the orders and the report.
 import test_tabs { BrowserTab, css, open_tab }
-import ../reading { clock, finish_shift, open_scenario, run_until, skip_hours, text_of }
+import ../reading { cells, clock, finish_shift, open_scenario, run_until, skip_hours, text_of }
 
 with test_tabs
 
@@ -91,19 +91,44 @@ test "a shift with a stop price is reported as the operator's, and the next star
   set_time_limit(600s)
   tab = with_stop_price("$30")
   finish_shift(tab, 48)
-  cells = tab.texts(css("dialog tbody td"))
-  expect [0, 2, 9, 17].map(at => cells[at]) == ["You", "0 min", "The plan alone", "$8,495"]
+  report = tab.texts(css("dialog tbody td"))
+  expect [0, 2, 9, 17].map(at => report[at]) == ["You", "0 min", "The plan alone", "$8,495"]
   expect tab.is_disabled("Stop below") and marked(tab).is_empty()
   tab.click("Play again")
   expect tab.value("Stop below") == "" and marked(tab).is_empty()
+}
+
+fn own_figures(tab: BrowserTab) -> List<Text> {
+  cells(tab, "You", ["Net cost", "Final cost", "Oil burned", "Cold for", "Next day cold"])
+}
+
+test "a stop price of $60 beats the plan in the cold snap" {
+  set_time_limit(600s)
+  tab = open_scenario("Cold snap")
+  tab.type("Stop below", "$60")
+  finish_shift(tab, 48)
+  expect own_figures(tab) == ["$3,202", "$8,853", "0.0 MWh", "0 min", "0 min"]
+  expect text_of(tab, ".verdict") == "You beat the plan by $149, with no more time in cold rooms."
+}
+
+test "a night's trip under a stop price costs oil, and no warmth" {
+  set_time_limit(600s)
+  tab = with_stop_price("$45")
+  skip_hours(tab, 14)
+  tab.click("Trip the generator")
+  skip_hours(tab, 12)
+  tab.click("Reset the generator")
+  finish_shift(tab, 22)
+  expect own_figures(tab) == ["$7,304", "$12,705", "39.0 MWh", "0 min", "0 min"]
+  expect text_of(tab, ".verdict") == "The plan alone would have done it for $4,210 less."
 }
 
 test "choosing None when it's already chosen isn't touching a control" {
   set_time_limit(600s)
   tab = with_stop_price("None")
   finish_shift(tab, 48)
-  cells = tab.texts(css("dialog tbody td"))
-  expect cells.size == 18 and cells[0] == "The plan alone" and cells[8] == "$8,495"
+  report = tab.texts(css("dialog tbody td"))
+  expect report.size == 18 and report[0] == "The plan alone" and report[8] == "$8,495"
 }
 
 test "on a phone, the list is in view without scrolling sideways" {
