@@ -3,22 +3,18 @@
 import ./brief { Brief, Hold, horizon }
 import ./campus { Campus, Conditions }
 import ./desk { Desk, Setting, Span, StopPrice, is_set }
-import ./flat_out { avoid_cold }
 import ./laws
 import ./outlook { Outlook, Surprise }
 import ./pipe { slug_at }
 import ./plan {
   Plan, has_no_needless_cold, has_no_needless_cold_time, has_no_needless_oil, last_boiler_hour,
 }
+import ./planner { make_plan }
 import ./plant { Order }
-import ./postpone { put_off_cold }
 import ./routine { follow_routine }
 import ./scenario { Scenario }
 import ./search
-import ./shorten { shorten_cold }
-import ./standby { call_on_boiler }
-import ./stocking { stock_up }
-import ./stop_price { has_no_needless_run, keep_stop_price }
+import ./stop_price { has_no_needless_run }
 import ./units { degree, megawatt_hour, steps_an_hour }
 
 pub const first_hour = 6
@@ -81,7 +77,7 @@ pub fn Shift.new(scenario: Scenario) -> Shift {
   }
 
   campus = campus.with_fresh_books()
-  plan = make_plan(campus, outlook, desk, search.first_guess(), passes_after_news)
+  plan = plan_for(campus, outlook, desk, search.first_guess(), passes_after_news)
   Shift { outlook, desk, campus, plan, past }
 }
 
@@ -141,7 +137,7 @@ pub fn Shift.advance(edit self) {
 
   campus = @campus.after(@order(), @outlook.actual(@campus.hour()))
   if campus.hour() != @campus.hour() {
-    @plan = make_plan(campus, @outlook, @desk, an_hour_later(@plan), @hourly_passes())
+    @plan = plan_for(campus, @outlook, @desk, an_hour_later(@plan), @hourly_passes())
   }
 
   @past.push(replace(edit @campus, campus))
@@ -193,7 +189,7 @@ pub fn Shift.obey(edit self, command: Command) {
     :announce(surprise) => @outlook.announce(surprise, @campus.hour())
   }
 
-  @plan = make_plan(@campus, @outlook, @desk, without_holds(@plan), passes_after_news)
+  @plan = plan_for(@campus, @outlook, @desk, without_holds(@plan), passes_after_news)
 }
 
 // Ends every override and the stop price, and resets a trip, so that the plan is on its own.
@@ -213,7 +209,7 @@ pub fn Shift.hand_over(edit self) {
 
   @desk = Desk()
   if @plan.brief.holds.any(hold => hold != Hold {}) or @plan.brief.below_stop_price.has(true) {
-    @plan = make_plan(@campus, @outlook, @desk, without_holds(@plan), passes_after_news)
+    @plan = plan_for(@campus, @outlook, @desk, without_holds(@plan), passes_after_news)
   }
 }
 
@@ -250,7 +246,8 @@ fn without_holds(plan: Plan) -> List<Order> {
   guess
 }
 
-fn make_plan(campus: Campus, outlook: Outlook, desk: Desk, guess: [Order], passes: Int) -> Plan {
+// Briefs the planner on the campus, the news and the operator's controls as they are now.
+fn plan_for(campus: Campus, outlook: Outlook, desk: Desk, guess: [Order], passes: Int) -> Plan {
   claim result.brief.start == campus and is_current(result.brief, campus, outlook, desk)
   claim has_no_needless_cold(result) and has_no_needless_oil(result) and has_no_needless_run(result)
   claim desk.is_tripped or has_no_needless_cold_time(result)
@@ -265,9 +262,5 @@ fn make_plan(campus: Campus, outlook: Outlook, desk: Desk, guess: [Order], passe
     ),
   }
 
-  unlit = search.improve(brief, stock_up(brief, guess, passes), passes)
-  plan = keep_stop_price(call_on_boiler(avoid_cold(Plan(brief, put_off_cold(brief, unlit)))))
-
-  // A trip may be reset at any time, so putting its cold off matters more than the total.
-  if desk.is_tripped { plan } else { shorten_cold(plan) }
+  make_plan(brief, guess, passes, desk.is_tripped)
 }

@@ -1,4 +1,4 @@
-// When some cold can't be avoided, the steps before this one only put it off. That can leave more
+// When some cold can't be avoided, the planner's earlier steps only put it off. That can leave more
 // of it than simply running flat out would.
 import ./brief { horizon }
 import ./flat_out { cold_steps_in, rank }
@@ -8,28 +8,10 @@ import ./plan {
   is_no_better_flat_out, is_same_but_flat_out, is_same_but_unlit, stays_warm,
 }
 import ./plant { Order, Supply, highest_supply, lowest_supply }
-import ./stop_price { has_no_needless_run, keep_stop_price }
 
-// Runs flat out in place of a finished plan, if that has less cold time and starts the cold no
-// sooner. The stop price then gets back those of its stops that are safe.
-pub fn shorten_cold(take plan: Plan) -> Plan {
-  proved require has_no_needless_cold(plan)
-    and has_no_needless_oil(plan)
-    and has_no_needless_run(plan)
-  claim result.brief == plan.brief and has_no_needless_cold_time(result)
-  claim has_no_needless_cold(result) and has_no_needless_oil(result) and has_no_needless_run(result)
-
-  // A plan that's no colder than it has to be stays as it is.
-  claim if has_no_needless_cold_time(plan) { result == plan }
-
-  // Those stops add no cold, so each round has less than the last.
-  loop {
-    better = better_flat_out(plan) else return plan
-    plan = keep_stop_price(better)
-  }
-}
-
-fn better_flat_out(plan: Plan) -> Plan? {
+// The best way of running flat out that has less cold time than `plan` and starts the cold no
+// sooner, if there is one.
+pub fn better_flat_out(plan: Plan) -> Plan? {
   proved require has_no_needless_cold(plan) and has_no_needless_oil(plan)
   claim (result is none) == has_no_needless_cold_time(plan)
   claim if result is some(better) { may_replace(better, plan) and is_less_cold(better, plan) }
