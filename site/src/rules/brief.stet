@@ -1,13 +1,16 @@
 // What the planner is given: the campus as it is now, and what's known of each coming hour.
 import ./boiler { Burner }
 import ./campus { Campus, Conditions }
-import ./plan { shutdown_horizon }
 import ./plant { Load, Order, Supply, TankValve }
 import ./scenario { worst_miss }
 import ./units { steps_an_hour }
 
 // A plan looks this many hours ahead, counting the present one.
 pub const horizon = 30
+
+// A shutdown is only recommended within this many hours. That leaves six more for its water to get
+// round the main, so the forecast can't end before the cold that it causes has begun.
+pub const shutdown_horizon = 24
 
 // The parts of an hour's order that aren't the planner's to choose.
 pub data Hold {
@@ -71,6 +74,19 @@ pub fn Brief.is_free(self, hour: Int) -> Bool { @holds[hour].load is none }
 // hour that's too far off for any shutdown has to wait until it's nearer.
 pub fn Brief.asks_to_stop(self, hour: Int) -> Bool {
   hour < shutdown_horizon and @below_stop_price[hour] and @is_free(hour)
+}
+
+// The hours in which the stop price asks for a stop, the cheapest first.
+pub fn Brief.asked_stops(self) -> List<Int> {
+  claim every hour in result { 0 <= hour < 24 and @asks_to_stop(hour) }
+  claim every hour in 0..24 {
+    if @asks_to_stop(hour) { result.has(hour) }
+  }
+
+  List
+    .filled_by(shutdown_horizon, hour => hour)
+    .filter(hour => @asks_to_stop(hour))
+    .sorted_by(hour => @conditions[hour].price)
 }
 
 // Whether `orders` have the boiler On in this hour by the planner's own choice.

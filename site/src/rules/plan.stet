@@ -1,14 +1,10 @@
 // A plan is an order for each coming hour, with its forecast. The search only proposes orders, and
 // nothing becomes a Plan without passing through here.
-import ./brief { Brief, horizon }
+import ./brief { Brief, horizon, shutdown_horizon }
 import ./building { Site }
 import ./campus { Campus }
 import ./laws
 import ./plant { Order, Supply }
-
-// A shutdown is only recommended within this many hours. That leaves six more for its water to get
-// round the main, so the forecast can't end before the cold that it causes has begun.
-pub const shutdown_horizon = 24
 
 pub type Plan {
   pub readonly brief: Brief,

@@ -1,8 +1,8 @@
 // Explains a plan, by forecasting what would happen if it did otherwise.
-import ./brief { horizon }
+import ./brief { horizon, shutdown_horizon }
 import ./campus { Campus }
 import ./desk { Span, StopPrice }
-import ./plan { Chill, Plan, first_chill, is_first_chill, shutdown_horizon, stays_warm }
+import ./plan { Chill, Plan, first_chill, is_first_chill, stays_warm }
 import ./plant { Load, Order, break_even_price, gas_price, hourly_margin }
 import ./shift { Shift }
 import ./stop_price { Obstacle, obstacle_to_stop, stands_in_the_way }

@@ -6,14 +6,13 @@ import ./plan { Plan, first_hour_to_stop, with_holds, without_boiler }
 import ./plant { Order, highest_supply, lowest_supply }
 import ./rehearsal { Rehearsal }
 import ./search
-import ./stop_price { cheapest_first }
 import ./trial { Trial }
 
 // The orders to search from, in place of `guess`.
 pub fn stock_up(brief: Brief, guess: [Order], passes: Int) -> List<Order> {
   claim if not brief.below_stop_price.has(true) { result == guess }
 
-  asked = cheapest_first(brief)
+  asked = brief.asked_stops()
   if asked.is_empty() { return guess }
 
   as_it_was = with_holds(brief, without_boiler(brief, guess))
@@ -33,7 +32,7 @@ pub fn stock_up(brief: Brief, guess: [Order], passes: Int) -> List<Order> {
 // The same brief, if the operator had made each of those stops by hand.
 fn as_overrides(brief: Brief) -> Brief {
   var held = copy brief
-  for hour in cheapest_first(brief) { held.holds[hour].load = :off }
+  for hour in brief.asked_stops() { held.holds[hour].load = :off }
   held
 }
 
@@ -43,7 +42,7 @@ pub fn stock_up_afterward(plan: Plan) -> List<Order>? {
   claim if not plan.brief.below_stop_price.has(true) { result is none }
 
   brief = plan.brief
-  asked = cheapest_first(brief)
+  asked = brief.asked_stops()
   if stop_count(plan.orders, asked) == asked.size { return none }
 
   from = first_hour_to_stop(plan)

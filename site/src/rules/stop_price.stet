@@ -5,8 +5,8 @@ import ./campus { Campus }
 import ./flat_out { is_warm }
 import ./plan {
   Chill, Plan, first_chill, has_no_needless_cold, has_no_needless_oil, is_first_chill,
-  last_boiler_hour, shutdown_horizon, stays_warm, with_holds, is_safe, has_no_stop_before_boiler,
-  has_no_boiler_hours, needs_more_than_generator,
+  last_boiler_hour, stays_warm, with_holds, is_safe, has_no_stop_before_boiler, has_no_boiler_hours,
+  needs_more_than_generator,
 }
 import ./plant { Order }
 import ./standby { same_but_unlit }
@@ -83,7 +83,7 @@ fn next_safe_stop(plan: Plan) -> Int? {
       0 <= hour < 24 and plan.brief.asks_to_stop(hour) and obstacle_to_stop(plan, hour) is none
   }
 
-  for hour in cheapest_first(plan.brief) {
+  for hour in plan.brief.asked_stops() {
     if plan.orders[hour].load != :off and obstacle_to_stop(plan, hour) is none { return hour }
   }
 
@@ -133,19 +133,6 @@ proof fn same_before_stop(plan: Plan, orders: [Order], forecast: [Campus], hour:
   claim if plan.brief.hour_of(moment) < hour { forecast[moment] == plan.forecast[moment] }
 
   if moment > 0 { same_before_stop(plan, orders, forecast, hour, moment - 1) }
-}
-
-// The hours in which the stop price asks for a stop.
-pub fn cheapest_first(brief: Brief) -> List<Int> {
-  claim every hour in result { 0 <= hour < 24 and brief.asks_to_stop(hour) }
-  claim every hour in 0..24 {
-    if brief.asks_to_stop(hour) { result.has(hour) }
-  }
-
-  List
-    .filled_by(shutdown_horizon, hour => hour)
-    .filter(hour => brief.asks_to_stop(hour))
-    .sorted_by(hour => brief.conditions[hour].price)
 }
 
 // What would come in or after an hour, if the plan stopped in it and changed nothing else.
