@@ -1,13 +1,34 @@
 // The search only makes small changes, and will trade a little cold for money, so it can miss the
 // plainest way of keeping everyone warm.
+import ./boiler { Burner }
 import ./brief { Brief, horizon }
 import ./campus { Campus }
 import ./plan {
   Plan, first_chill, has_no_boiler_hours, is_cold_flat_out, is_cold_however_lit,
   needs_more_than_boiler, is_flat_out, needs_more_than_generator, stays_warm,
 }
-import ./plant { Order, Supply, highest_supply, lowest_supply }
+import ./plant { Order, Supply }
 import ./rehearsal { Rehearsal }
+
+// The temperatures at which the planner tries holding the water steady.
+pub const steady_supplies: List<Supply> = [50, 55, 60, 65, 70, 75, 80, 85, 90, 95]
+
+// Full load and an open tank, with the water and the boiler that are given for each hour, except
+// where the operator says otherwise.
+pub fn flat_out(brief: Brief, water: fn(Int) -> Supply, boiler: fn(Int) -> Burner) -> List<Order> {
+  List.filled_by(horizon, hour => brief.holds[hour].apply(Order {
+    load: :full,
+    supply: water(hour),
+    boiler: boiler(hour),
+  }))
+}
+
+// Flat out at one temperature, with the boiler On from the hour `lit`, or else never.
+pub fn steady_flat_out(brief: Brief, supply: Supply, lit: Int = horizon) -> List<Order> {
+  claim is_flat_out(brief, result, supply, lit)
+
+  flat_out(brief, _ => supply, hour => if hour >= lit { :on } else { :off })
+}
 
 // If `plan` forecasts cold, tries running flat out with the water at each steady temperature, and
 // picks the best of those that keep everyone warm.
@@ -24,18 +45,17 @@ pub fn avoid_cold(take plan: Plan) -> Plan {
   if is_warm(plan) { return plan }
 
   var warm = List<Plan>()
-  for supply in lowest_supply..=highest_supply by 5 {
+  for at, supply in steady_supplies {
     invariant every found in warm {
       found.brief == plan.brief
         and stays_warm(found.brief, found.forecast, 0)
         and has_no_boiler_hours(found.brief, found.orders)
     }
 
-    invariant not warm.is_empty() or every tried: Supply {
-      tried >= supply or tried % 5 != 0 or is_cold_flat_out(plan.brief, tried, horizon)
-    }
+    invariant not warm.is_empty()
+      or every tried in steady_supplies[..at] { is_cold_flat_out(plan.brief, tried, horizon) }
 
-    orders = flat_out(plan.brief, supply, horizon)
+    orders = steady_flat_out(plan.brief, supply)
     if first_cold_hour(plan.brief, orders) is none { warm.push(Plan(plan.brief, orders)) }
   }
 
@@ -58,10 +78,9 @@ pub fn warm_with_boiler(brief: Brief) -> List<Plan> {
   claim if result.is_empty() { needs_more_than_boiler(brief) }
 
   var warm = List<Plan>()
-  for supply in lowest_supply..=highest_supply by 5 {
-    invariant not warm.is_empty() or every tried: Supply {
-      tried >= supply or tried % 5 != 0 or is_cold_however_lit(brief, tried)
-    }
+  for at, supply in steady_supplies {
+    invariant not warm.is_empty()
+      or every tried in steady_supplies[..at] { is_cold_however_lit(brief, tried) }
 
     if warm_when_lit(brief, supply) is some(found) { warm.push(found) }
   }
@@ -78,7 +97,7 @@ fn warm_when_lit(brief: Brief, supply: Supply) -> Plan? {
   for lit in 0..horizon {
     invariant every sooner in 0..lit { is_cold_flat_out(brief, supply, sooner) }
 
-    orders = flat_out(brief, supply, lit)
+    orders = steady_flat_out(brief, supply, lit: lit)
     cold = first_cold_hour(brief, orders) else return Plan(brief, orders)
 
     // This cold comes before the boiler is lit, so lighting it later is no use.
@@ -86,16 +105,6 @@ fn warm_when_lit(brief: Brief, supply: Supply) -> Plan? {
   }
 
   none
-}
-
-pub fn flat_out(brief: Brief, supply: Supply, lit: Int) -> List<Order> {
-  claim is_flat_out(brief, result, supply, lit)
-
-  List.filled_by(horizon, hour => brief.holds[hour].apply(Order {
-    load: :full,
-    supply,
-    boiler: if hour >= lit { :on } else { :off },
-  }))
 }
 
 // The first hour in which someone is too cold. This keeps no forecast, and stops as soon as it

@@ -1,7 +1,8 @@
 // Looks for the hours in which to burn oil. Money has no say in that: less cold comes first, and
 // then less oil, lit later. Orders are judged in the worst weather that the forecast allows.
 import ./brief { Brief, horizon }
-import ./plan { Plan, last_boiler_hour, with_holds, without_boiler }
+import ./flat_out { flat_out }
+import ./plan { Plan, last_boiler_hour, without_boiler }
 import ./plant { Order, Supply }
 import ./trial { Trial }
 
@@ -9,17 +10,16 @@ import ./trial { Trial }
 // reset first, and the weather decides more than that.
 const negligible_steps = 3
 
-// Each of these takes some milliseconds on every hour of a trip, and finer steps gain little.
-const steady_supplies: List<Supply> = [55, 65, 75, 85, 95]
+// Every other steady temperature. Each takes some milliseconds on every hour of a trip, and finer
+// steps gain little.
+const coarse_supplies: List<Supply> = [55, 65, 75, 85, 95]
 
 // `unlit` are the best orders that were found without the boiler, and lead to cold. This tries the
 // boiler with their water, and with the water at steady temperatures.
 pub fn propose(brief: Brief, unlit: [Order]) -> List<Order> {
   worst = brief.in_worst_weather()
-  var trials: List<Trial> = [lit_sparingly(worst, unlit)]
-  for supply in steady_supplies {
-    trials.push(lit_sparingly(worst, unlit.map(order => Order { ..order, supply })))
-  }
+  var trials: List<Trial> = [lit_sparingly(worst, hour => unlit[hour].supply)]
+  for supply in coarse_supplies { trials.push(lit_sparingly(worst, _ => supply)) }
 
   best = best_of(worst, trials)
   generator_alone = without_boiler(brief, best.orders)
@@ -29,9 +29,8 @@ pub fn propose(brief: Brief, unlit: [Order]) -> List<Order> {
 
 // Starts with the generator flat out and the boiler always On, and gives up each boiler hour that
 // can be done without. The earliest go first, so what's left is as late as it can be.
-fn lit_sparingly(brief: Brief, water: [Order]) -> Trial {
-  flat_out = water.map(order => Order { ..order, load: :full, boiler: :on })
-  var trial = Trial(brief, with_holds(brief, flat_out))
+fn lit_sparingly(brief: Brief, water: fn(Int) -> Supply) -> Trial {
+  var trial = Trial(brief, flat_out(brief, water, _ => :on))
   for hour in 0..horizon {
     if without_boiler_in(brief, trial, hour) is some(leaner) { trial = leaner }
   }

@@ -1,8 +1,9 @@
 // When cold can't be avoided, later is better, since the operator may yet do something about it.
 // The search doesn't see that. It would leave someone cold now, to save heat for a worse night.
 import ./brief { Brief, horizon }
+import ./flat_out { steady_supplies }
 import ./plan { first_chill, has_no_boiler_hours, stays_warm, with_holds }
-import ./plant { Order, highest_supply, lowest_supply }
+import ./plant { Order }
 
 // If `proposed` leads to cold, tries it with the water at each steady temperature too, and returns
 // whichever keeps people warm longest.
@@ -17,7 +18,7 @@ pub fn put_off_cold(brief: Brief, proposed: [Order]) -> List<Order> {
   worst = brief.in_worst_weather()
 
   var best: List<Order> = copy proposed, least_cold = cold_so_far(worst, proposed)
-  for supply in lowest_supply..=highest_supply by 5 {
+  for supply in steady_supplies {
     orders = with_holds(brief, proposed.map(order => Order { ..order, supply }))
     cold = cold_so_far(worst, orders)
     if cold < least_cold { (best, least_cold) = (orders, cold) }

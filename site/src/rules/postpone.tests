@@ -5,7 +5,7 @@ import ./campus { Campus }
 import ./desk { Span }
 import ./outlook { Outlook }
 import ./plan { Plan }
-import ./plant { Supply }
+import ./plant { Supply, highest_supply, lowest_supply }
 import ./samples { no_boiler }
 import ./scenario { Scenario }
 import ./shift { Shift }

@@ -1,13 +1,13 @@
 // When some cold can't be avoided, the planner's earlier steps only put it off. That can leave more
 // of it than simply running flat out would.
 import ./brief { horizon }
-import ./flat_out { cold_steps_in, rank }
+import ./flat_out { cold_steps_in, flat_out, rank, steady_supplies }
 import ./plan {
   Chill, Plan, cold_time, first_chill, has_no_needless_cold, has_no_needless_cold_time,
   has_no_needless_oil, is_cold_flat_out, is_cold_sooner, is_first_chill, is_flat_out,
   is_no_better_flat_out, is_same_but_flat_out, is_same_but_unlit, stays_warm,
 }
-import ./plant { Order, Supply, highest_supply, lowest_supply }
+import ./plant { Order, Supply }
 
 // The best way of running flat out that has less cold time than `plan` and starts the cold no
 // sooner, if there is one.
@@ -18,14 +18,13 @@ pub fn better_flat_out(plan: Plan) -> Plan? {
 
   chill = try first_chill(plan.brief, plan.forecast)
   var better = List<Plan>()
-  for supply in lowest_supply..=highest_supply by 5 {
+  for at, supply in steady_supplies {
     invariant every found in better { may_replace(found, plan) and is_less_cold(found, plan) }
     invariant better.is_empty() or not has_no_needless_cold_time(plan)
-    invariant not better.is_empty() or every tried: Supply {
-      tried >= supply or tried % 5 != 0 or is_no_better_flat_out(plan, tried)
-    }
+    invariant not better.is_empty()
+      or every tried in steady_supplies[..at] { is_no_better_flat_out(plan, tried) }
 
-    rival = flat_out_with_boiler_of(plan, supply)
+    rival = rival_of(plan, supply)
     prove every orders: List<Order> {
       if is_same_but_flat_out(plan, orders, supply) { orders == rival.orders }
     }
@@ -40,19 +39,15 @@ spec fn may_replace(rival: Plan, plan: Plan) -> Bool {
   rival.brief == plan.brief and has_no_needless_cold(rival) and has_no_needless_oil(rival)
 }
 
-fn flat_out_with_boiler_of(plan: Plan, supply: Supply) -> Plan {
+// The plan that runs flat out at `supply`, with `plan`'s own boiler hours.
+fn rival_of(plan: Plan, supply: Supply) -> Plan {
   proved require supply % 5 == 0
     and has_no_needless_cold(plan)
     and not stays_warm(plan.brief, plan.forecast, 0)
   claim may_replace(result, plan) and is_same_but_flat_out(plan, result.orders, supply)
   claim result.forecast == plan.brief.forecast(result.orders)
 
-  orders = List.filled_by(horizon, hour => plan.brief.holds[hour].apply(Order {
-    load: :full,
-    supply,
-    boiler: plan.orders[hour].boiler,
-  }))
-
+  orders = flat_out(plan.brief, _ => supply, hour => plan.orders[hour].boiler)
   rival = Plan(plan.brief, orders)
   prove is_cold_flat_out(plan.brief, supply, horizon)
   prove every unlit: List<Order> {

@@ -1,9 +1,9 @@
 // A stop can need hours of stocking up beforehand, none of which pays by itself, so the search's
 // small changes wouldn't get there. This proposes orders that have the stop price's stops already.
 import ./brief { Brief, horizon }
-import ./flat_out { first_cold_hour, flat_out }
+import ./flat_out { first_cold_hour, steady_flat_out, steady_supplies }
 import ./plan { Plan, first_hour_to_stop, with_holds, without_boiler }
-import ./plant { Order, highest_supply, lowest_supply }
+import ./plant { Order }
 import ./rehearsal { Rehearsal }
 import ./search
 import ./trial { Trial }
@@ -22,8 +22,8 @@ pub fn stock_up(brief: Brief, guess: [Order], passes: Int) -> List<Order> {
   var starts: List<List<Order>> = [as_it_was, search.improve(as_overrides(brief), guess, passes)]
 
   // That may be cold, and then running flat out shows how many of the stops there's heat for.
-  for supply in lowest_supply..=highest_supply by 5 {
-    starts.push(stopped_unless_colder(brief, flat_out(brief, supply, horizon), asked).orders)
+  for supply in steady_supplies {
+    starts.push(stopped_unless_colder(brief, steady_flat_out(brief, supply), asked).orders)
   }
 
   starts.min_by(orders => Rehearsal(brief, orders).score) else panic("there are no starts")
@@ -50,8 +50,8 @@ pub fn stock_up_afterward(plan: Plan) -> List<Order>? {
   if from == 0 or stop_count(plan.orders, later) == later.size { return none }
 
   var best = Trial(brief, plan.orders)
-  for supply in lowest_supply..=highest_supply by 5 {
-    orders = plan.orders[..from] + flat_out(brief, supply, horizon)[from..]
+  for supply in steady_supplies {
+    orders = plan.orders[..from] + steady_flat_out(brief, supply)[from..]
     trial = stopped_unless_colder(brief, orders, later)
     has_more = stop_count(trial.orders, later) > stop_count(best.orders, later)
     if has_more and trial.cold <= best.cold { best = trial }
