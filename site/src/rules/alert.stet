@@ -3,8 +3,8 @@
 import ./brief { Brief }
 import ./building { Site }
 import ./campus { Campus, milder_is_no_colder }
+import ./cold { Chill, first_chill, is_first_chill, stays_warm }
 import ./laws
-import ./plan { Chill, first_chill, is_first_chill, stays_warm }
 import ./plant { Order }
 import ./shift { Shift }
 import ./units { steps_an_hour }

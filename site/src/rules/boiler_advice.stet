@@ -1,10 +1,11 @@
 // What the operator is told about the boiler: why it's On, and when its heat comes and its oil
 // goes.
 import ./boiler { warm_up_steps }
-import ./brief { horizon }
+import ./brief { horizon, without_boiler }
 import ./building { Site }
-import ./plan { Chill, Plan, first_chill, is_first_chill, is_same_but_unlit, without_boiler }
 import ./campus { Campus }
+import ./cold { Chill, first_chill, is_first_chill }
+import ./plan { Plan, is_same_but_unlit }
 import ./plant { Order }
 import ./shift { Shift }
 import ./units { steps_an_hour }

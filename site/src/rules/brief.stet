@@ -125,3 +125,30 @@ pub spec fn Brief.is_forecast(self, forecast: [Campus], orders: [Order]) -> Bool
         == forecast[moment].after(orders[@hour_of(moment)], @conditions[@hour_of(moment)])
     }
 }
+
+pub fn with_holds(brief: Brief, orders: [Order]) -> List<Order> {
+  List.filled_by(horizon, hour => brief.holds[hour].apply(orders[hour]))
+}
+
+// The same orders, with the boiler On only where the operator has it On.
+pub fn without_boiler(brief: Brief, orders: [Order]) -> List<Order> {
+  List.filled_by(horizon, hour => Order {
+    ..orders[hour],
+    boiler: brief.holds[hour].boiler else :off,
+  })
+}
+
+// The boiler is On only where the operator has it On.
+pub spec fn has_no_boiler_hours(brief: Brief, orders: [Order]) -> Bool {
+  orders.size == horizon
+    and every hour, hold in brief.holds { orders[hour].boiler == (hold.boiler else :off) }
+}
+
+// The last hour for which the planner chose the boiler, if there is one.
+pub fn last_boiler_hour(brief: Brief, orders: [Order]) -> Int? {
+  for hour in reverse 0..horizon {
+    if brief.chooses_boiler(orders, hour) { return hour }
+  }
+
+  none
+}

@@ -1,11 +1,12 @@
 // The search only makes small changes, and will trade a little cold for money, so it can miss the
 // plainest way of keeping everyone warm.
 import ./boiler { Burner }
-import ./brief { Brief, horizon }
+import ./brief { Brief, has_no_boiler_hours, horizon }
 import ./campus { Campus }
+import ./cold { first_cold_hour, stays_warm }
 import ./plan {
-  Plan, first_chill, has_no_boiler_hours, is_cold_flat_out, is_cold_however_lit,
-  needs_more_than_boiler, is_flat_out, needs_more_than_generator, stays_warm,
+  Plan, is_cold_flat_out, is_cold_however_lit, is_flat_out, is_warm, needs_more_than_boiler,
+  needs_more_than_generator,
 }
 import ./plant { Order, Supply }
 import ./rehearsal { Rehearsal }
@@ -105,56 +106,4 @@ fn warm_when_lit(brief: Brief, supply: Supply) -> Plan? {
   }
 
   none
-}
-
-// The first hour in which someone is too cold. This keeps no forecast, and stops as soon as it
-// knows, since a trip calls for it many times on every hour.
-pub fn first_cold_hour(brief: Brief, orders: [Order]) -> Int? {
-  require orders.size == horizon
-  claim match result {
-    none => every forecast: List<Campus> {
-      if brief.is_forecast(forecast, orders) { stays_warm(brief, forecast, 0) }
-    }
-    // No change to the later hours would help.
-    some(hour) => every other: List<Order> {
-      every forecast: List<Campus> {
-        if brief.is_forecast(forecast, other) and agree_through(hour, orders, other) {
-          not stays_warm(brief, forecast, 0)
-        }
-      }
-    }
-  }
-
-  var campus = copy brief.start
-  for moment in 0..brief.moment_count() {
-    // Any orders that are the same so far have led to this campus, and nobody has been cold yet.
-    invariant moment == brief.moment_count() or every other: List<Order> {
-      every forecast: List<Campus> {
-        if brief.is_forecast(forecast, other)
-            and agree_through(brief.hour_of(moment), orders, other) {
-          forecast[moment] == campus
-        }
-      }
-    }
-
-    invariant every forecast: List<Campus> {
-      if brief.is_forecast(forecast, orders) { stays_warm(brief, forecast[..moment], 0) }
-    }
-
-    hour = brief.hour_of(moment)
-    if campus.has_cold_building(brief.conditions[hour]) { return hour }
-    campus.advance(orders[hour], brief.conditions[hour])
-  }
-
-  none
-}
-
-spec fn agree_through(last: Int, orders: [Order], other: [Order]) -> Bool {
-  orders.size == other.size and every hour, order in orders { hour > last or other[hour] == order }
-}
-
-pub fn is_warm(plan: Plan) -> Bool {
-  claim result == stays_warm(plan.brief, plan.forecast, 0)
-
-  first_chill(plan.brief, plan.forecast) is none
 }

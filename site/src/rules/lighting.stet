@@ -1,8 +1,8 @@
 // Looks for the hours in which to burn oil. Money has no say in that: less cold comes first, and
 // then less oil, lit later. Orders are judged in the worst weather that the forecast allows.
-import ./brief { Brief, horizon }
+import ./brief { Brief, horizon, last_boiler_hour, without_boiler }
 import ./flat_out { flat_out }
-import ./plan { Plan, last_boiler_hour, without_boiler }
+import ./plan { Plan }
 import ./plant { Order, Supply }
 import ./trial { Trial }
 

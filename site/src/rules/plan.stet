@@ -1,9 +1,10 @@
 // A plan is an order for each coming hour, with its forecast. The search only proposes orders, and
 // nothing becomes a Plan without passing through here.
-import ./brief { Brief, horizon, shutdown_horizon }
-import ./building { Site }
+import ./brief {
+  Brief, has_no_boiler_hours, horizon, last_boiler_hour, shutdown_horizon, with_holds,
+}
 import ./campus { Campus }
-import ./laws
+import ./cold { first_chill, is_warm_enough, stays_warm }
 import ./plant { Order, Supply }
 
 pub type Plan {
@@ -39,14 +40,6 @@ pub spec fn has_no_stop_before_boiler(brief: Brief, orders: [Order]) -> Bool {
     if orders[lit].boiler == :on and brief.holds[lit].boiler is none {
       every hour in 0..=lit { orders[hour].load != :off or brief.holds[hour].load == :off }
     }
-  }
-}
-
-spec fn is_warm_enough(campus: Campus, brief: Brief, hour: Int) -> Bool {
-  require 0 <= hour < horizon
-
-  every site: Site {
-    not laws.is_cold(campus.buildings[Int(site)], site, brief.conditions[hour])
   }
 }
 
@@ -86,16 +79,10 @@ pub spec fn is_safe(brief: Brief, orders: [Order]) -> Bool {
     and stays_warm(brief, brief.forecast(orders), 0)
 }
 
-pub fn with_holds(brief: Brief, orders: [Order]) -> List<Order> {
-  List.filled_by(horizon, hour => brief.holds[hour].apply(orders[hour]))
-}
+pub fn is_warm(plan: Plan) -> Bool {
+  claim result == stays_warm(plan.brief, plan.forecast, 0)
 
-// The same orders, with the boiler On only where the operator has it On.
-pub fn without_boiler(brief: Brief, orders: [Order]) -> List<Order> {
-  List.filled_by(horizon, hour => Order {
-    ..orders[hour],
-    boiler: brief.holds[hour].boiler else :off,
-  })
+  first_chill(plan.brief, plan.forecast) is none
 }
 
 fn unsafe_shutdown(brief: Brief, orders: [Order], forecast: [Campus]) -> Int? {
@@ -113,15 +100,6 @@ fn unsafe_shutdown(brief: Brief, orders: [Order], forecast: [Campus]) -> Int? {
 pub fn first_hour_to_stop(plan: Plan) -> Int {
   last_cold = last_cold_hour(plan.brief, plan.forecast) else -1
   max(last_cold, last_boiler_hour(plan.brief, plan.orders) else -1) + 1
-}
-
-// The last hour for which the planner chose the boiler, if there is one.
-pub fn last_boiler_hour(brief: Brief, orders: [Order]) -> Int? {
-  for hour in reverse 0..horizon {
-    if brief.chooses_boiler(orders, hour) { return hour }
-  }
-
-  none
 }
 
 // `last_cold` is the last hour in which the forecast has a cold building, if there is one.
@@ -145,16 +123,6 @@ fn last_cold_hour(brief: Brief, forecast: [Campus]) -> Int? {
   }
 
   none
-}
-
-// A moment at which a forecast has an occupied building too cold.
-pub data Chill { site: Site, time: Int }
-
-// No building is too cold at any moment of the forecast whose time is `from` or later.
-pub spec fn stays_warm(brief: Brief, forecast: [Campus], from: Int) -> Bool {
-  forecast.size <= brief.moment_count() and every moment, campus in forecast {
-    if campus.time >= from { is_warm_enough(campus, brief, brief.hour_of(moment)) }
-  }
 }
 
 // The plan forecasts cold only if running flat out would too, at each of 50, 55 and so on to 95 °C,
@@ -209,12 +177,6 @@ pub spec fn has_no_needless_oil(plan: Plan) -> Bool {
     or (needs_more_than_generator(plan.brief) and is_cold_without_boiler(plan))
 }
 
-// The boiler is On only where the operator has it On.
-pub spec fn has_no_boiler_hours(brief: Brief, orders: [Order]) -> Bool {
-  orders.size == horizon
-    and every hour, hold in brief.holds { orders[hour].boiler == (hold.boiler else :off) }
-}
-
 pub spec fn is_cold_without_boiler(plan: Plan) -> Bool {
   every orders: List<Order> {
     if is_same_but_unlit(plan, orders) and plan.brief.forecast(orders) returns forecast {
@@ -257,36 +219,4 @@ pub spec fn is_flat_out(brief: Brief, orders: [Order], supply: Supply, lit: Int)
       and orders[hour].tank == (hold.tank else :open)
       and orders[hour].boiler == (hold.boiler else if hour >= lit { :on } else { :off })
   }
-}
-
-// The forecast does have that building too cold at that time, and none between `from` and then.
-pub spec fn is_first_chill(chill: Chill, brief: Brief, forecast: [Campus], from: Int) -> Bool {
-  moment = chill.time - brief.start.time
-  0 <= moment < forecast.size <= brief.moment_count()
-    and chill.time >= from
-    and laws.is_cold(
-      forecast[moment].buildings[Int(chill.site)],
-      chill.site,
-      brief.conditions[brief.hour_of(moment)],
-    )
-    and stays_warm(brief, forecast[..moment], from)
-}
-
-pub fn first_chill(brief: Brief, forecast: [Campus], from: Int = 0) -> Chill? {
-  proved require forecast.size == brief.moment_count()
-  proved require every moment, campus in forecast { campus.time == brief.start.time + moment }
-  claim match result {
-    none => stays_warm(brief, forecast, from)
-    some(chill) => is_first_chill(chill, brief, forecast, from)
-  }
-
-  for moment, campus in forecast {
-    if campus.time < from { continue }
-    conditions = brief.conditions[brief.hour_of(moment)]
-    if Site.all.first_where(site => campus.is_too_cold(site, conditions)) is some(site) {
-      return Chill { site, time: campus.time }
-    }
-  }
-
-  none
 }

@@ -4,10 +4,10 @@ import ./boiler_advice { boiler_reason, lighting_in, next_lit }
 import ./brief { Hold, horizon }
 import ./building { Site }
 import ./campus { Campus }
+import ./cold { Chill }
 import ./desk { Setting, Span, StopPrice }
 import ./journey { journey_of }
 import ./outlook { Surprise }
-import ./plan { Chill }
 import ./plant { Order }
 import ./reasons { reason_for, refusals }
 import ./samples { left_alone_until }

@@ -1,8 +1,8 @@
 // When cold can't be avoided, later is better, since the operator may yet do something about it.
 // The search doesn't see that. It would leave someone cold now, to save heat for a worse night.
-import ./brief { Brief, horizon }
+import ./brief { Brief, has_no_boiler_hours, horizon, with_holds }
+import ./cold { first_chill, stays_warm }
 import ./flat_out { steady_supplies }
-import ./plan { first_chill, has_no_boiler_hours, stays_warm, with_holds }
 import ./plant { Order }
 
 // If `proposed` leads to cold, tries it with the water at each steady temperature too, and returns

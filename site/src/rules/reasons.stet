@@ -1,8 +1,9 @@
 // Explains a plan, by forecasting what would happen if it did otherwise.
 import ./brief { horizon, shutdown_horizon }
 import ./campus { Campus }
+import ./cold { Chill, first_chill, is_first_chill, stays_warm }
 import ./desk { Span, StopPrice }
-import ./plan { Chill, Plan, first_chill, is_first_chill, stays_warm }
+import ./plan { Plan }
 import ./plant { Load, Order, break_even_price, gas_price, hourly_margin }
 import ./shift { Shift }
 import ./stop_price { Obstacle, obstacle_to_stop, stands_in_the_way }

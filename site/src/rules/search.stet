@@ -1,7 +1,6 @@
 // Looks for cheap, warm orders, by trying small changes and keeping those that score better. It
 // knows nothing of travel times. Heat gets sent ahead because orders that send it late score badly.
-import ./brief { Brief, horizon }
-import ./plan { has_no_boiler_hours, with_holds, without_boiler }
+import ./brief { Brief, has_no_boiler_hours, horizon, with_holds, without_boiler }
 import ./plant { Load, Order, highest_supply, lowest_supply }
 import ./rehearsal { Rehearsal }
 import ./units { dollar }

@@ -1,5 +1,6 @@
 import ./brief { Hold }
-import ./plan { Plan, first_chill }
+import ./cold { first_chill }
+import ./plan { Plan }
 import ./plant { tank_capacity }
 import ./samples { off_in, shutdowns, steady_brief }
 

@@ -1,14 +1,12 @@
 // Two days at the plant. The campus follows the plan's first order in the real weather, and the
 // plan is made again on every hour, and whenever the operator does anything.
-import ./brief { Brief, Hold, horizon }
+import ./brief { Brief, Hold, horizon, last_boiler_hour }
 import ./campus { Campus, Conditions }
 import ./desk { Desk, Setting, Span, StopPrice, is_set }
 import ./laws
 import ./outlook { Outlook, Surprise }
 import ./pipe { slug_at }
-import ./plan {
-  Plan, has_no_needless_cold, has_no_needless_cold_time, has_no_needless_oil, last_boiler_hour,
-}
+import ./plan { Plan, has_no_needless_cold, has_no_needless_cold_time, has_no_needless_oil }
 import ./planner { make_plan }
 import ./plant { Order }
 import ./routine { follow_routine }

@@ -1,5 +1,5 @@
 import ./boiler { Burner }
-import ./plan { first_chill }
+import ./cold { first_chill }
 import ./samples { no_boiler }
 
 fn run_hours(edit shift: Shift, hours: Int) {

@@ -1,11 +1,12 @@
 // When some cold can't be avoided, the planner's earlier steps only put it off. That can leave more
 // of it than simply running flat out would.
 import ./brief { horizon }
+import ./cold { Chill, first_chill, is_first_chill, stays_warm }
 import ./flat_out { cold_steps_in, flat_out, rank, steady_supplies }
 import ./plan {
-  Chill, Plan, cold_time, first_chill, has_no_needless_cold, has_no_needless_cold_time,
-  has_no_needless_oil, is_cold_flat_out, is_cold_sooner, is_first_chill, is_flat_out,
-  is_no_better_flat_out, is_same_but_flat_out, is_same_but_unlit, stays_warm,
+  Plan, cold_time, has_no_needless_cold, has_no_needless_cold_time, has_no_needless_oil,
+  is_cold_flat_out, is_cold_sooner, is_flat_out, is_no_better_flat_out, is_same_but_flat_out,
+  is_same_but_unlit,
 }
 import ./plant { Order, Supply }
 

@@ -1,10 +1,11 @@
 // When the plan may call on the boiler. `lighting.stet` only proposes hours for it.
-import ./flat_out { is_warm, warm_with_boiler }
+import ./brief { has_no_boiler_hours, with_holds, without_boiler }
+import ./cold { stays_warm }
+import ./flat_out { warm_with_boiler }
 import ./lighting
 import ./plan {
-  Plan, has_no_boiler_hours, has_no_needless_cold, has_no_needless_oil, is_cold_without_boiler,
-  is_same_but_unlit, with_holds, needs_more_than_boiler, needs_more_than_generator, stays_warm,
-  without_boiler,
+  Plan, has_no_needless_cold, has_no_needless_oil, is_cold_without_boiler, is_same_but_unlit,
+  is_warm, needs_more_than_boiler, needs_more_than_generator,
 }
 import ./plant { Order }
 import ./trial { Trial }

@@ -1,8 +1,8 @@
 import ./brief { Brief, Hold, horizon }
 import ./campus { Campus }
+import ./cold { first_chill }
 import ./desk { Span }
 import ./pipe { slug_at }
-import ./plan { first_chill }
 import ./plant { Order }
 import ./samples { boiler_hours, left_alone_until, off_in, shutdowns, steady_brief }
 import ./scenario { Scenario }

@@ -1,5 +1,5 @@
 import ./desk { Span, StopPrice }
-import ./flat_out { is_warm }
+import ./plan { is_warm }
 import ./samples { boiler_hours, no_boiler }
 import ./scenario { Scenario }
 import ./shift { Shift }

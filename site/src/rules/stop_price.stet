@@ -1,11 +1,10 @@
 // The stops that the operator's stop price asks for. They're the plan's own, so they have to obey
 // its rules: none may be followed by a cold building, or by the plan's boiler.
-import ./brief { Brief, horizon }
+import ./brief { Brief, has_no_boiler_hours, horizon, last_boiler_hour, with_holds }
 import ./campus { Campus }
-import ./flat_out { is_warm }
+import ./cold { Chill, first_chill, is_first_chill, stays_warm }
 import ./plan {
-  Chill, Plan, first_chill, has_no_needless_cold, has_no_needless_oil, is_first_chill,
-  last_boiler_hour, stays_warm, with_holds, is_safe, has_no_stop_before_boiler, has_no_boiler_hours,
+  Plan, has_no_needless_cold, has_no_needless_oil, has_no_stop_before_boiler, is_safe, is_warm,
   needs_more_than_generator,
 }
 import ./plant { Order }

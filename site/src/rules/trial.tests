@@ -1,4 +1,4 @@
-import ./plan { first_chill }
+import ./cold { first_chill }
 import ./plant { Load }
 import ./samples { off_in, steady_brief }
 

@@ -5,9 +5,9 @@ import ../rules/alert { Alert, alert_for }
 import ../rules/boiler_advice {
   BoilerReason, Lighting, boiler_reason, lighting_in, next_lit, oil_runs_out,
 }
+import ../rules/cold { Chill }
 import ../rules/desk { StopPrice }
 import ../rules/journey { Departure, departure_of }
-import ../rules/plan { Chill }
 import ../rules/plant { Load, Order, break_even_price, hourly_margin }
 import ../rules/reasons { Reason, Refusal, reason_for }
 import ../rules/shift { Shift }
