@@ -5,9 +5,10 @@ import ./brief { horizon, without_boiler }
 import ./building { Site }
 import ./campus { Campus }
 import ./cold { Chill, first_chill, is_first_chill }
-import ./plan { Plan, is_same_but_unlit }
+import ./plan { Plan }
 import ./plant { Order }
 import ./shift { Shift }
+import ./standby { is_same_but_unlit }
 import ./units { steps_an_hour }
 
 // The chill is the first that would come without the plan's boiler hours. If it's `too_late_for`,

@@ -4,15 +4,15 @@ import ./boiler { Burner }
 import ./brief { Brief, has_no_boiler_hours, horizon }
 import ./campus { Campus }
 import ./cold { first_cold_hour, stays_warm }
-import ./plan {
-  Plan, is_cold_flat_out, is_cold_however_lit, is_flat_out, is_warm, needs_more_than_boiler,
-  needs_more_than_generator,
-}
+import ./plan { Plan, is_warm }
 import ./plant { Order, Supply }
 import ./rehearsal { Rehearsal }
 
-// The temperatures at which the planner tries holding the water steady.
+// The temperatures at which the planner tries holding the water steady. The claims have their own
+// `is_steady_supply`, so that leaving one out here can't leave it out of the promises too.
 pub const steady_supplies: List<Supply> = [50, 55, 60, 65, 70, 75, 80, 85, 90, 95]
+
+pub spec fn is_steady_supply(supply: Supply) -> Bool { supply % 5 == 0 }
 
 // Full load and an open tank, with the water and the boiler that are given for each hour, except
 // where the operator says otherwise.
@@ -26,9 +26,58 @@ pub fn flat_out(brief: Brief, water: fn(Int) -> Supply, boiler: fn(Int) -> Burne
 
 // Flat out at one temperature, with the boiler On from the hour `lit`, or else never.
 pub fn steady_flat_out(brief: Brief, supply: Supply, lit: Int = horizon) -> List<Order> {
-  claim is_flat_out(brief, result, supply, lit)
+  claim is_flat_out(brief, result, supply) and is_lit_from(brief, result, lit)
 
   flat_out(brief, _ => supply, hour => if hour >= lit { :on } else { :off })
+}
+
+// The plan forecasts cold only if running flat out would too, at each of 50, 55 and so on to 95 °C,
+// both without the boiler and with it On from any one hour onward.
+pub spec fn is_warm_if_flat_out_is(plan: Plan) -> Bool {
+  stays_warm(plan.brief, plan.forecast, 0)
+    or (needs_more_than_generator(plan.brief) and needs_more_than_boiler(plan.brief))
+}
+
+pub spec fn needs_more_than_generator(brief: Brief) -> Bool {
+  every supply: Supply {
+    not is_steady_supply(supply) or is_cold_flat_out(brief, supply, horizon)
+  }
+}
+
+pub spec fn needs_more_than_boiler(brief: Brief) -> Bool {
+  every supply: Supply {
+    not is_steady_supply(supply) or is_cold_however_lit(brief, supply)
+  }
+}
+
+spec fn is_cold_however_lit(brief: Brief, supply: Supply) -> Bool {
+  every lit in 0..horizon { is_cold_flat_out(brief, supply, lit) }
+}
+
+pub spec fn is_cold_flat_out(brief: Brief, supply: Supply, lit: Int) -> Bool {
+  every orders: List<Order> {
+    if is_flat_out(brief, orders, supply)
+        and is_lit_from(brief, orders, lit)
+        and brief.forecast(orders) returns forecast {
+      not stays_warm(brief, forecast, 0)
+    }
+  }
+}
+
+// Full load, an open tank and water at `supply`, except where the operator says otherwise.
+pub spec fn is_flat_out(brief: Brief, orders: [Order], supply: Supply) -> Bool {
+  orders.size == horizon and every hour, hold in brief.holds {
+    orders[hour].load == (hold.load else :full)
+      and orders[hour].supply == (hold.supply else supply)
+      and orders[hour].tank == (hold.tank else :open)
+  }
+}
+
+// The boiler is On from the hour `lit`, except where the operator says otherwise.
+pub spec fn is_lit_from(brief: Brief, orders: [Order], lit: Int) -> Bool {
+  orders.size == horizon and every hour, hold in brief.holds {
+    orders[hour].boiler == (hold.boiler else if hour >= lit { :on } else { :off })
+  }
 }
 
 // If `plan` forecasts cold, tries running flat out with the water at each steady temperature, and

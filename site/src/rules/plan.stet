@@ -1,11 +1,10 @@
-// A plan is an order for each coming hour, with its forecast. The search only proposes orders, and
-// nothing becomes a Plan without passing through here.
-import ./brief {
-  Brief, has_no_boiler_hours, horizon, last_boiler_hour, shutdown_horizon, with_holds,
-}
+// A plan is an order for each coming hour, with its forecast. It never recommends a shutdown that
+// its forecast says would leave an occupied building too cold. The planner's steps only propose
+// orders, and nothing becomes a Plan without passing through here.
+import ./brief { Brief, horizon, last_boiler_hour, shutdown_horizon, with_holds }
 import ./campus { Campus }
 import ./cold { first_chill, is_warm_enough, stays_warm }
-import ./plant { Order, Supply }
+import ./plant { Order }
 
 pub type Plan {
   pub readonly brief: Brief,
@@ -123,100 +122,4 @@ fn last_cold_hour(brief: Brief, forecast: [Campus]) -> Int? {
   }
 
   none
-}
-
-// The plan forecasts cold only if running flat out would too, at each of 50, 55 and so on to 95 °C,
-// both without the boiler and with it On from any one hour onward.
-pub spec fn has_no_needless_cold(plan: Plan) -> Bool {
-  stays_warm(plan.brief, plan.forecast, 0)
-    or (needs_more_than_generator(plan.brief) and needs_more_than_boiler(plan.brief))
-}
-
-// However much cold the plan forecasts, running flat out at any of those temperatures, with the
-// plan's own boiler hours, would forecast no less, except by starting it sooner.
-pub spec fn has_no_needless_cold_time(plan: Plan) -> Bool {
-  stays_warm(plan.brief, plan.forecast, 0)
-    or every supply: Supply { supply % 5 != 0 or is_no_better_flat_out(plan, supply) }
-}
-
-pub spec fn is_no_better_flat_out(plan: Plan, supply: Supply) -> Bool {
-  every orders: List<Order> {
-    if is_same_but_flat_out(plan, orders, supply) and plan.brief.forecast(orders) returns forecast {
-      cold_time(forecast) >= cold_time(plan.forecast)
-        or is_cold_sooner(plan.brief, forecast, plan.forecast)
-    }
-  }
-}
-
-pub spec fn is_same_but_flat_out(plan: Plan, orders: [Order], supply: Supply) -> Bool {
-  orders.size == horizon and every hour, hold in plan.brief.holds {
-    orders[hour].load == (hold.load else :full)
-      and orders[hour].supply == (hold.supply else supply)
-      and orders[hour].tank == (hold.tank else :open)
-      and orders[hour].boiler == plan.orders[hour].boiler
-  }
-}
-
-// The steps that occupied buildings have spent too cold by the end, added over the buildings.
-pub spec fn cold_time(forecast: [Campus]) -> Int {
-  require forecast.size > 0
-
-  forecast[forecast.size - 1].buildings.sum(building => building.cold_steps)
-}
-
-pub spec fn is_cold_sooner(brief: Brief, forecast: [Campus], other: [Campus]) -> Bool {
-  forecast.size == other.size and any moments in 0..=forecast.size {
-    stays_warm(brief, other[..moments], 0) and not stays_warm(brief, forecast[..moments], 0)
-  }
-}
-
-// The plan chooses the boiler only if someone would be cold without it, both under the same orders
-// and running flat out.
-pub spec fn has_no_needless_oil(plan: Plan) -> Bool {
-  has_no_boiler_hours(plan.brief, plan.orders)
-    or (needs_more_than_generator(plan.brief) and is_cold_without_boiler(plan))
-}
-
-pub spec fn is_cold_without_boiler(plan: Plan) -> Bool {
-  every orders: List<Order> {
-    if is_same_but_unlit(plan, orders) and plan.brief.forecast(orders) returns forecast {
-      not stays_warm(plan.brief, forecast, 0)
-    }
-  }
-}
-
-pub spec fn is_same_but_unlit(plan: Plan, orders: [Order]) -> Bool {
-  has_no_boiler_hours(plan.brief, orders)
-    and every hour, order in plan.orders { Order { ..orders[hour], boiler: order.boiler } == order }
-}
-
-pub spec fn needs_more_than_generator(brief: Brief) -> Bool {
-  every supply: Supply { supply % 5 != 0 or is_cold_flat_out(brief, supply, horizon) }
-}
-
-pub spec fn needs_more_than_boiler(brief: Brief) -> Bool {
-  every supply: Supply { supply % 5 != 0 or is_cold_however_lit(brief, supply) }
-}
-
-pub spec fn is_cold_however_lit(brief: Brief, supply: Supply) -> Bool {
-  every lit in 0..horizon { is_cold_flat_out(brief, supply, lit) }
-}
-
-pub spec fn is_cold_flat_out(brief: Brief, supply: Supply, lit: Int) -> Bool {
-  every orders: List<Order> {
-    if is_flat_out(brief, orders, supply, lit) and brief.forecast(orders) returns forecast {
-      not stays_warm(brief, forecast, 0)
-    }
-  }
-}
-
-// Full load, an open tank, water at `supply` and the boiler On from the hour `lit`, except where
-// the operator says otherwise.
-pub spec fn is_flat_out(brief: Brief, orders: [Order], supply: Supply, lit: Int) -> Bool {
-  orders.size == horizon and every hour, hold in brief.holds {
-    orders[hour].load == (hold.load else :full)
-      and orders[hour].supply == (hold.supply else supply)
-      and orders[hour].tank == (hold.tank else :open)
-      and orders[hour].boiler == (hold.boiler else if hour >= lit { :on } else { :off })
-  }
 }

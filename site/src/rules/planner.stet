@@ -1,12 +1,12 @@
 // The steps by which a plan is made, in order. Each has a file of its own.
 import ./brief { Brief }
-import ./flat_out { avoid_cold }
-import ./plan { Plan, has_no_needless_cold, has_no_needless_cold_time, has_no_needless_oil }
+import ./flat_out { avoid_cold, is_warm_if_flat_out_is }
+import ./plan { Plan }
 import ./plant { Order }
 import ./postpone { put_off_cold }
 import ./search
-import ./shorten { better_flat_out }
-import ./standby { call_on_boiler }
+import ./shorten { better_flat_out, is_cold_no_longer_than_flat_out }
+import ./standby { call_on_boiler, has_no_needless_oil }
 import ./stocking { stock_up }
 import ./stop_price { has_no_needless_run, keep_stop_price }
 
@@ -14,8 +14,10 @@ import ./stop_price { has_no_needless_run, keep_stop_price }
 // steps only propose orders. The rest each add a promise, and keep those of the steps before.
 pub fn make_plan(take brief: Brief, guess: [Order], passes: Int, is_tripped: Bool) -> Plan {
   claim result.brief == brief
-  claim has_no_needless_cold(result) and has_no_needless_oil(result) and has_no_needless_run(result)
-  claim is_tripped or has_no_needless_cold_time(result)
+  claim is_warm_if_flat_out_is(result)
+    and has_no_needless_oil(result)
+    and has_no_needless_run(result)
+  claim is_tripped or is_cold_no_longer_than_flat_out(result)
 
   // 1. Start with the stop price's stops already made, since small changes wouldn't get to them.
   stocked = stock_up(brief, guess, passes)
@@ -46,14 +48,16 @@ pub fn make_plan(take brief: Brief, guess: [Order], passes: Int, is_tripped: Boo
 // Runs flat out in place of the plan, if that has less cold time and starts the cold no sooner.
 // That loses the stop price's stops, so step 7 is taken again.
 fn shorten_cold(take plan: Plan) -> Plan {
-  proved require has_no_needless_cold(plan)
+  proved require is_warm_if_flat_out_is(plan)
     and has_no_needless_oil(plan)
     and has_no_needless_run(plan)
-  claim result.brief == plan.brief and has_no_needless_cold_time(result)
-  claim has_no_needless_cold(result) and has_no_needless_oil(result) and has_no_needless_run(result)
+  claim result.brief == plan.brief and is_cold_no_longer_than_flat_out(result)
+  claim is_warm_if_flat_out_is(result)
+    and has_no_needless_oil(result)
+    and has_no_needless_run(result)
 
   // A plan that's no colder than it has to be stays as it is.
-  claim if has_no_needless_cold_time(plan) { result == plan }
+  claim if is_cold_no_longer_than_flat_out(plan) { result == plan }
 
   // Those stops add no cold, so each round has less than the last.
   loop {

@@ -3,15 +3,18 @@
 import ./brief { Brief, Hold, horizon, last_boiler_hour }
 import ./campus { Campus, Conditions }
 import ./desk { Desk, Setting, Span, StopPrice, is_set }
+import ./flat_out { is_warm_if_flat_out_is }
 import ./laws
 import ./outlook { Outlook, Surprise }
 import ./pipe { slug_at }
-import ./plan { Plan, has_no_needless_cold, has_no_needless_cold_time, has_no_needless_oil }
+import ./plan { Plan }
 import ./planner { make_plan }
 import ./plant { Order }
 import ./routine { follow_routine }
 import ./scenario { Scenario }
 import ./search
+import ./shorten { is_cold_no_longer_than_flat_out }
+import ./standby { has_no_needless_oil }
 import ./stop_price { has_no_needless_run }
 import ./units { degree, megawatt_hour, steps_an_hour }
 
@@ -35,9 +38,9 @@ pub type Shift {
   // Nobody is there to carry out an override from Wed 06:00 on, so there's none to count on.
   claim every hour: Int { hour < 2 * 24 + 6 or @desk.override_at(hour) == Hold {} }
   // The plan never forecasts cold where running flat out would keep everyone warm.
-  claim has_no_needless_cold(@plan)
+  claim is_warm_if_flat_out_is(@plan)
   // Except in a trip, it doesn't forecast more cold than running flat out would have either.
-  claim @desk.is_tripped or has_no_needless_cold_time(@plan)
+  claim @desk.is_tripped or is_cold_no_longer_than_flat_out(@plan)
   // It never chooses the boiler where the same orders, or running flat out, are warm without it.
   claim has_no_needless_oil(@plan)
   // It runs below the stop price only where a stop would be followed by cold or by its boiler.
@@ -247,8 +250,10 @@ fn without_holds(plan: Plan) -> List<Order> {
 // Briefs the planner on the campus, the news and the operator's controls as they are now.
 fn plan_for(campus: Campus, outlook: Outlook, desk: Desk, guess: [Order], passes: Int) -> Plan {
   claim result.brief.start == campus and is_current(result.brief, campus, outlook, desk)
-  claim has_no_needless_cold(result) and has_no_needless_oil(result) and has_no_needless_run(result)
-  claim desk.is_tripped or has_no_needless_cold_time(result)
+  claim is_warm_if_flat_out_is(result)
+    and has_no_needless_oil(result)
+    and has_no_needless_run(result)
+  claim desk.is_tripped or is_cold_no_longer_than_flat_out(result)
 
   brief = Brief {
     start: campus,

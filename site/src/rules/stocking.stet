@@ -1,6 +1,6 @@
 // A stop can need hours of stocking up beforehand, none of which pays by itself, so the search's
 // small changes wouldn't get there. This proposes orders that have the stop price's stops already.
-import ./brief { Brief, horizon, with_holds, without_boiler }
+import ./brief { Brief, with_holds, without_boiler }
 import ./cold { first_cold_hour }
 import ./flat_out { steady_flat_out, steady_supplies }
 import ./plan { Plan, first_hour_to_stop }

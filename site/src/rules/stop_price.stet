@@ -1,22 +1,20 @@
 // The stops that the operator's stop price asks for. They're the plan's own, so they have to obey
 // its rules: none may be followed by a cold building, or by the plan's boiler.
-import ./brief { Brief, has_no_boiler_hours, horizon, last_boiler_hour, with_holds }
+import ./brief { has_no_boiler_hours, horizon, last_boiler_hour, with_holds }
 import ./campus { Campus }
 import ./cold { Chill, first_chill, is_first_chill, stays_warm }
-import ./plan {
-  Plan, has_no_needless_cold, has_no_needless_oil, has_no_stop_before_boiler, is_safe, is_warm,
-  needs_more_than_generator,
-}
+import ./flat_out { is_warm_if_flat_out_is, needs_more_than_generator }
+import ./plan { Plan, has_no_stop_before_boiler, is_safe, is_warm }
 import ./plant { Order }
-import ./standby { same_but_unlit }
+import ./standby { has_no_needless_oil, same_but_unlit }
 import ./stocking { stock_up_afterward }
 import ./units { steps_an_hour }
 
 // Adds to a finished plan whichever of those stops it lacks and can make.
 pub fn keep_stop_price(take plan: Plan) -> Plan {
-  proved require has_no_needless_cold(plan) and has_no_needless_oil(plan)
+  proved require is_warm_if_flat_out_is(plan) and has_no_needless_oil(plan)
   claim result.brief == plan.brief and has_no_needless_run(result)
-  claim has_no_needless_cold(result) and has_no_needless_oil(result)
+  claim is_warm_if_flat_out_is(result) and has_no_needless_oil(result)
   claim if not plan.brief.below_stop_price.has(true) { result == plan }
 
   stopped = stop_where_safe(plan)
@@ -29,9 +27,9 @@ pub fn keep_stop_price(take plan: Plan) -> Plan {
 
 // Stops in each hour that the stop price asks for, the cheapest first, unless there's an obstacle.
 fn stop_where_safe(take plan: Plan) -> Plan {
-  proved require has_no_needless_cold(plan) and has_no_needless_oil(plan)
+  proved require is_warm_if_flat_out_is(plan) and has_no_needless_oil(plan)
   claim result.brief == plan.brief and has_no_needless_run(result)
-  claim has_no_needless_cold(result) and has_no_needless_oil(result)
+  claim is_warm_if_flat_out_is(result) and has_no_needless_oil(result)
   claim if not plan.brief.below_stop_price.has(true) { result == plan }
 
   // No stop is ever paid for with cold.

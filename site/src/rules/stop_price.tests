@@ -1,4 +1,4 @@
-import ./brief { Hold }
+import ./brief { Brief, Hold }
 import ./desk { Span, StopPrice }
 import ./plant { Load, tank_capacity }
 import ./samples { boiler_hours, left_alone_until, off_in, shutdowns, steady_brief }
