@@ -47,10 +47,10 @@ fn forecast_without_boiler(plan: Plan) -> List<Campus> {
 }
 
 // What comes of an order to be On. `arrives` is when the first heat reaches North Dorm.
-pub type Lighting = no_oil | already_burning | cut_short | arrives(Int)
+pub type FirstHeat = no_oil | already_burning | cut_short | arrives(Int)
 
 // `hour` is one of the next 24, and has the boiler On.
-pub fn lighting_in(shift: Shift, hour: Int) -> Lighting {
+pub fn first_heat_in(shift: Shift, hour: Int) -> FirstHeat {
   from = max(hour * steps_an_hour, shift.campus.time)
   boiler = shift.campus_at(from).boiler
   if boiler.oil == 0 { return :no_oil }

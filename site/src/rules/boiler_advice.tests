@@ -14,12 +14,12 @@ test "the first heat is timed from when the boiler was lit, even late in an hour
   var shift = Shift(:winter)
   run_steps(edit shift, 8)
   hold(edit shift, 6, 7, :on)
-  expect lighting_in(shift, 6) == :cut_short and next_lit(shift) == 80
+  expect first_heat_in(shift, 6) == :cut_short and next_lit(shift) == 80
 
   // Lit at 06:40, it burns from 07:10, and that slug leaves at 07:15.
   hold(edit shift, 7, 9, :on)
   run_steps(edit shift, 2)
-  expect [6, 7, 8].map(hour => lighting_in(shift, hour))
+  expect [6, 7, 8].map(hour => first_heat_in(shift, hour))
     == [:arrives(9 * 12 + 3), :arrives(9 * 12 + 3), :already_burning]
   expect next_lit(shift) is none and oil_runs_out(shift.plan) is none
 }
@@ -33,7 +33,7 @@ test "the next lighting is after any break, and there's none once the oil has go
   expect next_lit(shift) == 10 * 12
 
   // The first two hours burn 9 MWh, and the other 39 last six and a half.
-  expect oil_runs_out(shift.plan) == 17 * 12 and lighting_in(shift, 17) == :no_oil
+  expect oil_runs_out(shift.plan) == 17 * 12 and first_heat_in(shift, 17) == :no_oil
   run_steps(edit shift, 4 * 12)
   expect next_lit(shift) is none
 }

@@ -1,9 +1,22 @@
-// Whether a forecast has an occupied building too cold, and when.
+// The ways in which the planner measures cold. Each answers a different question.
+//
+// - The first chill is whether anyone is cold, and who is first and when. The shutdown rule, the
+//   plan's promises and the console's advice go by it.
+// - Cold time is how long people are cold in all, as the report counts it. flat_out.stet and
+//   shorten.stet go by it, since that's what a shift is judged on.
+// - Running cold time is that total at each moment, and the lesser is the one that starts later.
+//   postpone.stet goes by it, since the operator can still act on cold that hasn't come.
+// - The shortfall is how far people are below the limit at one moment. A Trial has it for every
+//   moment, and the lesser is later, or else shallower. Boiler hours and stocking up go by it,
+//   since oil that can't end the cold may still ease it.
+//
+// The search goes by none of these, because it weighs cold against money. See rehearsal.stet.
 import ./brief { Brief, horizon }
-import ./building { Site }
-import ./campus { Campus }
+import ./building { Site, cold_limit }
+import ./campus { Campus, Conditions }
 import ./laws
 import ./plant { Order }
+import ./units { degree }
 
 // No building is too cold at any moment of the forecast whose time is `from` or later.
 pub spec fn stays_warm(brief: Brief, forecast: [Campus], from: Int) -> Bool {
@@ -99,4 +112,25 @@ pub fn first_cold_hour(brief: Brief, orders: [Order]) -> Int? {
 
 spec fn agree_through(last: Int, orders: [Order], other: [Order]) -> Bool {
   orders.size == other.size and every hour, order in orders { hour > last or other[hour] == order }
+}
+
+// In steps, added over the buildings.
+pub fn cold_time_in(forecast: [Campus]) -> Int { forecast[forecast.size - 1].cold_steps() }
+
+// Lists compare by their first difference, so the lesser of two is the one whose cold comes later.
+pub fn running_cold_time(forecast: [Campus]) -> List<Int> {
+  forecast.map(campus => campus.cold_steps())
+}
+
+// How far the occupied buildings are below the limit, each rounded up to a whole degree. Depth
+// counts even in cold that outlasts the forecast, since warmer rooms recover sooner after a reset.
+pub fn shortfall(campus: Campus, conditions: Conditions) -> Int {
+  var short = 0
+  for site in Site.all {
+    if campus.is_too_cold(site, conditions) {
+      short += (cold_limit - campus.temperature(site)).ceil_div(degree)
+    }
+  }
+
+  short
 }

@@ -6,7 +6,7 @@ import ./pipe { slug_count }
 import ./plant { Order }
 
 // One step of the experiment, in which twin campuses share their weather but not their orders.
-pub data Trial { first: Order, second: Order, conditions: Conditions }
+pub data TwinStep { first: Order, second: Order, conditions: Conditions }
 
 // The twins are alike from `place` to the far end of the main.
 spec fn are_alike_from(place: Int, first: Campus, second: Campus) -> Bool {
@@ -19,16 +19,16 @@ spec fn are_alike_from(place: Int, first: Campus, second: Campus) -> Bool {
 }
 
 // Whether the building at `site` ends up exactly the same on both twins.
-pub fn cannot_tell_apart(site: Site, start: Campus, trials: [Trial]) -> Bool {
+pub fn cannot_tell_apart(site: Site, start: Campus, steps: [TwinStep]) -> Bool {
   // Whatever the plant does, the building can't feel it before the water has had time to get there.
-  claim if trials.size <= site.delay { result }
+  claim if steps.size <= site.delay { result }
 
   var first = copy start, second = copy start
-  for elapsed, trial in trials {
+  for elapsed, step in steps {
     invariant are_alike_from(elapsed, first, second)
 
-    first.advance(trial.first, trial.conditions)
-    second.advance(trial.second, trial.conditions)
+    first.advance(step.first, step.conditions)
+    second.advance(step.second, step.conditions)
   }
 
   first.building(site) == second.building(site)

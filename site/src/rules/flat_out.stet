@@ -2,8 +2,7 @@
 // plainest way of keeping everyone warm.
 import ./boiler { Burner }
 import ./brief { Brief, has_no_boiler_hours, horizon }
-import ./campus { Campus }
-import ./cold { first_cold_hour, stays_warm }
+import ./cold { cold_time_in, first_cold_hour, stays_warm }
 import ./plan { Plan, is_warm }
 import ./plant { Order, Supply }
 import ./rehearsal { Rehearsal }
@@ -109,17 +108,15 @@ pub fn avoid_cold(take plan: Plan) -> Plan {
     if first_cold_hour(plan.brief, orders) is none { warm.push(Plan(plan.brief, orders)) }
   }
 
-  warm.min_by(rank) else plan
+  warm.min_by(by_cold_time) else plan
 }
 
 // Less cold time comes first, and then less of it if the weather misses its forecast. The score
 // settles a tie, since it favors rooms with warmth to spare.
-pub fn rank(plan: Plan) -> (Int, Int, Int) {
+pub fn by_cold_time(plan: Plan) -> (Int, Int, Int) {
   feared = plan.brief.in_worst_weather().forecast(plan.orders)
-  (cold_steps_in(plan.forecast), cold_steps_in(feared), Rehearsal(plan.brief, plan.orders).score)
+  (cold_time_in(plan.forecast), cold_time_in(feared), Rehearsal(plan.brief, plan.orders).score)
 }
-
-pub fn cold_steps_in(forecast: [Campus]) -> Int { forecast[forecast.size - 1].cold_steps() }
 
 // The plans that keep everyone warm by running flat out with the boiler On from some hour onward.
 // There's at most one for each steady temperature.

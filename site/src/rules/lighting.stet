@@ -64,20 +64,20 @@ fn without_boiler_in(brief: Brief, trial: Trial, hour: Int) -> Trial? {
 }
 
 fn best_of(brief: Brief, trials: [Trial]) -> Trial {
-  best = trials.min_by(trial => rank(brief, trial)) else panic("there are no trials")
+  best = trials.min_by(trial => by_cold_then_oil(brief, trial)) else panic("there are no trials")
   cold_at = best.first_cold() else return best
   if best.stages[brief.hour_of(cold_at)].boiler.oil > 0 { return best }
 
   // The cold comes for want of oil, and many ways of burning it last about as long.
   trials
       .filter(trial => (trial.first_cold() else cold_at) >= cold_at - negligible_steps)
-      .min_by(trial => (-first_lit(brief, trial), trial.cold))
+      .min_by(trial => (-first_lit(brief, trial), trial.shortfalls))
     else best
 }
 
-fn rank(brief: Brief, trial: Trial) -> (List<Int>, Int, Int, Int) {
+fn by_cold_then_oil(brief: Brief, trial: Trial) -> (List<Int>, Int, Int, Int) {
   end = trial.stages[horizon]
-  (trial.cold, end.ledger.from_boiler, -first_lit(brief, trial), end.bill.net())
+  (trial.shortfalls, end.ledger.from_boiler, -first_lit(brief, trial), end.bill.net())
 }
 
 fn first_lit(brief: Brief, trial: Trial) -> Int {

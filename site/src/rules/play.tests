@@ -1,6 +1,6 @@
 // Plays shifts with generated commands, and checks them against a plain list of what was asked.
 import ./alert { Alert, alert_for }
-import ./boiler_advice { boiler_reason, lighting_in, next_lit }
+import ./boiler_advice { boiler_reason, first_heat_in, next_lit }
 import ./brief { Hold, horizon }
 import ./building { Site }
 import ./campus { Campus }
@@ -170,7 +170,7 @@ fn check(shift: Shift, asked: Asked) {
   refused = refusals(shift.plan)
   for hour in now..now + 24 { _ = reason_for(shift, hour, refused) }
   for hour in now..now + 24 {
-    if boiler_reason(shift, hour) is not none and lighting_in(shift, hour) is :arrives(time) {
+    if boiler_reason(shift, hour) is not none and first_heat_in(shift, hour) is :arrives(time) {
       expect shift.campus_at(time - 25).boiler.heat == 0
         and shift.campus_at(time - 24).boiler.heat > 0
     }

@@ -1,7 +1,7 @@
 // When cold can't be avoided, later is better, since the operator may yet do something about it.
 // The search doesn't see that. It would leave someone cold now, to save heat for a worse night.
 import ./brief { Brief, has_no_boiler_hours, horizon, with_holds }
-import ./cold { first_chill, stays_warm }
+import ./cold { first_chill, running_cold_time, stays_warm }
 import ./flat_out { steady_supplies }
 import ./plant { Order }
 
@@ -17,18 +17,12 @@ pub fn put_off_cold(brief: Brief, proposed: [Order]) -> List<Order> {
   // Orders that only just keep a room warm would last longest on paper, and fail in real weather.
   worst = brief.in_worst_weather()
 
-  var best: List<Order> = copy proposed, least_cold = cold_so_far(worst, proposed)
+  var best: List<Order> = copy proposed, least_cold = running_cold_time(worst.forecast(proposed))
   for supply in steady_supplies {
     orders = with_holds(brief, proposed.map(order => Order { ..order, supply }))
-    cold = cold_so_far(worst, orders)
+    cold = running_cold_time(worst.forecast(orders))
     if cold < least_cold { (best, least_cold) = (orders, cold) }
   }
 
   best
-}
-
-// The running total at each moment. Lists compare by their first difference, so the lesser of two
-// is the one whose cold comes later.
-fn cold_so_far(brief: Brief, orders: [Order]) -> List<Int> {
-  brief.forecast(orders).map(campus => campus.cold_steps())
 }

@@ -101,7 +101,7 @@ fn refusal_of(plan: Plan, start: Int, end: Int) -> Refusal? {
   if first_chill(plan.brief, plan.forecast, from: begins) is not none { return none }
 
   forecast = forecast_with_stop(plan, start, end)
-  saving = final_cost(plan.forecast) - final_cost(forecast)
+  saving = net_cost(plan.forecast) - net_cost(forecast)
   chill = try first_chill(plan.brief, forecast, from: begins)
   if saving > 0 { Refusal { span, begins, saving, chill } } else { none }
 }
@@ -125,7 +125,7 @@ spec fn last_bill(forecast: [Campus]) -> Int {
   bill.gas + bill.starts + bill.oil - bill.power_sold
 }
 
-fn final_cost(forecast: [Campus]) -> Money { forecast[forecast.size - 1].bill.net() }
+fn net_cost(forecast: [Campus]) -> Money { forecast[forecast.size - 1].bill.net() }
 
 // Why the generator does what it does in some hour.
 pub type Reason =

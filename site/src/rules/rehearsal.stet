@@ -1,4 +1,5 @@
-// Plays a list of orders through the forecast, and boils the outcome down to one score.
+// Plays a list of orders through the forecast, and boils the outcome down to one score, in which
+// cold has a price. A Trial plays orders too, but keeps the cold of each moment, and has no score.
 import ./brief { Brief, horizon }
 import ./building { Site, cold_limit }
 import ./campus { Campus, Conditions }

@@ -2,10 +2,10 @@
 // of it than simply running flat out would.
 import ./brief { Brief, horizon }
 import ./campus { Campus }
-import ./cold { Chill, first_chill, is_first_chill, stays_warm }
+import ./cold { Chill, cold_time_in, first_chill, is_first_chill, stays_warm }
 import ./flat_out {
-  cold_steps_in, flat_out, is_warm_if_flat_out_is, is_cold_flat_out, is_flat_out, is_lit_from,
-  is_steady_supply, rank, steady_supplies,
+  by_cold_time, flat_out, is_cold_flat_out, is_flat_out, is_lit_from, is_steady_supply,
+  is_warm_if_flat_out_is, steady_supplies,
 }
 import ./plan { Plan }
 import ./plant { Order, Supply }
@@ -53,12 +53,17 @@ spec fn is_cold_sooner(brief: Brief, forecast: [Campus], other: [Campus]) -> Boo
 pub fn better_flat_out(plan: Plan) -> Plan? {
   proved require is_warm_if_flat_out_is(plan) and has_no_needless_oil(plan)
   claim (result is none) == is_cold_no_longer_than_flat_out(plan)
-  claim if result is some(better) { may_replace(better, plan) and is_less_cold(better, plan) }
+  claim if result is some(better) {
+    may_replace(better, plan) and is_cold_shorter_and_no_sooner(better, plan)
+  }
 
   chill = try first_chill(plan.brief, plan.forecast)
   var better = List<Plan>()
   for at, supply in steady_supplies {
-    invariant every found in better { may_replace(found, plan) and is_less_cold(found, plan) }
+    invariant every found in better {
+      may_replace(found, plan) and is_cold_shorter_and_no_sooner(found, plan)
+    }
+
     invariant better.is_empty() or not is_cold_no_longer_than_flat_out(plan)
     invariant not better.is_empty()
       or every tried in steady_supplies[..at] { is_no_better_flat_out(plan, tried) }
@@ -70,10 +75,10 @@ pub fn better_flat_out(plan: Plan) -> Plan? {
       }
     }
 
-    if is_better(rival, plan, chill) { better.push(rival) }
+    if shortens_cold(rival, plan, chill) { better.push(rival) }
   }
 
-  better.min_by(rank)
+  better.min_by(by_cold_time)
 }
 
 spec fn may_replace(rival: Plan, plan: Plan) -> Bool {
@@ -102,17 +107,17 @@ fn rival_of(plan: Plan, supply: Supply) -> Plan {
   rival
 }
 
-spec fn is_less_cold(rival: Plan, plan: Plan) -> Bool {
+spec fn is_cold_shorter_and_no_sooner(rival: Plan, plan: Plan) -> Bool {
   cold_time(rival.forecast) < cold_time(plan.forecast)
     and not is_cold_sooner(plan.brief, rival.forecast, plan.forecast)
 }
 
 // `chill` is the plan's first.
-fn is_better(rival: Plan, plan: Plan, chill: Chill) -> Bool {
+fn shortens_cold(rival: Plan, plan: Plan, chill: Chill) -> Bool {
   proved require rival.brief == plan.brief and is_first_chill(chill, plan.brief, plan.forecast, 0)
-  claim result == is_less_cold(rival, plan)
+  claim result == is_cold_shorter_and_no_sooner(rival, plan)
 
-  if cold_steps_in(rival.forecast) >= cold_steps_in(plan.forecast) { return false }
+  if cold_time_in(rival.forecast) >= cold_time_in(plan.forecast) { return false }
   first = first_chill(plan.brief, rival.forecast) else return true
   spec moments = chill.time - plan.brief.start.time
   prove stays_warm(plan.brief, plan.forecast[..moments], 0)

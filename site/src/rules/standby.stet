@@ -47,7 +47,7 @@ pub fn call_on_boiler(take plan: Plan) -> Plan {
   if is_warm(unlit) { return unlit }
 
   // Some cold is over before the boiler could do anything about it.
-  if is_warm(lit) or is_less_cold(lit, unlit) { lit } else { plan }
+  if is_warm(lit) or is_cold_later_or_shallower(lit, unlit) { lit } else { plan }
 }
 
 fn with_boiler(plan: Plan) -> Plan {
@@ -83,6 +83,6 @@ pub fn same_but_unlit(plan: Plan) -> Plan {
   Plan(plan.brief, orders)
 }
 
-fn is_less_cold(plan: Plan, other: Plan) -> Bool {
-  Trial(plan.brief, plan.orders).cold < Trial(other.brief, other.orders).cold
+fn is_cold_later_or_shallower(plan: Plan, other: Plan) -> Bool {
+  Trial(plan.brief, plan.orders).shortfalls < Trial(other.brief, other.orders).shortfalls
 }

@@ -55,7 +55,7 @@ pub fn stock_up_afterward(plan: Plan) -> List<Order>? {
     orders = plan.orders[..from] + steady_flat_out(brief, supply)[from..]
     trial = stopped_unless_colder(brief, orders, later)
     has_more = stop_count(trial.orders, later) > stop_count(best.orders, later)
-    if has_more and trial.cold <= best.cold { best = trial }
+    if has_more and trial.shortfalls <= best.shortfalls { best = trial }
   }
 
   if best.orders == plan.orders { none } else { best.orders }

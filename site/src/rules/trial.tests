@@ -9,7 +9,7 @@ test "changing an order gives what playing it all would, unless that's colder" {
   after[hour].load = load
   (was, now) = (Trial(brief, before), Trial(brief, after))
   expect was.with_order(brief, hour, after[hour])
-    == if now.cold > was.cold { none } else { some(now) }
+    == if now.shortfalls > was.shortfalls { none } else { some(now) }
 }
 
 test "a trial's first cold is the forecast's" {

@@ -3,7 +3,7 @@ import icons { Icon }
 import ../console
 import ../rules/alert { Alert, alert_for }
 import ../rules/boiler_advice {
-  BoilerReason, Lighting, boiler_reason, lighting_in, next_lit, oil_runs_out,
+  BoilerReason, FirstHeat, boiler_reason, first_heat_in, next_lit, oil_runs_out,
 }
 import ../rules/cold { Chill }
 import ../rules/desk { StopPrice }
@@ -57,7 +57,7 @@ pub view Advice() {
       <p class="detail lit">
         <Icon name={icons.flame}/>
         <span>
-          {boiler_order(why_lit, console.now) + first_heat(lighting_in(console.shift, @hour))}
+          {boiler_order(why_lit, console.now) + first_heat(first_heat_in(console.shift, @hour))}
         </span>
       </p>
     }
@@ -160,8 +160,8 @@ fn would_be_cold(chill: Chill, now: Int) -> Text {
   "{chill.site.title} {verb} too cold at {words.day_and_clock(chill.time)}"
 }
 
-fn first_heat(lighting: Lighting) -> Text {
-  match lighting {
+fn first_heat(heat: FirstHeat) -> Text {
+  match heat {
     :no_oil => " It has no oil to burn."
     :already_burning => ""
     :cut_short => " It goes Off before it has warmed up, so it gives no heat."
