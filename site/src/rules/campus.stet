@@ -117,13 +117,7 @@ pub fn Campus.cold_steps(self) -> Int { @buildings.sum(building => building.cold
 pub fn Campus.advance(edit self, order: Order, conditions: Conditions) {
   claim laws.carries_out(order, old self, self)
   claim laws.warms_rooms(conditions, old self, self)
-  claim has_moved_one_place(old self, self)
-
-  // Each building feels only the weather and the slug that was just upstream of it.
-  claim every site: Site {
-    @buildings[Int(site)]
-      == served((old @buildings)[Int(site)], site, cooled((old @water)[site.delay - 1]), conditions)
-  }
+  claim has_moved_one_place(old self, self) and has_been_served(conditions, old self, self)
 
   returning = @water[slug_count - 1]
   @boiler = @boiler.after(order.boiler)

@@ -1,13 +1,11 @@
 // The operator's shift, and two others that live through the same days for comparison.
-import ./brief { Hold }
 import ./campus { Campus }
-import ./desk { is_set }
 import ./laws
 import ./outlook { Surprise }
 import ./results { Results, Run, next_day_steps }
 import ./routine { follow_routine }
 import ./scenario { Scenario }
-import ./shift { Command, Shift, end_hour }
+import ./shift { Command, Shift, end_hour, has_taken_effect }
 import ./units { steps_an_hour }
 
 // `unaided` is the plan with nobody at the controls. Until the operator first changes one, it would
@@ -16,18 +14,12 @@ pub type Contest { pub readonly shift: Shift, pub readonly routine: Campus, unai
   // The three are compared at the same moment, and the plan alone feels none of the controls.
   claim @routine.time == @shift.campus.time
   claim if @unaided is some(unaided) {
-    unaided.campus.time == @shift.campus.time and is_untouched(unaided)
+    unaided.campus.time == @shift.campus.time and unaided.desk.is_untouched()
   } else {
-    is_untouched(@shift)
+    @shift.desk.is_untouched()
   }
   // The plan alone gets the same weather, prices and classes as the operator.
   claim if @unaided is some(unaided) { identical(unaided.outlook, @shift.outlook) }
-
-spec fn is_untouched(shift: Shift) -> Bool {
-  not shift.desk.is_tripped
-    and shift.desk.stop_price is none
-    and every hour: Int { shift.desk.override_at(hour) == Hold {} }
-}
 
 pub fn Contest.new(scenario: Scenario) -> Contest {
   shift = Shift(scenario)
@@ -59,19 +51,7 @@ fn Contest.step(edit self) {
 
 pub fn Contest.obey(edit self, command: Command) {
   // Until the shift is over, every command takes effect.
-  claim old @shift.is_over() or match command {
-    :set(span, setting) => is_set(
-      setting,
-      max(span.from, @shift.campus.hour()),
-      min(span.until, 2 * 24 + 6),
-      old @shift.desk,
-      @shift.desk,
-    )
-    :stop_below(price) => @shift.desk.stop_price == price
-    :trip => @shift.desk.is_tripped
-    :reset => not @shift.desk.is_tripped
-    :announce(surprise) => @shift.outlook.has(surprise)
-  }
+  claim old @shift.is_over() or has_taken_effect(command, old @shift, @shift)
 
   // One that leaves the controls and the news as they were can't change the plan or the verdict.
   claim if has_same_inputs(old @shift, @shift) { identical(self, old self) }
@@ -116,7 +96,7 @@ pub fn Contest.results(self) -> Results {
 fn Contest.a_day_later(self) -> Contest {
   // All three go on under the same news, and none of them feels the operator's controls.
   claim result.shift.campus.time == @shift.campus.time + next_day_steps
-  claim identical(result.shift.outlook, @shift.outlook) and is_untouched(result.shift)
+  claim identical(result.shift.outlook, @shift.outlook) and result.shift.desk.is_untouched()
 
   var later = copy self
   later.shift.hand_over()

@@ -30,9 +30,13 @@ pub type Desk {
   pub stop_price: StopPrice? = none,
 }
 
+// There's no override, trip or stop price.
+pub spec fn Desk.is_untouched(self) -> Bool {
+  not @is_tripped and @stop_price is none and every hour: Int { @override_at(hour) == Hold {} }
+}
+
 pub fn Desk.new() -> Desk {
-  claim not result.is_tripped and every hour: Int { result.override_at(hour) == Hold {} }
-  claim result.stop_price is none
+  claim result.is_untouched()
 
   Desk {}
 }

@@ -5,7 +5,7 @@ import ./cold { Chill, first_chill, is_first_chill, stays_warm }
 import ./desk { Span, StopPrice }
 import ./plan { Plan }
 import ./plant { Load, Order, break_even_price, gas_price, hourly_margin }
-import ./shift { Shift }
+import ./shift { Shift, wednesday_at_six }
 import ./stop_price { Obstacle, obstacle_to_stop, stands_in_the_way }
 import ./units { Money, steps_an_hour }
 
@@ -222,6 +222,6 @@ spec fn is_below(limit: Int, shift: Shift, hour: Int) -> Bool {
 
   shift.desk.stop_price is some(chosen)
     and chosen == limit
-    and hour < 2 * 24 + 6
+    and hour < wednesday_at_six
     and shift.plan.brief.conditions[hour - shift.campus.hour()].price < limit
 }

@@ -2,6 +2,7 @@
 // the rooms cooling, so each run answers for the next day too.
 import ./campus { Campus }
 import ./plant { value_of }
+import ./shift { wednesday_at_six }
 import ./units { Money, dollar, steps_an_hour }
 
 pub const next_day_steps = 24 * steps_an_hour
@@ -9,7 +10,8 @@ pub const next_day_steps = 24 * steps_an_hour
 // One way of running the plant, at Wed 06:00 and at Thu 06:00. Both campuses' books count from the
 // start of the shift.
 pub data Run { handed_over: Campus, a_day_later: Campus }
-  where handed_over.time == (2 * 24 + 6) * 12 and a_day_later.time == (3 * 24 + 6) * 12
+  where handed_over.time == wednesday_at_six * 12
+    and a_day_later.time == (wednesday_at_six + 24) * 12
 
 pub fn Run.next_day_cost(self) -> Money { @a_day_later.bill.net() - @handed_over.bill.net() }
 

@@ -21,6 +21,10 @@ import ./units { degree, megawatt_hour, steps_an_hour }
 pub const first_hour = 6
 pub const end_hour = first_hour + 48
 
+// The claims and checks say this where the code says `end_hour`. The two are kept apart, so that a
+// slip in one can't change both.
+pub const wednesday_at_six = 2 * 24 + 6
+
 // An hour changes little, so its search can be short enough not to stall the animation.
 const passes_on_the_hour = 2
 const passes_after_news = 6
@@ -36,7 +40,9 @@ pub type Shift {
   // The plan is never stale. It was made in this hour, from the latest news and overrides.
   claim is_current(@plan.brief, @campus, @outlook, @desk)
   // Nobody is there to carry out an override from Wed 06:00 on, so there's none to count on.
-  claim every hour: Int { hour < 2 * 24 + 6 or @desk.override_at(hour) == Hold {} }
+  claim every hour: Int {
+    hour < wednesday_at_six or @desk.override_at(hour) == Hold {}
+  }
   // The plan never forecasts cold where running flat out would keep everyone warm.
   claim is_warm_if_flat_out_is(@plan)
   // Except in a trip, it doesn't forecast more cold than running flat out would have either.
@@ -53,7 +59,8 @@ spec fn is_current(brief: Brief, campus: Campus, outlook: Outlook, desk: Desk) -
     brief.holds[later] == desk.hold_at(campus.hour() + later)
       and brief.conditions[later] == outlook.expected(campus.hour() + later)
       and brief.below_stop_price[later] == match desk.stop_price {
-        some(limit) => campus.hour() + later < 2 * 24 + 6 and brief.conditions[later].price < limit
+        some(limit) =>
+          campus.hour() + later < wednesday_at_six and brief.conditions[later].price < limit
         none => false
       }
   }
@@ -62,9 +69,7 @@ spec fn is_current(brief: Brief, campus: Campus, outlook: Outlook, desk: Desk) -
 pub type Command = set(Span, Setting) | stop_below(StopPrice?) | trip | reset | announce(Surprise)
 
 pub fn Shift.new(scenario: Scenario) -> Shift {
-  claim result.plan.brief.start == result.campus
-  claim not result.desk.is_tripped and every hour: Int { result.desk.override_at(hour) == Hold {} }
-  claim result.desk.stop_price is none
+  claim result.plan.brief.start == result.campus and result.desk.is_untouched()
 
   (outlook, desk) = (Outlook(scenario), Desk())
   var campus = Campus(0, slug_at(68 * degree), 20 * degree, 12 * megawatt_hour)
@@ -155,19 +160,7 @@ fn Shift.hourly_passes(self) -> Int {
 // until time moves on.
 pub fn Shift.obey(edit self, command: Command) {
   claim @campus == old @campus and @plan.brief.start == @campus
-  claim match command {
-    :set(span, setting) => is_set(
-      setting,
-      max(span.from, @campus.time / 12),
-      min(span.until, 2 * 24 + 6),
-      old @desk,
-      @desk,
-    )
-    :stop_below(price) => @desk.stop_price == price
-    :trip => @desk.is_tripped
-    :reset => not @desk.is_tripped
-    :announce(surprise) => @outlook.has(surprise) and identical(@desk, old @desk)
-  }
+  claim has_taken_effect(command, old self, self)
 
   // Each command changes only what it's about.
   claim if command is :stop_below(_) {
@@ -193,10 +186,26 @@ pub fn Shift.obey(edit self, command: Command) {
   @plan = plan_for(@campus, @outlook, @desk, without_holds(@plan), passes_after_news)
 }
 
+// An override counts only for those of its hours that are left in the shift.
+pub spec fn has_taken_effect(command: Command, before: Shift, after: Shift) -> Bool {
+  match command {
+    :set(span, setting) => is_set(
+      setting,
+      max(span.from, after.campus.time / 12),
+      min(span.until, wednesday_at_six),
+      before.desk,
+      after.desk,
+    )
+    :stop_below(price) => after.desk.stop_price == price
+    :trip => after.desk.is_tripped
+    :reset => not after.desk.is_tripped
+    :announce(surprise) => after.outlook.has(surprise) and identical(after.desk, before.desk)
+  }
+}
+
 // Ends every override and the stop price, and resets a trip, so that the plan is on its own.
 pub fn Shift.hand_over(edit self) {
-  claim not @desk.is_tripped and every hour: Int { @desk.override_at(hour) == Hold {} }
-  claim @desk.stop_price is none
+  claim @desk.is_untouched()
   claim @campus == old @campus and identical(@outlook, old @outlook)
 
   // A plan that had them all anyway just carries on, since a fresh search could beat it by luck.
@@ -206,7 +215,9 @@ pub fn Shift.hand_over(edit self) {
   }
 
   // At the end of a shift, a trip is all that the plan can have counted on in vain.
-  claim if @campus.hour() >= 2 * 24 + 6 and not old @desk.is_tripped { identical(@plan, old @plan) }
+  claim if @campus.hour() >= wednesday_at_six and not old @desk.is_tripped {
+    identical(@plan, old @plan)
+  }
 
   @desk = Desk()
   if @plan.brief.holds.any(hold => hold != Hold {}) or @plan.brief.below_stop_price.has(true) {
