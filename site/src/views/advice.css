@@ -6,17 +6,6 @@
 .detail { display: flex; gap: 8px }
 .detail :global(svg) { flex: none; margin-top: 2px; color: var(--heat) }
 
-.advice .forecast {
-  margin-top: auto;
-  padding: 6px 10px;
-  border-radius: 8px;
-  background: #12301f;
-  color: #a9efc0;
-}
-
-.advice .forecast.caution { background: #12303d; color: var(--frost) }
-.advice .forecast.cold { background: var(--frost); color: #04222e; font-weight: 600 }
-
 /* On a narrower screen, the controls aren't below. */
 @media (max-width: 1240px) {
   .advice { min-height: 22em }

@@ -1,7 +1,6 @@
 // What the plan orders for the chosen hour, why, and whether anyone is going to be cold.
 import icons { Icon }
 import ../console
-import ../rules/alert { Alert, alert_for }
 import ../rules/boiler_advice {
   BoilerReason, FirstHeat, boiler_reason, first_heat_in, next_lit, oil_runs_out,
 }
@@ -13,6 +12,7 @@ import ../rules/reasons { Reason, Refusal, reason_for }
 import ../rules/shift { Shift }
 import ../rules/stop_price { Obstacle }
 import ../rules/units { Heat, degree, steps_an_hour }
+import ./warning { Warning }
 import ./words
 
 pub view Advice() {
@@ -194,27 +194,4 @@ fn boiler_outlook(shift: Shift) -> Text {
 
   empty_at = oil_runs_out(shift.plan) else return lighting
   "{lighting} The oil runs out at {words.day_and_clock(empty_at)}."
-}
-
-view Warning() {
-  live alert = alert_for(console.shift)
-
-  <p
-    class="forecast"
-    class.cold={@alert is :cold_now(_) | :cold_coming(_)}
-    class.caution={@alert is :cold_possible(_)}
-    role="status"
-  >
-    {warning(@alert)}
-  </p>
-}
-
-fn warning(alert: Alert) -> Text {
-  match alert {
-    :cold_now(sites) => "Too cold now: {sites.map(site => site.title).join(", ")}."
-    :cold_coming(chill) =>
-      "{chill.site.title} will be too cold at {words.day_and_clock(chill.time)}."
-    :cold_possible(chill) => "{chill.site.title} could be too cold at {words.day_and_clock(chill.time)}, if the weather is 1.5 degrees colder than forecast."
-    :all_warm => "No cold rooms in the forecast."
-  }
 }

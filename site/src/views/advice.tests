@@ -1,7 +1,5 @@
 import test_tabs { BrowserTab, css, open_tab }
-import ../reading {
-  cells, finish_shift, hold_boiler_off, open_scenario, run_until, skip_hours, text_of,
-}
+import ../reading { cells, finish_shift, open_scenario, run_until, skip_hours, text_of }
 import ../rules/desk { Span }
 import ../rules/plant { Supply }
 import ../rules/reasons { Refusal, refusals }
@@ -79,20 +77,6 @@ test "the orders say where the tank will be at the end of the hour" with test_ta
 
   // The water comes back hotter than that, so all 9 MWh go to a tank that holds 18.2.
   expect text_of(tab, ".advice .charge") == "Charge the tank to 27.1 MWh."
-}
-
-test "a trip brings a warning of cold, which then comes true" with test_tabs {
-  set_time_limit(120s)
-  tab = open_tab("/")
-  expect text_of(tab, ".forecast") == "No cold rooms in the forecast."
-  expect tab.count(css(".forecast.cold")) == 0
-  hold_boiler_off(tab)
-  tab.click("Trip the generator")
-  expect tab.count(css(".forecast.cold")) == 1
-  expect text_of(tab, ".headline") == "Generator tripped"
-  expect text_of(tab, ".forecast").contains("will be too cold at Mon")
-  skip_hours(tab, 17)
-  expect text_of(tab, ".forecast") == "Too cold now: Elm House, North Dorm."
 }
 
 test "the orders say that a boiler hour is the operator's, and when its heat arrives"
@@ -192,9 +176,6 @@ test "a refusal gives its hours, its saving and its victim" {
   expect explanation(:refused(refusal), :full, 50, 252)
     == "On this plan, stopping Mon 21:00–00:00 would save $1,250, but leave Elm House too cold at Tue 02:25."
 }
-
-expect warning(:cold_coming(Chill { site: :sports, time: 24 * 12 + 77 }))
-  == "Sports Hall will be too cold at Tue 06:25."
 
 expect explanation(:cold_anyway(Chill { site: :labs, time: 101 }), :full, 50, 72)
   == "Science Labs is forecast to be too cold at Mon 08:25, so the plan won't stop before then."
