@@ -1,5 +1,6 @@
 // How the page writes its times and quantities.
 import ../rules/brief { Hold }
+import ../rules/cold { Chill }
 import ../rules/desk { Span }
 import ../rules/units { Heat, Money, Temperature, dollar, minutes_a_step, steps_an_hour }
 
@@ -71,4 +72,9 @@ pub fn megawatts(heat: Heat) -> Text { megawatt_hours(heat * steps_an_hour) }
 pub fn dollars(money: Money) -> Text {
   count = rounded(money, dollar)
   "{sign(count)}${count.abs().with_commas()}"
+}
+
+pub fn would_be_cold(chill: Chill, now: Int) -> Text {
+  verb = if chill.time < now { "would have been" } else { "would be" }
+  "{chill.site.title} {verb} too cold at {day_and_clock(chill.time)}"
 }
