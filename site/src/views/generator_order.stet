@@ -1,7 +1,6 @@
 // What the generator is to do in an hour, and why.
 import ../console
 import ../rules/campus { Campus }
-import ../rules/desk { StopPrice }
 import ../rules/plant { Load, break_even_price, hourly_margin }
 import ../rules/reasons { Reason, Refusal, reason_for }
 import ../rules/stop_price { Obstacle }
@@ -33,26 +32,24 @@ table headline(load: Load, reason: Reason) -> Str {
 
 fn explanation(reason: Reason, load: Load, price: Int, now: Int, has_boiler: Bool = false) -> Text {
   margin = hourly_margin(load, price)
+  fetches = "Power fetches {words.price(price)}"
   cover = if has_boiler { "Stored heat and your boiler hours cover" } else { "Stored heat covers" }
   match reason {
     :tripped if has_boiler => "The campus lives on stored heat and the boiler until you reset it."
     :tripped => "The campus lives on stored heat until you reset it."
     :overridden => "That's your override, and the plan works round it."
-    :below_stop_price(limit) => "{below_stop_price(price, limit)}."
+    :below_stop_price(limit) => "{fetches}, below your stop price of {words.price(limit)}."
     :despite_stop_price(limit, obstacle) =>
-      "{below_stop_price(price, limit)}, but {why_not_stop(obstacle, now)}."
-    :stored_heat_lasts => "Power fetches {words.dollars(price * 1000)}, and needs ${break_even_price} to pay for its gas. {cover} the stop."
-    :not_worth_running => "Power fetches ${price}, which pays for its gas, but the plan found no gain in running. {cover} the stop."
-    :power_pays =>
-      "Power fetches ${price}, which earns {words.dollars(margin)} an hour. The heat comes free."
+      "{fetches}, below your stop price of {words.price(limit)}, but {why_not_stop(obstacle, now)}."
+    :stored_heat_lasts =>
+      "{fetches}, and needs {words.price(break_even_price)} to pay for its gas. {cover} the stop."
+    :not_worth_running =>
+      "{fetches}, which pays for its gas, but the plan found no gain in running. {cover} the stop."
+    :power_pays => "{fetches}, which earns {words.dollars(margin)} an hour. The heat comes free."
     :cold_anyway(chill) => "{chill.site.title} is forecast to be too cold at {words.day_and_clock(chill.time)}, so the plan won't stop before then."
     :refused(refusal) => refused_stop(refusal, now)
     :heat_is_wanted => "That loses {words.dollars(-margin)} an hour at this price, but makes heat for now and for later."
   }
-}
-
-fn below_stop_price(price: Int, limit: StopPrice) -> Text {
-  "Power fetches {words.dollars(price * 1000)}, below your stop price of ${limit}"
 }
 
 fn why_not_stop(obstacle: Obstacle, now: Int) -> Text {

@@ -3,8 +3,8 @@ import icons
 import ../console
 import ../rules/campus { Campus }
 import ../rules/journey { Departure, departure_of }
-import ../rules/plant { Order }
-import ../rules/units { Heat, degree }
+import ../rules/plant { Order, Supply }
+import ../rules/units { Heat, Temperature, degree }
 import ./detail { Detail }
 import ./words
 
@@ -18,22 +18,31 @@ pub view HeatOrders(hour: Size, start: Campus, end: Campus) {
   <Detail class="charge" icon={icons.cylinder}>{tank_order(start.tank, end.tank)}</Detail>
 }
 
-// `next` and `last` are the hour's next slug and its last.
+// `next` and `last` are the hour's next slug and its last. A temperature is given with another
+// slug's arrival only if the two are alike.
 fn water_order(order: Order, next: Departure, last: Departure) -> Text {
-  (sent, arrives) = (last.temperature, words.clock(next.arrives))
-  if (next.temperature - sent).abs() >= degree {
-    return "Aim for {order.supply} °C. Water leaving at {words.degrees(next.temperature)} °C reaches North Dorm at {arrives}, and water leaving at {words.degrees(sent)} °C reaches it at {words.clock(last.arrives)}."
+  if (next.temperature - last.temperature).abs() < degree {
+    steady_water(order.supply, last.temperature, next.arrives)
+  } else {
+    changing_water(order.supply, next, last)
+  }
+}
+
+fn steady_water(supply: Supply, sent: Temperature, arrives: Int) -> Text {
+  miss = sent - supply * degree
+  aim = if miss <= -degree {
+    "Aim for {supply} °C, though the heat only runs to {words.degrees(sent)}."
+  } else if miss >= degree {
+    "Aim for {supply} °C, though it comes back at {words.degrees(sent)}."
+  } else {
+    "Send water at {supply} °C."
   }
 
-  // The two are alike, so one temperature will do for both.
-  miss = sent - order.supply * degree
-  if miss <= -degree {
-    "Aim for {order.supply} °C, though the heat only runs to {words.degrees(sent)}. It reaches North Dorm at {arrives}."
-  } else if miss >= degree {
-    "Aim for {order.supply} °C, though it comes back at {words.degrees(sent)}. It reaches North Dorm at {arrives}."
-  } else {
-    "Send water at {order.supply} °C. It reaches North Dorm at {arrives}."
-  }
+  "{aim} It reaches North Dorm at {words.clock(arrives)}."
+}
+
+fn changing_water(supply: Supply, next: Departure, last: Departure) -> Text {
+  "Aim for {supply} °C. Water leaving at {words.degrees(next.temperature)} °C reaches North Dorm at {words.clock(next.arrives)}, and water leaving at {words.degrees(last.temperature)} °C reaches it at {words.clock(last.arrives)}."
 }
 
 fn tank_order(before: Heat, after: Heat) -> Text {

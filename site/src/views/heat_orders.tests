@@ -1,6 +1,5 @@
 import test_tabs { BrowserTab, css, open_tab }
 import ../reading { skip_hours, text_of }
-import ../rules/plant { Supply }
 
 with test_tabs
 

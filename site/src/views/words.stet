@@ -78,3 +78,6 @@ pub fn would_be_cold(chill: Chill, now: Int) -> Text {
   verb = if chill.time < now { "would have been" } else { "would be" }
   "{chill.site.title} {verb} too cold at {day_and_clock(chill.time)}"
 }
+
+// Prices are in whole dollars a megawatt-hour.
+pub fn price(amount: Int) -> Text { dollars(amount * dollar) }
