@@ -1,5 +1,6 @@
 import ./desk { Span }
-import ./samples { left_alone_until, no_boiler }
+import ./running { left_alone_until, run_for, run_to }
+import ./samples { no_boiler }
 import ./scenario { Scenario }
 
 test "cold that's more than a day away is announced" {
@@ -27,10 +28,10 @@ test "cold that the weather brings to a stop price's plan doesn't come unannounc
   set_time_limit(120s)
   var shift = left_alone_until(10, :cold_snap)
   shift.obey(:stop_below(40))
-  while shift.campus.hour() < 24 + 14 { shift.advance() }
+  run_to(edit shift, 24 + 14)
   expect alert_for(shift) == :all_warm
 
-  while shift.campus.hour() < 24 + 15 { shift.advance() }
+  run_to(edit shift, 24 + 15)
   expect alert_for(shift) == :cold_possible(Chill { site: :north, time: (24 + 19) * 12 + 7 })
   while shift.campus.time < (24 + 20) * 12 + 6 {
     expect alert_for(shift) != :all_warm
@@ -45,6 +46,6 @@ test "left alone, the console gives the all-clear on every hour" {
   var shift = Shift(each(Scenario.winter, Scenario.cold_snap))
   while not shift.is_over() {
     expect alert_for(shift) == :all_warm
-    for _ in 0..12 { shift.advance() }
+    run_for(edit shift, 1h)
   }
 }

@@ -1,24 +1,20 @@
 import ./boiler { Burner }
 import ./desk { Span }
-import ./samples { left_alone_until }
+import ./running { left_alone_until, run_for }
 
 fn hold(edit shift: Shift, from: Size, until: Size, burner: Burner?) {
   shift.obey(:set(Span { from, until }, :boiler(burner)))
 }
 
-fn run_steps(edit shift: Shift, steps: Int) {
-  for _ in 0..steps { shift.advance() }
-}
-
 test "the first heat is timed from when the boiler was lit, even late in an hour" {
   var shift = Shift(:winter)
-  run_steps(edit shift, 8)
+  run_for(edit shift, 40m)
   hold(edit shift, 6, 7, :on)
   expect first_heat_in(shift, 6) == :cut_short and next_lit(shift) == 80
 
   // Lit at 06:40, it burns from 07:10, and that slug leaves at 07:15.
   hold(edit shift, 7, 9, :on)
-  run_steps(edit shift, 2)
+  run_for(edit shift, 10m)
   expect [6, 7, 8].map(hour => first_heat_in(shift, hour))
     == [:arrives(9 * 12 + 3), :arrives(9 * 12 + 3), :already_burning]
   expect next_lit(shift) is none and oil_runs_out(shift.plan) is none
@@ -29,12 +25,12 @@ test "the next lighting is after any break, and there's none once the oil has go
   hold(edit shift, 6, 8, :on)
   hold(edit shift, 10, 18, :on)
   hold(edit shift, 20, 21, :on)
-  run_steps(edit shift, 1)
+  run_for(edit shift, 5m)
   expect next_lit(shift) == 10 * 12
 
   // The first two hours burn 9 MWh, and the other 39 last six and a half.
   expect oil_runs_out(shift.plan) == 17 * 12 and first_heat_in(shift, 17) == :no_oil
-  run_steps(edit shift, 4 * 12)
+  run_for(edit shift, 4h)
   expect next_lit(shift) is none
 }
 
@@ -59,6 +55,6 @@ test "cold that has already come isn't said to be prevented, and isn't named onc
   var shift = left_alone_until(15, :cold_snap)
   hold(edit shift, 15, 21, :off)
   shift.obey(:trip)
-  run_steps(edit shift, 6 * 12 + 5)
+  run_for(edit shift, 6h + 25m)
   expect boiler_reason(shift, 21) is some(:too_late_for(chill)) and chill.time == shift.campus.time
 }

@@ -1,20 +1,17 @@
 import ./desk { Span }
 import ./results { ColdGap }
+import ./running { run_for }
 import ./samples { no_boiler }
-
-fn run_steps(edit contest: Contest, steps: Int) {
-  for _ in 0..steps { contest.advance() }
-}
 
 test "the plan alone does just what it would have done with no operator, news and all" {
   var touched = Contest(:winter), untouched = Contest(:winter)
-  run_steps(edit touched, 7)
-  run_steps(edit untouched, 7)
+  run_for(edit touched, 35m)
+  run_for(edit untouched, 35m)
   touched.obey(:trip)
   touched.obey(:announce(:cold_front))
   untouched.obey(:announce(:cold_front))
-  run_steps(edit touched, 30)
-  run_steps(edit untouched, 30)
+  run_for(edit touched, 2h + 30m)
+  run_for(edit untouched, 2h + 30m)
 
   // A second command mustn't start the comparison again.
   touched.obey(:reset)
@@ -27,7 +24,7 @@ test "the plan alone does just what it would have done with no operator, news an
 test "nothing changes once the shift is over" {
   set_time_limit(120s)
   var contest = Contest(:thaw)
-  run_steps(edit contest, 48 * 12 + 5)
+  run_for(edit contest, 48h + 25m)
   contest.obey(:trip)
   expect contest.shift.campus.time == 54 * 12 and contest.routine.time == 54 * 12
   expect not contest.shift.desk.is_tripped
@@ -37,8 +34,8 @@ test "dumping heat at a loss is dearer than the plan, which is cheaper than the 
   set_time_limit(120s)
   var wasteful = Contest(:thaw), unaided = Contest(:thaw)
   wasteful.obey(:set(Span { from: 6, until: 14 }, :load(:full)))
-  run_steps(edit wasteful, 48 * 12)
-  run_steps(edit unaided, 48 * 12)
+  run_for(edit wasteful, 48h)
+  run_for(edit unaided, 48h)
   expect wasteful.results().verdict() is :dearer(_)
   expect unaided.results().verdict() is :unaided(saving) and saving > 0
 }
@@ -46,11 +43,11 @@ test "dumping heat at a loss is dearer than the plan, which is cheaper than the 
 test "a plan that left people colder than never stopping isn't just praised for its saving" {
   set_time_limit(120s)
   var contest = Contest(:winter)
-  run_steps(edit contest, 33 * 12)
+  run_for(edit contest, 33h)
   contest.obey(:announce(:cold_front))
   contest.obey(:announce(:night_exams))
   contest.obey(no_boiler)
-  run_steps(edit contest, 15 * 12)
+  run_for(edit contest, 15h)
   expect contest.routine.cold_steps() == 0
 
   // The plan's boiler now spares that cold, so the run without one is judged in its place.
@@ -64,9 +61,9 @@ test "a plan that left people colder than never stopping isn't just praised for 
 test "pressing a button that's already down doesn't beat the plan" {
   set_time_limit(120s)
   var contest = Contest(:winter)
-  run_steps(edit contest, 30 * 12)
+  run_for(edit contest, 30h)
   contest.obey(:set(Span { from: 36, until: 39 }, :load(none)))
-  run_steps(edit contest, 18 * 12)
+  run_for(edit contest, 18h)
   expect contest.results().verdict() is :unaided(_)
 }
 
@@ -78,7 +75,7 @@ test "choosing a stop price counts as touching a control, unless it's already ch
   // No price in Midwinter is below this.
   contest.obey(:stop_below(0))
   expect contest.has_intervened()
-  run_steps(edit contest, 5)
+  run_for(edit contest, 25m)
   contest.obey(:stop_below(0))
   expect contest.shift.plan.brief.start.time == 72
 }
@@ -87,8 +84,8 @@ test "neither yardstick feels the stop price" {
   set_time_limit(120s)
   var touched = Contest(:winter), untouched = Contest(:winter)
   touched.obey(:stop_below(60))
-  run_steps(edit touched, 18 * 12)
-  run_steps(edit untouched, 18 * 12)
+  run_for(edit touched, 18h)
+  run_for(edit untouched, 18h)
   expect touched.plan_alone() == untouched.shift.campus and touched.routine == untouched.routine
   expect touched.shift.campus != untouched.shift.campus
 }

@@ -2,7 +2,8 @@ import ./alert { alert_for }
 import ./brief { Hold }
 import ./desk { Span }
 import ./plant { tank_capacity }
-import ./samples { left_alone_until, off_in, shutdowns, steady_brief }
+import ./running { finish, left_alone_until, run_for, run_to }
+import ./samples { off_in, shutdowns, steady_brief }
 import ./scenario { Scenario }
 import ./shift { Shift }
 
@@ -29,10 +30,9 @@ test "stops that only running flat out makes safe leave nobody cold in the real 
     (Scenario.thaw, 25, Span { from: 25, until: 31 }),
     (Scenario.winter, 23, Span { from: 35, until: 47 }),
   )
-  var shift = Shift(scenario)
-  while shift.campus.hour() < now { shift.advance() }
+  var shift = left_alone_until(now, scenario)
   shift.obey(:set(stop, :load(:off)))
-  while not shift.is_over() { shift.advance() }
+  finish(edit shift)
   expect shift.campus.cold_steps() == 0
 }
 
@@ -61,14 +61,10 @@ fn lit_from(lit: Int, supply: Supply) -> List<Order> {
   })
 }
 
-fn run_until(edit shift: Shift, hour: Int, minutes: Int = 0) {
-  while shift.campus.time < hour * 12 + minutes / 5 { shift.advance() }
-}
-
 fn after_trip(from: Int, until: Int) -> Shift {
   var shift = left_alone_until(from, :winter)
   shift.obey(:trip)
-  run_until(edit shift, until)
+  run_to(edit shift, until)
   shift.obey(:reset)
   shift
 }
@@ -78,7 +74,7 @@ test "after a reset, the tank isn't charged with heat that would shorten the col
   var shift = after_trip(10, 24 + 4)
   forecast = shift.plan.forecast
   expect shift.campus.cold_steps() == 0 and forecast[forecast.size - 1].cold_steps() <= 100 / 5
-  run_until(edit shift, 54)
+  finish(edit shift)
   expect shift.campus.cold_steps() <= 4 * 12
 }
 
@@ -89,7 +85,7 @@ fn cold_at_end(brief: Brief, orders: [Order]) -> Int {
 test "of equally good temperatures, the plan takes one that's least cold in worse weather" {
   set_time_limit(120s)
   var shift = after_trip(24 + 6, 24 + 16)
-  run_until(edit shift, 24 + 17)
+  run_to(edit shift, 24 + 17)
   (plan, worst) = (shift.plan, shift.plan.brief.in_worst_weather())
   (mild, hot) = (lit_from(horizon, 70), lit_from(horizon, 95))
   expect cold_at_end(plan.brief, mild) == cold_at_end(plan.brief, hot)
@@ -102,7 +98,8 @@ test "a few minutes of cold under a stop price bring no warning of more" {
   set_time_limit(120s)
   var shift = left_alone_until(18, :winter)
   shift.obey(:stop_below(55))
-  run_until(edit shift, 24 + 7, minutes: 10)
+  run_to(edit shift, 24 + 7)
+  run_for(edit shift, 10m)
   expect shift.campus.cold_steps() > 0 and alert_for(shift) is :all_warm | :cold_possible(_)
 
   // The stop price gets back the stops that there's heat for, which are nine of its ten.
@@ -112,6 +109,7 @@ test "a few minutes of cold under a stop price bring no warning of more" {
 test "nor does the cold that follows a trip" {
   set_time_limit(120s)
   var shift = after_trip(24 + 6, 24 + 16)
-  run_until(edit shift, 24 + 17, minutes: 55)
+  run_to(edit shift, 24 + 17)
+  run_for(edit shift, 55m)
   expect alert_for(shift) is :all_warm | :cold_possible(_)
 }

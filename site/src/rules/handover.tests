@@ -6,11 +6,11 @@ import ./contest { Contest }
 import ./desk { Setting, Span }
 import ./results { ColdGap, Results, Run }
 import ./routine { follow_routine }
+import ./running { finish, left_alone_until, run_to, wednesday }
 import ./scenario { Scenario }
 import ./shift { Command, Shift }
 
-const wednesday = 54
-const thursday = 78
+const thursday = wednesday + 24
 
 fn from_hour(from: Size, hours: Size, setting: Setting) -> Command {
   :set(Span { from, until: from + hours }, setting)
@@ -24,24 +24,21 @@ const endings: List<Command> = [
 ]
 
 fn relieved(take shift: Shift) -> Campus {
-  while shift.campus.hour() < wednesday { shift.advance() }
+  finish(edit shift)
   for command in [from_hour(wednesday, 48, :release_all), :reset] {
     if not shift.has_obeyed(command) { shift.obey(command) }
   }
 
-  while shift.campus.hour() < thursday { shift.advance() }
+  run_to(edit shift, thursday)
   shift.campus
 }
 
-fn left_alone_until(hour: Int, scenario: Scenario) -> Contest {
+// Leaves a scenario to the plan until `hour`, gives the commands, and finishes the shift.
+fn finished(scenario: Scenario, hour: Int, commands: [Command]) -> Results {
   var contest = Contest(scenario)
-  while contest.shift.campus.hour() < hour { contest.advance() }
-  contest
-}
-
-fn finished(take contest: Contest, commands: [Command]) -> Results {
+  run_to(edit contest, hour)
   for command in commands { contest.obey(command) }
-  while not contest.shift.is_over() { contest.advance() }
+  finish(edit contest)
   contest.results()
 }
 
@@ -53,14 +50,15 @@ fn cost_of(campus: Campus) -> Int { campus.bill.net() - campus.stored() / 1000 *
 
 test "however a shift ends, it's judged by what becomes of the campus that it hands over" {
   set_time_limit(300s)
-  night = left_alone_until(50, each(Scenario.cold_snap, Scenario.winter, Scenario.thaw))
+  var night = Contest(each(Scenario.cold_snap, Scenario.winter, Scenario.thaw))
+  run_to(edit night, 50)
   alone = relieved(night.shift)
   expect alone.cold_steps() == 0
 
   for ending in endings {
     var contest = copy night
     contest.obey(ending)
-    while not contest.shift.is_over() { contest.advance() }
+    finish(edit contest)
     own = relieved(contest.shift)
     extra_cold = own.cold_steps() - alone.cold_steps()
     extra_cost = cost_of(own) - cost_of(alone)
@@ -83,7 +81,7 @@ test "however a shift ends, it's judged by what becomes of the campus that it ha
 test "stopping for just the last hour of the cold snap leaves people cold the next day" {
   set_time_limit(120s)
   stop = [from_hour(53, 1, :load(:off)), from_hour(53, 1, :boiler(:off))]
-  results = finished(left_alone_until(53, :cold_snap), stop)
+  results = finished(:cold_snap, 53, stop)
   shift = own_run(results).handed_over
   expect dollars(shift.bill.net()) == 2769 and shift.cold_steps() == 0
   expect results.verdict() is :colder(gap) and gap.next_day == gap.steps
@@ -91,7 +89,7 @@ test "stopping for just the last hour of the cold snap leaves people cold the ne
 
 test "a stop that would outlast the shift is no dearer than one that ends with it" {
   set_time_limit(120s)
-  results = finished(left_alone_until(50, :thaw), [from_hour(50, 12, :load(:off))])
+  results = finished(:thaw, 50, [from_hour(50, 12, :load(:off))])
   own = own_run(results)
   expect own.a_day_later.ledger.from_boiler == 0 and dollars(own.final_cost()) == 6608
   expect results.verdict() == :level
@@ -99,13 +97,13 @@ test "a stop that would outlast the shift is no dearer than one that ends with i
 
 test "boiler hours that are set for after the shift leave nobody cold" {
   set_time_limit(120s)
-  results = finished(left_alone_until(50, :thaw), [from_hour(54, 12, :boiler(:on))])
+  results = finished(:thaw, 50, [from_hour(54, 12, :boiler(:on))])
   expect results.own is none and results.plan_alone.a_day_later.cold_steps() == 0
 }
 
 test "a full tank at the end makes the next day cheaper, which wins back some of its cost" {
   set_time_limit(120s)
-  results = finished(left_alone_until(50, :winter), [from_hour(50, 4, :load(:full))])
+  results = finished(:winter, 50, [from_hour(50, 4, :load(:full))])
   own = own_run(results)
   expect dollars(own.handed_over.bill.net()) == 5918
   expect (own.handed_over.tank + 500_000) / 1_000_000 == 28
@@ -120,7 +118,7 @@ test "left alone, nobody is cold in three days, and each run's figures are the o
     (Scenario.cold_snap, 3374, 9002, [9975, 6192, -83, 16_417]),
     (Scenario.thaw, 1859, 6608, [18_623, 9350, 119, 27_617]),
   )
-  Results { own, plan_alone, routine } = finished(Contest(scenario), [])
+  Results { own, plan_alone, routine } = finished(scenario, 6, [])
   expect own is none and dollars(plan_alone.handed_over.bill.net()) == plan_cost
   expect plan_alone.a_day_later.cold_steps() == 0 and routine.a_day_later.cold_steps() == 0
   expect dollars(plan_alone.final_cost()) == final_cost
@@ -140,15 +138,19 @@ test "left alone, a shift and its next day keep their books to the last unit" {
     (Scenario.cold_snap, [3_373_800, 8_477_700, -17_474_041]),
     (Scenario.thaw, [1_858_500, 5_137_200, -49_011_365]),
   )
-  Run { handed_over, a_day_later } = finished(Contest(scenario), []).plan_alone
+  Run { handed_over, a_day_later } = finished(scenario, 6, []).plan_alone
   expect [handed_over.bill.net(), a_day_later.bill.net(), a_day_later.stored()] == books
 }
 
 test "news in the last hour reaches all three next days, and the yardsticks just carry on" {
   set_time_limit(120s)
-  night = left_alone_until(53, :winter)
+  var night = Contest(:winter)
+  run_to(edit night, 53)
   news: List<Command> = [:announce(:cold_front), :announce(:price_spike), :announce(:night_exams)]
-  results = finished(night, [:trip] + news)
+  var contest = copy night
+  for command in [:trip] + news { contest.obey(command) }
+  finish(edit contest)
+  results = contest.results()
 
   var own = copy night.shift, alone = copy night.shift, routine = copy night.routine
   own.obey(:trip)
@@ -173,19 +175,19 @@ test "handing over ends a trip, and an override that hasn't begun" {
 
 test "oil that was burned in the shift is gone in the next day" {
   set_time_limit(120s)
-  own = own_run(finished(Contest(:thaw), [:trip, from_hour(6, 12, :boiler(:on))]))
+  own = own_run(finished(:thaw, 6, [:trip, from_hour(6, 12, :boiler(:on))]))
   expect dollars(own.handed_over.bill.net()) == 7200
   expect own.a_day_later.ledger.from_boiler == 48_000_000 and own.a_day_later.bill.oil == 7_200_000
 }
 
 test "a warm boiler burns on into the next day without warming up again" {
   set_time_limit(120s)
-  var shift = left_alone_until(50, :cold_snap).shift
+  var shift = left_alone_until(50, :cold_snap)
   for command in [from_hour(50, 3, :boiler(:off)), from_hour(53, 1, :boiler(:on)), :trip] {
     shift.obey(command)
   }
 
-  while not shift.is_over() { shift.advance() }
+  finish(edit shift)
   shift.hand_over()
   shift.advance()
   expect shift.campus.boiler.heat == 500_000 and shift.campus.ledger.from_boiler == 3_500_000
@@ -193,10 +195,12 @@ test "a warm boiler burns on into the next day without warming up again" {
 
 test "the plan meets a cold front in the cold snap with oil, and never stopping doesn't" {
   set_time_limit(120s)
-  var contest = left_alone_until(31, :cold_snap)
+  var contest = Contest(:cold_snap)
+  run_to(edit contest, 31)
   contest.obey(:announce(:cold_front))
   expect alert_for(contest.shift) == :all_warm
-  Results { plan_alone, routine, .. } = finished(contest, [])
+  finish(edit contest)
+  Results { plan_alone, routine, .. } = contest.results()
   expect plan_alone.handed_over.cold_steps() < 24 and plan_alone.handed_over.ledger.from_boiler > 0
   expect routine.handed_over.cold_steps() == 13 * 12 + 11
     and routine.a_day_later.ledger.from_boiler == 0
@@ -204,9 +208,10 @@ test "the plan meets a cold front in the cold snap with oil, and never stopping 
 
 test "the next day has no stop price, and its plan just carries on" {
   set_time_limit(120s)
-  var contest = left_alone_until(50, :winter)
+  var contest = Contest(:winter)
+  run_to(edit contest, 50)
   contest.obey(:stop_below(60))
-  while not contest.shift.is_over() { contest.advance() }
+  finish(edit contest)
   expect not contest.shift.plan.brief.below_stop_price.has(true)
   expect own_run(contest.results()).a_day_later == relieved(contest.shift)
 }

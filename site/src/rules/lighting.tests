@@ -2,12 +2,9 @@
 // real weather, and lit the boiler at the best hour with the best steady water.
 import ./campus { Campus }
 import ./outlook { Outlook }
-import ./samples { left_alone_until }
+import ./running { left_alone_until }
+import ./samples { is_anyone_cold }
 import ./scenario { Scenario }
-
-fn is_anyone_cold(campus: Campus, outlook: Outlook) -> Bool {
-  campus.has_cold_building(outlook.actual(campus.hour()))
-}
 
 fn lasts_until(start: Campus, outlook: Outlook, lit: Int) -> Int {
   var longest = 0

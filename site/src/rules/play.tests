@@ -10,7 +10,7 @@ import ./journey { journey_of }
 import ./outlook { Surprise }
 import ./plant { Order }
 import ./reasons { reason_for, refusals }
-import ./samples { left_alone_until }
+import ./running { left_alone_until, run_for }
 import ./scenario { Scenario }
 import ./shift { Shift }
 
@@ -207,7 +207,7 @@ fn play(scenario: Scenario, turns: [(Action, Steps)], from_hour: Int = 6) {
     }
 
     check(shift, asked)
-    for _ in 0..steps { shift.advance() }
+    run_for(edit shift, 5m * steps)
     check(shift, asked)
   }
 }
@@ -256,10 +256,10 @@ test "they follow the cold that a long trip leaves behind" {
     each((Scenario.winter, 30, 10), (Scenario.winter, 10, 18), (Scenario.cold_snap, 12, 14))
   var shift = left_alone_until(from, scenario)
   shift.obey(:trip)
-  for _ in 0..hours * 12 { shift.advance() }
+  run_for(edit shift, 1h * hours)
   shift.obey(:reset)
   for _ in 0..6 {
     check(shift, Asked {})
-    for _ in 0..12 { shift.advance() }
+    run_for(edit shift, 1h)
   }
 }

@@ -6,16 +6,13 @@ import ./desk { Span }
 import ./outlook { Outlook }
 import ./plan { Plan }
 import ./plant { Supply, highest_supply, lowest_supply }
-import ./samples { no_boiler }
+import ./running { run_for }
+import ./samples { is_anyone_cold, no_boiler }
 import ./scenario { Scenario }
 import ./shift { Shift }
 
 type Stop = trip | override
 type StepOfFirstDay = Int where 0 <= it < 288
-
-fn is_anyone_cold(campus: Campus, outlook: Outlook) -> Bool {
-  campus.has_cold_building(outlook.actual(campus.hour()))
-}
 
 // When the first person would really be cold, if the plant sent `supply` with no generator.
 fn lasts_until(take campus: Campus, outlook: Outlook, supply: Supply) -> Int {
@@ -43,7 +40,7 @@ test "nobody is cold while the tank holds heat that would have kept everyone war
 ) {
   set_time_limit(300s)
   var shift = Shift(scenario)
-  for _ in 0..steps { shift.advance() }
+  run_for(edit shift, 5m * steps)
   start = copy shift.campus
   shift.obey(no_boiler)
   shift.obey(match stop {

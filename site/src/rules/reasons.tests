@@ -1,4 +1,5 @@
 import ./brief { Brief, Hold }
+import ./running { run_for, run_to }
 import ./samples { no_boiler, off_in, steady_brief }
 
 // Power pays for its gas, except from hour 2 until `until`.
@@ -49,9 +50,9 @@ test "late in an hour, the cold that's given as a reason isn't already in the pa
   var shift = Shift(:winter)
   shift.obey(no_boiler)
   shift.obey(:trip)
-  while shift.campus.hour() < 23 { shift.advance() }
+  run_to(edit shift, 23)
   shift.obey(:reset)
-  for _ in 0..7 { shift.advance() }
+  run_for(edit shift, 35m)
   expect reason_for(shift, 23, []) == :cold_anyway(Chill { site: :elm, time: 23 * 12 + 7 })
 }
 

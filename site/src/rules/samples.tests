@@ -1,12 +1,12 @@
-// Briefs and shifts for the tests of planning.
+// Briefs, orders and other helpers for the tests of planning.
 import ./brief { Brief, Hold, horizon }
 import ./building { Usage, site_count }
 import ./campus { Campus, Conditions }
 import ./desk { Span }
+import ./outlook { Outlook }
 import ./pipe { slug_at }
 import ./plant { Order, Tank }
-import ./scenario { Scenario }
-import ./shift { Command, Shift }
+import ./shift { Command }
 import ./units { degree }
 
 // Every building is occupied, and neither the weather nor the price ever changes.
@@ -38,8 +38,6 @@ pub fn boiler_hours(orders: [Order]) -> List<Int> {
   List.filled_by(orders.size, hour => hour).filter(hour => orders[hour].boiler == :on)
 }
 
-pub fn left_alone_until(hour: Int, scenario: Scenario) -> Shift {
-  var shift = Shift(scenario)
-  while shift.campus.hour() < hour { shift.advance() }
-  shift
+pub fn is_anyone_cold(campus: Campus, outlook: Outlook) -> Bool {
+  campus.has_cold_building(outlook.actual(campus.hour()))
 }

@@ -1,10 +1,7 @@
 import ./boiler { Burner }
 import ./cold { first_chill }
+import ./running { run_for, run_to }
 import ./samples { no_boiler }
-
-fn run_hours(edit shift: Shift, hours: Int) {
-  for _ in 0..hours * steps_an_hour { shift.advance() }
-}
 
 test "left alone, the plan keeps everyone warm for less than the old routine costs" {
   set_time_limit(120s)
@@ -55,16 +52,16 @@ test "a full night's store keeps everyone warm through a trip that's reset after
   set_time_limit(120s)
   var shift = Shift(:winter)
   shift.obey(:trip)
-  run_hours(edit shift, 8)
+  run_for(edit shift, 8h)
   expect shift.campus.cold_steps() == 0
 }
 
 test "an override starts in the middle of an hour, ends on time, and can't reach into the past" {
   var shift = Shift(:winter)
-  for _ in 0..15 { shift.advance() }
+  run_for(edit shift, 1h + 15m)
   shift.obey(:set(Span { from: 6, until: 8 }, :tank(:shut)))
   expect shift.order().tank == :shut and shift.desk.override_at(6) == Hold {}
-  for _ in 0..9 { shift.advance() }
+  run_for(edit shift, 45m)
   expect shift.order().tank == :open
 }
 
@@ -76,12 +73,12 @@ test "a tank that's set to fill only keeps its heat through a trip, and the fore
   shift.obey(:trip)
   opening = shift.campus.tank
   forecast = shift.campus_at(8 * 12).tank
-  run_hours(edit shift, 2)
+  run_for(edit shift, 2h)
   expect shift.campus.tank == opening - shift.campus.ledger.tank_loss
   expect shift.campus.tank == forecast
 
   // Once the override has run out, the tank is all that there is to heat the water.
-  run_hours(edit shift, 2)
+  run_for(edit shift, 2h)
   expect shift.campus.tank < opening - shift.campus.ledger.tank_loss - megawatt_hour
 }
 
@@ -104,16 +101,16 @@ test "news of a cold front makes the plan give up shutdowns" {
 test "the plan keeps everyone warm through all three surprises at once" {
   set_time_limit(120s)
   var shift = Shift(each(Scenario.winter, Scenario.thaw))
-  run_hours(edit shift, 7)
+  run_for(edit shift, 7h)
   for surprise in Surprise.all { shift.obey(:announce(surprise)) }
-  run_hours(edit shift, 28)
+  run_for(edit shift, 28h)
   expect shift.campus.cold_steps() == 0
 }
 
 test "when the weather is more than the plant can meet, the plan sees that and never stops" {
   set_time_limit(120s)
   var shift = Shift(:cold_snap)
-  run_hours(edit shift, 30)
+  run_for(edit shift, 30h)
   shift.obey(:announce(:cold_front))
   shift.obey(:announce(:night_exams))
   expect first_chill(shift.plan.brief, shift.plan.forecast) is not none
@@ -147,11 +144,11 @@ test "a break restarts the boiler's wait only if time passes in it" {
   var shift = Shift(:winter)
   first = Span { from: 6, until: 7 }
   shift.obey(:set(first, :boiler(:on)))
-  for _ in 0..4 { shift.advance() }
+  run_for(edit shift, 20m)
   shift.obey(:set(first, :boiler(:off)))
-  for _ in 0..steps_off { shift.advance() }
+  run_for(edit shift, 5m * steps_off)
   shift.obey(:set(first, :boiler(:on)))
-  while shift.campus.hour() < 7 { shift.advance() }
+  run_to(edit shift, 7)
   expect shift.campus.boiler.oil == oil
 }
 

@@ -4,14 +4,11 @@ import ./cold { first_chill }
 import ./desk { Span }
 import ./pipe { slug_at }
 import ./plant { Order }
-import ./samples { boiler_hours, left_alone_until, off_in, shutdowns, steady_brief }
+import ./running { finish, left_alone_until, run_for, run_to }
+import ./samples { boiler_hours, off_in, shutdowns, steady_brief }
 import ./scenario { Scenario }
 import ./shift { Shift }
 import ./units { degree, megawatt_hour }
-
-fn finish(edit shift: Shift, until: Int = 54) {
-  while shift.campus.hour() < until { shift.advance() }
-}
 
 fn first_cold(plan: Plan) -> Int? {
   first_chill(plan.brief, plan.forecast).map(chill => chill.time)
@@ -23,7 +20,7 @@ test "the boiler sees the cold snap through a four-hour trip" {
   shift.obey(:trip)
   expect boiler_hours(shift.plan.orders)[0] <= 1
   expect first_cold(shift.plan) is some(time) and time > 26 * 12
-  finish(edit shift, until: 19)
+  run_to(edit shift, 19)
   shift.obey(:reset)
   finish(edit shift)
   expect shift.campus.cold_steps() == 0 and shift.campus.ledger.from_boiler <= 27 * megawatt_hour
@@ -34,7 +31,7 @@ test "a short trip that stored heat covers burns no oil" {
   var shift = left_alone_until(9, :winter)
   shift.obey(:trip)
   expect not boiler_hours(shift.plan.orders).is_empty()
-  finish(edit shift, until: 11)
+  run_to(edit shift, 11)
   shift.obey(:reset)
   expect shift.campus.ledger.from_boiler == 0 and boiler_hours(shift.plan.orders).is_empty()
 }
@@ -100,7 +97,7 @@ test "in a trip, oil isn't kept back from rooms that are too cold for it to cure
   var shift = left_alone_until(now, scenario)
   shift.obey(:set(Span { from: now, until: now + wait }, :boiler(:off)))
   shift.obey(:trip)
-  finish(edit shift, until: now + wait)
+  run_to(edit shift, now + wait)
   expect first_cold(shift.plan) == shift.campus.time and shift.order().boiler == :on
 
   // That's what shortens the cold, once the generator is reset.
@@ -110,7 +107,7 @@ test "in a trip, oil isn't kept back from rooms that are too cold for it to cure
 }
 
 fn cold_if_reset_in(hours: Int, take shift: Shift) -> Int {
-  finish(edit shift, until: shift.campus.hour() + hours)
+  run_for(edit shift, 1h * hours)
   shift.obey(:reset)
   finish(edit shift)
   shift.campus.cold_steps()

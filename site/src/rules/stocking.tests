@@ -1,5 +1,6 @@
 import ./desk { Span, StopPrice }
 import ./plan { is_warm }
+import ./running { run_for, run_to }
 import ./samples { boiler_hours, no_boiler }
 import ./scenario { Scenario }
 import ./shift { Shift }
@@ -13,7 +14,7 @@ fn played(scenario: Scenario, price: StopPrice) -> Played {
   found.shift.obey(:stop_below(price))
   for hour in 6..54 {
     expect is_warm(found.shift.plan)
-    for _ in 0..12 { found.shift.advance() }
+    run_for(edit found.shift, 1h)
     if scenario.price(hour) >= price { continue }
     found.cheap.push(hour)
     if found.shift.campus.load != :off { found.ran.push(hour) }
@@ -64,7 +65,7 @@ test "cold that's coming anyway isn't made longer to save heat for a stop" {
   var without = Shift(:winter)
   without.obey(no_boiler)
   without.obey(:trip)
-  while without.campus.hour() < 22 { without.advance() }
+  run_to(edit without, 22)
   without.obey(:reset)
   var asked = copy without
   asked.obey(:stop_below(60))

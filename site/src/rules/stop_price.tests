@@ -1,7 +1,8 @@
 import ./brief { Brief, Hold }
 import ./desk { Span, StopPrice }
 import ./plant { Load, tank_capacity }
-import ./samples { boiler_hours, left_alone_until, off_in, shutdowns, steady_brief }
+import ./running { left_alone_until, run_for, run_to }
+import ./samples { boiler_hours, off_in, shutdowns, steady_brief }
 import ./shift { Shift }
 
 // The hours from `from` up to `until` are below the stop price, and each is cheaper than the last.
@@ -98,7 +99,7 @@ test "an override of the generator stands, until its hour is given back" {
 test "a stop price takes effect partway through an hour, and ends at Wed 06:00" {
   set_time_limit(120s)
   var shift = left_alone_until(52, :winter)
-  for _ in 0..6 { shift.advance() }
+  run_for(edit shift, 30m)
   expect shift.order().load == :half
   shift.obey(:stop_below(30))
   expect shift.order().load == :off
@@ -106,14 +107,14 @@ test "a stop price takes effect partway through an hour, and ends at Wed 06:00" 
   // Power fetches $27, $25 and $28 on Thursday morning too.
   expect hours_below(shift) == [52]
   produced = shift.campus.ledger.produced
-  for _ in 0..6 { shift.advance() }
+  run_for(edit shift, 30m)
   expect shift.campus.ledger.produced == produced
 }
 
 test "a price spike lifts its hours above the stop price" {
   set_time_limit(120s)
   var shift = winter_with(30)
-  while shift.campus.hour() < 23 { shift.advance() }
+  run_to(edit shift, 23)
   shift.obey(:announce(:price_spike))
   expect hours_below(shift) == [28]
   expect [26, 27, 28].map(hour => load_in(shift, hour)) == [:full, :full, :off]

@@ -1,14 +1,13 @@
 import test_tabs { css, open_tab }
 import ../reading { skip_hours }
-import ../rules/shift { Shift }
+import ../rules/running { left_alone_until }
 
 with test_tabs
 
 test "the table gives a building's readings, and sorts by them" {
   tab = open_tab("/")
   skip_hours(tab, 1)
-  var shift = Shift(:winter)
-  for _ in 0..12 { shift.advance() }
+  shift = left_alone_until(7, :winter)
   dorm = shift.campus.building(:north)
 
   cells = tab.texts(css(".building-table tbody td"))

@@ -2,6 +2,7 @@ import test_tabs { BrowserTab, css, open_tab }
 import ../reading { hold_boiler_off, skip_hours, text_of }
 import ../rules/contest { Contest }
 import ../rules/desk { Span }
+import ../rules/running { run_for }
 
 with test_tabs
 
@@ -56,7 +57,7 @@ test "a trip burns no gas, counts its cold hours, and is compared with the plan 
   }
 
   trip.obey(:trip)
-  for _ in 0..17 * 12 { trip.advance() }
+  run_for(edit trip, 17h)
 
   expect text_of(tab, ".cost .figure") == "$0"
   expect text_of(tab, ".cold-rooms dd")
@@ -84,7 +85,7 @@ test "until the operator steps in, the plan is compared with never stopping" {
   tab = open_tab("/")
   skip_hours(tab, 5)
   var contest = Contest(:winter)
-  for _ in 0..5 * 12 { contest.advance() }
+  run_for(edit contest, 5h)
   routine = contest.routine.bill.net()
   saving = words.dollars(routine - contest.shift.campus.bill.net())
   expect text_of(tab, ".comparison dd")

@@ -1,6 +1,6 @@
 import test_tabs { css, open_tab }
 import ../reading { skip_hours, text_of }
-import ../rules/shift { Shift }
+import ../rules/running { left_alone_until }
 import ./words
 
 with test_tabs
@@ -17,8 +17,7 @@ test "the signs and the lit windows follow the class schedule" {
 test "each building shows its own temperature and valve, and the plant its tank and load" {
   tab = open_tab("/")
   skip_hours(tab, 1)
-  var shift = Shift(:winter)
-  for _ in 0..12 { shift.advance() }
+  shift = left_alone_until(7, :winter)
   campus = shift.campus
 
   expect tab.texts(css(".building .room"))

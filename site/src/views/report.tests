@@ -1,6 +1,7 @@
 import test_tabs { BrowserTab, css, open_tab, wait }
 import ../reading { cell, clock, finish_shift, open_scenario, skip_hours, text_of }
 import ../rules/contest { Contest }
+import ../rules/running { finish }
 
 // Works a row out from the books at Wed 06:00 and at Thu 06:00.
 fn expected_row(name: Str, run: Run) -> List<Text> {
@@ -31,7 +32,7 @@ test "a shift runs to its end, stops, and reports on all three ways of running i
 
   var contest = Contest(:winter)
   contest.obey(:trip)
-  while not contest.shift.is_over() { contest.advance() }
+  finish(edit contest)
   results = contest.results()
   cells = tab.texts(css("dialog tbody td"))
   expect cells[..9] == expected_row("You", results.own else panic("the trip wasn't noticed"))

@@ -2,6 +2,7 @@
 import test_tabs { BrowserTab, css }
 import ../reading { open_scenario, run_until, text_of }
 import ../rules/desk { Setting, Span }
+import ../rules/running { run_for }
 import ../rules/scenario { Scenario }
 import ../rules/shift { Shift }
 import ./words
@@ -47,7 +48,7 @@ test "every hour's orders and \"Water sent\" are true of its slugs" {
   tab.click(button)
 
   var shift = Shift(scenario)
-  for _ in 0..4 { shift.advance() }
+  run_for(edit shift, 20m)
   shift.obey(:set(Span { from: 6, until: 18 }, setting))
   for hour in 6..30 { check_orders(tab, shift, hour) }
 
