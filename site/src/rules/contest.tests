@@ -1,6 +1,7 @@
+import ./alert { alert_for }
 import ./desk { Span }
 import ./results { ColdGap }
-import ./running { run_for }
+import ./running { finish, run_for, run_to }
 import ./samples { no_boiler }
 
 test "the plan alone does just what it would have done with no operator, news and all" {
@@ -88,4 +89,17 @@ test "neither yardstick feels the stop price" {
   run_for(edit untouched, 18h)
   expect touched.plan_alone() == untouched.shift.campus and touched.routine == untouched.routine
   expect touched.shift.campus != untouched.shift.campus
+}
+
+test "the plan meets a cold front in the cold snap with oil, and never stopping doesn't" {
+  set_time_limit(120s)
+  var contest = Contest(:cold_snap)
+  run_to(edit contest, 31)
+  contest.obey(:announce(:cold_front))
+  expect alert_for(contest.shift) == :all_warm
+  finish(edit contest)
+  Results { plan_alone, routine, .. } = contest.results()
+  expect plan_alone.handed_over.cold_steps() < 24 and plan_alone.handed_over.ledger.from_boiler > 0
+  expect routine.handed_over.cold_steps() == 13 * 12 + 11
+    and routine.a_day_later.ledger.from_boiler == 0
 }

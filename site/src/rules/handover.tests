@@ -1,6 +1,5 @@
 // An operator can end a shift in ways whose cost or cold only comes after it. This plays such
 // endings, has a relief operator take over by hand, and judges the shift by Thursday morning.
-import ./alert { alert_for }
 import ./campus { Campus }
 import ./contest { Contest }
 import ./desk { Setting, Span }
@@ -111,35 +110,32 @@ test "a full tank at the end makes the next day cheaper, which wins back some of
   expect results.verdict() is :dearer(extra) and dollars(extra) < 1519
 }
 
-test "left alone, nobody is cold in three days, and each run's figures are the owner's" {
+test "left alone, nobody is cold in three days, and each run's books are as they're pinned here" {
   set_time_limit(120s)
-  (scenario, plan_cost, final_cost, routine_figures) = each(
-    (Scenario.winter, 3619, 8495, [12_859, 6749, -71, 19_822]),
-    (Scenario.cold_snap, 3374, 9002, [9975, 6192, -83, 16_417]),
-    (Scenario.thaw, 1859, 6608, [18_623, 9350, 119, 27_617]),
+  (scenario, plan_books, final_cost, routine_figures) = each(
+    (Scenario.winter, [3_618_600, 7_419_900, -35_836_891], 8495, [12_859, 6749, -71, 19_822]),
+    (Scenario.cold_snap, [3_373_800, 8_477_700, -17_474_041], 9002, [9975, 6192, -83, 16_417]),
+    (Scenario.thaw, [1_858_500, 5_137_200, -49_011_365], 6608, [18_623, 9350, 119, 27_617]),
   )
   Results { own, plan_alone, routine } = finished(scenario, 6, [])
-  expect own is none and dollars(plan_alone.handed_over.bill.net()) == plan_cost
+  expect own is none
   expect plan_alone.a_day_later.cold_steps() == 0 and routine.a_day_later.cold_steps() == 0
-  expect dollars(plan_alone.final_cost()) == final_cost
   expect [plan_alone, routine].all(run => run.a_day_later.ledger.from_boiler == 0)
+  expect dollars(plan_alone.final_cost()) == final_cost
+
+  // The plan's books are exact, and never stopping's are rounded as the report rounds them.
+  expect plan_books == [
+    plan_alone.handed_over.bill.net(),
+    plan_alone.a_day_later.bill.net(),
+    plan_alone.a_day_later.stored(),
+  ]
+
   expect routine_figures == [
     dollars(routine.handed_over.bill.net()),
     dollars(routine.next_day_cost()),
     (routine.a_day_later.stored() + 50_000).floor_div(100_000),
     dollars(routine.final_cost()),
   ]
-}
-
-test "left alone, a shift and its next day keep their books to the last unit" {
-  set_time_limit(120s)
-  (scenario, books) = each(
-    (Scenario.winter, [3_618_600, 7_419_900, -35_836_891]),
-    (Scenario.cold_snap, [3_373_800, 8_477_700, -17_474_041]),
-    (Scenario.thaw, [1_858_500, 5_137_200, -49_011_365]),
-  )
-  Run { handed_over, a_day_later } = finished(scenario, 6, []).plan_alone
-  expect [handed_over.bill.net(), a_day_later.bill.net(), a_day_later.stored()] == books
 }
 
 test "news in the last hour reaches all three next days, and the yardsticks just carry on" {
@@ -191,19 +187,6 @@ test "a warm boiler burns on into the next day without warming up again" {
   shift.hand_over()
   shift.advance()
   expect shift.campus.boiler.heat == 500_000 and shift.campus.ledger.from_boiler == 3_500_000
-}
-
-test "the plan meets a cold front in the cold snap with oil, and never stopping doesn't" {
-  set_time_limit(120s)
-  var contest = Contest(:cold_snap)
-  run_to(edit contest, 31)
-  contest.obey(:announce(:cold_front))
-  expect alert_for(contest.shift) == :all_warm
-  finish(edit contest)
-  Results { plan_alone, routine, .. } = contest.results()
-  expect plan_alone.handed_over.cold_steps() < 24 and plan_alone.handed_over.ledger.from_boiler > 0
-  expect routine.handed_over.cold_steps() == 13 * 12 + 11
-    and routine.a_day_later.ledger.from_boiler == 0
 }
 
 test "the next day has no stop price, and its plan just carries on" {

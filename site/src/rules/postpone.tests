@@ -1,6 +1,6 @@
 // When the generator is stopped for longer than the stored heat can last, somebody will be cold.
-// This checks, with the boiler held Off, that it's never for want of heat that was there to be
-// sent.
+// This holds the boiler Off, and compares when that is with an operator who knew the real weather
+// and sent the best steady water.
 import ./campus { Campus }
 import ./desk { Span }
 import ./outlook { Outlook }
@@ -10,6 +10,7 @@ import ./running { run_for }
 import ./samples { is_anyone_cold, no_boiler }
 import ./scenario { Scenario }
 import ./shift { Shift }
+import ./units { steps_an_hour }
 
 type Stop = trip | override
 type StepOfFirstDay = Int where 0 <= it < 288
@@ -33,7 +34,7 @@ fn cold_starts(brief: Brief, orders: [Order]) -> Int {
   first_chill(brief, brief.forecast(orders))?.time else panic("no cold is forecast")
 }
 
-test "nobody is cold while the tank holds heat that would have kept everyone warm" (
+test "cold is put off about as long as steady water could, less any margin that an override costs" (
   scenario: Scenario,
   steps: StepOfFirstDay,
   stop: Stop,
@@ -49,7 +50,7 @@ test "nobody is cold while the tank holds heat that would have kept everyone war
   })
 
   // Outside a trip, the plan has to prefer less cold time in its forecast to a margin for the
-  // weather. The most that it gives up that way is excused.
+  // weather. The most that it gives up that way is excused, and in a trip nothing is.
   var excused = 0
   while not is_anyone_cold(shift.campus, shift.outlook) {
     if stop == :override and shift.plan.brief.start.time == shift.campus.time {
@@ -61,9 +62,13 @@ test "nobody is cold while the tank holds heat that would have kept everyone war
 
   for supply in lowest_supply..=highest_supply {
     missed = lasts_until(start, shift.outlook, supply) - shift.campus.time
-    expect shift.campus.tank == 0 or missed <= 0 or excused >= 12
+
+    // Nobody is cold while the tank holds heat that would have kept everyone warm, unless the plan
+    // gave up an hour or more. Most overrides give up a little, so excusing those too would
+    // leave little to check. The Cold snap stopped at Mon 06:05 does need the excuse.
+    expect shift.campus.tank == 0 or missed <= 0 or excused >= steps_an_hour
 
     // Squandering the tank is no way out. Hindsight about the weather is worth less than an hour.
-    expect missed < 12 + excused
+    expect missed < steps_an_hour + excused
   }
 }

@@ -5,7 +5,7 @@ import ./campus { Campus, Conditions }
 import ./desk { Span }
 import ./outlook { Outlook }
 import ./pipe { slug_at }
-import ./plant { Order, Tank }
+import ./plant { Order, Supply, Tank }
 import ./shift { Command }
 import ./units { degree }
 
@@ -40,4 +40,13 @@ pub fn boiler_hours(orders: [Order]) -> List<Int> {
 
 pub fn is_anyone_cold(campus: Campus, outlook: Outlook) -> Bool {
   campus.has_cold_building(outlook.actual(campus.hour()))
+}
+
+// Runs flat out at `supply`, with the boiler On from the hour `lit`.
+pub fn lit_from(lit: Int, supply: Supply) -> List<Order> {
+  List.filled_by(horizon, hour => Order {
+    load: :full,
+    supply,
+    boiler: if hour < lit { :off } else { :on },
+  })
 }
