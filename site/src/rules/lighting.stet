@@ -10,7 +10,7 @@ import ./trial { Trial }
 // reset first, and the weather decides more than that.
 const negligible_steps = 3
 
-// Every other steady temperature. Each takes some milliseconds on every hour of a trip, and finer
+// Half of the steady temperatures. Each takes some milliseconds on every hour of a trip, and finer
 // steps gain little.
 const coarse_supplies: List<Supply> = [55, 65, 75, 85, 95]
 
