@@ -1,5 +1,5 @@
-import test_tabs { css, open_tab }
-import ../reading { cells, finish_shift, open_scenario, run_until, skip_hours, text_of }
+import test_tabs { becomes_true, css, open_tab }
+import ../reading { cells, open_scenario, run_until, skip_hours, text_of }
 
 with test_tabs
 
@@ -71,6 +71,7 @@ test "after a trip, the orders say when the plan lights the boiler, and against 
     == "Boiler On. Without the plan's boiler hours, {chill.site.title} would be too cold at {words.day_and_clock(chill.time)}. Its first heat reaches North Dorm at {hour + 2}:35."
 }
 
+// This is README.md's example.
 test "a trip that's reset before the oil runs out leaves nobody cold" {
   set_time_limit(600s)
   tab = open_scenario("Cold snap")
@@ -81,7 +82,11 @@ test "a trip that's reset before the oil runs out leaves nobody cold" {
   expect text_of(tab, ".forecast") == "North Dorm will be too cold at Tue 02:50."
   skip_hours(tab, 4)
   tab.click("Reset the generator")
-  finish_shift(tab, 35)
+  tab.set_frame_rate(4)
+  tab.click("2 h/s")
+  tab.click("Run")
+  expect becomes_true(30s, () => tab.count(css(".verdict")) == 1)
+  expect text_of(tab, ".verdict") == "The plan alone would have done it for $5,583 less."
   expect cells(tab, "You", ["Oil burned", "Cold for", "Next day cold", "Final cost"])
     == ["21.0 MWh", "0 min", "0 min", "$14,585"]
 }
